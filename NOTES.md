@@ -1,0 +1,27 @@
+# Notes
+
+## Open questions
+SPEC.md leaves these open. Each has the answer that the service gives today.
+
+- **Does the laboratory sign too?** No. The spec names "both signatures", so the laboratory's review
+  is entering counts and voiding those that it doesn't stand behind. A count acts as it's entered.
+- **What are "typical" and "high"?** The geometric mean, and the share of samples over a high mark.
+  A value that equals its limit passes.
+- **Can a station fail on too few samples?** Yes, since a bad count shouldn't wait for more. It then
+  stays failing until it passes on enough samples, even if the bad ones grow old or are voided.
+- **Do too few samples close open water?** Only once no passing station is left in that body of
+  water. Short of that, the station stops guarding, and blocks reopening wherever its closure would
+  reach.
+- **Which stations guard a line?** Those that stand on it. It needs at least one, and all must pass.
+- **Is a guarded line's own water closed?** Yes, where a closure touches it. Otherwise a line between
+  two closures would be a strip of open water.
+- **Is the map public?** Yes. Counts, growers and reviews are for staff.
+
+## Rules that must always hold
+1. Water that a failing station can reach is closed at once, with nobody's signature.
+2. No cell reopens until a field officer and an agency head, two people, have signed for that cell.
+3. No cell reopens without enough valid samples, within the limits, at every station that reaches it.
+4. A station with too few samples never guards a boundary.
+5. A closure never spreads across land, or past a guarded line.
+6. Every water cell has exactly one status.
+7. Only the laboratory enters or voids a count, and no count is ever altered or lost.
