@@ -27,6 +27,8 @@ pub fn Grid.height(self) -> Size { @is_water.size / @width }
 
 pub fn Grid.cell_at(self, point: Point) -> Size { point.y * @width + point.x }
 
+pub fn Grid.point_of(self, cell: Size) -> Point { Point { x: cell % @width, y: cell / @width } }
+
 pub fn Grid.has(self, point: Point) -> Bool { point.x < @width and @cell_at(point) < @size() }
 
 pub fn Grid.has_water_at(self, point: Point) -> Bool { @has(point) and @is_water[@cell_at(point)] }
@@ -53,4 +55,25 @@ pub fn Grid.cells_beside(self, cell: Size) -> List<Size> {
   if (cell + 1) % @width != 0 and cell + 1 < @size() { beside.push(cell + 1) }
   if cell + @width < @size() { beside.push(cell + @width) }
   beside
+}
+
+// The points of a straight path. Each shares a side with the last, so it can't cut a corner of
+// land.
+pub fn path_between(start: Point, end: Point) -> List<Point> {
+  (across, down) = ((end.x - start.x).abs(), (end.y - start.y).abs())
+  var path: List<Point> = [start], at = start
+  while at != end {
+    (gone_across, gone_down) = ((at.x - start.x).abs(), (at.y - start.y).abs())
+
+    // Step over whichever side of the cell the straight line meets first.
+    if (2 * gone_across + 1) * down < (2 * gone_down + 1) * across {
+      at.x += (end.x - start.x).sign()
+    } else {
+      at.y += (end.y - start.y).sign()
+    }
+
+    path.push(at)
+  }
+
+  path
 }

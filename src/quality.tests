@@ -1,11 +1,4 @@
-const usual = Limits {
-  typical: 14,
-  high: 43,
-  max_percent_high: 10,
-  min_samples: 3,
-  max_samples: 30,
-  max_age_days: 365,
-}
+import ./fixtures { usual }
 
 fn verdict_on(counts: [Count]) -> Verdict { judge(usual, counts, false).verdict }
 
