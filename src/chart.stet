@@ -1,0 +1,129 @@
+// The harvest map. New evidence can only close water, and `Chart.reopened` is the one way to open
+// it.
+import server/store
+import ./bay { Bay, Line, Station }
+import ./grid { Grid, Side }
+import ./quality { Count, Finding, judge }
+import ./survey { Condition, Site, is_guarded, survey }
+
+pub table Status   | symbol: Str | meaning: Str {
+  land             | "#"         | "Land"
+  open             | "."         | "Open"
+  closed_polluted  | "X"         | "Closed: a failing station reaches it"
+  closed_unsampled | "?"         | "Closed: too few samples"
+  closed_in_review | "R"         | "Closed: clean, and waiting for signatures"
+}
+
+pub data Report { station: Station, finding: Finding }
+
+// A station's recent counts, and when the oldest of them stops being recent.
+pub data History { counts: List<Count>, changes_at: Moment? = none }
+
+pub type Chart {
+  pub readonly width: Side,
+  pub readonly statuses: List<Status>,
+  pub readonly reports: List<Report> = [],
+  pub readonly guarded_lines: List<Line> = [],
+  pub readonly stale_at: Moment? = none,  // when one of the samples behind it grows too old
+}
+
+pub Chart is store.Row
+
+// A new bay is closed.
+pub fn Chart.new(grid: Grid) -> Chart {
+  claim result.fits(grid) and not result.statuses.has(:open)
+
+  statuses =
+    grid.is_water.map(is_water => if is_water { Status.closed_unsampled } else { Status.land })
+  Chart { width: grid.width, statuses }
+}
+
+// Each cell has one status, which is `land` just where there's no water.
+pub spec fn Chart.fits(self, grid: Grid) -> Bool {
+  @statuses.size == grid.size()
+    and every cell in 0..@statuses.size { (@statuses[cell] is :land) == not grid.is_water[cell] }
+}
+
+pub fn Chart.is_failing(self, station: Str) -> Bool {
+  @reports.any(report => report.station.name == station and report.finding.verdict is :failing)
+}
+
+pub fn Chart.region(self, status: Status) -> List<Bool> { @statuses.map(found => found == status) }
+
+pub fn sites_of(grid: Grid, reports: [Report]) -> List<Site> {
+  reports.map(report => Site {
+    cell: grid.cell_at(report.station.at),
+    verdict: report.finding.verdict,
+  })
+}
+
+// The chart that follows this one. `histories` has one for each of the bay's stations, in order.
+pub fn Chart.redrawn(self, bay: Bay, histories: [History]) -> Chart {
+  require @statuses.size == bay.grid.size(), histories.size == bay.stations.size
+  spec found = survey(bay.grid, bay.lines, sites_of(bay.grid, result.reports))
+  claim result.fits(bay.grid)
+  claim result.reports.size == bay.stations.size
+  claim every at, report in result.reports { report.station == bay.stations[at] }
+
+  // It opens nothing, and closes all the water that's polluted or unwatched.
+  claim every cell, status in result.statuses {
+    (status is :open) == (@statuses[cell] is :open and found[cell] is :clean | :doubtful)
+  }
+
+  // Only clean water is put up for reopening.
+  claim every cell, status in result.statuses {
+    (status is :closed_in_review) == (@statuses[cell] is not :open and found[cell] is :clean)
+  }
+
+  reports = List.filled_by(bay.stations.size, at => {
+    station = bay.stations[at]
+    Report { station, finding: judge(bay.limits, histories[at].counts, @is_failing(station.name)) }
+  })
+
+  sites = sites_of(bay.grid, reports)
+  conditions = survey(bay.grid, bay.lines, sites)
+  Chart {
+    width: @width,
+    statuses: List.filled_by(
+      conditions.size,
+      cell => next_status(@statuses[cell], conditions[cell]),
+    ),
+    reports,
+    guarded_lines: bay.lines.filter(line => is_guarded(line, sites)),
+    stale_at: histories.filter_map(history => history.changes_at).min(),
+  }
+}
+
+table next_status(status: Status, condition: Condition) -> Status {
+  _     | :land               => :land
+  _     | :polluted           => :closed_polluted
+  _     | :unwatched          => :closed_unsampled
+  :open | :doubtful or :clean => :open
+  _     | :doubtful           => :closed_unsampled
+  _     | :clean              => :closed_in_review
+}
+
+// Opens the cells of `region` that are waiting for signatures, and changes no others.
+pub fn Chart.reopened(self, region: [Bool]) -> Chart {
+  require region.size == @statuses.size
+  claim result.statuses.size == @statuses.size
+  claim every cell, status in result.statuses {
+    if region[cell] and @statuses[cell] is :closed_in_review {
+      status is :open
+    } else {
+      status == @statuses[cell]
+    }
+  }
+
+  var chart = copy self
+  for cell, is_approved in region {
+    if is_approved and @statuses[cell] is :closed_in_review { chart.statuses[cell] = :open }
+  }
+
+  chart
+}
+
+// The map as text, with a symbol for each cell.
+pub fn Chart.rows(self) -> List<Text> {
+  @statuses.chunks(@width).map(row => row.map(status => status.symbol).join(""))
+}
