@@ -11,12 +11,16 @@ import server/members
 import server/saved_state
 import ./roles
 import ./routes/accounts
+import ./routes/bays
+import ./routes/maps
 import ./routes/staff
 import ./state { database }
 
 fn add_routes(edit router: http.Router<Text>) {
   accounts.add_routes(edit router)
   staff.add_routes(edit router)
+  bays.add_routes(edit router)
+  maps.add_routes(edit router)
   router.health("/healthz", () => true)
 }
 
@@ -28,7 +32,7 @@ fn main() {
   system.private_file_modes()  // so that this machine's other users can't read what it saves
   host = settings.host("HOST") else "127.0.0.1"
   port = settings.port("PORT") else 8080
-  http_config = http.Config { max_body: 65_536, staff_role: roles.admin_level }
+  http_config = http.Config { max_body: 262_144, staff_role: roles.admin_level }
 
   // Check the settings first, since opening the data may upgrade it, and that can't be undone.
   http_config.validate(host)

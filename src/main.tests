@@ -1,6 +1,8 @@
 // These tests run the real server on a simulated network, disk and clock.
 import json
 import server/scenarios { Reply, TestClient, anonymous, as_user }
+import ./fixtures { usual }
+import ./quality { Limits }
 
 fn with_server(scene: fn()) {
   scenarios.run(main, settings: ["ADMIN_NAME=root", "ADMIN_PASSWORD=root of the bay"], scene)
@@ -25,5 +27,87 @@ test "only the administrator appoints and dismisses staff" with scenarios {
     expect ann.delete("/staff/ann").status() == 403
     expect admin.delete("/staff/ann").status() == 204
     expect admin.get("/staff").int_at("staff.size") == 0
+  })
+}
+
+data Crew { admin: TestClient, lab: TestClient, field: TestClient, head: TestClient }
+
+fn hire(admin: TestClient, name: Str, role: Str) -> TestClient {
+  member = enter("/join", name)
+  expect appoint(admin, name, role).status() == 200
+  member
+}
+
+fn new_bay(name: Str, rows: List<Text>, limits: Limits) -> Text {
+  json.object().put("name", name).put("rows", rows).put("limits", limits).finish()
+}
+
+// Lays out a cove, with a creek in the west, a line at its mouth and the sound in the east.
+fn set_up_cove() -> Crew {
+  admin = enter("/login", "root")
+  crew = Crew {
+    admin,
+    lab: hire(admin, "lab", "laboratory"),
+    field: hire(admin, "fay", "field_officer"),
+    head: hire(admin, "hal", "agency_head"),
+  }
+
+  expect crew.head.post("/bays", new_bay("cove", [".....", "#...#"], usual)).status() == 201
+  for (kind, body) in [
+    ("stations", `{"name":"creek","at":{"x":0,"y":0}}`),
+    ("stations", `{"name":"mouth","at":{"x":2,"y":0}}`),
+    ("lines", `{"name":"bar","points":[{"x":2,"y":0},{"x":2,"y":1}]}`),
+    ("leases", `{"name":"west","grower":"Wes","from":{"x":0,"y":0},"to":{"x":1,"y":1}}`),
+    ("leases", `{"name":"east","grower":"Eve","from":{"x":4,"y":0},"to":{"x":4,"y":0}}`),
+  ] {
+    expect crew.field.post("/bays/cove/{kind}", body).status() == 201
+  }
+
+  crew
+}
+
+// The northern row of the public map.
+fn shown() -> Text { anonymous().get("/bays/cove/map").text_at("rows.0") }
+
+test "anyone can see that a new bay is closed, and staff can see its layout" with scenarios {
+  with_server(() => {
+    crew = set_up_cove()
+    expect anonymous().get("/bays").body == `{"bays":["cove"]}`
+    expect anonymous().get("/bays/cove/map").body == `{"rows":["?????","#???#"]}`
+    expect anonymous().get("/bays/cove/cells/1/0").body
+      == `{"status":"closed_unsampled","may_harvest":false}`
+    expect anonymous().get("/bays/cove/cells/0/1").text_at("status") == "land"
+    for path in ["cove/cells/5/0", "cove/cells/0/2", "sea/map"] {
+      expect anonymous().get("/bays/{path}").status() == 404
+    }
+
+    expect crew.lab.get("/bays/cove").json_at("lines.0")
+      == `{"name":"bar","is_guarded":false,"guards":["mouth"],"cells":[{"x":2,"y":0},{"x":2,"y":1}]}`
+    expect enter("/join", "ann").get("/bays/cove").status() == 403
+  })
+}
+
+test "a bay needs a name of its own, a rectangle and limits that can be met" with scenarios {
+  with_server(() => {
+    crew = set_up_cove()
+    expect crew.head.post("/bays", new_bay("cove", ["."], usual)).status() == 409
+    expect crew.head.post("/bays", new_bay("a/b", ["."], usual)).status() == 400
+    expect crew.head.post("/bays", new_bay("sea", [".", ".."], usual)).status() == 400
+    for least in [0, 31] {
+      limits = json.encode(usual).replace(`"min_samples":3`, "\"min_samples\":{least}")
+      expect crew.head.put("/bays/cove/limits", limits).status() == 400
+    }
+  })
+}
+
+test "a field officer removes stations, lines and leases" with scenarios {
+  with_server(() => {
+    crew = set_up_cove()
+    for path in ["stations/creek", "lines/bar", "leases/west"] {
+      expect crew.field.delete("/bays/cove/{path}").status() == 204
+      expect crew.field.delete("/bays/cove/{path}").status() == 404
+    }
+
+    expect shown() == "?????"
   })
 }

@@ -1,23 +1,36 @@
-// The stored data, and the rules that every change to it has to pass.
+// The stored data. rules.stet has what every change to it has to pass.
+part rules
+
+import error
 import server/saved_state { Tx }
 import server/store
-import ./roles { Role }
+import ./bay { Bay }
+import ./chart { Chart }
+import ./roles { Action, Role }
 
 pub type State {
-  pub staff: store.Table<Text, Role> = store.Table(),  // by member id
+  pub staff: store.Table<Text, Role> = store.Table(),    // by member id
+  pub bays: store.Table<Text, Bay> = store.Table(),      // by name
+  pub charts: store.Table<Text, Chart> = store.Table(),  // by bay
 }
 
 pub State is store.Tables
 
 pub const database = saved_state.Database<State>.new()
 
-pub State is saved_state.Stored {
-  keeps_members = true
+fn State.allows(self, member_id: Str, action: Action) -> Bool {
+  @staff.get(member_id) is some(role) and roles.may(role, action)
+}
 
-  fn rules(before: State, after: State, edit tx: Tx) {
-    State { staff } = after
-
-    by_admin = staff.all_changes(before.staff, (_, _, _) => tx.role >= roles.admin_level)
-    tx.guard_rule("only the administrator appoints staff", by_admin)
+pub fn State.permit(self, member_id: Str, action: Action) {
+  if not @allows(member_id, action) {
+    fail error.forbidden("your role doesn't allow that", code: "wrong_role")
   }
+}
+
+pub fn State.bay(self, name: Str) -> Bay { error.found(@bays.get(name)) }
+pub fn State.saved_chart(self, bay: Str) -> Chart { error.found(@charts.get(bay)) }
+
+pub fn State.edit_bay<E>(edit self, name: Str, make_edit: fn(edit Bay) fails E) {
+  if not @bays.update(name, make_edit) { fail error.not_found() }
 }

@@ -1,0 +1,74 @@
+// Reading a bay. Anyone may see where harvesting is allowed, and staff may see why.
+import error
+import json { Json }
+import server/http { Anyone, Request, SignedIn }
+import server/verbs { Verbs }
+import /src/bay { Bay, Lease }
+import /src/chart { Report, Status }
+import /src/grid { Coordinate, Point }
+import /src/quality { Limits }
+import /src/state { database }
+
+pub fn add_routes(edit router: http.Router<Text>) {
+  router.read("GET /bays", list_bays)
+  router.read("GET /bays/:bay", show_bay)
+  router.read("GET /bays/:bay/map", show_map)
+  router.read("GET /bays/:bay/cells/:x/:y", show_cell)
+}
+
+data BayList is Json { bays: List<Text> }
+
+fn list_bays(_: Anyone, request: Request) -> BayList {
+  database.read(request, state => BayList { bays: state.bays.all().keys() })
+}
+
+data MapView is Json { rows: List<Text> }
+
+fn show_map(_: Anyone, request: Request, bay: Str) -> MapView {
+  database.read(request, state => MapView { rows: state.saved_chart(bay).rows() })
+}
+
+data CellView is Json { status: Status, may_harvest: Bool }
+
+fn show_cell(_: Anyone, request: Request, bay: Str, x: Coordinate, y: Coordinate) -> CellView {
+  database.read(request, state => {
+    (grid, point) = (state.bay(bay).grid, Point { x, y })
+    if not grid.has(point) { fail error.not_found() }
+    status = state.saved_chart(bay).statuses[grid.cell_at(point)]
+    CellView { status, may_harvest: status is :open }
+  })
+}
+
+data LineView { name: Text, is_guarded: Bool, guards: List<Text>, cells: List<Point> }
+
+data BayView is Json {
+  limits: Limits,
+  stations: List<Report>,
+  lines: List<LineView>,
+  leases: List<Lease>,
+  rows: List<Text>,
+}
+
+fn show_bay(caller: SignedIn<Text>, request: Request, bay: Str) -> BayView {
+  database.read(request, state => {
+    state.permit(caller.id, :see_records)
+    (layout, chart) = (state.bay(bay), state.saved_chart(bay))
+    lines = layout.lines.map(line => {
+      guards = layout.stations.filter(station => line.cells.has(layout.grid.cell_at(station.at)))
+      LineView {
+        name: line.name,
+        is_guarded: chart.guarded_lines.has(line),
+        guards: guards.map(guard => guard.name),
+        cells: line.cells.map(cell => layout.grid.point_of(cell)),
+      }
+    })
+
+    BayView {
+      limits: layout.limits,
+      stations: chart.reports,
+      lines,
+      leases: layout.leases,
+      rows: chart.rows(),
+    }
+  })
+}
