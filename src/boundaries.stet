@@ -23,8 +23,7 @@ pub fn change<R, E>(
   state.permit(tx.user_id, action)
   chart = state.saved_chart(bay)
   outcome = make_edit(edit state)
-  layout = state.bay(bay)
-  state.charts.put(bay, chart.redrawn(layout, layout.stations.map(_ => History { counts: [] })))
+  state.charts.put(bay, state.redraw(bay, chart, tx.now))
   outcome
 }
 

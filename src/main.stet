@@ -13,6 +13,7 @@ import ./roles
 import ./routes/accounts
 import ./routes/bays
 import ./routes/maps
+import ./routes/samples
 import ./routes/staff
 import ./state { database }
 
@@ -20,6 +21,7 @@ fn add_routes(edit router: http.Router<Text>) {
   accounts.add_routes(edit router)
   staff.add_routes(edit router)
   bays.add_routes(edit router)
+  samples.add_routes(edit router)
   maps.add_routes(edit router)
   router.health("/healthz", () => true)
 }

@@ -1,6 +1,6 @@
 // These tests run the real server on a simulated network, disk and clock.
 import json
-import server/scenarios { Reply, TestClient, anonymous, as_user }
+import server/scenarios { Reply, TestClient, anonymous, as_user, wait }
 import ./fixtures { usual }
 import ./quality { Limits }
 
@@ -109,5 +109,90 @@ test "a field officer removes stations, lines and leases" with scenarios {
     }
 
     expect shown() == "?????"
+  })
+}
+
+data Reading { station: Text, taken_at: Moment, count: Int }
+data Readings is json.Json { samples: List<Reading> }
+
+// A batch of counts from one station, which have just been taken a second apart.
+fn batch(station: Str, counts: [Int]) -> Text {
+  wait(1s * counts.size)
+  samples = List.filled_by(counts.size, at => {
+    Reading { station, taken_at: Clock.now() - 1s * at, count: counts[at] }
+  })
+
+  json.encode(Readings { samples })
+}
+
+// Enters counts, and returns the id of the first.
+fn Crew.sample(self, station: Str, counts: [Int]) -> Text {
+  @lab.post("/bays/cove/samples", batch(station, counts)).text_at("samples.0.id")
+}
+
+fn Crew.sample_well(self) {
+  for station in ["creek", "mouth"] { _ = @sample(station, [2, 2, 2]) }
+}
+
+fn Crew.void(self, id: Str) -> Reply {
+  @lab.post("/bays/cove/samples/{id}/void", `{"reason":"it arrived warm"}`)
+}
+
+test "counts and voidings redraw the map as they're entered" with scenarios {
+  with_server(() => {
+    crew = set_up_cove()
+    bad = crew.sample("creek", [900, 2, 2, 2])
+    expect shown() == "XXXXX"
+    needed = crew.sample("mouth", [2, 2, 2])
+    expect shown() == "XXXRR"
+    expect crew.void(needed).text_at("voided.by.name") == "lab"
+    expect shown() == "XXXXX"
+    expect crew.void(needed).text_at("error") == "already_void"
+    expect crew.void(bad).status() == 200
+    expect shown() == "?????"
+  })
+}
+
+test "a batch that has one bad sample saves none" with scenarios {
+  with_server(() => {
+    crew = set_up_cove()
+    good = Reading { station: "creek", taken_at: Clock.now() - 1h, count: 2 }
+    for (bad, status) in [
+      (good, 409),
+      (Reading { ..good, station: "reef" }, 400),
+      (Reading { ..good, taken_at: Clock.now() + 1h }, 400),
+      (Reading { ..good, station: "mouth", count: -1 }, 400),
+    ] {
+      expect crew.lab.post("/bays/cove/samples", json.encode(Readings { samples: [good, bad] }))
+          .status()
+        == status
+    }
+
+    expect crew.lab.get("/bays/cove/stations/creek/samples").int_at("samples.size") == 0
+  })
+}
+
+test "a station's samples are listed newest first, in pages" with scenarios {
+  with_server(() => {
+    crew = set_up_cove()
+    _ = crew.sample("creek", [3, 2, 1])
+    first = crew.field.get("/bays/cove/stations/creek/samples?limit=2")
+    expect first.json_at("samples.0.count") == "3.0"
+    second = crew.field.get("/bays/cove/stations/creek/samples?from={first.text_at("next")}")
+    expect second.int_at("samples.size") == 1 and second.json_at("samples.0.count") == "1.0"
+    expect crew.field.get("/bays/cove/stations/reef/samples").status() == 404
+  })
+}
+
+test "a failing station can't be removed, and a history can't be moved" with scenarios {
+  with_server(() => {
+    crew = set_up_cove()
+    crew.sample_well()
+    _ = crew.sample("creek", [900])
+    expect crew.field.delete("/bays/cove/stations/creek").text_at("error") == "station_failing"
+    expect crew.field.delete("/bays/cove/stations/mouth").status() == 204
+    expect shown() == "XXXXX"
+    expect crew.field.post("/bays/cove/stations", `{"name":"mouth","at":{"x":1,"y":0}}`).status()
+      == 409
   })
 }

@@ -15,3 +15,6 @@ pub table may(role: Role, action: Action) -> Bool {
   :field_officer or :agency_head | :sign           => true
   _                              | _               => false
 }
+
+// Who did something, and when.
+pub data Stamp { member_id: Text, name: Text, at: Moment }

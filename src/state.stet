@@ -6,12 +6,14 @@ import server/saved_state { Tx }
 import server/store
 import ./bay { Bay }
 import ./chart { Chart }
-import ./roles { Action, Role }
+import ./roles { Action, Role, Stamp }
+import ./sample { Sample, Samples, recent_history }
 
 pub type State {
   pub staff: store.Table<Text, Role> = store.Table(),    // by member id
   pub bays: store.Table<Text, Bay> = store.Table(),      // by name
   pub charts: store.Table<Text, Chart> = store.Table(),  // by bay
+  pub samples: Samples = store.Table(),
 }
 
 pub State is store.Tables
@@ -33,4 +35,18 @@ pub fn State.saved_chart(self, bay: Str) -> Chart { error.found(@charts.get(bay)
 
 pub fn State.edit_bay<E>(edit self, name: Str, make_edit: fn(edit Bay) fails E) {
   if not @bays.update(name, make_edit) { fail error.not_found() }
+}
+
+// The chart that follows `chart`, on the evidence as it stands at `now`.
+pub fn State.redraw(self, bay: Str, chart: Chart, now: Moment) -> Chart {
+  layout = @bays.get(bay) else panic("every chart has a bay")
+  histories =
+    layout.stations.map(station => recent_history(@samples, bay, station.name, layout.limits, now))
+  chart.redrawn(layout, histories)
+}
+
+// The mark of the signed-in member who is making this change.
+pub fn stamp(tx: Tx) -> Stamp {
+  member = tx.members.get(tx.user_id) else panic("accounts are never removed")
+  Stamp { member_id: tx.user_id, name: member.name, at: tx.now }
 }

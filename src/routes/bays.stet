@@ -3,10 +3,11 @@ import error
 import json { Json }
 import server/http { Request, Response, SignedIn }
 import server/verbs { Verbs }
-import /src/bay { Bay, Lease, Name, Station }
+import /src/bay { Bay, Lease, Name, Station, name_taken }
 import /src/boundaries
 import /src/grid { Grid, Point }
 import /src/quality { Limits }
+import /src/sample { was_ever_sampled }
 import /src/state { database }
 
 pub fn add_routes(edit router: http.Router<Text>) {
@@ -43,7 +44,12 @@ fn set_limits(caller: SignedIn<Text>, request: Request, bay: Str, limits: Limits
 
 fn add_station(caller: SignedIn<Text>, request: Request, bay: Str, station: Station) -> Response {
   database.write(request, caller, (state, tx) => {
-    boundaries.change_layout(edit state, tx, bay, :lay_out_bay, it => it.add_station(station))
+    boundaries.change(edit state, tx, bay, :lay_out_bay, current => {
+      // A new station mustn't inherit the history of one that was removed.
+      if was_ever_sampled(current.samples, bay, station.name) { fail name_taken() }
+      current.edit_bay(bay, it => it.add_station(station))
+    })
+
     http.json_of(201, station)
   })
 }

@@ -1,0 +1,104 @@
+// The laboratory enters counts, and voids those that it no longer stands behind.
+import error
+import json { Json }
+import server/http { Request, Response, SignedIn }
+import server/verbs { Verbs }
+import /src/bay { Name, Words }
+import /src/boundaries
+import /src/quality { Count }
+import /src/roles { Stamp }
+import /src/sample { Sample, Voiding, was_ever_sampled }
+import /src/state { State, database, stamp }
+import ./paging { Wanted }
+
+pub fn add_routes(edit router: http.Router<Text>) {
+  router.write("POST /bays/:bay/samples", enter_batch)
+  router.write("POST /bays/:bay/samples/:id/void", void)
+  router.read("GET /bays/:bay/stations/:name/samples", list)
+}
+
+data SampleView is Json {
+  id: Text,
+  station: Text,
+  taken_at: Moment,
+  count: Count,
+  entered: Stamp,
+  voided: Voiding?,
+}
+
+data SampleList is Json { samples: List<SampleView>, next: Text? = none }
+
+fn view(id: Str, sample: Sample) -> SampleView {
+  Sample { station, taken_at, count, entered, voided } = sample
+  SampleView { id, station, taken_at, count, entered, voided }
+}
+
+data NewSample { station: Name, taken_at: Moment, count: Count }
+type NewSamples = List<NewSample> where 1 <= it.size <= 1_000
+data Batch is Json { samples: NewSamples }
+
+// A batch is saved whole or not at all, and the stations are judged once it's all in.
+fn enter_batch(caller: SignedIn<Text>, request: Request, bay: Str, batch: Batch) -> Response {
+  database.write(request, caller, (state, tx) => {
+    tx.allow_when_full()  // A closure may depend on it.
+    entered = stamp(tx)
+    ids = batch.samples.map(_ => tx.new_id())
+    samples = boundaries.change(edit state, tx, bay, :record_samples, current => {
+      List.filled_by(ids.size, at => enter(edit current, bay, ids[at], batch.samples[at], entered))
+    })
+
+    http.json_of(201, SampleList { samples })
+  })
+}
+
+fn enter(edit state: State, bay: Str, id: Str, new: NewSample, entered: Stamp) -> SampleView {
+  is_known = state.bays.read(bay, layout => layout.has_station(new.station)) == true
+  error.check(is_known, "the bay has no such station", code: "unknown_station")
+  is_past = new.taken_at.ms() <= entered.at.ms()  // A change's time has no finer part.
+  error.check(is_past, "a sample can't be from the future", code: "in_future")
+  sample = Sample { station: new.station, taken_at: new.taken_at, count: new.count, entered }
+  if state.samples.has_conflict((bay, id), sample) {
+    fail error.conflict("the station already has a sample from that time", code: "duplicate_sample")
+  }
+
+  state.samples.insert((bay, id), sample)
+  view(id, sample)
+}
+
+data Reason is Json { reason: Words }
+
+fn void(caller: SignedIn<Text>, request: Request, bay: Str, id: Str, given: Reason) -> Response {
+  database.write(request, caller, (state, tx) => {
+    tx.allow_when_full()  // A closure may depend on it.
+    voiding = Voiding { reason: given.reason, by: stamp(tx) }
+    boundaries.change(edit state, tx, bay, :record_samples, current => {
+      var sample = error.found(current.samples.get((bay, id)))
+      if sample.voided is not none {
+        fail error.conflict("it's already void", code: "already_void")
+      }
+
+      sample.voided = voiding
+      current.samples.put((bay, id), sample)
+      http.json_of(200, view(id, sample))
+    })
+  })
+}
+
+fn list(
+  caller: SignedIn<Text>,
+  request: Request,
+  bay: Str,
+  name: Str,
+  wanted: Wanted,
+) -> SampleList {
+  database.read(request, state => {
+    state.permit(caller.id, :see_records)
+    if not state.bay(bay).has_station(name) and not was_ever_sampled(state.samples, bay, name) {
+      fail error.not_found()
+    }
+
+    newest_first = state.samples.all_by(it => it.taken).under((bay, name)).reversed()
+    page = newest_first.page(wanted.from, wanted.limit, ((_, id), sample) => view(id, sample))
+    SampleList { samples: page.items, next: page.next }
+  })
+}
