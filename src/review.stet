@@ -1,0 +1,140 @@
+// A change to the harvest boundaries, and the two signatures that it collects.
+import server/store
+import ./bay { Bay, Words }
+import ./chart { Chart }
+import ./quality { Limits }
+import ./roles { Role, Stamp }
+
+pub type Kind = closure | reopening
+
+pub data Affected { grower: Text, lease: Text, cells: Size }
+
+// What the reviewers are shown. `region` is the cells that change, and `chart` is the resulting
+// map.
+pub data Change {
+  kind: Kind,
+  region: List<Bool>,
+  chart: Chart,
+  affected: List<Affected>,
+  limits: Limits,
+}
+
+// Returns none if no open water was closed.
+pub fn closure(bay: Bay, before: Chart, after: Chart) -> Change? {
+  region = List.filled_by(after.statuses.size, cell => {
+    before.statuses[cell] is :open and after.statuses[cell] is not :open
+  })
+
+  describe(:closure, bay, region, after)
+}
+
+// Returns none if no water is ready to reopen.
+pub fn reopening(bay: Bay, chart: Chart) -> Change? {
+  region = chart.region(:closed_in_review)
+  describe(:reopening, bay, region, chart.reopened(region))
+}
+
+fn describe(kind: Kind, bay: Bay, region: [Bool], chart: Chart) -> Change? {
+  if not region.has(true) { return none }
+  affected = bay.leases
+    .map(lease => Affected {
+      grower: lease.grower,
+      lease: lease.name,
+      cells: lease.cells_in(bay.grid, region),
+    })
+    .filter(lease => lease.cells > 0)
+
+  Change { kind, region, chart, affected, limits: bay.limits }
+}
+
+// Whether a signature on one stands for the other. Routine samples change only the stations'
+// figures, and mustn't keep restarting a review.
+pub fn Change.is_same_decision(self, other: Change) -> Bool {
+  @region == other.region
+    and @chart.statuses == other.chart.statuses
+    and @affected == other.affected
+    and @limits == other.limits
+}
+
+pub data Objection { reason: Words, by: Stamp }
+
+pub type Stage = awaiting_field | awaiting_agency | approved | superseded | sent_back
+
+pub type Review {
+  pub readonly change: Change,
+  pub readonly made_at: Moment,
+  pub readonly field: Stamp? = none,
+  pub readonly agency: Stamp? = none,
+  pub readonly is_superseded: Bool = false,
+  pub readonly objection: Objection? = none,
+}
+  // The agency's signature always follows somebody else's.
+  claim if @agency is some(second) {
+    @field is some(first) and first.member_id != second.member_id
+  }
+
+pub Review is store.Row
+
+pub fn Review.new(take change: Change, made_at: Moment) -> Review { Review { change, made_at } }
+
+pub fn Review.stage(self) -> Stage {
+  if @is_superseded { return :superseded }
+  if @objection is not none { return :sent_back }
+  if @field is none {
+    :awaiting_field
+  } else if @agency is none {
+    :awaiting_agency
+  } else {
+    :approved
+  }
+}
+
+pub fn Review.is_pending(self) -> Bool { @stage() is :awaiting_field | :awaiting_agency }
+
+pub type Refusal =
+  | not_pending
+  | not_a_reviewer
+  | already_signed
+  | needs_field_signature
+  | same_person
+  | not_a_reopening
+
+// `role` is the signer's, and `first_role` is the role that the field signer holds now. A signature
+// lapses if its officer leaves the post, and another officer may then give theirs.
+pub fn Review.sign(edit self, take signature: Stamp, role: Role, first_role: Role?) {
+  claim @change == old @change
+  claim if fails { self == old self }
+  claim if succeeds { (old self).is_pending() }
+  claim if @field != old @field { role is :field_officer and @field == old signature }
+  claim if @agency != old @agency {
+    role is :agency_head and first_role == :field_officer and @agency == old signature
+  }
+
+  if not @is_pending() { fail Refusal.not_pending }
+  standing = if first_role == :field_officer { @field } else { none }
+  match role {
+    :laboratory => fail Refusal.not_a_reviewer
+    :field_officer => {
+      if standing is not none { fail Refusal.already_signed }
+      @field = signature
+    }
+    :agency_head => {
+      first = standing else fail Refusal.needs_field_signature
+      if first.member_id == signature.member_id { fail Refusal.same_person }
+      @agency = signature
+    }
+  }
+}
+
+// Nobody can overrule a closure.
+pub fn Review.send_back(edit self, take objection: Objection) {
+  if @change.kind is :closure { fail Refusal.not_a_reopening }
+  if not @is_pending() { fail Refusal.not_pending }
+  @objection = objection
+}
+
+pub fn Review.supersede(edit self) {
+  require @is_pending()
+
+  @is_superseded = true
+}
