@@ -1,9 +1,11 @@
 // Keeps each bay's chart in step with its evidence. Every change to a bay goes through `change`.
+import error
 import server/saved_state { Tx }
-import ./bay { Bay, name_taken }
+import ./bay { Bay, Words, name_taken }
 import ./chart { Chart, History }
+import ./review { Change, Objection, Refusal, Review }
 import ./roles { Action }
-import ./state { State }
+import ./state { State, stamp }
 
 pub fn add_bay(edit state: State, tx: Tx, name: Str, take bay: Bay) {
   state.permit(tx.user_id, :set_up_bay)
@@ -15,25 +17,89 @@ pub fn add_bay(edit state: State, tx: Tx, name: Str, take bay: Bay) {
 // Makes an edit if the caller's role allows `action`, and redraws the chart in the same change.
 pub fn change<R, E>(
   edit state: State,
-  tx: Tx,
+  edit tx: Tx,
   bay: Str,
   action: Action,
   make_edit: fn(edit State) -> R fails E,
 ) -> R {
   state.permit(tx.user_id, action)
-  chart = state.saved_chart(bay)
+  if not state.bays.has(bay) { fail error.not_found() }
   outcome = make_edit(edit state)
-  state.charts.put(bay, state.redraw(bay, chart, tx.now))
+  publish(edit state, edit tx, bay, state.redraw(bay, state.saved_chart(bay), tx.now))
   outcome
 }
 
 // A `change` that needs nothing but the Bay.
 pub fn change_layout<E>(
   edit state: State,
-  tx: Tx,
+  edit tx: Tx,
   bay: Str,
   action: Action,
   make_edit: fn(edit Bay) fails E,
 ) {
-  change(edit state, tx, bay, action, current => current.edit_bay(bay, make_edit))
+  change(edit state, edit tx, bay, action, current => current.edit_bay(bay, make_edit))
+}
+
+// Puts a chart into force, with a review of whatever it closes and a proposal for what could
+// reopen.
+fn publish(edit state: State, edit tx: Tx, bay: Str, take chart: Chart) {
+  layout = state.bay(bay)
+  if review.closure(layout, state.saved_chart(bay), chart) is some(closed) {
+    state.reviews.insert((bay, tx.new_id()), Review(closed, tx.now))
+  }
+
+  propose(edit state, edit tx, bay, review.reopening(layout, chart))
+  state.charts.put(bay, chart)
+}
+
+// Makes `wanted` the bay's one pending reopening. One that differs is superseded, signatures and
+// all.
+fn propose(edit state: State, edit tx: Tx, bay: Str, wanted: Change?) {
+  if state.reviews.find(it => it.proposal, bay) is some((key, pending)) {
+    if wanted is some(next) and next.is_same_decision(pending.change) { return }
+    _ = state.reviews.update(key, outdated => outdated.supersede())
+  }
+
+  if wanted is some(next) {
+    state.reviews.insert((bay, tx.new_id()), Review(next, tx.now))
+  }
+}
+
+// Adds the caller's signature. The second one on a reopening opens its cells.
+pub fn sign(edit state: State, edit tx: Tx, bay: Str, id: Str) -> Review {
+  signature = stamp(tx)
+  change(edit state, edit tx, bay, :sign, current => {
+    var signed = error.found(current.reviews.get((bay, id)))
+    role = current.staff.get(signature.member_id) else panic("only staff are permitted")
+    first_role = if signed.field is some(first) { current.staff.get(first.member_id) } else { none }
+    signed.sign(signature, role, first_role) catch refusal { fail explain(refusal) }
+    current.reviews.put((bay, id), signed)
+    if signed.stage() is :approved and signed.change.kind is :reopening {
+      current.charts.put(bay, current.saved_chart(bay).reopened(signed.change.region))
+    }
+
+    signed
+  })
+}
+
+// Ends a reopening. If its water is still clean, a new one starts with no signatures.
+pub fn send_back(edit state: State, edit tx: Tx, bay: Str, id: Str, reason: Words) -> Review {
+  objection = Objection { reason, by: stamp(tx) }
+  change(edit state, edit tx, bay, :sign, current => {
+    var ended = error.found(current.reviews.get((bay, id)))
+    ended.send_back(objection) catch refusal { fail explain(refusal) }
+    current.reviews.put((bay, id), ended)
+    ended
+  })
+}
+
+fn explain(refusal: Refusal) -> error.Error {
+  match refusal {
+    :not_pending => error.conflict("the review has ended", code: "not_pending")
+    :not_a_reviewer => error.forbidden("your role doesn't sign", code: "wrong_role")
+    :already_signed => error.conflict("a field officer has signed", code: "already_signed")
+    :needs_field_signature => error.conflict("a field officer signs first", code: "field_first")
+    :same_person => error.conflict("one person can't give both signatures", code: "same_person")
+    :not_a_reopening => error.conflict("a closure can't be sent back", code: "not_a_reopening")
+  }
 }

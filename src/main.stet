@@ -13,6 +13,7 @@ import ./roles
 import ./routes/accounts
 import ./routes/bays
 import ./routes/maps
+import ./routes/reviews
 import ./routes/samples
 import ./routes/staff
 import ./state { database }
@@ -22,6 +23,7 @@ fn add_routes(edit router: http.Router<Text>) {
   staff.add_routes(edit router)
   bays.add_routes(edit router)
   samples.add_routes(edit router)
+  reviews.add_routes(edit router)
   maps.add_routes(edit router)
   router.health("/healthz", () => true)
 }

@@ -196,3 +196,101 @@ test "a failing station can't be removed, and a history can't be moved" with sce
       == 409
   })
 }
+
+fn Crew.proposal(self) -> Text { @field.get("/bays/cove/proposal").text_at("id") }
+fn Crew.review(self, id: Str) -> Reply { @field.get("/bays/cove/reviews/{id}") }
+
+fn sign(signer: TestClient, id: Str) -> Reply { signer.post("/bays/cove/reviews/{id}/sign", "") }
+
+// Samples the cove, and returns its reopening once the field officer has signed.
+fn Crew.half_sign(self) -> Text {
+  @sample_well()
+  id = @proposal()
+  expect sign(@field, id).text_at("stage") == "awaiting_agency"
+  id
+}
+
+fn open_cove() -> Crew {
+  crew = set_up_cove()
+  expect sign(crew.head, crew.half_sign()).text_at("stage") == "approved"
+  expect shown() == "....."
+  crew
+}
+
+test "a closure applies before it's reviewed, and its review can't undo it" with scenarios {
+  with_server(() => {
+    crew = open_cove()
+    _ = crew.sample("creek", [900])
+    expect shown() == "XXX.."
+    id = crew.head.get("/bays/cove/reviews").text_at("reviews.0.id")
+    closure = crew.review(id)
+    expect closure.text_at("kind") == "closure"
+    expect closure.json_at("changed") == `["***--","-**--"]`
+    expect closure.json_at("affected") == `[{"grower":"Wes","lease":"west","cells":3}]`
+    expect crew.head.post("/bays/cove/reviews/{id}/send-back", `{"reason":"no"}`).status() == 409
+
+    // Even once the water is clean again, signing the closure doesn't reopen it.
+    _ = crew.sample("creek", List.filled(6, 2))
+    expect sign(crew.field, id).status() == 200 and sign(crew.head, id).status() == 200
+    expect shown() == "RRR.."
+  })
+}
+
+test "clean water reopens on the second signature" with scenarios {
+  with_server(() => {
+    crew = set_up_cove()
+    expect crew.field.get("/bays/cove/proposal").status() == 404
+    crew.sample_well()
+    id = crew.proposal()
+    expect crew.review(id).json_at("rows") == `[".....","#...#"]`
+    expect sign(crew.head, id).text_at("error") == "field_first"
+    expect sign(crew.field, id).status() == 200
+    crew.sample_well()  // More good samples don't restart the review.
+    expect shown() == "RRRRR"
+    expect sign(crew.head, id).text_at("agency.name") == "hal"
+    expect anonymous().get("/bays/cove/cells/0/0").body == `{"status":"open","may_harvest":true}`
+  })
+}
+
+test "a signature doesn't carry over to a different decision" with scenarios {
+  with_server(() => {
+    crew = set_up_cove()
+    id = crew.half_sign()
+    lease = `{"name":"new","grower":"Ned","from":{"x":3,"y":0},"to":{"x":3,"y":0}}`
+    upset = match each(0..4) {
+      0 => crew.void(crew.sample("creek", [900]))
+      1 => crew.field.post("/bays/cove/leases", lease)
+      2 => crew.head.put("/bays/cove/limits", json.encode(Limits { ..usual, high: 99 }))
+      else => crew.field.post("/bays/cove/reviews/{id}/send-back", `{"reason":"a sewer burst"}`)
+    }
+
+    expect upset.status() < 300
+    expect sign(crew.head, id).text_at("error") == "not_pending"
+    expect sign(crew.head, crew.proposal()).text_at("error") == "field_first"
+    expect shown() == "RRRRR"
+  })
+}
+
+test "a field officer who is promoted can't give both signatures" with scenarios {
+  with_server(() => {
+    crew = set_up_cove()
+    id = crew.half_sign()
+    expect appoint(crew.admin, "fay", "agency_head").status() == 200
+    expect sign(crew.field, id).status() == 409 and sign(crew.head, id).status() == 409
+    expect sign(hire(crew.admin, "flo", "field_officer"), id).status() == 200
+    expect sign(crew.head, id).text_at("field.name") == "flo"
+  })
+}
+
+test "tighter limits or a removed line close water at once" with scenarios {
+  with_server(() => {
+    crew = open_cove()
+    _ = crew.sample("creek", [40])
+    expect shown() == "....."
+    expect crew.head.put("/bays/cove/limits", json.encode(Limits { ..usual, high: 30 })).status()
+      == 200
+    expect shown() == "XXX.."
+    expect crew.field.delete("/bays/cove/lines/bar").status() == 204
+    expect shown() == "XXXXX"
+  })
+}

@@ -5,7 +5,7 @@ pub State is saved_state.Stored {
   keeps_members = true
 
   fn rules(before: State, after: State, edit tx: Tx) {
-    State { staff, bays, charts: _, samples } = after
+    State { staff, bays, charts: _, samples, reviews: _ } = after
 
     by_admin = staff.all_changes(before.staff, (_, _, _) => tx.role >= roles.admin_level)
     tx.guard_rule("only the administrator appoints staff", by_admin)

@@ -6,14 +6,28 @@ import server/saved_state { Tx }
 import server/store
 import ./bay { Bay }
 import ./chart { Chart }
+import ./review { Review }
 import ./roles { Action, Role, Stamp }
 import ./sample { Sample, Samples, recent_history }
+
+// `proposal` finds a bay's pending reopening, of which there's at most one.
+pub data ReviewIndexes { proposal: store.Index<Text> }
+
+pub ReviewIndexes is store.Indexes<(Text, Text), Review> {
+  fn add_keys(edit self, key: (Text, Text), review: Review) {
+    if review.change.kind is :reopening and review.is_pending() { @proposal.add_unique(key.0) }
+  }
+}
+
+// By bay and id.
+pub type Reviews = store.Table<(Text, Text), Review, store.InMemory, ReviewIndexes>
 
 pub type State {
   pub staff: store.Table<Text, Role> = store.Table(),    // by member id
   pub bays: store.Table<Text, Bay> = store.Table(),      // by name
   pub charts: store.Table<Text, Chart> = store.Table(),  // by bay
   pub samples: Samples = store.Table(),
+  pub reviews: Reviews = store.Table(),
 }
 
 pub State is store.Tables

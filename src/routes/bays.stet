@@ -37,14 +37,14 @@ fn add_bay(caller: SignedIn<Text>, request: Request, new: NewBay) -> Response {
 
 fn set_limits(caller: SignedIn<Text>, request: Request, bay: Str, limits: Limits) -> Response {
   database.write(request, caller, (state, tx) => {
-    boundaries.change_layout(edit state, tx, bay, :set_up_bay, it => it.limits = limits)
+    boundaries.change_layout(edit state, edit tx, bay, :set_up_bay, it => it.limits = limits)
     http.json_of(200, limits)
   })
 }
 
 fn add_station(caller: SignedIn<Text>, request: Request, bay: Str, station: Station) -> Response {
   database.write(request, caller, (state, tx) => {
-    boundaries.change(edit state, tx, bay, :lay_out_bay, current => {
+    boundaries.change(edit state, edit tx, bay, :lay_out_bay, current => {
       // A new station mustn't inherit the history of one that was removed.
       if was_ever_sampled(current.samples, bay, station.name) { fail name_taken() }
       current.edit_bay(bay, it => it.add_station(station))
@@ -56,7 +56,7 @@ fn add_station(caller: SignedIn<Text>, request: Request, bay: Str, station: Stat
 
 fn remove_station(caller: SignedIn<Text>, request: Request, bay: Str, name: Str) -> Response {
   database.write(request, caller, (state, tx) => {
-    boundaries.change(edit state, tx, bay, :lay_out_bay, current => {
+    boundaries.change(edit state, edit tx, bay, :lay_out_bay, current => {
       // Otherwise its water could reopen without ever being found clean.
       if current.saved_chart(bay).is_failing(name) {
         fail error.conflict("a failing station can't be removed", code: "station_failing")
@@ -74,7 +74,7 @@ data NewLine is Json { name: Name, points: Corners }
 
 fn add_line(caller: SignedIn<Text>, request: Request, bay: Str, line: NewLine) -> Response {
   database.write(request, caller, (state, tx) => {
-    boundaries.change_layout(edit state, tx, bay, :lay_out_bay, layout => {
+    boundaries.change_layout(edit state, edit tx, bay, :lay_out_bay, layout => {
       layout.add_line(line.name, line.points)
     })
 
@@ -84,21 +84,21 @@ fn add_line(caller: SignedIn<Text>, request: Request, bay: Str, line: NewLine) -
 
 fn remove_line(caller: SignedIn<Text>, request: Request, bay: Str, name: Str) -> Response {
   database.write(request, caller, (state, tx) => {
-    boundaries.change_layout(edit state, tx, bay, :lay_out_bay, it => it.remove_line(name))
+    boundaries.change_layout(edit state, edit tx, bay, :lay_out_bay, it => it.remove_line(name))
     http.empty(204)
   })
 }
 
 fn add_lease(caller: SignedIn<Text>, request: Request, bay: Str, lease: Lease) -> Response {
   database.write(request, caller, (state, tx) => {
-    boundaries.change_layout(edit state, tx, bay, :lay_out_bay, it => it.add_lease(lease))
+    boundaries.change_layout(edit state, edit tx, bay, :lay_out_bay, it => it.add_lease(lease))
     http.json_of(201, lease)
   })
 }
 
 fn remove_lease(caller: SignedIn<Text>, request: Request, bay: Str, name: Str) -> Response {
   database.write(request, caller, (state, tx) => {
-    boundaries.change_layout(edit state, tx, bay, :lay_out_bay, it => it.remove_lease(name))
+    boundaries.change_layout(edit state, edit tx, bay, :lay_out_bay, it => it.remove_lease(name))
     http.empty(204)
   })
 }

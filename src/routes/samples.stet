@@ -43,7 +43,7 @@ fn enter_batch(caller: SignedIn<Text>, request: Request, bay: Str, batch: Batch)
     tx.allow_when_full()  // A closure may depend on it.
     entered = stamp(tx)
     ids = batch.samples.map(_ => tx.new_id())
-    samples = boundaries.change(edit state, tx, bay, :record_samples, current => {
+    samples = boundaries.change(edit state, edit tx, bay, :record_samples, current => {
       List.filled_by(ids.size, at => enter(edit current, bay, ids[at], batch.samples[at], entered))
     })
 
@@ -71,7 +71,7 @@ fn void(caller: SignedIn<Text>, request: Request, bay: Str, id: Str, given: Reas
   database.write(request, caller, (state, tx) => {
     tx.allow_when_full()  // A closure may depend on it.
     voiding = Voiding { reason: given.reason, by: stamp(tx) }
-    boundaries.change(edit state, tx, bay, :record_samples, current => {
+    boundaries.change(edit state, edit tx, bay, :record_samples, current => {
       var sample = error.found(current.samples.get((bay, id)))
       if sample.voided is not none {
         fail error.conflict("it's already void", code: "already_void")
