@@ -23,7 +23,12 @@ pub fn change<R, E>(
   make_edit: fn(edit State) -> R fails E,
 ) -> R {
   state.permit(tx.user_id, action)
-  if not state.bays.has(bay) { fail error.not_found() }
+
+  // The job may be late, and nobody may sign on samples that have grown too old meanwhile.
+  while state.saved_chart(bay).stale_at is some(time) and time <= tx.now {
+    age(edit state, edit tx, bay)
+  }
+
   outcome = make_edit(edit state)
   publish(edit state, edit tx, bay, state.redraw(bay, state.saved_chart(bay), tx.now))
   outcome
@@ -38,6 +43,15 @@ pub fn change_layout<E>(
   make_edit: fn(edit Bay) fails E,
 ) {
   change(edit state, edit tx, bay, action, current => current.edit_bay(bay, make_edit))
+}
+
+// Redraws the chart for the moment at which it went stale. Taking each such moment in turn means
+// that a failure which came and went while the server was down still leaves its water closed.
+pub fn age(edit state: State, edit tx: Tx, bay: Str) {
+  tx.allow_when_full()
+  chart = state.saved_chart(bay)
+  time = chart.stale_at else panic("only a stale chart is aged")
+  publish(edit state, edit tx, bay, state.redraw(bay, chart, time))
 }
 
 // Puts a chart into force, with a review of whatever it closes and a proposal for what could

@@ -7,8 +7,10 @@ import system
 import server/auth
 import server/config
 import server/http
+import server/jobs
 import server/members
 import server/saved_state
+import ./boundaries
 import ./roles
 import ./routes/accounts
 import ./routes/bays
@@ -25,6 +27,10 @@ fn add_routes(edit router: http.Router<Text>) {
   samples.add_routes(edit router)
   reviews.add_routes(edit router)
   maps.add_routes(edit router)
+  router.background(() => {
+    jobs.when_due(database, state => state.charts.times(it => it.stale), boundaries.age)
+  })
+
   router.health("/healthz", () => true)
 }
 

@@ -1,6 +1,8 @@
 // These tests run the real server on a simulated network, disk and clock.
 import json
-import server/scenarios { Reply, TestClient, anonymous, as_user, wait }
+import server/scenarios {
+  Reply, TestClient, anonymous, as_user, day, kill, set_disk_fault, start, wait,
+}
 import ./fixtures { usual }
 import ./quality { Limits }
 
@@ -292,5 +294,73 @@ test "tighter limits or a removed line close water at once" with scenarios {
     expect shown() == "XXX.."
     expect crew.field.delete("/bays/cove/lines/bar").status() == 204
     expect shown() == "XXXXX"
+  })
+}
+
+fn Crew.keep_samples_for_ten_days(self) {
+  expect @head.put("/bays/cove/limits", json.encode(Limits { ..usual, max_age_days: 10 })).status()
+    == 200
+}
+
+// Closes the creek five days after the mouth's guard was last sampled.
+fn cove_with_aging_guard() -> Crew {
+  crew = open_cove()
+  crew.keep_samples_for_ten_days()
+  wait(day * 5)
+  _ = crew.sample("creek", [900])
+  wait(day * 5)
+  expect shown() == "XXX.."
+  crew
+}
+
+test "a closure spreads by itself when its guard's samples grow too old" with scenarios {
+  with_server(() => {
+    crew = cove_with_aging_guard()
+    wait(day)
+    expect shown() == "XXXXX"
+    latest = crew.head.get("/bays/cove/reviews").text_at("reviews.0.id")
+    expect crew.review(latest).json_at("affected") == `[{"grower":"Eve","lease":"east","cells":1}]`
+  })
+}
+
+test "the map shows that closure even if it can't be saved" with scenarios {
+  with_server(() => {
+    crew = cove_with_aging_guard()
+    saved = crew.head.get("/bays/cove/reviews").body
+    set_disk_fault(:full)
+    wait(15h)
+    expect shown() == "XXXXX"
+    expect anonymous().get("/bays/cove/cells/4/0").json_at("may_harvest") == "false"
+    expect crew.head.get("/bays/cove/reviews").body == saved
+    set_disk_fault(:ok)
+  })
+}
+
+test "a reopening can't be signed once its samples are too old" with scenarios {
+  with_server(() => {
+    crew = set_up_cove()
+    crew.keep_samples_for_ten_days()
+    id = crew.half_sign()
+    wait(day * 11)
+    expect sign(crew.head, id).text_at("error") == "not_pending"
+    expect shown() == "?????"
+  })
+}
+
+test "a failure that came and went while the server was down still needs signatures"
+    with scenarios {
+  with_server(() => {
+    crew = open_cove()
+    crew.keep_samples_for_ten_days()
+    _ = crew.sample("creek", List.filled(10, 2))
+    wait(day)
+    _ = crew.sample("creek", [50])  // It's outweighed until the earlier ones grow old.
+    wait(day)
+    crew.sample_well()
+    expect shown() == "....."
+    kill()
+    wait(day * 10)
+    start([])
+    expect shown() == "RRR.."
   })
 }

@@ -10,6 +10,12 @@ import ./review { Review }
 import ./roles { Action, Role, Stamp }
 import ./sample { Sample, Samples, recent_history }
 
+pub data ChartIndexes { stale: store.Due }
+
+pub ChartIndexes is store.Indexes<Text, Chart> {
+  fn add_keys(edit self, _bay: Text, chart: Chart) { @stale.add(chart.stale_at) }
+}
+
 // `proposal` finds a bay's pending reopening, of which there's at most one.
 pub data ReviewIndexes { proposal: store.Index<Text> }
 
@@ -23,9 +29,9 @@ pub ReviewIndexes is store.Indexes<(Text, Text), Review> {
 pub type Reviews = store.Table<(Text, Text), Review, store.InMemory, ReviewIndexes>
 
 pub type State {
-  pub staff: store.Table<Text, Role> = store.Table(),    // by member id
-  pub bays: store.Table<Text, Bay> = store.Table(),      // by name
-  pub charts: store.Table<Text, Chart> = store.Table(),  // by bay
+  pub staff: store.Table<Text, Role> = store.Table(),  // by member id
+  pub bays: store.Table<Text, Bay> = store.Table(),  // by name
+  pub charts: store.Table<Text, Chart, store.InMemory, ChartIndexes> = store.Table(),  // by bay
   pub samples: Samples = store.Table(),
   pub reviews: Reviews = store.Table(),
 }
@@ -57,6 +63,15 @@ pub fn State.redraw(self, bay: Str, chart: Chart, now: Moment) -> Chart {
   histories =
     layout.stations.map(station => recent_history(@samples, bay, station.name, layout.limits, now))
   chart.redrawn(layout, histories)
+}
+
+// The chart that's in force. It doesn't wait for the job that saves it when samples grow too old.
+pub fn State.chart_at(self, bay: Str, now: Moment) -> Chart {
+  claim if succeeds and result.stale_at is some(time) { now < time }
+
+  var chart = @saved_chart(bay)
+  while chart.stale_at is some(time) and time <= now { chart = @redraw(bay, chart, time) }
+  chart
 }
 
 // The mark of the signed-in member who is making this change.

@@ -25,16 +25,18 @@ fn list_bays(_: Anyone, request: Request) -> BayList {
 data MapView is Json { rows: List<Text> }
 
 fn show_map(_: Anyone, request: Request, bay: Str) -> MapView {
-  database.read(request, state => MapView { rows: state.saved_chart(bay).rows() })
+  now = Clock.now()
+  database.read(request, state => MapView { rows: state.chart_at(bay, now).rows() })
 }
 
 data CellView is Json { status: Status, may_harvest: Bool }
 
 fn show_cell(_: Anyone, request: Request, bay: Str, x: Coordinate, y: Coordinate) -> CellView {
+  now = Clock.now()
   database.read(request, state => {
     (grid, point) = (state.bay(bay).grid, Point { x, y })
     if not grid.has(point) { fail error.not_found() }
-    status = state.saved_chart(bay).statuses[grid.cell_at(point)]
+    status = state.chart_at(bay, now).statuses[grid.cell_at(point)]
     CellView { status, may_harvest: status is :open }
   })
 }
@@ -50,9 +52,10 @@ data BayView is Json {
 }
 
 fn show_bay(caller: SignedIn<Text>, request: Request, bay: Str) -> BayView {
+  now = Clock.now()
   database.read(request, state => {
     state.permit(caller.id, :see_records)
-    (layout, chart) = (state.bay(bay), state.saved_chart(bay))
+    (layout, chart) = (state.bay(bay), state.chart_at(bay, now))
     lines = layout.lines.map(line => {
       guards = layout.stations.filter(station => line.cells.has(layout.grid.cell_at(station.at)))
       LineView {
