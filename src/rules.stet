@@ -5,7 +5,7 @@ pub State is saved_state.Stored {
   keeps_members = true
 
   fn rules(before: State, after: State, edit tx: Tx) {
-    State { staff, bays, charts: _, samples, reviews: _ } = after
+    State { staff, bays, charts, samples, reviews } = after
 
     by_admin = staff.all_changes(before.staff, (_, _, _) => tx.role >= roles.admin_level)
     tx.guard_rule("only the administrator appoints staff", by_admin)
@@ -21,10 +21,73 @@ pub State is saved_state.Stored {
     counts_kept =
       samples.all_changes(before.samples, (_, was, now) => is_entry_or_voiding(was, now))
     tx.guard_rule("no count is altered or removed", counts_kept)
+
+    truly_signed = reviews.all_changes(before.reviews, (_, was, now) => {
+      is_kept_or_own(was?.field, now?.field, tx.user_id, role == :field_officer)
+        and is_kept_or_own(was?.agency, now?.agency, tx.user_id, role == :agency_head)
+    })
+
+    tx.guard_rule("people sign for themselves, in their own role", truly_signed)
+
+    reviews_kept = reviews.all_changes(
+      before.reviews,
+      (_, was, now) => was is none or was?.change == now?.change,
+    )
+    tx.guard_rule("what a review is about never changes", reviews_kept)
+
+    only_approved = charts.all_changes(before.charts, (bay, was, now) => {
+      now is some(chart) and opens_only(was, chart, newly_approved(before, after, bay))
+    })
+
+    tx.guard_rule("a cell opens only on its second signature", only_approved)
+    tx.guard_rule("the map follows the evidence", follows_evidence(before, after, tx.now))
   }
 }
 
 fn is_entry_or_voiding(was: Sample?, now: Sample?) -> Bool {
   earlier = was else return true
   earlier.voided is none and now is some(later) and Sample { ..later, voided: none } == earlier
+}
+
+fn is_kept_or_own(was: Stamp?, now: Stamp?, member_id: Str, holds_role: Bool) -> Bool {
+  now == was or (holds_role and now is some(signature) and signature.member_id == member_id)
+}
+
+// The cells of the reopening that this change has approved, if there's one.
+fn newly_approved(before: State, after: State, bay: Str) -> List<Bool>? {
+  (key, _) = try before.reviews.find(it => it.proposal, bay)
+  review = try after.reviews.get(key)
+  if review.stage() is :approved { review.change.region } else { none }
+}
+
+fn opens_only(was: Chart?, now: Chart, approved: List<Bool>?) -> Bool {
+  every cell, status in now.statuses {
+    status is not :open
+      or (was is some(earlier) and earlier.statuses.get(cell) == :open)
+      or (approved is some(region) and region.get(cell) == true)
+  }
+}
+
+// Whether a redraw would change nothing, in each bay that this change has touched.
+fn follows_evidence(before: State, after: State, now: Moment) -> Bool {
+  var touched = Set<Text>()
+  _ = after.bays.all_changes(before.bays, (bay, _, _) => {
+    touched.add(bay)
+    true
+  })
+
+  _ = after.samples.all_changes(before.samples, ((bay, _), _, _) => {
+    touched.add(bay)
+    true
+  })
+
+  _ = after.charts.all_changes(before.charts, (bay, _, chart) => {
+    is_catching_up = chart?.stale_at is some(time) and time <= now
+    if not is_catching_up { touched.add(bay) }
+    true
+  })
+
+  touched.all(
+    bay => after.charts.get(bay) is some(chart) and after.redraw(bay, chart, now) == chart
+  )
 }

@@ -1,0 +1,110 @@
+// These break each rule on purpose. The routes never do, so nothing else would notice a weakened
+// one.
+import ./bay { Station }
+import ./fixtures { at, bay_of }
+import ./quality { Count }
+import ./sample { Voiding }
+
+const now = Moment.epoch()
+
+fn by(name: Str) -> Stamp { Stamp { member_id: name, name, at: now } }
+
+fn State.put_count(edit self, number: Int, count: Count, voided: Voiding? = none) {
+  sample = Sample { station: "s", taken_at: now - 1s * number, count, entered: by("lab"), voided }
+  @samples.put(("cove", "{number}"), sample)
+}
+
+fn State.save_redraw(edit self) {
+  @charts.put("cove", @redraw("cove", @saved_chart("cove"), now))
+}
+
+fn State.open_cell(edit self) { @charts.put("cove", @saved_chart("cove").reopened([true])) }
+
+fn State.approve(edit self, name: Str) {
+  expect @reviews.update(("cove", "r"), it => it.sign(by(name), :agency_head, :field_officer))
+}
+
+// One clean cell, whose reopening has a field officer's signature.
+fn half_signed() -> State {
+  var state = State {}, layout = bay_of(["."])
+  state.staff.put("lab", :laboratory)
+  state.staff.put("fay", :field_officer)
+  state.staff.put("hal", :agency_head)
+  layout.add_station(Station { name: "s", at: at(0, 0) })
+  state.bays.put("cove", layout)
+  state.charts.put("cove", Chart(layout.grid))
+  for number in 0..4 { state.put_count(number, 2) }
+  state.save_redraw()
+  change = review.reopening(layout, state.saved_chart("cove")) else panic("it's clean")
+  var proposal = Review(change, now)
+  proposal.sign(by("fay"), :field_officer, none)
+  state.reviews.put(("cove", "r"), proposal)
+  state
+}
+
+// The name of the rule that this edit breaks, or "".
+fn broken<E>(user_id: Str, make_edit: fn(edit State) fails E) -> Text {
+  before = half_signed()
+  var after = copy before, tx = saved_state.fake_tx(user_id, now)
+  make_edit(edit after)
+  saved_state.run_rules(before, after, edit tx)
+  if tx.broken_rule is some(rule) { "{rule.text()}" } else { "" }
+}
+
+test "only the administrator appoints staff" {
+  expect broken("hal", state => state.staff.remove("fay")).contains("administrator")
+}
+
+test "a bay keeps its shape" {
+  expect broken("hal", state => state.bays.put("cove", bay_of(["#"]))).contains("shape")
+}
+
+test "only the laboratory enters or voids a count" {
+  user = each("lab", "fay", "hal", "")
+  rule = broken(user, state => {
+    if each(true, false) {
+      state.put_count(9, 2)
+    } else {
+      state.put_count(0, 2, Voiding { reason: "warm", by: by(user) })
+    }
+
+    state.save_redraw()
+  })
+
+  expect if user == "lab" { rule == "" } else { rule.contains("laboratory") }
+}
+
+test "no count is altered or removed" {
+  expect broken("lab", state => state.put_count(0, 3)).contains("altered")
+  expect broken("lab", state => state.samples.remove(("cove", "0"))).contains("altered")
+}
+
+test "nobody signs for another, or outside their role" {
+  expect broken("hal", state => state.approve("hilda")).contains("themselves")
+  expect broken("lab", state => state.approve("lab")).contains("own role")
+}
+
+test "a signed review can't be swapped for another" {
+  rule = broken("fay", state => {
+    signed = error.found(state.reviews.get(("cove", "r")))
+    var swapped = Review(review.Change { ..signed.change, region: [false] }, now)
+    swapped.sign(by("fay"), :field_officer, none)
+    state.reviews.put(("cove", "r"), swapped)
+  })
+
+  expect rule.contains("never changes")
+}
+
+test "a cell opens only on its second signature" {
+  expect broken("hal", state => state.open_cell()).contains("second signature")
+  expect broken("hal", state => {
+    state.approve("hal")
+    state.open_cell()
+  }) == ""
+}
+
+test "evidence can't be saved without its map" {
+  expect broken("lab", state => state.put_count(9, 900)).contains("evidence")
+  expect broken("hal", state => state.edit_bay("cove", it => it.limits.typical = 1))
+    .contains("evidence")
+}
