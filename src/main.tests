@@ -1,5 +1,8 @@
 // These tests run the real server on a simulated network, disk and clock.
 import json
+import tasks
+import server/access_test { Customer }
+import server/request_search
 import server/scenarios {
   Reply, TestClient, anonymous, as_user, day, kill, set_disk_fault, start, wait,
 }
@@ -363,4 +366,88 @@ test "a failure that came and went while the server was down still needs signatu
     start([])
     expect shown() == "RRR.."
   })
+}
+
+test "a bad count that races the last signature leaves its water closed" with scenarios {
+  with_server(() => {
+    crew = set_up_cove()
+    (id, bad) = (crew.half_sign(), batch("creek", [900]))
+    statuses = simulate(only: [], () => tasks.map_index(3, turn => {
+      if turn == 0 {
+        crew.lab.post("/bays/cove/samples", bad).status()
+      } else {
+        sign(crew.head, id).status()
+      }
+    }))
+
+    outcome = (statuses.sorted(), shown())
+    expect outcome == ([200, 201, 409], "XXX..") or outcome == ([201, 409, 409], "XXXRR")
+  })
+}
+
+test "whatever fails, a count is saved together with its closure, and only once" with scenarios {
+  with_server(() => {
+    crew = open_cove()
+    (lab, bad) = (crew.lab.with_header("idempotency-key", "k"), batch("creek", [900]))
+    reply = simulate(() => lab.post("/bays/cove/samples", bad))
+    is_saved = crew.lab.get("/bays/cove/stations/creek/samples").int_at("samples.size") == 4
+    expect is_saved or reply.end is not :status(201)
+    expect shown() == if is_saved { "XXX.." } else { "....." }
+
+    expect lab.post("/bays/cove/samples", bad).status() == 201
+    expect shown() == "XXX.."
+    expect crew.lab.get("/bays/cove/stations/creek/samples").int_at("samples.size") == 4
+  })
+}
+
+// Passes through a closure to a half-signed reopening, so that the next two tests reach every
+// route. There's one agency, whose staff share all of its bays.
+fn set_up_staff(name: Str) -> Customer {
+  admin = enter("/login", "root")
+  lab = hire(admin, "{name}lab", "laboratory")
+  field = hire(admin, "{name}field", "field_officer")
+  head = hire(admin, "{name}head", "agency_head")
+  dismissed = hire(admin, "{name}gone", "agency_head")
+  expect admin.delete("/staff/{name}gone").status() == 204
+
+  bay = "/bays/{name}"
+  expect head.post("/bays", new_bay(name, ["...", "..."], usual)).status() == 201
+  expect head.put("{bay}/limits", json.encode(usual)).status() == 200
+  for (kind, body) in [
+    ("stations", `{"name":"creek","at":{"x":0,"y":0}}`),
+    ("lines", `{"name":"bar","points":[{"x":1,"y":0},{"x":1,"y":1}]}`),
+    ("leases", `{"name":"west","grower":"Wes","from":{"x":0,"y":0},"to":{"x":1,"y":1}}`),
+  ] {
+    expect field.post("{bay}/{kind}", body).status() == 201
+  }
+
+  bad = lab.post("{bay}/samples", batch("creek", [900, 2, 2, 2])).text_at("samples.0.id")
+  expect lab.post("{bay}/samples/{bad}/void", `{"reason":"warm"}`).status() == 200
+  id = field.get("{bay}/proposal").text_at("id")
+  expect field.post("{bay}/reviews/{id}/sign", "").status() == 200
+
+  Customer {
+    people: [admin, head, field, lab, dismissed],
+    refused: [
+      (admin, "POST PUT DELETE /bays/*"),
+      (dismissed, "POST PUT DELETE /bays/*"),
+      (dismissed, "GET /bays/* except /bays /bays/:bay/map /bays/:bay/cells/*"),
+      (lab, "POST PUT DELETE /bays/* except /bays/:bay/samples/*"),
+      (field, "POST /bays"),
+      (field, "/bays/:bay/limits"),
+      (field, "/bays/:bay/samples/*"),
+      (head, "POST PUT DELETE /bays/* except /bays /bays/:bay/limits /bays/:bay/reviews/*"),
+      (head, "/staff/*"),
+    ],
+  }
+}
+
+test "each route refuses the roles that it isn't for" with scenarios {
+  set_time_limit(5m)
+  access_test.run(with_server, set_up_staff, [:shared("/*"), :shared_reply("GET /bays")])
+}
+
+test "no sequence of requests breaks a rule" (seed: request_search.Seed) with scenarios {
+  set_time_limit(5m)
+  request_search.run(with_server, seed, set_up_staff)
 }
