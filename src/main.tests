@@ -431,7 +431,7 @@ fn set_up_staff(name: Str) -> Customer {
     refused: [
       (admin, "POST PUT DELETE /bays/*"),
       (dismissed, "POST PUT DELETE /bays/*"),
-      (dismissed, "GET /bays/* except /bays /bays/:bay/map /bays/:bay/cells/*"),
+      (dismissed, "GET /bays/* except /bays /bays/:bay/map /bays/:bay/map.svg /bays/:bay/cells/*"),
       (lab, "POST PUT DELETE /bays/* except /bays/:bay/samples/*"),
       (field, "POST /bays"),
       (field, "/bays/:bay/limits"),
@@ -450,4 +450,19 @@ test "each route refuses the roles that it isn't for" with scenarios {
 test "no sequence of requests breaks a rule" (seed: request_search.Seed) with scenarios {
   set_time_limit(5m)
   request_search.run(with_server, seed, set_up_staff)
+}
+
+test "the map and each review have a picture, and no map is cached" with scenarios {
+  with_server(() => {
+    crew = set_up_cove()
+    id = crew.half_sign()
+    map = anonymous().get("/bays/cove/map.svg")
+    expect map.header("content-type").starts_with("image/svg+xml")
+    expect map.body.contains("<path fill='#f3cd62' d='M0 0h320v64h-320zM64 64h192v64h-192z'/>")
+    proposed = crew.head.get("/bays/cove/reviews/{id}/map.svg")
+    expect proposed.body.contains("<path fill='#a8d8f0' d='M0 0h320v64h-320zM64 64h192v64h-192z'/>")
+    for path in ["map", "map.svg", "cells/0/0"] {
+      expect anonymous().get("/bays/cove/{path}").header("cache-control") == "no-store"
+    }
+  })
 }

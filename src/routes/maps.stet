@@ -1,11 +1,13 @@
 // Reading a bay. Anyone may see where harvesting is allowed, and staff may see why.
 import error
 import json { Json }
-import server/http { Anyone, Request, SignedIn }
+import markup
+import server/http { Anyone, Request, Response, SignedIn }
 import server/verbs { Verbs }
 import /src/bay { Bay, Lease }
 import /src/chart { Report, Status }
 import /src/grid { Coordinate, Point }
+import /src/picture
 import /src/quality { Limits }
 import /src/state { database }
 
@@ -14,6 +16,8 @@ pub fn add_routes(edit router: http.Router<Text>) {
   router.read("GET /bays/:bay", show_bay)
   router.read("GET /bays/:bay/map", show_map)
   router.read("GET /bays/:bay/cells/:x/:y", show_cell)
+  router.read("GET /bays/:bay/map.svg", draw_map)
+  router.read("GET /bays/:bay/reviews/:id/map.svg", draw_review)
 }
 
 data BayList is Json { bays: List<Text> }
@@ -22,23 +26,28 @@ fn list_bays(_: Anyone, request: Request) -> BayList {
   database.read(request, state => BayList { bays: state.bays.all().keys() })
 }
 
+// A stored copy could show water as open after it has closed.
+fn uncached(take response: Response) -> Response { response.header("cache-control", "no-store") }
+
 data MapView is Json { rows: List<Text> }
 
-fn show_map(_: Anyone, request: Request, bay: Str) -> MapView {
+fn show_map(_: Anyone, request: Request, bay: Str) -> Response {
   now = Clock.now()
-  database.read(request, state => MapView { rows: state.chart_at(bay, now).rows() })
+  rows = database.read(request, state => state.chart_at(bay, now).rows())
+  uncached(http.json_of(200, MapView { rows }))
 }
 
 data CellView is Json { status: Status, may_harvest: Bool }
 
-fn show_cell(_: Anyone, request: Request, bay: Str, x: Coordinate, y: Coordinate) -> CellView {
+fn show_cell(_: Anyone, request: Request, bay: Str, x: Coordinate, y: Coordinate) -> Response {
   now = Clock.now()
-  database.read(request, state => {
+  status = database.read(request, state => {
     (grid, point) = (state.bay(bay).grid, Point { x, y })
     if not grid.has(point) { fail error.not_found() }
-    status = state.chart_at(bay, now).statuses[grid.cell_at(point)]
-    CellView { status, may_harvest: status is :open }
+    state.chart_at(bay, now).statuses[grid.cell_at(point)]
   })
+
+  uncached(http.json_of(200, CellView { status, may_harvest: status is :open }))
 }
 
 data LineView { name: Text, is_guarded: Bool, guards: List<Text>, cells: List<Point> }
@@ -75,3 +84,18 @@ fn show_bay(caller: SignedIn<Text>, request: Request, bay: Str) -> BayView {
     }
   })
 }
+
+fn draw_map(_: Anyone, request: Request, bay: Str) -> Response {
+  now = Clock.now()
+  uncached(svg(database.read(request, state => picture.draw(state.chart_at(bay, now)))))
+}
+
+fn draw_review(caller: SignedIn<Text>, request: Request, bay: Str, id: Str) -> Response {
+  svg(database.read(request, state => {
+    state.permit(caller.id, :see_records)
+    change = error.found(state.reviews.get((bay, id))).change
+    picture.draw(change.chart, change.region)
+  }))
+}
+
+fn svg(drawing: Html) -> Response { http.bytes(200, "image/svg+xml", copy drawing.text().bytes) }
