@@ -23,7 +23,8 @@ pub spec fn has_guard(line: Line, sites: [Site]) -> Bool {
 pub fn is_guarded(line: Line, sites: [Site]) -> Bool {
   claim result == has_guard(line, sites)
 
-  guards = sites.filter(site => line.cells.has(site.cell))
+  cells = Set.of(line.cells)
+  guards = sites.filter(site => cells.has(site.cell))
   not guards.is_empty() and guards.all(guard => guard.verdict is :passing)
 }
 
