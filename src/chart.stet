@@ -3,7 +3,7 @@
 import server/store
 import ./bay { Bay, Line, Station }
 import ./grid { Grid, Side }
-import ./quality { Count, Finding, judge }
+import ./quality { Count, Finding, judge, meets }
 import ./survey { Condition, Site, is_guarded, survey }
 
 pub table Status   | symbol: Str | meaning: Str {
@@ -63,7 +63,18 @@ pub fn Chart.redrawn(self, bay: Bay, histories: [History]) -> Chart {
   spec found = survey(bay.grid, bay.lines, sites_of(bay.grid, result.reports))
   claim result.fits(bay.grid)
   claim result.reports.size == bay.stations.size
-  claim every at, report in result.reports { report.station == bay.stations[at] }
+  claim every at, report in result.reports {
+    report.station == bay.stations[at]
+      and report.finding
+        == judge(bay.limits, histories[at].counts, @is_failing(bay.stations[at].name))
+  }
+
+  // Nobody is told that they may harvest at a station whose counts are over the limits.
+  claim every at, station in bay.stations {
+    if result.statuses[bay.grid.cell_at(station.at)] is :open {
+      meets(bay.limits, histories[at].counts)
+    }
+  }
 
   // It opens nothing, and closes all the water that's polluted or unwatched.
   claim every cell, status in result.statuses {
