@@ -81,6 +81,10 @@ pub fn Chart.redrawn(self, bay: Bay, histories: [History]) -> Chart {
     (status is :open) == (@statuses[cell] is :open and found[cell] is :clean | :doubtful)
   }
 
+  claim every cell, status in result.statuses {
+    (status is :closed_polluted) == (found[cell] is :polluted)
+  }
+
   // Only clean water is put up for reopening.
   claim every cell, status in result.statuses {
     (status is :closed_in_review) == (@statuses[cell] is not :open and found[cell] is :clean)
