@@ -25,3 +25,25 @@ SPEC.md leaves these open. Each has the answer that the service gives today.
 5. A closure never spreads across land, or past a guarded line.
 6. Every water cell has exactly one status.
 7. Only the laboratory enters or voids a count, and no count is ever altered or lost.
+
+## Other rules
+- A closure passes between cells that share a side, and never through a corner.
+- A count under 1 is taken as 1 in the geometric mean, so that a 0 can't hide the others.
+- A sample counts until the end of the UTC day that's `max_age_days` after the day it was taken.
+- A sample from the future is refused, and so is a second valid one with the same station and time.
+- A batch of samples is saved whole or not at all, and is judged once it's all in.
+- Voiding is final. To correct a count, void it and enter it again.
+- A failure that comes and goes while the server is down, as samples grow old, still closes its water.
+- A failing station can't be removed. A removed station keeps its samples, and if it has any, its name
+  can't be used again.
+- A line may start and end ashore, but its water has to be one unbroken run. A closure goes around a
+  line that leaves a gap.
+- A bay can't be removed, and its grid can't be changed.
+- A pending reopening is superseded, and its signature lost, if its cells, its resulting map, its
+  affected leases or the limits change. New samples that change none of those leave it alone, and it
+  goes on showing the stations' figures from when it was proposed.
+- A field officer's signature on a pending review lapses while they don't hold that role, and another
+  officer may then sign in their place.
+- A reopening that's sent back is proposed again with no signatures, if its water is still clean. A
+  closure can't be sent back.
+- A member has one role, for all bays. The administrator is trusted to give no person two accounts.
