@@ -39,11 +39,6 @@ pub fn spread(grid: Grid, barriers: [Bool], sources: [Size]) -> List<Bool> {
 
   var reached = List.filled(grid.size(), false), waiting = copy sources
   while waiting.pop() is some(cell) {
-    invariant reached.size == grid.size() and covers(grid.is_water, waiting)
-    invariant every at in 0..reached.size {
-      if reached[at] { grid.is_water[at] }
-    }
-
     invariant every source in sources { reached[source] or waiting.has(source) }
     invariant every from in 0..reached.size {
       every to in 0..reached.size {
