@@ -30,7 +30,8 @@ SPEC.md leaves these open. Each has the answer that the service gives today.
 - A closure passes between cells that share a side, and never through a corner.
 - A count under 1 is taken as 1 in the geometric mean, so that a 0 can't hide the others.
 - A sample counts until the end of the UTC day that's `max_age_days` after the day it was taken.
-- A sample from the future is refused, and so is a second valid one with the same station and time.
+- A sample may be dated up to a day ahead of the server's clock, which may be slow, and counts at once.
+- A second valid sample with the same station and time is refused.
 - A batch of samples is saved whole or not at all, and is judged once it's all in.
 - Voiding is final. To correct a count, void it and enter it again.
 - A failure that comes and goes while the server is down, as samples grow old, still closes its water.

@@ -51,11 +51,14 @@ fn enter_batch(caller: SignedIn<Text>, request: Request, bay: Str, batch: Batch)
   })
 }
 
+// A server whose clock is slow mustn't turn away the count that would close a bed.
+const clock_allowance = 24h
+
 fn enter(edit state: State, bay: Str, id: Str, new: NewSample, entered: Stamp) -> SampleView {
   is_known = state.bays.read(bay, layout => layout.has_station(new.station)) == true
   error.check(is_known, "the bay has no such station", code: "unknown_station")
-  is_past = new.taken_at.ms() <= entered.at.ms()  // A change's time has no finer part.
-  error.check(is_past, "a sample can't be from the future", code: "in_future")
+  is_credible = new.taken_at <= entered.at + clock_allowance
+  error.check(is_credible, "a sample can't be from the future", code: "in_future")
   sample = Sample { station: new.station, taken_at: new.taken_at, count: new.count, entered }
   if state.samples.has_conflict((bay, id), sample) {
     fail error.conflict("the station already has a sample from that time", code: "duplicate_sample")
