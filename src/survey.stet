@@ -28,12 +28,20 @@ pub fn is_guarded(line: Line, sites: [Site]) -> Bool {
   not guards.is_empty() and guards.all(guard => guard.verdict is :passing)
 }
 
+pub spec fn guarded_region(grid: Grid, lines: [Line], sites: [Site]) -> [Bool] {
+  range_list(0, grid.size()).map(cell => any line in lines {
+    (any own in line.cells { own == cell }) and has_guard(line, sites)
+  })
+}
+
 // The cells at which a closure stops.
 pub fn guarded_cells(grid: Grid, lines: [Line], sites: [Site]) -> List<Bool> {
   claim result.size == grid.size()
   claim every cell in 0..result.size {
     result[cell] == any line in lines { line.cells.has(cell) and has_guard(line, sites) }
   }
+
+  claim result == guarded_region(grid, lines, sites)
 
   var guarded = List.filled(grid.size(), false)
   for line in lines {
@@ -48,6 +56,32 @@ fn mark(edit region: List<Bool>, cells: [Size]) {
   claim every cell in 0..region.size { region[cell] == ((old region)[cell] or cells.has(cell)) }
 
   for cell in cells { region[cell] = true }
+}
+
+// Whether the stations with this verdict reach `cell`, so that nothing encloses them without it.
+pub spec fn is_reached(
+  grid: Grid,
+  barriers: [Bool],
+  sites: [Site],
+  verdict: Verdict,
+  cell: Int,
+) -> Bool {
+  every region: List<Bool> {
+    if encloses(grid, barriers, region, sites, verdict) { region.get(cell) == true }
+  }
+}
+
+// What the rules say of one cell. It calls none of the code that surveys a bay.
+pub spec fn true_condition(grid: Grid, lines: [Line], sites: [Site], cell: Int) -> Condition {
+  opaque
+  guarded = guarded_region(grid, lines, sites)
+  if grid.is_water.get(cell) != true { return :land }
+  if is_reached(grid, guarded, sites, :failing, cell) { return :polluted }
+  if not is_reached(grid, List.filled(grid.size(), false), sites, :passing, cell) {
+    return :unwatched
+  }
+
+  if is_reached(grid, guarded, sites, :too_few_samples, cell) { :doubtful } else { :clean }
 }
 
 pub fn survey(grid: Grid, lines: [Line], sites: [Site]) -> List<Condition> {
@@ -98,6 +132,17 @@ pub fn survey(grid: Grid, lines: [Line], sites: [Site]) -> List<Condition> {
     }
   }
 
+  // Every cell has just the condition that the rules give it, so clean water is never called
+  // doubtful or unwatched.
+  claim every cell, found in result { found == true_condition(grid, lines, sites, cell) }
+
+  // Where all the stations pass, nothing is polluted or in doubt, and the water at each is clean.
+  claim if sites.all(site => site.verdict is :passing) {
+    not result.has(:polluted)
+      and not result.has(:doubtful)
+      and every site in sites { result[site.cell] is :clean }
+  }
+
   barriers = guarded_cells(grid, lines, sites)
   polluted = reach(grid, barriers, sites, :failing)
   doubtful = reach(grid, barriers, sites, :too_few_samples)
@@ -144,6 +189,10 @@ fn reach(grid: Grid, barriers: [Bool], sites: [Site], verdict: Verdict) -> List<
         if result[cell] { region[cell] }
       }
     }
+  }
+
+  claim every cell in 0..result.size {
+    result[cell] == is_reached(grid, barriers, sites, verdict, cell)
   }
 
   spread(grid, barriers, sites.filter(site => site.verdict == verdict).map(site => site.cell))
