@@ -34,6 +34,11 @@ pub type Bay {
   pub readonly leases: List<Lease> = [],
 }
   claim every station in @stations { @grid.has_water_at(station.at) }
+  // allow(slow-guard): a bay has at most 200 stations
+  claim every at, station in @stations {
+    every earlier in 0..at { @stations[earlier].name != station.name }
+  }
+  claim every lease in @leases { @grid.has(lease.to) }
 
 pub Bay is store.Row
 
@@ -77,12 +82,42 @@ pub fn Bay.remove_lease(edit self, name: Str) {
   _ = @leases.remove(error.found(@leases.find_where(lease => lease.name == name)))
 }
 
+spec fn is_in(grid: Grid, region: [Bool], x: Int, y: Int) -> Bool {
+  region.get(y * grid.width + x) == true
+}
+
+pub spec fn Lease.touches(self, grid: Grid, region: [Bool]) -> Bool {
+  opaque
+  any y in @from.y..=@to.y {
+    any x in @from.x..=@to.x { is_in(grid, region, x, y) }
+  }
+}
+
+pub spec fn Lease.area_in(self, grid: Grid, region: [Bool]) -> Int {
+  opaque
+  range_list(@from.y, @to.y + 1)
+    .sum(y => range_list(@from.x, @to.x + 1).count(x => is_in(grid, region, x, y)))
+}
+
 // How many of the lease's cells are in `region`, which has a Bool for each cell of the grid.
 pub fn Lease.cells_in(self, grid: Grid, region: [Bool]) -> Size {
+  claim result == @area_in(grid, region)
+  claim (result > 0) == @touches(grid, region)
+
   var total: Size = 0
-  for y in @from.y..=@to.y {
+  for y in @from.y..@to.y + 1 {
+    invariant if total == 0 {
+      every row in @from.y..y {
+        every x in @from.x..=@to.x { not is_in(grid, region, x, row) }
+      }
+    }
+
     (west, east) = (grid.cell_at(Point { x: @from.x, y }), grid.cell_at(Point { x: @to.x, y }))
-    total += region[west..east + 1].count(is_in => is_in)
+    prove every x in @from.x..=@to.x {
+      is_in(grid, region, x, y) == (region.get(west + x - @from.x) == true)
+    }
+
+    total += region[west..east + 1].count(is_marked => is_marked)
   }
 
   total

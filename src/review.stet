@@ -1,7 +1,8 @@
 // A change to the harvest boundaries, and the two signatures that it collects.
 import server/store
-import ./bay { Bay, Words }
+import ./bay { Bay, Lease, Words }
 import ./chart { Chart }
+import ./grid { Grid }
 import ./quality { Limits }
 import ./roles { Role, Stamp }
 
@@ -19,8 +20,44 @@ pub data Change {
   limits: Limits,
 }
 
+// Whether it names each lease that has a cell in its region, and no other, with its grower and the
+// number of those cells.
+pub spec fn Change.names_affected(self, bay: Bay) -> Bool {
+  (every lease in bay.leases {
+    if lease.touches(bay.grid, @region) {
+      any named in @affected { named.is_for(lease, bay.grid, @region) }
+    }
+  })
+    and every named in @affected {
+      any lease in bay.leases {
+        lease.touches(bay.grid, @region) and named.is_for(lease, bay.grid, @region)
+      }
+    }
+}
+
+spec fn Affected.is_for(self, lease: Lease, grid: Grid, region: [Bool]) -> Bool {
+  @lease == lease.name and @grower == lease.grower and @cells == lease.area_in(grid, region)
+}
+
 // Returns none if no open water was closed.
 pub fn closure(bay: Bay, before: Chart, after: Chart) -> Change? {
+  require before.statuses.size == after.statuses.size
+  claim (result is not none)
+    == any cell, status in after.statuses { before.statuses[cell] is :open and status is not :open }
+  claim if result is some(change) {
+    change.kind is :closure
+      and change.chart == after
+      and change.limits == bay.limits
+      and change.names_affected(bay)
+  }
+
+  // Its cells are exactly those that were open, and no longer are.
+  claim if result is some(change) {
+    change.region.size == after.statuses.size and every cell, status in after.statuses {
+      change.region[cell] == (before.statuses[cell] is :open and status is not :open)
+    }
+  }
+
   region = List.filled_by(after.statuses.size, cell => {
     before.statuses[cell] is :open and after.statuses[cell] is not :open
   })
@@ -28,13 +65,40 @@ pub fn closure(bay: Bay, before: Chart, after: Chart) -> Change? {
   describe(:closure, bay, region, after)
 }
 
+// Whether its cells are exactly those that wait for signatures on `chart`, and its map is that one
+// with just those cells opened.
+pub spec fn Change.is_reopening_of(self, bay: Bay, chart: Chart) -> Bool {
+  @kind is :reopening
+    and @limits == bay.limits
+    and @names_affected(bay)
+    and @region.size == chart.statuses.size
+    and @chart.statuses.size == chart.statuses.size
+    and every cell, status in chart.statuses {
+      @region[cell] == (status is :closed_in_review)
+        and @chart.statuses[cell] == if @region[cell] { :open } else { status }
+    }
+}
+
 // Returns none if no water is ready to reopen.
 pub fn reopening(bay: Bay, chart: Chart) -> Change? {
+  claim (result is not none) == chart.statuses.has(:closed_in_review)
+  claim if result is some(change) { change.is_reopening_of(bay, chart) }
+
   region = chart.region(:closed_in_review)
   describe(:reopening, bay, region, chart.reopened(region))
 }
 
 fn describe(kind: Kind, bay: Bay, region: [Bool], chart: Chart) -> Change? {
+  claim (result is not none) == region.has(true)
+  claim if result is some(change) {
+    change.kind == kind
+      and change.region == region
+      and change.chart == chart
+      and change.limits == bay.limits
+  }
+
+  claim if result is some(change) { change.names_affected(bay) }
+
   if not region.has(true) { return none }
   affected = bay.leases
     .map(lease => Affected {
