@@ -1,9 +1,8 @@
 // The laboratory's counts, and which of them make up a station's recent history.
-import time
 import server/store
 import ./bay { Words }
 import ./chart { History }
-import ./quality { Count, Limits }
+import ./quality { Count, Limits, SampleTotal }
 import ./roles { Stamp }
 
 pub data Voiding { reason: Words, by: Stamp }
@@ -35,10 +34,73 @@ pub SampleIndexes is store.Indexes<(Text, Text), Sample> {
 // By bay and id.
 pub type Samples = store.Table<(Text, Text), Sample, store.InMemory, SampleIndexes>
 
+spec fn day_number(time: Moment) -> Int { time.micros().floor_div(86_400_000_000) }
+
 // Samples grow too old at midnight UTC, so that time alone changes a map at most once a day.
-fn Sample.too_old_at(self, limits: Limits) -> Moment {
-  time.date(@taken_at).start_of_day() + 24h * (limits.max_age_days + 1)
+pub fn Sample.too_old_at(self, limits: Limits) -> Moment {
+  // This is for any clock within 9,000 years of 1970.
+  claim every now: Moment {
+    if now.micros().abs() < 1 << 58 {
+      (now < result) == (day_number(now) - day_number(@taken_at) <= limits.max_age_days)
+    }
+  }
+
+  @taken_at.round_down(24h) + 24h * (limits.max_age_days + 1)
 }
+
+// Whether the row at `key` is one of this station's own samples, and hasn't been voided.
+pub spec fn is_valid_at(samples: Samples, key: (Text, Text), bay: Str, station: Str) -> Bool {
+  key.0 == bay
+    and samples.row(key) is some(sample)
+    and sample.station == station
+    and sample.voided is none
+}
+
+pub spec fn Sample.is_valid_in(self, samples: Samples, bay: Str, station: Str) -> Bool {
+  any key: (Text, Text) {
+    is_valid_at(samples, key, bay, station) and samples.row(key) == self
+  }
+}
+
+// The order is strict, so none of them comes twice.
+pub spec fn is_newest_first(chosen: [Sample]) -> Bool {
+  every at, sample in chosen {
+    every earlier in 0..at { chosen[earlier].taken_at > sample.taken_at }
+  }
+}
+
+// Whether `chosen` has the sample from this time, or else is full of later ones.
+pub spec fn accounts_for(chosen: [Sample], taken_at: Moment, limits: Limits) -> Bool {
+  (any sample in chosen { sample.taken_at == taken_at })
+    or (chosen.size == limits.max_samples and every sample in chosen { sample.taken_at > taken_at })
+}
+
+// Whether `chosen` is what a station should be judged on at `now`: its latest valid samples that
+// aren't too old, all of them and no others.
+pub spec fn is_evidence(
+  chosen: [Sample],
+  samples: Samples,
+  bay: Str,
+  station: Str,
+  limits: Limits,
+  now: Moment,
+) -> Bool {
+  opaque
+  chosen.size <= limits.max_samples
+    and is_newest_first(chosen)
+    and (every sample in chosen {
+      sample.is_valid_in(samples, bay, station) and now < sample.too_old_at(limits)
+    })
+    and every key: (Text, Text) {
+      if is_valid_at(samples, key, bay, station)
+          and samples.row(key) is some(sample)
+          and now < sample.too_old_at(limits) {
+        accounts_for(chosen, sample.taken_at, limits)
+      }
+    }
+}
+
+pub spec fn counts_of(chosen: [Sample]) -> [Count] { chosen.map(sample => sample.count) }
 
 pub fn recent_history(
   samples: Samples,
@@ -47,12 +109,83 @@ pub fn recent_history(
   limits: Limits,
   now: Moment,
 ) -> History {
-  latest = samples.all_by(it => it.valid).under((bay, station)).reversed().limit(limits.max_samples)
-  recent = latest.values().filter(sample => now < sample.too_old_at(limits))
+  claim any chosen: List<Sample> {
+    is_evidence(chosen, samples, bay, station, limits, now) and sums_up(result, chosen, limits)
+  }
+
+  recent = recent_samples(samples, bay, station, limits, now)
   History {
     counts: recent.map(sample => sample.count),
     changes_at: recent.last().map(oldest => oldest.too_old_at(limits)),
   }
+}
+
+// Whether `history` has these samples' counts, and changes when the first of them grows too old.
+pub spec fn sums_up(history: History, chosen: [Sample], limits: Limits) -> Bool {
+  history.counts == counts_of(chosen) and match history.changes_at {
+    none => chosen.is_empty()
+    some(time) => (any sample in chosen { sample.too_old_at(limits) == time })
+      and every sample in chosen { time <= sample.too_old_at(limits) }
+  }
+}
+
+fn recent_samples(
+  samples: Samples,
+  bay: Str,
+  station: Str,
+  limits: Limits,
+  now: Moment,
+) -> List<Sample> {
+  claim is_evidence(result, samples, bay, station, limits, now)
+
+  latest_valid(samples, bay, station, limits).filter(sample => now < sample.too_old_at(limits))
+}
+
+// A station's latest `max_samples` valid samples, however old they are.
+fn latest_valid(samples: Samples, bay: Str, station: Str, limits: Limits) -> List<Sample> {
+  claim result.size <= limits.max_samples and is_newest_first(result)
+  claim every sample in result { sample.is_valid_in(samples, bay, station) }
+  claim every key: (Text, Text) {
+    if is_valid_at(samples, key, bay, station) and samples.row(key) is some(sample) {
+      accounts_for(result, sample.taken_at, limits)
+    }
+  }
+
+  latest = latest_keys(samples, bay, station, limits.max_samples)
+    .map(key => samples.get(key) else panic("it was just found"))
+
+  // The store keeps the index unique, but doesn't tell a proof so.
+  for at in 1..latest.size {
+    invariant is_newest_first(latest.first_items(at))
+
+    if latest[at - 1].taken_at == latest[at].taken_at { panic("a sample came twice") }
+  }
+
+  latest
+}
+
+spec fn is_no_later(samples: Samples, key: (Text, Text), other: (Text, Text)) -> Bool {
+  samples.row(key) is some(a) and samples.row(other) is some(b) and a.taken_at <= b.taken_at
+}
+
+fn latest_keys(samples: Samples, bay: Str, station: Str, most: SampleTotal) -> List<(Text, Text)> {
+  claim result.size <= most
+  claim every key in result { is_valid_at(samples, key, bay, station) }
+  claim every at, key in result {
+    every earlier in 0..at { is_no_later(samples, key, result[earlier]) }
+  }
+
+  claim every key: (Text, Text) {
+    if is_valid_at(samples, key, bay, station) and not result.has(key) { result.size == most }
+  }
+
+  claim every key: (Text, Text) {
+    if is_valid_at(samples, key, bay, station) and not result.has(key) {
+      every other in result { is_no_later(samples, key, other) }
+    }
+  }
+
+  samples.all_by(it => it.valid).under((bay, station)).reversed().limit(most).keys()
 }
 
 pub fn was_ever_sampled(samples: Samples, bay: Str, station: Str) -> Bool {

@@ -39,3 +39,13 @@ test "a sample counts until the end of its last day" {
   expect recent_history(samples, "cove", "s1", limits, end)
     == History { counts: [2], changes_at: end + 24h }
 }
+
+test "days end at midnight before 1970 too" {
+  var samples: Samples = store.Table()
+  record(edit samples, "cove", "s1", 0h - each(1us, 24h), 1)
+  limits = Limits { ..usual, max_age_days: 1 }
+  expect recent_history(samples, "cove", "s1", limits, Moment.epoch())
+    == History { counts: [1], changes_at: Moment.epoch() + 24h }
+  expect recent_history(samples, "cove", "s1", limits, Moment.epoch() + 24h)
+    == History { counts: [] }
+}
