@@ -4,7 +4,7 @@ import server/store
 import ./bay { Bay, Line, Station }
 import ./grid { Grid, Side }
 import ./quality { Count, Finding, judge, meets }
-import ./survey { Condition, Site, is_guarded, survey }
+import ./survey { Condition, Site, has_guard, is_guarded, survey, true_condition }
 
 pub table Status   | symbol: Str | meaning: Str {
   land             | "#"         | "Land"
@@ -43,6 +43,40 @@ pub spec fn Chart.fits(self, grid: Grid) -> Bool {
   @statuses.size == grid.size()
     and every cell in 0..@statuses.size { (@statuses[cell] is :land) == not grid.is_water[cell] }
 }
+
+// Whether it reports on each of the bay's stations, and its cells and lines are as those verdicts
+// require.
+pub spec fn Chart.shows_verdicts(self, bay: Bay) -> Bool {
+  opaque
+  sites = sites_of(bay.grid, @reports)
+  @statuses.size == bay.grid.size()
+    and @reports.size == bay.stations.size
+    and (every at, report in @reports { report.station == bay.stations[at] })
+    and @guarded_lines == bay.lines.filter(line => has_guard(line, sites))
+    and every cell, status in @statuses {
+      suits(status, true_condition(bay.grid, bay.lines, sites, cell))
+    }
+}
+
+pub spec fn suits(status: Status, condition: Condition) -> Bool {
+  match status {
+    :land => condition is :land
+    :open => condition is :clean | :doubtful
+    :closed_polluted => condition is :polluted
+    :closed_unsampled => condition is :unwatched | :doubtful
+    :closed_in_review => condition is :clean
+  }
+}
+
+pub spec fn Chart.is_open(self, cell: Int) -> Bool { @statuses.get(cell) == :open }
+
+pub spec fn Chart.opens_nothing_since(self, earlier: Chart) -> Bool {
+  every cell in 0..@statuses.size {
+    if @is_open(cell) { earlier.is_open(cell) }
+  }
+}
+
+pub fn Chart.is_stale(self, now: Moment) -> Bool { @stale_at is some(time) and time <= now }
 
 pub fn Chart.is_failing(self, station: Str) -> Bool {
   @reports.any(report => report.station.name == station and report.finding.verdict is :failing)
@@ -90,6 +124,16 @@ pub fn Chart.redrawn(self, bay: Bay, histories: [History]) -> Chart {
     (status is :closed_in_review) == (@statuses[cell] is not :open and found[cell] is :clean)
   }
 
+  claim result.opens_nothing_since(self)
+  claim result.shows_verdicts(bay)
+
+  // It goes stale just when the first of its histories changes.
+  claim every history in histories {
+    if history.changes_at is some(time) { result.is_stale(time) }
+  }
+
+  claim result.stale_at is none or histories.any(history => history.changes_at == result.stale_at)
+
   reports = List.filled_by(bay.stations.size, at => {
     station = bay.stations[at]
     Report { station, finding: judge(bay.limits, histories[at].counts, @is_failing(station.name)) }
@@ -122,6 +166,7 @@ table next_status(status: Status, condition: Condition) -> Status {
 pub fn Chart.reopened(self, region: [Bool]) -> Chart {
   require region.size == @statuses.size
   claim result.statuses.size == @statuses.size
+  claim result == Chart { ..self, statuses: result.statuses }
   claim every cell, status in result.statuses {
     if region[cell] and @statuses[cell] is :closed_in_review {
       status is :open

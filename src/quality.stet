@@ -38,6 +38,7 @@ pub fn judge(limits: Limits, counts: [Count], was_failing: Bool) -> Finding {
     == (counts.size >= limits.min_samples and meets(limits, counts))
   claim (result.verdict is :failing)
     == (not meets(limits, counts) or (was_failing and counts.size < limits.min_samples))
+  claim result.is_true_of(limits, counts)
 
   high_samples = counts.count(count => count > limits.high)
   is_often_high = high_samples * 100 > limits.max_percent_high * counts.size
@@ -52,6 +53,15 @@ pub fn judge(limits: Limits, counts: [Count], was_failing: Bool) -> Finding {
   }
 
   Finding { verdict, samples: counts.size, high_samples, geometric_mean: rounded_mean(counts) }
+}
+
+// On too few counts that meet the limits, either verdict but a pass may be true. That depends on
+// the last one.
+pub spec fn Finding.is_true_of(self, limits: Limits, counts: [Count]) -> Bool {
+  (@verdict is :passing) == (counts.size >= limits.min_samples and meets(limits, counts))
+    and (@verdict is :failing or meets(limits, counts))
+    and @samples == counts.size
+    and @high_samples == counts.count(count => count > limits.high)
 }
 
 // The geometric mean of n counts is within a limit if their product is within its nth power.

@@ -6,6 +6,7 @@ import server/saved_state { Tx }
 import server/store
 import ./bay { Bay }
 import ./chart { Chart }
+import ./evidence { follows }
 import ./review { Review }
 import ./roles { Action, Role, Stamp }
 import ./sample { Sample, Samples, recent_history }
@@ -57,8 +58,26 @@ pub fn State.edit_bay<E>(edit self, name: Str, make_edit: fn(edit Bay) fails E) 
   if not @bays.update(name, make_edit) { fail error.not_found() }
 }
 
+// Whether `chart` is right at `now`, given the bay's saved samples and layout.
+pub spec fn State.supports(self, bay: Str, chart: Chart, now: Moment) -> Bool {
+  @bays.row(bay) is some(layout) and follows(chart, @samples, bay, layout, now)
+}
+
+// Whether `chart` has taken in all that's saved, so that only time can have put it out of date.
+pub spec fn State.supported(self, bay: Str, chart: Chart, now: Moment) -> Bool {
+  any drawn_at: Moment { drawn_at <= now and @supports(bay, chart, drawn_at) }
+}
+
+pub spec fn State.is_in_step(self, bay: Str, now: Moment) -> Bool {
+  @charts.row(bay) is some(chart) and @supported(bay, chart, now)
+}
+
 // The chart that follows `chart`, on the evidence as it stands at `now`.
 pub fn State.redraw(self, bay: Str, chart: Chart, now: Moment) -> Chart {
+  claim @supports(bay, result, now)
+  claim not result.is_stale(now)
+  claim result.opens_nothing_since(chart)
+
   layout = @bays.get(bay) else panic("every chart has a bay")
   histories =
     layout.stations.map(station => recent_history(@samples, bay, station.name, layout.limits, now))
@@ -68,9 +87,21 @@ pub fn State.redraw(self, bay: Str, chart: Chart, now: Moment) -> Chart {
 // The chart that's in force. It doesn't wait for the job that saves it when samples grow too old.
 pub fn State.chart_at(self, bay: Str, now: Moment) -> Chart {
   claim if succeeds and result.stale_at is some(time) { now < time }
+  claim succeeds == @charts.has(bay)
+  claim if succeeds {
+    @charts.row(bay) is some(saved) and result.opens_nothing_since(saved)
+  }
+
+  claim if succeeds and @is_in_step(bay, now) { @supports(bay, result, now) }
 
   var chart = @saved_chart(bay)
-  while chart.stale_at is some(time) and time <= now { chart = @redraw(bay, chart, time) }
+  while chart.stale_at is some(time) and time <= now {
+    invariant if @is_in_step(bay, now) { @supported(bay, chart, now) }
+    invariant @charts.row(bay) is some(saved) and chart.opens_nothing_since(saved)
+
+    chart = @redraw(bay, chart, time)
+  }
+
   chart
 }
 

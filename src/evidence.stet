@@ -1,0 +1,68 @@
+// What it means for a chart to follow the evidence. This is only for proofs, and calls none of the
+// code that picks samples, judges a station or spreads a closure.
+import ./bay { Bay }
+import ./chart { Chart, Report, sites_of }
+import ./quality { Limits }
+import ./sample { Sample, Samples, counts_of, is_evidence }
+import ./survey { encloses }
+
+// Whether `chart` is right at `now`, and goes stale no later than a sample behind it grows too old.
+pub spec fn follows(chart: Chart, samples: Samples, bay: Str, layout: Bay, now: Moment) -> Bool {
+  opaque
+  chart.shows_verdicts(layout) and every report in chart.reports {
+    is_founded(report, chart.stale_at, samples, bay, layout.limits, now)
+  }
+}
+
+pub spec fn is_founded(
+  report: Report,
+  stale_at: Moment?,
+  samples: Samples,
+  bay: Str,
+  limits: Limits,
+  now: Moment,
+) -> Bool {
+  any chosen: List<Sample> {
+    is_evidence(chosen, samples, bay, report.station.name, limits, now)
+      and report.finding.is_true_of(limits, counts_of(chosen))
+      and every sample in chosen { stale_at is some(time) and time <= sample.too_old_at(limits) }
+  }
+}
+
+// A chart stays right until it goes stale.
+pub proof fn right_until_stale(
+  chart: Chart,
+  samples: Samples,
+  bay: Str,
+  layout: Bay,
+  drawn_at: Moment,
+  now: Moment,
+) {
+  about follows(chart, samples, bay, layout, drawn_at), follows(chart, samples, bay, layout, now)
+
+  require follows(chart, samples, bay, layout, drawn_at), drawn_at <= now, not chart.is_stale(now)
+
+  claim follows(chart, samples, bay, layout, now)
+}
+
+// Nobody is told that they may harvest in a bay whose samples are all void or too old.
+pub proof fn no_harvest_without_samples(
+  chart: Chart,
+  samples: Samples,
+  bay: Str,
+  layout: Bay,
+  now: Moment,
+) {
+  require follows(chart, samples, bay, layout, now)
+  require every key: (Text, Text) {
+    if key.0 == bay and samples.row(key) is some(sample) {
+      sample.voided is not none or sample.too_old_at(layout.limits) <= now
+    }
+  }
+
+  claim not chart.statuses.has(:open)
+
+  nowhere = List.filled(layout.grid.size(), false)
+  prove every report in chart.reports { report.finding.verdict is not :passing }
+  prove encloses(layout.grid, nowhere, nowhere, sites_of(layout.grid, chart.reports), :passing)
+}
