@@ -8,32 +8,38 @@ pub State is saved_state.Stored {
     State { staff, bays, charts, samples, reviews } = after
 
     by_admin = staff.all_changes(before.staff, (_, _, _) => tx.role >= roles.admin_level)
-    tx.guard_rule("only the administrator appoints staff", by_admin)
+    kept_by_admin = tx.keeps_rule("only the administrator appoints staff", by_admin)
+    proved require kept_by_admin
 
     keeps_shape =
       bays.all_changes(before.bays, (_, was, now) => was is none or was?.grid == now?.grid)
-    tx.guard_rule("a bay keeps its shape", keeps_shape)
+    kept_shape = tx.keeps_rule("a bay keeps its shape", keeps_shape)
+    proved require kept_shape
 
     role = before.staff.get(tx.user_id)
     by_laboratory = samples.all_changes(before.samples, (_, _, _) => role == :laboratory)
-    tx.guard_rule("only the laboratory enters or voids a count", by_laboratory)
+    kept_by_laboratory = tx.keeps_rule("only the laboratory enters or voids a count", by_laboratory)
+    proved require kept_by_laboratory
 
-    counts_kept =
+    counts_last =
       samples.all_changes(before.samples, (_, was, now) => is_entry_or_voiding(was, now))
-    tx.guard_rule("no count is altered or removed", counts_kept)
+    kept_counts = tx.keeps_rule("no count is altered or removed", counts_last)
+    proved require kept_counts
 
     truly_signed = reviews.all_changes(before.reviews, (_, was, now) => {
       is_kept_or_own(was?.field, now?.field, tx.user_id, role == :field_officer)
         and is_kept_or_own(was?.agency, now?.agency, tx.user_id, role == :agency_head)
     })
 
-    tx.guard_rule("people sign for themselves, in their own role", truly_signed)
+    kept_truly_signed = tx.keeps_rule("people sign for themselves, in their own role", truly_signed)
+    proved require kept_truly_signed
 
-    reviews_kept = reviews.all_changes(
+    same_subject = reviews.all_changes(
       before.reviews,
       (_, was, now) => was is none or was?.change == now?.change,
     )
-    tx.guard_rule("what a review is about never changes", reviews_kept)
+    kept_subject = tx.keeps_rule("what a review is about never changes", same_subject)
+    proved require kept_subject
 
     only_approved = charts.all_changes(before.charts, (bay, was, now) => {
       now is some(chart) and opens_only(was, chart, newly_approved(before, after, bay))
