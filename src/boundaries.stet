@@ -5,7 +5,7 @@ import ./bay { Bay, Words, name_taken }
 import ./chart { Chart, History }
 import ./review { Change, Objection, Refusal, Review }
 import ./roles { Action }
-import ./state { State, stamp }
+import ./state { State, signs_nothing, stamp }
 
 pub fn add_bay(edit state: State, tx: Tx, name: Str, take bay: Bay) {
   state.permit(tx.user_id, :set_up_bay)
@@ -25,12 +25,9 @@ pub fn change<R, E>(
   state.permit(tx.user_id, action)
 
   // The job may be late, and nobody may sign on samples that have grown too old meanwhile.
-  while state.saved_chart(bay).stale_at is some(time) and time <= tx.now {
-    age(edit state, edit tx, bay)
-  }
-
+  catch_up(edit state, edit tx, bay)
   outcome = make_edit(edit state)
-  publish(edit state, edit tx, bay, state.redraw(bay, state.saved_chart(bay), tx.now))
+  publish(edit state, edit tx, bay, tx.now)
   outcome
 }
 
@@ -45,20 +42,32 @@ pub fn change_layout<E>(
   change(edit state, edit tx, bay, action, current => current.edit_bay(bay, make_edit))
 }
 
+fn catch_up(edit state: State, edit tx: Tx, bay: Str) {
+  claim state.is_redrawn_from(old state, bay)
+
+  while state.saved_chart(bay).is_stale(tx.now) {
+    invariant state.is_redrawn_from(old state, bay)
+
+    age(edit state, edit tx, bay)
+  }
+}
+
 // Redraws the chart for the moment at which it went stale. Taking each such moment in turn means
 // that a failure which came and went while the server was down still leaves its water closed.
 pub fn age(edit state: State, edit tx: Tx, bay: Str) {
   tx.allow_when_full()
-  chart = state.saved_chart(bay)
-  time = chart.stale_at else panic("only a stale chart is aged")
-  publish(edit state, edit tx, bay, state.redraw(bay, chart, time))
+  time = state.saved_chart(bay).stale_at else panic("only a stale chart is aged")
+  publish(edit state, edit tx, bay, time)
 }
 
-// Puts a chart into force, with a review of whatever it closes and a proposal for what could
-// reopen.
-fn publish(edit state: State, edit tx: Tx, bay: Str, take chart: Chart) {
-  layout = state.bay(bay)
-  if review.closure(layout, state.saved_chart(bay), chart) is some(closed) {
+// Redraws the chart for `time` and puts it into force, with a review of whatever it closes and a
+// proposal for what could reopen.
+fn publish(edit state: State, edit tx: Tx, bay: Str, time: Moment) {
+  claim state.is_redrawn_from(old state, bay)
+
+  (layout, saved) = (state.bay(bay), state.saved_chart(bay))
+  chart = state.redraw(bay, saved, time)
+  if review.closure(layout, saved, chart) is some(closed) {
     state.reviews.insert((bay, tx.new_id()), Review(closed, tx.now))
   }
 
@@ -69,6 +78,9 @@ fn publish(edit state: State, edit tx: Tx, bay: Str, take chart: Chart) {
 // Makes `wanted` the bay's one pending reopening. One that differs is superseded, signatures and
 // all.
 fn propose(edit state: State, edit tx: Tx, bay: Str, wanted: Change?) {
+  claim identical(state, State { ..old state, reviews: state.reviews })
+  claim signs_nothing(old state.reviews, state.reviews)
+
   if state.reviews.find(it => it.proposal, bay) is some((key, pending)) {
     if wanted is some(next) and next.is_same_decision(pending.change) { return }
     _ = state.reviews.update(key, outdated => outdated.supersede())

@@ -174,6 +174,24 @@ pub fn Review.sign(edit self, take signature: Stamp, role: Role, first_role: Rol
     role is :agency_head and first_role == :field_officer and @agency == old signature
   }
 
+  claim if succeeds and @stage() is :approved {
+    role is :agency_head
+      and first_role == :field_officer
+      and @field == old @field
+      and @agency == old signature
+  }
+
+  // The right people can always sign.
+  claim if (old self).is_pending() {
+    match old @field {
+      none => role is not :field_officer or succeeds
+      some(first) => role is not :agency_head
+        or first_role != :field_officer
+        or first.member_id == old signature.member_id
+        or succeeds
+    }
+  }
+
   if not @is_pending() { fail Refusal.not_pending }
   standing = if first_role == :field_officer { @field } else { none }
   match role {
@@ -195,6 +213,13 @@ pub fn Review.send_back(edit self, take objection: Objection) {
   if @change.kind is :closure { fail Refusal.not_a_reopening }
   if not @is_pending() { fail Refusal.not_pending }
   @objection = objection
+}
+
+pub spec fn Review.is_superseded_form_of(self, earlier: Review) -> Bool {
+  @is_superseded
+    and @change == earlier.change
+    and @field == earlier.field
+    and @agency == earlier.agency
 }
 
 pub fn Review.supersede(edit self) {

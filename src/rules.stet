@@ -45,7 +45,8 @@ pub State is saved_state.Stored {
       now is some(chart) and opens_only(was, chart, newly_approved(before, after, bay))
     })
 
-    tx.guard_rule("a cell opens only on its second signature", only_approved)
+    kept_only_approved = tx.keeps_rule("a cell opens only on its second signature", only_approved)
+    proved require kept_only_approved
     tx.guard_rule("the map follows the evidence", follows_evidence(before, after, tx.now))
   }
 }
@@ -59,11 +60,15 @@ fn is_kept_or_own(was: Stamp?, now: Stamp?, member_id: Str, holds_role: Bool) ->
   now == was or (holds_role and now is some(signature) and signature.member_id == member_id)
 }
 
-// The cells of the reopening that this change has approved, if there's one.
+// The cells of the reopening that this change has approved, if both of its signers hold their
+// posts.
 fn newly_approved(before: State, after: State, bay: Str) -> List<Bool>? {
   (key, _) = try before.reviews.find(it => it.proposal, bay)
   review = try after.reviews.get(key)
-  if review.stage() is :approved { review.change.region } else { none }
+  (first, second) = (try review.field, try review.agency)
+  has_both = before.staff.get(first.member_id) == :field_officer
+    and before.staff.get(second.member_id) == :agency_head
+  if has_both and review.stage() is :approved { review.change.region } else { none }
 }
 
 fn opens_only(was: Chart?, now: Chart, approved: List<Bool>?) -> Bool {

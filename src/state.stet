@@ -105,6 +105,29 @@ pub fn State.chart_at(self, bay: Str, now: Moment) -> Chart {
   chart
 }
 
+// Whether all that has happened since `was` is that this bay's chart was redrawn.
+pub spec fn State.is_redrawn_from(self, was: State, bay: Str) -> Bool {
+  identical(self, State { ..was, charts: @charts, reviews: @reviews })
+    and @charts.differs_only_at(was.charts, bay)
+    and signs_nothing(was.reviews, @reviews)
+    and match (was.charts.row(bay), @charts.row(bay)) {
+      (some(earlier), some(chart)) => chart.opens_nothing_since(earlier)
+      (earlier, chart) => earlier == chart
+    }
+}
+
+// Whether reviews have only been superseded, or added with no signatures.
+pub spec fn signs_nothing(was: Reviews, now: Reviews) -> Bool {
+  now.has_same_origin(was) and every key: (Text, Text) {
+    match (was.row(key), now.row(key)) {
+      (none, none) => true
+      (none, some(added)) => added.field is none and added.agency is none
+      (some(earlier), some(later)) => later == earlier or later.is_superseded_form_of(earlier)
+      (some(_), none) => false
+    }
+  }
+}
+
 // The mark of the signed-in member who is making this change.
 pub fn stamp(tx: Tx) -> Stamp {
   member = tx.members.get(tx.user_id) else panic("accounts are never removed")

@@ -44,7 +44,10 @@ fn half_signed() -> State {
 
 // The name of the rule that this edit breaks, or "".
 fn broken<E>(user_id: Str, make_edit: fn(edit State) fails E) -> Text {
-  before = half_signed()
+  broken_from(half_signed(), user_id, make_edit)
+}
+
+fn broken_from<E>(before: State, user_id: Str, make_edit: fn(edit State) fails E) -> Text {
   var after = copy before, tx = saved_state.fake_tx(user_id, now)
   make_edit(edit after)
   saved_state.run_rules(before, after, edit tx)
@@ -79,6 +82,16 @@ test "no count is altered or removed" {
   expect broken("lab", state => state.samples.remove(("cove", "0"))).contains("altered")
 }
 
+test "a voiding is final, and can't hide an altered count" {
+  voiding = Voiding { reason: "warm", by: by("lab") }
+  expect broken("lab", state => state.put_count(0, 3, voiding)).contains("altered")
+
+  var before = half_signed()
+  before.put_count(0, 2, voiding)
+  instead = each(none, some(Voiding { ..voiding, reason: "late" }))
+  expect broken_from(before, "lab", state => state.put_count(0, 2, instead)).contains("altered")
+}
+
 test "nobody signs for another, or outside their role" {
   expect broken("hal", state => state.approve("hilda")).contains("themselves")
   expect broken("lab", state => state.approve("lab")).contains("own role")
@@ -101,6 +114,17 @@ test "a cell opens only on its second signature" {
     state.approve("hal")
     state.open_cell()
   }) == ""
+}
+
+test "a cell doesn't open on a signature that has lapsed" {
+  var before = half_signed()
+  before.staff.remove("fay")
+  rule = broken_from(before, "hal", state => {
+    state.approve("hal")
+    state.open_cell()
+  })
+
+  expect rule.contains("second signature")
 }
 
 test "evidence can't be saved without its map" {
