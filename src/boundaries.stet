@@ -7,11 +7,12 @@ import ./review { Change, Objection, Refusal, Review }
 import ./roles { Action }
 import ./state { State, signs_nothing, stamp }
 
-pub fn add_bay(edit state: State, tx: Tx, name: Str, take bay: Bay) {
+pub fn add_bay(edit state: State, edit tx: Tx, name: Str, take bay: Bay) {
   state.permit(tx.user_id, :set_up_bay)
   if state.bays.has(name) { fail name_taken() }
   state.charts.insert(name, Chart(bay.grid))
   state.bays.insert(name, bay)
+  publish(edit state, edit tx, name, tx.now)
 }
 
 // Makes an edit if the caller's role allows `action`, and redraws the chart in the same change.
@@ -44,9 +45,11 @@ pub fn change_layout<E>(
 
 fn catch_up(edit state: State, edit tx: Tx, bay: Str) {
   claim state.is_redrawn_from(old state, bay)
+  claim if succeeds and (old state).is_in_step(bay, tx.now) { state.is_up_to_date(bay, tx.now) }
 
   while state.saved_chart(bay).is_stale(tx.now) {
     invariant state.is_redrawn_from(old state, bay)
+    invariant if (old state).is_in_step(bay, tx.now) { state.is_in_step(bay, tx.now) }
 
     age(edit state, edit tx, bay)
   }
@@ -57,6 +60,7 @@ fn catch_up(edit state: State, edit tx: Tx, bay: Str) {
 pub fn age(edit state: State, edit tx: Tx, bay: Str) {
   tx.allow_when_full()
   time = state.saved_chart(bay).stale_at else panic("only a stale chart is aged")
+  if time > tx.now { return }  // The clock has been set back, and the job will try again.
   publish(edit state, edit tx, bay, time)
 }
 
@@ -64,6 +68,7 @@ pub fn age(edit state: State, edit tx: Tx, bay: Str) {
 // proposal for what could reopen.
 fn publish(edit state: State, edit tx: Tx, bay: Str, time: Moment) {
   claim state.is_redrawn_from(old state, bay)
+  claim if succeeds { state.is_up_to_date(bay, time) }
 
   (layout, saved) = (state.bay(bay), state.saved_chart(bay))
   chart = state.redraw(bay, saved, time)

@@ -1,9 +1,9 @@
 // What it means for a chart to follow the evidence. This is only for proofs, and calls none of the
 // code that picks samples, judges a station or spreads a closure.
-import ./bay { Bay }
+import ./bay { Bay, Station }
 import ./chart { Chart, Report, sites_of }
-import ./quality { Limits }
-import ./sample { Sample, Samples, counts_of, is_evidence }
+import ./quality { Limits, meets }
+import ./sample { Sample, Samples, counts_of, is_evidence, is_valid_at }
 import ./survey { encloses }
 
 // Whether `chart` is right at `now`, and goes stale no later than a sample behind it grows too old.
@@ -45,6 +45,28 @@ pub proof fn right_until_stale(
   claim follows(chart, samples, bay, layout, now)
 }
 
+pub spec fn agree_on(was: Samples, now: Samples, bay: Str) -> Bool {
+  every key: (Text, Text) {
+    if key.0 == bay { was.row(key) == now.row(key) }
+  }
+}
+
+// No bay's chart depends on another's samples.
+pub proof fn ignores_other_bays(
+  chart: Chart,
+  was: Samples,
+  samples: Samples,
+  bay: Str,
+  layout: Bay,
+  now: Moment,
+) {
+  about follows(chart, was, bay, layout, now), agree_on(was, samples, bay)
+
+  require follows(chart, was, bay, layout, now), agree_on(was, samples, bay)
+
+  claim follows(chart, samples, bay, layout, now)
+}
+
 // Nobody is told that they may harvest in a bay whose samples are all void or too old.
 pub proof fn no_harvest_without_samples(
   chart: Chart,
@@ -65,4 +87,39 @@ pub proof fn no_harvest_without_samples(
   nowhere = List.filled(layout.grid.size(), false)
   prove every report in chart.reports { report.finding.verdict is not :passing }
   prove encloses(layout.grid, nowhere, nowhere, sites_of(layout.grid, chart.reports), :passing)
+}
+
+// The water is closed at a station whose recent counts are all high, however few they are.
+pub proof fn high_counts_close_water(
+  chart: Chart,
+  samples: Samples,
+  layout: Bay,
+  station: Station,
+  key: (Text, Text),
+  now: Moment,
+) {
+  require follows(chart, samples, key.0, layout, now), layout.stations.has(station)
+  require layout.limits.max_percent_high < 100
+  require is_valid_at(samples, key, key.0, station.name)
+  require samples.row(key) is some(sample) and now < sample.too_old_at(layout.limits)
+  require every other: Sample {
+    if other.is_valid_in(samples, key.0, station.name) and now < other.too_old_at(layout.limits) {
+      other.count > layout.limits.high
+    }
+  }
+
+  claim chart.statuses.get(layout.grid.cell_at(station.at)) == :closed_polluted
+
+  prove every chosen: List<Sample> {
+    if is_evidence(chosen, samples, key.0, station.name, layout.limits, now) {
+      not meets(layout.limits, counts_of(chosen))
+    }
+  } by {
+    prove chosen.size > 0
+    prove counts_of(chosen).count(count => count > layout.limits.high) == chosen.size
+  }
+
+  prove any report in chart.reports {
+    report.station == station and report.finding.verdict is :failing
+  }
 }

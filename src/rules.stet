@@ -1,4 +1,4 @@
-// These run after every change, whichever route or job made it. If one is broken, nothing is saved.
+// What every change has to keep, whichever route or job makes it. Each rule is proved for them all.
 part of state
 
 pub State is saved_state.Stored {
@@ -47,7 +47,14 @@ pub State is saved_state.Stored {
 
     kept_only_approved = tx.keeps_rule("a cell opens only on its second signature", only_approved)
     proved require kept_only_approved
-    tx.guard_rule("the map follows the evidence", follows_evidence(before, after, tx.now))
+
+    // These never run, so they can't turn away the count that would close a bed.
+    if not tx.skips_proof {
+      proved require every bay: Text { follows_evidence(before, after, bay, tx.now) }
+      proved require every bay: Text {
+        if before.is_in_step(bay, tx.now) { opens_only_clean(before, after, bay, tx.now) }
+      }
+    }
   }
 }
 
@@ -79,26 +86,42 @@ fn opens_only(was: Chart?, now: Chart, approved: List<Bool>?) -> Bool {
   }
 }
 
-// Whether a redraw would change nothing, in each bay that this change has touched.
-fn follows_evidence(before: State, after: State, now: Moment) -> Bool {
-  var touched = Set<Text>()
-  _ = after.bays.all_changes(before.bays, (bay, _, _) => {
-    touched.add(bay)
-    true
-  })
+spec fn has_same_evidence(before: State, after: State, bay: Str) -> Bool {
+  after.bays.row(bay) == before.bays.row(bay) and agree_on(before.samples, after.samples, bay)
+}
 
-  _ = after.samples.all_changes(before.samples, ((bay, _), _, _) => {
-    touched.add(bay)
-    true
-  })
+// A change to a bay's evidence leaves its chart right for `now`. Any other change to the chart
+// leaves it right for that moment or an earlier one, from which a reader catches up.
+spec fn follows_evidence(before: State, after: State, bay: Str, now: Moment) -> Bool {
+  if has_same_evidence(before, after, bay) {
+    after.charts.row(bay) == before.charts.row(bay) or after.is_in_step(bay, now)
+  } else {
+    after.is_up_to_date(bay, now)
+  }
+}
 
-  _ = after.charts.all_changes(before.charts, (bay, _, chart) => {
-    is_catching_up = chart?.stale_at is some(time) and time <= now
-    if not is_catching_up { touched.add(bay) }
-    true
-  })
+// Each cell that opens is clean on a chart that's right at `now`.
+spec fn opens_only_clean(before: State, after: State, bay: Str, now: Moment) -> Bool {
+  before.charts.row(bay) is some(was)
+    and after.charts.row(bay) is some(chart)
+    and (chart.opens_nothing_since(was) or any basis: Chart {
+      after.supports(bay, basis, now) and every cell in 0..chart.statuses.size {
+        if chart.is_open(cell) {
+          was.is_open(cell) or basis.statuses.get(cell) == :closed_in_review
+        }
+      }
+    })
+}
 
-  touched.all(
-    bay => after.charts.get(bay) is some(chart) and after.redraw(bay, chart, now) == chart
-  )
+// A new store has no bays, so by this each bay is always in step, unless the clock is set back.
+pub proof fn bays_stay_in_step(
+  before: State,
+  after: State,
+  bay: Str,
+  earlier: Moment,
+  now: Moment,
+) {
+  require earlier <= now, follows_evidence(before, after, bay, now)
+  require before.bays.row(bay) is none or before.is_in_step(bay, earlier)
+  claim after.bays.row(bay) is none or after.is_in_step(bay, now)
 }

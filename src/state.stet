@@ -6,7 +6,7 @@ import server/saved_state { Tx }
 import server/store
 import ./bay { Bay }
 import ./chart { Chart }
-import ./evidence { follows }
+import ./evidence { agree_on, follows }
 import ./review { Review }
 import ./roles { Action, Role, Stamp }
 import ./sample { Sample, Samples, recent_history }
@@ -70,6 +70,10 @@ pub spec fn State.supported(self, bay: Str, chart: Chart, now: Moment) -> Bool {
 
 pub spec fn State.is_in_step(self, bay: Str, now: Moment) -> Bool {
   @charts.row(bay) is some(chart) and @supported(bay, chart, now)
+}
+
+pub spec fn State.is_up_to_date(self, bay: Str, now: Moment) -> Bool {
+  @charts.row(bay) is some(chart) and @supports(bay, chart, now)
 }
 
 // The chart that follows `chart`, on the evidence as it stands at `now`.

@@ -126,9 +126,3 @@ test "a cell doesn't open on a signature that has lapsed" {
 
   expect rule.contains("second signature")
 }
-
-test "evidence can't be saved without its map" {
-  expect broken("lab", state => state.put_count(9, 900)).contains("evidence")
-  expect broken("hal", state => state.edit_bay("cove", it => it.limits.typical = 1))
-    .contains("evidence")
-}

@@ -30,7 +30,7 @@ fn add_bay(caller: SignedIn<Text>, request: Request, new: NewBay) -> Response {
     "must be a rectangle of . and #, at most 256 a side",
   )
   database.write(request, caller, (state, tx) => {
-    boundaries.add_bay(edit state, tx, new.name, Bay(grid, new.limits))
+    boundaries.add_bay(edit state, edit tx, new.name, Bay(grid, new.limits))
     http.json_of(201, new)
   })
 }

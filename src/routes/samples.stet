@@ -37,6 +37,14 @@ data NewSample { station: Name, taken_at: Moment, count: Count }
 type NewSamples = List<NewSample> where 1 <= it.size <= 1_000
 data Batch is Json { samples: NewSamples }
 
+spec fn NewSample.is_saved_as(self, row: Sample?) -> Bool {
+  row is some(saved)
+    and saved.voided is none
+    and saved.station == @station
+    and saved.taken_at == @taken_at
+    and saved.count == @count
+}
+
 // A batch is saved whole or not at all, and the stations are judged once it's all in.
 fn enter_batch(caller: SignedIn<Text>, request: Request, bay: Str, batch: Batch) -> Response {
   database.write(request, caller, (state, tx) => {
@@ -44,17 +52,58 @@ fn enter_batch(caller: SignedIn<Text>, request: Request, bay: Str, batch: Batch)
     entered = stamp(tx)
     ids = batch.samples.map(_ => tx.new_id())
     samples = boundaries.change(edit state, edit tx, bay, :record_samples, current => {
-      List.filled_by(ids.size, at => enter(edit current, bay, ids[at], batch.samples[at], entered))
+      enter_all(edit current, bay, ids, batch.samples, entered)
     })
 
     http.json_of(201, SampleList { samples })
   })
 }
 
+fn enter_all(
+  edit state: State,
+  bay: Str,
+  ids: [Text],
+  batch: [NewSample],
+  entered: Stamp,
+) -> List<SampleView> {
+  require ids.size == batch.size
+  claim if succeeds {
+    every at, new in batch { new.is_saved_as(state.samples.row((bay, ids[at]))) }
+  }
+
+  claim every key: (Text, Text) {
+    key.0 == bay or state.samples.row(key) == (old state).samples.row(key)
+  }
+
+  var views = List<SampleView>()
+  for at, new in batch {
+    invariant every done in 0..at { batch[done].is_saved_as(state.samples.row((bay, ids[done]))) }
+    invariant every key: (Text, Text) {
+      key.0 == bay or state.samples.row(key) == (old state).samples.row(key)
+    }
+
+    views.push(enter(edit state, bay, ids[at], new, entered))
+  }
+
+  views
+}
+
 // A server whose clock is slow mustn't turn away the count that would close a bed.
 const clock_allowance = 24h
 
 fn enter(edit state: State, bay: Str, id: Str, new: NewSample, entered: Stamp) -> SampleView {
+  // However high a count is, that's never a reason to refuse it.
+  claim succeeds
+    == (old state.bays.row(bay) is some(layout)
+      and layout.has_station(new.station)
+      and new.taken_at <= entered.at + 24h
+      and not (old state).samples.has_conflict((bay, id), Sample {
+        station: new.station,
+        taken_at: new.taken_at,
+        count: new.count,
+        entered,
+      }))
+
   is_known = state.bays.read(bay, layout => layout.has_station(new.station)) == true
   error.check(is_known, "the bay has no such station", code: "unknown_station")
   is_credible = new.taken_at <= entered.at + clock_allowance
