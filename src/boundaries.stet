@@ -5,7 +5,7 @@ import ./bay { Bay, Words, name_taken }
 import ./chart { Chart, History }
 import ./review { Change, Objection, Refusal, Review }
 import ./roles { Action }
-import ./state { State, signs_nothing, stamp }
+import ./state { State, proposal_at, signs_nothing, stamp }
 
 pub fn add_bay(edit state: State, edit tx: Tx, name: Str, take bay: Bay) {
   state.permit(tx.user_id, :set_up_bay)
@@ -46,10 +46,12 @@ pub fn change_layout<E>(
 fn catch_up(edit state: State, edit tx: Tx, bay: Str) {
   claim state.is_redrawn_from(old state, bay)
   claim if succeeds and (old state).is_in_step(bay, tx.now) { state.is_up_to_date(bay, tx.now) }
+  claim if succeeds and (old state).proposes_rightly(bay) { state.proposes_rightly(bay) }
 
   while state.saved_chart(bay).is_stale(tx.now) {
     invariant state.is_redrawn_from(old state, bay)
     invariant if (old state).is_in_step(bay, tx.now) { state.is_in_step(bay, tx.now) }
+    invariant if (old state).proposes_rightly(bay) { state.proposes_rightly(bay) }
 
     age(edit state, edit tx, bay)
   }
@@ -69,6 +71,26 @@ pub fn age(edit state: State, edit tx: Tx, bay: Str) {
 fn publish(edit state: State, edit tx: Tx, bay: Str, time: Moment) {
   claim state.is_redrawn_from(old state, bay)
   claim if succeeds { state.is_up_to_date(bay, time) }
+  claim if succeeds { state.proposes_rightly(bay) }
+  claim if succeeds
+      and state.charts.row(bay) is some(chart)
+      and chart.statuses.has(:closed_in_review) {
+    state.has_proposal(bay)
+  }
+
+  // Whatever it closes gets a new review.
+  claim if succeeds
+      and (old state).charts.row(bay) is some(was)
+      and state.charts.row(bay) is some(chart)
+      and state.bays.row(bay) is some(layout)
+      and not was.opens_nothing_since(chart) {
+    any key: (Text, Text) {
+      key.0 == bay
+        and (old state).reviews.row(key) is none
+        and state.reviews.row(key) is some(added)
+        and added.change.is_closure_of(layout, was, chart)
+    }
+  }
 
   (layout, saved) = (state.bay(bay), state.saved_chart(bay))
   chart = state.redraw(bay, saved, time)
@@ -84,7 +106,13 @@ fn publish(edit state: State, edit tx: Tx, bay: Str, time: Moment) {
 // all.
 fn propose(edit state: State, edit tx: Tx, bay: Str, wanted: Change?) {
   claim identical(state, State { ..old state, reviews: state.reviews })
-  claim signs_nothing(old state.reviews, state.reviews)
+  claim signs_nothing(old state.reviews, state.reviews, bay)
+  claim if wanted?.kind == :reopening { state.has_proposal(bay) }
+  claim every key: (Text, Text) {
+    if key.0 == bay and proposal_at(state.reviews, key) is some(pending) {
+      wanted is some(next) and next.is_same_decision(pending)
+    }
+  }
 
   if state.reviews.find(it => it.proposal, bay) is some((key, pending)) {
     if wanted is some(next) and next.is_same_decision(pending.change) { return }

@@ -39,24 +39,23 @@ spec fn Affected.is_for(self, lease: Lease, grid: Grid, region: [Bool]) -> Bool 
   @lease == lease.name and @grower == lease.grower and @cells == lease.area_in(grid, region)
 }
 
+// Whether its cells are exactly those that were open and no longer are, and its map is `after`.
+pub spec fn Change.is_closure_of(self, bay: Bay, before: Chart, after: Chart) -> Bool {
+  opaque
+  @kind is :closure
+    and @limits == bay.limits
+    and @names_affected(bay)
+    and @chart == after
+    and @region.size == after.statuses.size
+    and every cell, is_in in @region { is_in == (before.is_open(cell) and not after.is_open(cell)) }
+}
+
 // Returns none if no open water was closed.
 pub fn closure(bay: Bay, before: Chart, after: Chart) -> Change? {
   require before.statuses.size == after.statuses.size
   claim (result is not none)
     == any cell, status in after.statuses { before.statuses[cell] is :open and status is not :open }
-  claim if result is some(change) {
-    change.kind is :closure
-      and change.chart == after
-      and change.limits == bay.limits
-      and change.names_affected(bay)
-  }
-
-  // Its cells are exactly those that were open, and no longer are.
-  claim if result is some(change) {
-    change.region.size == after.statuses.size and every cell, status in after.statuses {
-      change.region[cell] == (before.statuses[cell] is :open and status is not :open)
-    }
-  }
+  claim if result is some(change) { change.is_closure_of(bay, before, after) }
 
   region = List.filled_by(after.statuses.size, cell => {
     before.statuses[cell] is :open and after.statuses[cell] is not :open
@@ -68,6 +67,7 @@ pub fn closure(bay: Bay, before: Chart, after: Chart) -> Change? {
 // Whether its cells are exactly those that wait for signatures on `chart`, and its map is that one
 // with just those cells opened.
 pub spec fn Change.is_reopening_of(self, bay: Bay, chart: Chart) -> Bool {
+  opaque
   @kind is :reopening
     and @limits == bay.limits
     and @names_affected(bay)
@@ -114,6 +114,14 @@ fn describe(kind: Kind, bay: Bay, region: [Bool], chart: Chart) -> Change? {
 // Whether a signature on one stands for the other. Routine samples change only the stations'
 // figures, and mustn't keep restarting a review.
 pub fn Change.is_same_decision(self, other: Change) -> Bool {
+  claim every bay: Bay {
+    every chart: Chart {
+      if result and other.kind is :reopening and @is_reopening_of(bay, chart) {
+        other.is_reopening_of(bay, chart)
+      }
+    }
+  }
+
   @region == other.region
     and @chart.statuses == other.chart.statuses
     and @affected == other.affected

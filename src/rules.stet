@@ -54,6 +54,10 @@ pub State is saved_state.Stored {
       proved require every bay: Text {
         if before.is_in_step(bay, tx.now) { opens_only_clean(before, after, bay, tx.now) }
       }
+
+      proved require every bay: Text {
+        if before.proposes_rightly(bay) { after.proposes_rightly(bay) }
+      }
     }
   }
 }
