@@ -7,6 +7,7 @@ import server/scenarios {
   Reply, TestClient, anonymous, as_user, day, kill, set_disk_fault, start, wait,
 }
 import ./fixtures { usual }
+import ./model { Cove, Level, Post }
 import ./quality { Limits }
 
 fn with_server(scene: fn()) {
@@ -47,6 +48,9 @@ fn new_bay(name: Str, rows: List<Text>, limits: Limits) -> Text {
   json.object().put("name", name).put("rows", rows).put("limits", limits).finish()
 }
 
+const bar_line = `{"name":"bar","points":[{"x":2,"y":0},{"x":2,"y":1}]}`
+const east_lease = `{"name":"east","grower":"Eve","from":{"x":4,"y":0},"to":{"x":4,"y":0}}`
+
 // Lays out a cove, with a creek in the west, a line at its mouth and the sound in the east.
 fn set_up_cove() -> Crew {
   admin = enter("/login", "root")
@@ -61,9 +65,9 @@ fn set_up_cove() -> Crew {
   for (kind, body) in [
     ("stations", `{"name":"creek","at":{"x":0,"y":0}}`),
     ("stations", `{"name":"mouth","at":{"x":2,"y":0}}`),
-    ("lines", `{"name":"bar","points":[{"x":2,"y":0},{"x":2,"y":1}]}`),
+    ("lines", bar_line),
     ("leases", `{"name":"west","grower":"Wes","from":{"x":0,"y":0},"to":{"x":1,"y":1}}`),
-    ("leases", `{"name":"east","grower":"Eve","from":{"x":4,"y":0},"to":{"x":4,"y":0}}`),
+    ("leases", east_lease),
   ] {
     expect crew.field.post("/bays/cove/{kind}", body).status() == 201
   }
@@ -475,4 +479,181 @@ test "the map and each review have a picture, and no map is cached" with scenari
       expect anonymous().get("/bays/cove/{path}").header("cache-control") == "no-store"
     }
   })
+}
+
+type DaysAgo = Int where 0 <= it <= 3
+
+type Step =
+  | count(Post, Level, DaysAgo)
+  | clean_up(Post)
+  | void(u8)
+  | sign_in_field
+  | sign_at_agency
+  | send_back
+  | toggle_line
+  | toggle_lease
+  | next_day
+  | outage(DaysAgo)
+
+type Steps = List<Step> where it.size <= 24
+
+// The server and the model, side by side.
+type Twins { crew: Crew, cove: Cove, sample_ids: List<Text> = [] }
+
+fn Twins.enter(edit self, post: Post, level: Level, days_ago: Int) {
+  wait(1s)
+  reading = Reading {
+    station: post.name,
+    taken_at: Clock.now() - day * days_ago,
+    count: level.count,
+  }
+
+  reply = @crew.lab.post("/bays/cove/samples", json.encode(Readings { samples: [reading] }))
+  @sample_ids.push(reply.text_at("samples.0.id"))
+  @cove.enter(post, level, days_ago)
+  @cove.settle()
+}
+
+fn Crew.toggle(self, edit is_there: Bool, kind: Str, name: Str, body: Str) {
+  if is_there {
+    expect @field.delete("/bays/cove/{kind}/{name}").status() == 204
+  } else {
+    expect @field.post("/bays/cove/{kind}", body).status() == 201
+  }
+
+  is_there = not is_there
+}
+
+fn Twins.follow(edit self, step: Step) {
+  is_proposed = @cove.symbols.has("R")
+  match step {
+    :count(post, level, days_ago) => @enter(post, level, days_ago)
+    :clean_up(post) => for _ in 0..model.least { @enter(post, :clear, 0) }
+    :void(back) => {
+      number = @sample_ids.size - 1 - back % @sample_ids.size
+      expect @crew.void(@sample_ids[number]).status() == if @cove.void(number) { 200 } else { 409 }
+    }
+    :sign_in_field => if is_proposed {
+      expect sign(@crew.field, @crew.proposal()).status()
+        == if @cove.sign_in_field() { 200 } else { 409 }
+    }
+    :sign_at_agency => if is_proposed {
+      expect sign(@crew.head, @crew.proposal()).status()
+        == if @cove.sign_at_agency() { 200 } else { 409 }
+    }
+    :send_back => if is_proposed {
+      path = "/bays/cove/reviews/{@crew.proposal()}/send-back"
+      expect @crew.head.post(path, `{"reason":"a sewer burst"}`).status() == 200
+      @cove.is_half_signed = false
+    }
+    :toggle_line => @crew.toggle(edit @cove.has_line, "lines", "bar", bar_line)
+    :toggle_lease => @crew.toggle(edit @cove.has_east_lease, "leases", "east", east_lease)
+    :next_day => {
+      wait(day)
+      @cove.today += 1
+    }
+    :outage(days) => {
+      kill()
+      wait(day * days)
+      start([])
+      for _ in 0..days {
+        @cove.today += 1
+        @cove.settle()
+      }
+    }
+  }
+
+  @cove.settle()
+}
+
+fn Twins.compare(self) {
+  expect shown() == @cove.symbols.join("")
+  for x in [0, 4] {
+    expect anonymous().get("/bays/cove/cells/{x}/0").json_at("may_harvest")
+      == "{@cove.symbols[x] == "."}"
+  }
+
+  proposal = @crew.head.get("/bays/cove/proposal")
+  expect proposal.status() == if @cove.symbols.has("R") { 200 } else { 404 }
+  if proposal.status() == 200 {
+    expect proposal.text_at("changed.0") == @cove.waiting()
+    expect proposal.text_at("rows.0") == @cove.symbols.join("").replace("R", ".")
+    named = List.filled_by(
+      proposal.int_at("affected.size"),
+      at => proposal.text_at("affected.{at}.grower"),
+    )
+    expect named == @cove.growers()
+  }
+}
+
+// The northern row of each closure's cells, oldest first.
+fn Crew.closures(self) -> List<Text> {
+  listed = @head.get("/bays/cove/reviews?limit=200")
+  var closures = List<Text>()
+  for at in reverse 0..listed.int_at("reviews.size") {
+    if listed.text_at("reviews.{at}.kind") == "closure" {
+      closures.push(@review(listed.text_at("reviews.{at}.id")).text_at("changed.0"))
+    }
+  }
+
+  closures
+}
+
+// Opens the cove, and then takes each step on both the server and the model.
+fn check_against_model(steps: [Step]) {
+  var twins = Twins { crew: set_up_cove(), cove: Cove() }
+  limits = Limits {
+    ..usual,
+    max_percent_high: 34,
+    min_samples: model.least,
+    max_samples: model.most,
+    max_age_days: model.last_day,
+  }
+
+  expect twins.crew.head.put("/bays/cove/limits", json.encode(limits)).status() == 200
+  expect twins.crew.field.post("/bays/cove/stations", `{"name":"sound","at":{"x":4,"y":0}}`)
+      .status()
+    == 201
+  for post in Post.all { twins.follow(:clean_up(post)) }
+  twins.follow(:sign_in_field)
+  twins.follow(:sign_at_agency)
+  expect shown() == "....."
+
+  for step in steps {
+    twins.follow(step)
+    twins.compare()
+  }
+
+  expect twins.crew.closures() == twins.cove.closures
+}
+
+test "the server agrees with a plain model" (steps: Steps) with scenarios {
+  set_time_limit(5m)
+  with_server(() => check_against_model(steps))
+}
+
+test "they agree through a closure, a changed proposal, a reopening and an outage" with scenarios {
+  with_server(() => check_against_model([
+    :count(:creek, :foul, 0),
+    :count(:creek, :foul, 0),
+    :toggle_line,
+    :toggle_line,
+    :sign_in_field,
+    :toggle_lease,
+    :sign_at_agency,
+    :sign_in_field,
+    :clean_up(:creek),
+    :sign_at_agency,
+    :sign_in_field,
+    :send_back,
+    :sign_in_field,
+    :next_day,
+    :clean_up(:mouth),
+    :sign_at_agency,
+    :count(:sound, :murky, 0),
+    :outage(3),
+    :clean_up(:sound),
+    :void(0),
+    :clean_up(:mouth),
+  ]))
 }
