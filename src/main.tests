@@ -6,6 +6,7 @@ import server/request_search
 import server/scenarios {
   Reply, TestClient, anonymous, as_user, day, kill, set_disk_fault, start, wait,
 }
+import server/two_worlds
 import ./fixtures { usual }
 import ./model { Cove, Level, Post }
 import ./quality { Limits }
@@ -656,4 +657,23 @@ test "they agree through a closure, a changed proposal, a reopening and an outag
     :void(0),
     :clean_up(:mouth),
   ]))
+}
+
+test "the public learns nothing of counts, growers or reviews beyond the map" with scenarios {
+  set_time_limit(5m)
+  two_worlds.run(with_server, worlds => {
+    crew = set_up_cove()
+    crew.sample_well()
+    (id, outsiders) = (crew.proposal(), [enter("/join", "ann"), anonymous()])
+    harmless = batch("creek", [7])
+    lease = `{"name":"new","grower":"Ned","from":{"x":3,"y":0},"to":{"x":3,"y":0}}`
+    _ = worlds.secretly(owner: crew.head, outsiders: outsiders, () => {
+      expect crew.field.post("/bays/cove/leases", lease).status() == 201
+      expect sign(crew.field, crew.proposal()).status() == 200
+      crew.lab.post("/bays/cove/samples", harmless)
+    })
+
+    for outsider in outsiders { _ = sign(outsider, id) }  // The lease has superseded it.
+    worlds.also_get(["/bays/cove/cells/3/0"])
+  })
 }
