@@ -2,7 +2,7 @@
 import error
 import server/saved_state { Tx }
 import ./bay { Bay, Words, name_taken }
-import ./chart { Chart, History }
+import ./chart { Chart }
 import ./review { Change, Objection, Refusal, Review }
 import ./roles { Action }
 import ./state { State, proposal_at, signs_nothing, stamp }

@@ -1,0 +1,66 @@
+// The terms in which the claims describe a State. None of this runs.
+part of state
+
+// Whether `chart` is right at `now`, given the bay's saved samples and layout.
+pub spec fn State.supports(self, bay: Str, chart: Chart, now: Moment) -> Bool {
+  @bays.row(bay) is some(layout) and follows(chart, @samples, bay, layout, now)
+}
+
+// Whether `chart` has taken in all that's saved, so that only time can have put it out of date.
+pub spec fn State.supported(self, bay: Str, chart: Chart, now: Moment) -> Bool {
+  any drawn_at: Moment { drawn_at <= now and @supports(bay, chart, drawn_at) }
+}
+
+pub spec fn State.is_in_step(self, bay: Str, now: Moment) -> Bool {
+  @charts.row(bay) is some(chart) and @supported(bay, chart, now)
+}
+
+pub spec fn State.is_up_to_date(self, bay: Str, now: Moment) -> Bool {
+  @charts.row(bay) is some(chart) and @supports(bay, chart, now)
+}
+
+// The change that the review at `key` asks for, if that's a reopening and it can still be signed.
+pub spec fn proposal_at(reviews: Reviews, key: (Text, Text)) -> Change? {
+  found = try reviews.row(key)
+  if found.change.kind is :reopening and found.is_pending() { found.change } else { none }
+}
+
+// Whether any reopening that can be signed is about just the water that's waiting now, and the
+// leases that are on it now.
+pub spec fn State.proposes_rightly(self, bay: Str) -> Bool {
+  every key: (Text, Text) {
+    if key.0 == bay and proposal_at(@reviews, key) is some(change) {
+      @bays.row(bay) is some(layout)
+        and @charts.row(bay) is some(chart)
+        and change.is_reopening_of(layout, chart)
+    }
+  }
+}
+
+pub spec fn State.has_proposal(self, bay: Str) -> Bool {
+  any key: (Text, Text) { key.0 == bay and proposal_at(@reviews, key) is not none }
+}
+
+// Whether all that has happened since `was` is that this bay's chart was redrawn.
+pub spec fn State.is_redrawn_from(self, was: State, bay: Str) -> Bool {
+  identical(self, State { ..was, charts: @charts, reviews: @reviews })
+    and @charts.differs_only_at(was.charts, bay)
+    and signs_nothing(was.reviews, @reviews, bay)
+    and match (was.charts.row(bay), @charts.row(bay)) {
+      (some(earlier), some(chart)) => chart.opens_nothing_since(earlier)
+      (earlier, chart) => earlier == chart
+    }
+}
+
+// Whether reviews have only been superseded, or added with no signatures, and only in this bay.
+pub spec fn signs_nothing(was: Reviews, now: Reviews, bay: Str) -> Bool {
+  now.has_same_origin(was) and every key: (Text, Text) {
+    match (was.row(key), now.row(key)) {
+      (none, none) => true
+      (none, some(added)) => key.0 == bay and added.field is none and added.agency is none
+      (some(earlier), some(later)) =>
+        later == earlier or (key.0 == bay and later.is_superseded_form_of(earlier))
+      (some(_), none) => false
+    }
+  }
+}
