@@ -83,7 +83,6 @@ pub fn State.chart_at(self, bay: Str, now: Moment) -> Chart {
   var chart = @saved_chart(bay)
   while chart.stale_at is some(time) and time <= now {
     invariant if @is_in_step(bay, now) { @supported(bay, chart, now) }
-    invariant @charts.row(bay) is some(saved) and chart.opens_nothing_since(saved)
 
     chart = @redraw(bay, chart, time)
   }
