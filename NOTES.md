@@ -25,6 +25,9 @@ SPEC.md leaves these open. Each has the answer that the service gives today.
 5. A closure never spreads across land, or past a guarded line.
 6. Every water cell has exactly one status.
 7. Only the laboratory enters or voids a count, and no count is ever altered or lost.
+8. A station is judged on all of its latest valid samples, and on none that's void, too old or another's.
+9. The public map follows the evidence as it stands, and opens nothing that the saved one has closed.
+10. A review has exactly the cells that change, and names every lease on them and no other.
 
 ## Other rules
 - A closure passes between cells that share a side, and never through a corner.

@@ -83,21 +83,58 @@ leases. A batch may have 1,000 samples, `max_samples` may be 100, and `max_age_d
 
 ## What's proved
 
-- When the map is redrawn, all the water that a failing station reaches is closed, and nothing opens.
-- A failing station's closure never crosses land or passes a guarded line.
-- A line is guarded exactly when it has a station and all of its stations pass. A station passes
-  exactly when it has enough counts and they meet both limits.
-- A redrawn map gives each cell one status, which is `land` just where there's no water.
-- Only water that's marked as waiting for signatures can be opened. It's only marked so if every station
-  that reaches it passes, and its body of water has a passing station.
-- A review's agency signature is added only in an agency head's role, after a different member has
-  signed in a field officer's.
+**Judging the water**
+- A station is judged on its latest `max_samples` valid samples that aren't too old. None of those is
+  left out, and none is void, too old, or another station's or bay's.
+- A station passes exactly when it has enough counts and they meet both limits. A line is guarded
+  exactly when it has a station and all of its stations pass.
+- A redraw closes all the water that a failing station reaches, and opens nothing. That closure never
+  crosses land or passes a guarded line. The only other water that it closes has no passing station.
+- Closed water is marked as waiting for signatures exactly when every station that reaches it passes,
+  and its body of water has a passing station.
+- Each cell has one status, which is `land` just where there's no water.
 
-**Checked on every change,** which is refused otherwise: a cell opens only with the second signature on a
-review of that cell; people sign for themselves, in the role that they hold; the saved map follows the
-saved evidence; and only the laboratory enters or voids a count, which is never altered or removed.
+**As time passes**
+- A map goes stale as soon as a sample behind it grows too old, and is right until then.
+- The map that's read is caught up to that moment. It follows the evidence, and opens nothing that the
+  saved one has closed. So no water is open in a bay whose samples are all void or too old.
 
-**Only tested:** that clean water does stay open, or get proposed for reopening;
-picking each station's recent valid samples, redrawing as they grow old, tracing lines,
-finding affected growers, superseding a reopening, the other permissions, the replies and pictures, and
-surviving crashes and races.
+**Reviews**
+- A closure's cells are exactly those that were open and no longer are. A reopening's are exactly those
+  that wait for signatures, and its map has just those opened.
+- Each names every lease on its cells and no other, with its grower and the number of its cells.
+- Saving a redraw adds a review of what it closes, and leaves a reopening pending if water is waiting.
+
+**For every route and job,** including any that's added later (src/rules.stet)
+- A change to a bay's samples, limits or layout is saved with a map that follows them. This is proved
+  against src/evidence.stet, which doesn't call the redraw. It never runs, so it can't refuse a count.
+- A cell opens only as a review of it gets its second signature. The two are from different members,
+  who are then a field officer and an agency head, and each signed for themselves.
+- A cell opens only if it's clean, on enough valid samples, at that moment.
+- A reopening that can still be signed matches the saved map, leases and limits, and what a review is
+  about never changes.
+- Only the laboratory enters or voids a count. No count is altered or removed, and a voiding is final.
+- Only the administrator appoints staff, and a bay keeps its grid.
+
+The function that enters a count saves it as given. It refuses one only for an unknown station, a time
+over a day ahead, or a second sample from the same time.
+
+**Where the proofs stop**
+- They're about calls that return, so they don't rule out a request that panics, runs out of time or
+  meets a full disk. It then saves nothing, and the laboratory has to send its count again.
+- They take the store's word for its tables and indexes, and the library's for who is signed in.
+- That the map which is read follows the evidence, that an opening cell is clean and that a reopening
+  matches are each kept by every change. So they hold from an empty store on, and the first two as long
+  as the clock isn't set back. For data that an earlier build saved, they hold from the bay's next change.
+- They end at the map and the review as values, short of the JSON and the pictures.
+
+**Checked at run time:** that no sample comes twice in a history, on every redraw; and by the store,
+that a station has one valid sample for each time and a bay one pending reopening. The rules on
+signatures, counts, staff, grids and a review's subject are also checked on every change.
+
+**Only tested:** that the second signature does open all of a review's cells; that a failure which came
+and went while the server was down still closes its water; that a failing station can't be removed; that
+routine samples don't restart a review; tracing lines; the other permissions; reading requests; the
+replies and pictures; that the public learns nothing of counts, growers or reviews beyond the map; and
+surviving crashes and races. The whole server is also compared with a plain model of one cove, on
+generated counts, voidings, signatures, days and outages.
