@@ -125,7 +125,7 @@ over a day ahead, or a second sample from the same time.
 - They take the store's word for its tables and indexes, and the library's for who is signed in.
 - That the map which is read follows the evidence, that an opening cell is clean and that a reopening
   matches are each kept by every change. So they hold from an empty store on, and the first two as long
-  as the clock isn't set back. For data that an earlier build saved, they hold from the bay's next change.
+  as the clock isn't set back. For data that an earlier build saved, they hold after the bay's next change.
 - They end at the map and the review as values, short of the JSON and the pictures.
 
 **Checked at run time:** that no sample comes twice in a history, on every redraw; and by the store,
