@@ -291,6 +291,22 @@ test "a signature doesn't carry over to a different decision" with scenarios {
   })
 }
 
+test "entering leases while a reopening waits doesn't save a map for each" with scenarios {
+  with_server(() => {
+    crew = set_up_cove()
+    signed = crew.half_sign()
+    for number in 0..5 {
+      lease = east_lease.replace("east", "plot-{number}")
+      expect crew.field.post("/bays/cove/leases", lease).status() == 201
+    }
+
+    kept = crew.head.get("/bays/cove/reviews")
+    expect kept.int_at("reviews.size") == 2
+    expect kept.text_at("reviews.0.id") == crew.proposal()
+    expect crew.review(signed).text_at("stage") == "superseded"
+  })
+}
+
 test "a field officer who is promoted can't give both signatures" with scenarios {
   with_server(() => {
     crew = set_up_cove()
