@@ -58,6 +58,8 @@ pub State is saved_state.Stored {
       proved require every bay: Text {
         if before.proposes_rightly(bay) { after.proposes_rightly(bay) }
       }
+
+      proved require if keeps_no_drafts(before.reviews) { keeps_no_drafts(reviews) }
     }
   }
 }

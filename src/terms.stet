@@ -41,6 +41,16 @@ pub spec fn State.has_proposal(self, bay: Str) -> Bool {
   any key: (Text, Text) { key.0 == bay and proposal_at(@reviews, key) is not none }
 }
 
+// Whether each reopening that's saved is the bay's pending one, or records what somebody decided.
+// So they can't pile up as samples and leases are entered.
+pub spec fn keeps_no_drafts(reviews: Reviews) -> Bool {
+  every key: (Text, Text) {
+    if reviews.row(key) is some(found) and found.change.kind is :reopening {
+      found.is_pending() or found.field is not none or found.objection is not none
+    }
+  }
+}
+
 // Whether all that has happened since `was` is that this bay's chart was redrawn.
 pub spec fn State.is_redrawn_from(self, was: State, bay: Str) -> Bool {
   identical(self, State { ..was, charts: @charts, reviews: @reviews })
