@@ -111,8 +111,9 @@ leases. A batch may have 1,000 samples, `max_samples` may be 100, and `max_age_d
 - A cell opens only as a review of it gets its second signature. The two are from different members,
   who are then a field officer and an agency head, and each signed for themselves.
 - A cell opens only if it's clean, on enough valid samples, at that moment.
-- A reopening that can still be signed matches the saved map, leases and limits, and what a review is
-  about never changes.
+- A reopening that can still be signed matches the saved map, leases and limits.
+- A draft, which is a reopening that nobody has signed or sent back, is dropped once it's replaced, so
+  drafts can't pile up. No other review is ever removed, or changes what it's about.
 - Only the laboratory enters or voids a count. No count is altered or removed, and a voiding is final.
 - Only the administrator appoints staff, and a bay keeps its grid.
 
@@ -129,8 +130,9 @@ over a day ahead, or a second sample from the same time.
 - They end at the map and the review as values, short of the JSON and the pictures.
 
 **Checked at run time:** that no sample comes twice in a history, on every redraw; and by the store,
-that a station has one valid sample for each time and a bay one pending reopening. The rules on
-signatures, counts, staff, grids and a review's subject are also checked on every change.
+that a station has one valid sample for each time and a bay one pending reopening. That a draft never
+changes what it's about is checked on every change, and so are the proved rules on signatures, counts,
+staff, grids and other reviews.
 
 **Only tested:** that the second signature does open all of a review's cells; that a failure which came
 and went while the server was down still closes its water; that a failing station can't be removed; that

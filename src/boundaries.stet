@@ -5,7 +5,7 @@ import ./bay { Bay, Words, name_taken }
 import ./chart { Chart }
 import ./review { Change, Objection, Refusal, Review }
 import ./roles { Action }
-import ./state { State, proposal_at, signs_nothing, stamp }
+import ./state { State, keeps_no_old_drafts, proposal_at, signs_nothing, stamp }
 
 pub fn add_bay(edit state: State, edit tx: Tx, name: Str, take bay: Bay) {
   state.permit(tx.user_id, :set_up_bay)
@@ -107,6 +107,7 @@ fn publish(edit state: State, edit tx: Tx, bay: Str, time: Moment) {
 fn propose(edit state: State, edit tx: Tx, bay: Str, wanted: Change?) {
   claim identical(state, State { ..old state, reviews: state.reviews })
   claim signs_nothing(old state.reviews, state.reviews, bay)
+  claim if keeps_no_old_drafts(old state.reviews) { keeps_no_old_drafts(state.reviews) }
   claim if wanted?.kind == :reopening { state.has_proposal(bay) }
   claim every key: (Text, Text) {
     if key.0 == bay and proposal_at(state.reviews, key) is some(pending) {
@@ -116,7 +117,11 @@ fn propose(edit state: State, edit tx: Tx, bay: Str, wanted: Change?) {
 
   if state.reviews.find(it => it.proposal, bay) is some((key, pending)) {
     if wanted is some(next) and next.is_same_decision(pending.change) { return }
-    _ = state.reviews.update(key, outdated => outdated.supersede())
+    if pending.is_draft() {
+      state.reviews.remove(key)  // Each has a whole map, and they'd soon fill the store.
+    } else {
+      _ = state.reviews.update(key, outdated => outdated.supersede())
+    }
   }
 
   if wanted is some(next) {
@@ -127,6 +132,7 @@ fn propose(edit state: State, edit tx: Tx, bay: Str, wanted: Change?) {
 // Adds the caller's signature. The second one on a reopening opens its cells.
 pub fn sign(edit state: State, edit tx: Tx, bay: Str, id: Str) -> Review {
   signature = stamp(tx)
+  spec before = state
   change(edit state, edit tx, bay, :sign, current => {
     var signed = error.found(current.reviews.get((bay, id)))
     role = current.staff.get(signature.member_id) else panic("only staff are permitted")
@@ -134,6 +140,11 @@ pub fn sign(edit state: State, edit tx: Tx, bay: Str, id: Str) -> Review {
     signed.sign(signature, role, first_role) catch refusal { fail explain(refusal) }
     current.reviews.put((bay, id), signed)
     if signed.stage() is :approved and signed.change.kind is :reopening {
+      // It was already the bay's proposal, since catching up signs nothing.
+      prove before.reviews.row((bay, id)) is some(was)
+        and was.is_pending()
+        and was.change == signed.change
+
       current.charts.put(bay, current.saved_chart(bay).reopened(signed.change.region))
     }
 

@@ -295,7 +295,9 @@ test "entering leases while a reopening waits doesn't save a map for each" with 
   with_server(() => {
     crew = set_up_cove()
     signed = crew.half_sign()
+    var draft = ""
     for number in 0..5 {
+      draft = crew.proposal()
       lease = east_lease.replace("east", "plot-{number}")
       expect crew.field.post("/bays/cove/leases", lease).status() == 201
     }
@@ -304,6 +306,7 @@ test "entering leases while a reopening waits doesn't save a map for each" with 
     expect kept.int_at("reviews.size") == 2
     expect kept.text_at("reviews.0.id") == crew.proposal()
     expect crew.review(signed).text_at("stage") == "superseded"
+    expect sign(crew.field, draft).status() == 404
   })
 }
 

@@ -163,6 +163,9 @@ pub fn Review.stage(self) -> Stage {
 
 pub fn Review.is_pending(self) -> Bool { @stage() is :awaiting_field | :awaiting_agency }
 
+// Whether it's a proposal that nobody has acted on, so that it records no decision.
+pub fn Review.is_draft(self) -> Bool { @change.kind is :reopening and @stage() is :awaiting_field }
+
 pub type Refusal =
   | not_pending
   | not_a_reviewer

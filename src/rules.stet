@@ -1,4 +1,4 @@
-// What every change has to keep, whichever route or job makes it. Each rule is proved for them all.
+// What every change has to keep, whichever route or job makes it.
 part of state
 
 pub State is saved_state.Stored {
@@ -34,12 +34,16 @@ pub State is saved_state.Stored {
     kept_truly_signed = tx.keeps_rule("people sign for themselves, in their own role", truly_signed)
     proved require kept_truly_signed
 
+    on_record = reviews.all_changes(before.reviews, (_, was, now) => is_draft_or_kept(was, now))
+    kept_on_record = tx.keeps_rule("only a draft can be removed or replaced", on_record)
+    proved require kept_on_record
+
+    // For a draft this is only checked, since a proof doesn't know that an id is never used again.
     same_subject = reviews.all_changes(
       before.reviews,
-      (_, was, now) => was is none or was?.change == now?.change,
+      (_, was, now) => was is none or now is none or was?.change == now?.change,
     )
-    kept_subject = tx.keeps_rule("what a review is about never changes", same_subject)
-    proved require kept_subject
+    tx.guard_rule("what a review is about never changes", same_subject)
 
     only_approved = charts.all_changes(before.charts, (bay, was, now) => {
       now is some(chart) and opens_only(was, chart, newly_approved(before, after, bay))
@@ -59,7 +63,7 @@ pub State is saved_state.Stored {
         if before.proposes_rightly(bay) { after.proposes_rightly(bay) }
       }
 
-      proved require if keeps_no_drafts(before.reviews) { keeps_no_drafts(reviews) }
+      proved require if keeps_no_old_drafts(before.reviews) { keeps_no_old_drafts(reviews) }
     }
   }
 }
@@ -67,6 +71,11 @@ pub State is saved_state.Stored {
 fn is_entry_or_voiding(was: Sample?, now: Sample?) -> Bool {
   earlier = was else return true
   earlier.voided is none and now is some(later) and Sample { ..later, voided: none } == earlier
+}
+
+fn is_draft_or_kept(was: Review?, now: Review?) -> Bool {
+  earlier = was else return true
+  earlier.is_draft() or now?.change == earlier.change
 }
 
 fn is_kept_or_own(was: Stamp?, now: Stamp?, member_id: Str, holds_role: Bool) -> Bool {

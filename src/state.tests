@@ -105,7 +105,27 @@ test "a signed review can't be swapped for another" {
     state.reviews.put(("cove", "r"), swapped)
   })
 
+  expect rule.contains("replaced")
+}
+
+test "nor can a draft, which an officer may be about to sign" {
+  var before = half_signed()
+  change = error.found(before.reviews.get(("cove", "r"))).change
+  before.reviews.put(("cove", "r"), Review(change, now))
+  swapped = Review(review.Change { ..change, region: [false] }, now)
+  rule = broken_from(before, "fay", state => state.reviews.put(("cove", "r"), swapped))
   expect rule.contains("never changes")
+}
+
+test "a closure, or a reopening that somebody has acted on, can't be removed" {
+  var before = half_signed()
+  signed = error.found(before.reviews.get(("cove", "r")))
+  var sent_back = Review(signed.change, now)
+  sent_back.send_back(review.Objection { reason: "a sewer burst", by: by("fay") })
+  closure = Review(review.Change { ..signed.change, kind: :closure }, now)
+  (kept, rule) = each((signed, "themselves"), (sent_back, "removed"), (closure, "removed"))
+  before.reviews.put(("cove", "r"), kept)
+  expect broken_from(before, "fay", state => state.reviews.remove(("cove", "r"))).contains(rule)
 }
 
 test "a cell opens only on its second signature" {

@@ -43,7 +43,8 @@ pub spec fn State.has_proposal(self, bay: Str) -> Bool {
 
 // Whether each reopening that's saved is the bay's pending one, or records what somebody decided.
 // So they can't pile up as samples and leases are entered.
-pub spec fn keeps_no_drafts(reviews: Reviews) -> Bool {
+pub spec fn keeps_no_old_drafts(reviews: Reviews) -> Bool {
+  opaque
   every key: (Text, Text) {
     if reviews.row(key) is some(found) and found.change.kind is :reopening {
       found.is_pending() or found.field is not none or found.objection is not none
@@ -55,6 +56,7 @@ pub spec fn keeps_no_drafts(reviews: Reviews) -> Bool {
 pub spec fn State.is_redrawn_from(self, was: State, bay: Str) -> Bool {
   identical(self, State { ..was, charts: @charts, reviews: @reviews })
     and @charts.differs_only_at(was.charts, bay)
+    and (not keeps_no_old_drafts(was.reviews) or keeps_no_old_drafts(@reviews))
     and signs_nothing(was.reviews, @reviews, bay)
     and match (was.charts.row(bay), @charts.row(bay)) {
       (some(earlier), some(chart)) => chart.opens_nothing_since(earlier)
@@ -62,15 +64,17 @@ pub spec fn State.is_redrawn_from(self, was: State, bay: Str) -> Bool {
     }
 }
 
-// Whether reviews have only been superseded, or added with no signatures, and only in this bay.
+// Whether reviews have only been superseded, added with no signatures or dropped as drafts, and
+// only in this bay.
 pub spec fn signs_nothing(was: Reviews, now: Reviews, bay: Str) -> Bool {
   now.has_same_origin(was) and every key: (Text, Text) {
     match (was.row(key), now.row(key)) {
       (none, none) => true
       (none, some(added)) => key.0 == bay and added.field is none and added.agency is none
-      (some(earlier), some(later)) =>
-        later == earlier or (key.0 == bay and later.is_superseded_form_of(earlier))
-      (some(_), none) => false
+      (some(earlier), some(later)) => later == earlier
+        or (key.0 == bay and earlier.is_pending() and later.is_superseded_form_of(earlier))
+        or (key.0 == bay and earlier.is_draft() and later.field is none and later.agency is none)
+      (some(earlier), none) => key.0 == bay and earlier.is_draft()
     }
   }
 }

@@ -67,6 +67,7 @@ fn enter_all(
   entered: Stamp,
 ) -> List<SampleView> {
   require ids.size == batch.size
+  claim identical(state, State { ..old state, samples: state.samples })
   claim if succeeds {
     every at, new in batch { new.is_saved_as(state.samples.row((bay, ids[at]))) }
   }
