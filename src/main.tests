@@ -291,6 +291,17 @@ test "a signature doesn't carry over to a different decision" with scenarios {
   })
 }
 
+test "the agency head can't sign on the word of a station that has been removed" with scenarios {
+  with_server(() => {
+    crew = set_up_cove()
+    id = crew.half_sign()
+    expect crew.field.delete("/bays/cove/stations/creek").status() == 204
+    expect sign(crew.head, id).status() == 409
+    expect crew.review(crew.proposal()).int_at("stations.size") == 1
+    expect shown() == "RRRRR"
+  })
+}
+
 test "entering leases while a reopening waits doesn't save a map for each" with scenarios {
   with_server(() => {
     crew = set_up_cove()
