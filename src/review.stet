@@ -65,7 +65,7 @@ pub fn closure(bay: Bay, before: Chart, after: Chart) -> Change? {
 }
 
 // Whether its cells are exactly those that wait for signatures on `chart`, and its map is that one
-// with just those cells opened.
+// with just those cells opened. So it shows the same stations, verdicts and guarded lines.
 pub spec fn Change.is_reopening_of(self, bay: Bay, chart: Chart) -> Bool {
   opaque
   @kind is :reopening
@@ -73,6 +73,12 @@ pub spec fn Change.is_reopening_of(self, bay: Bay, chart: Chart) -> Bool {
     and @names_affected(bay)
     and @region.size == chart.statuses.size
     and @chart.statuses.size == chart.statuses.size
+    and @chart.guarded_lines == chart.guarded_lines
+    and @chart.reports.size == chart.reports.size
+    and (every at, shown in @chart.reports {
+      shown.station == chart.reports[at].station
+        and shown.finding.verdict == chart.reports[at].finding.verdict
+    })
     and every cell, status in chart.statuses {
       @region[cell] == (status is :closed_in_review)
         and @chart.statuses[cell] == if @region[cell] { :open } else { status }
