@@ -44,8 +44,9 @@ SPEC.md leaves these open. Each has the answer that the service gives today.
   line that leaves a gap.
 - A bay can't be removed, and its grid can't be changed.
 - A pending reopening is superseded, and its signature lost, if its cells, its resulting map, its
-  affected leases or the limits change. New samples that change none of those leave it alone, and it
-  goes on showing the stations' figures from when it was proposed.
+  affected leases or the limits change. The map includes the stations, their verdicts and the guarded
+  lines. New samples that change none of those leave it alone, and it goes on showing the stations'
+  figures from when it was proposed.
 - A superseded reopening is kept only if somebody had signed it. Otherwise its id gets 404.
 - A field officer's signature on a pending review lapses while they don't hold that role, and another
   officer may then sign in their place.

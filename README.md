@@ -111,7 +111,8 @@ leases. A batch may have 1,000 samples, `max_samples` may be 100, and `max_age_d
 - A cell opens only as a review of it gets its second signature. The two are from different members,
   who are then a field officer and an agency head, and each signed for themselves.
 - A cell opens only if it's clean, on enough valid samples, at that moment.
-- A reopening that can still be signed matches the saved map, leases and limits.
+- A reopening that can still be signed matches the saved map, leases and limits, and shows the same
+  stations, verdicts and guarded lines. The stations' figures may be older.
 - A draft, which is a reopening that nobody has signed or sent back, is dropped once it's replaced, so
   drafts can't pile up. No other review is ever removed, or changes what it's about.
 - Only the laboratory enters or voids a count. No count is altered or removed, and a voiding is final.

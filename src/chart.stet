@@ -3,7 +3,7 @@
 import server/store
 import ./bay { Bay, Line, Station }
 import ./grid { Grid, Side }
-import ./quality { Count, Finding, judge, meets }
+import ./quality { Count, Finding, Verdict, judge, meets }
 import ./survey { Condition, Site, has_guard, is_guarded, survey, true_condition }
 
 pub table Status   | symbol: Str | meaning: Str {
@@ -80,6 +80,17 @@ pub fn Chart.is_stale(self, now: Moment) -> Bool { @stale_at is some(time) and t
 
 pub fn Chart.is_failing(self, station: Str) -> Bool {
   @reports.any(report => report.station.name == station and report.finding.verdict is :failing)
+}
+
+// Whether the two are drawn alike, so that they can differ only in their stations' figures.
+pub fn Chart.looks_like(self, other: Chart) -> Bool {
+  @statuses == other.statuses
+    and @guarded_lines == other.guarded_lines
+    and @verdicts() == other.verdicts()
+}
+
+fn Chart.verdicts(self) -> List<(Station, Verdict)> {
+  @reports.map(report => (report.station, report.finding.verdict))
 }
 
 pub fn Chart.region(self, status: Status) -> List<Bool> { @statuses.map(found => found == status) }

@@ -277,10 +277,11 @@ test "a signature doesn't carry over to a different decision" with scenarios {
     crew = set_up_cove()
     id = crew.half_sign()
     lease = `{"name":"new","grower":"Ned","from":{"x":3,"y":0},"to":{"x":3,"y":0}}`
-    upset = match each(0..4) {
+    upset = match each(0..5) {
       0 => crew.void(crew.sample("creek", [900]))
       1 => crew.field.post("/bays/cove/leases", lease)
       2 => crew.head.put("/bays/cove/limits", json.encode(Limits { ..usual, high: 99 }))
+      3 => crew.field.delete("/bays/cove/lines/bar")
       else => crew.field.post("/bays/cove/reviews/{id}/send-back", `{"reason":"a sewer burst"}`)
     }
 

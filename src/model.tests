@@ -63,11 +63,12 @@ fn Cove.verdict(self, post: Post) -> Verdict {
   if @verdicts[Int(post)] is :fouled { :fouled } else { :few }
 }
 
+fn Cove.is_guarded(self) -> Bool { @has_line and @verdicts[Int(Post.mouth)] is :passes }
+
 fn Cove.is_reached(self, column: Int, verdict: Verdict) -> Bool {
-  is_guarded = @has_line and @verdicts[Int(Post.mouth)] is :passes
   Post.all.any(post => {
     is_across = (post.column - 2) * (column - 2) < 0
-    @verdicts[Int(post)] == verdict and not (is_guarded and is_across)
+    @verdicts[Int(post)] == verdict and not (@is_guarded() and is_across)
   })
 }
 
@@ -98,7 +99,7 @@ pub fn Cove.settle(edit self) {
   }
 
   if closed.contains("*") { @closures.push(closed) }
-  decision = "{@symbols} {@growers()}"
+  decision = "{@symbols} {@verdicts} {@is_guarded()} {@growers()}"
   if decision != @decision { @is_half_signed = false }
   @decision = decision
 }

@@ -129,7 +129,7 @@ pub fn Change.is_same_decision(self, other: Change) -> Bool {
   }
 
   @region == other.region
-    and @chart.statuses == other.chart.statuses
+    and @chart.looks_like(other.chart)
     and @affected == other.affected
     and @limits == other.limits
 }
