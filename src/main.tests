@@ -333,6 +333,23 @@ test "a field officer who is promoted can't give both signatures" with scenarios
   })
 }
 
+test "a review whose signature has lapsed asks for a field officer again" with scenarios {
+  with_server(() => {
+    crew = set_up_cove()
+    id = crew.half_sign()
+    expect crew.admin.delete("/staff/fay").status() == 204
+    expect crew.head.get("/bays/cove/proposal").text_at("stage") == "awaiting_field"
+    expect crew.head.get("/bays/cove/reviews/{id}").text_at("stage") == "awaiting_field"
+    expect crew.head.get("/bays/cove/reviews").text_at("reviews.0.stage") == "awaiting_field"
+
+    expect appoint(crew.admin, "fay", "field_officer").status() == 200
+    expect crew.review(id).text_at("stage") == "awaiting_agency"
+    expect sign(crew.head, id).status() == 200
+    expect crew.admin.delete("/staff/fay").status() == 204
+    expect crew.head.get("/bays/cove/reviews/{id}").text_at("stage") == "approved"
+  })
+}
+
 test "tighter limits or a removed line close water at once" with scenarios {
   with_server(() => {
     crew = open_cove()
