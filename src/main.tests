@@ -539,6 +539,7 @@ type Step =
   | sign_in_field
   | sign_at_agency
   | send_back
+  | replace_officer
   | toggle_line
   | toggle_lease
   | next_day
@@ -547,7 +548,7 @@ type Step =
 type Steps = List<Step> where it.size <= 24
 
 // The server and the model, side by side.
-type Twins { crew: Crew, cove: Cove, sample_ids: List<Text> = [] }
+type Twins { crew: Crew, cove: Cove, officer: Text = "fay", sample_ids: List<Text> = [] }
 
 fn Twins.enter(edit self, post: Post, level: Level, days_ago: Int) {
   wait(1s)
@@ -595,6 +596,12 @@ fn Twins.follow(edit self, step: Step) {
       expect @crew.head.post(path, `{"reason":"a sewer burst"}`).status() == 200
       @cove.is_half_signed = false
     }
+    :replace_officer => {
+      expect @crew.admin.delete("/staff/{@officer}").status() == 204
+      @officer.add("x")
+      @crew.field = hire(@crew.admin, @officer, "field_officer")
+      @cove.is_half_signed = false
+    }
     :toggle_line => @crew.toggle(edit @cove.has_line, "lines", "bar", bar_line)
     :toggle_lease => @crew.toggle(edit @cove.has_east_lease, "leases", "east", east_lease)
     :next_day => {
@@ -625,6 +632,8 @@ fn Twins.compare(self) {
   proposal = @crew.head.get("/bays/cove/proposal")
   expect proposal.status() == if @cove.symbols.has("R") { 200 } else { 404 }
   if proposal.status() == 200 {
+    expect proposal.text_at("stage")
+      == if @cove.is_half_signed { "awaiting_agency" } else { "awaiting_field" }
     expect proposal.text_at("changed.0") == @cove.waiting()
     expect proposal.text_at("rows.0") == @cove.symbols.join("").replace("R", ".")
     named = List.filled_by(
@@ -695,6 +704,9 @@ test "they agree through a closure, a changed proposal, a reopening and an outag
     :sign_at_agency,
     :sign_in_field,
     :send_back,
+    :sign_in_field,
+    :replace_officer,
+    :sign_at_agency,
     :sign_in_field,
     :next_day,
     :clean_up(:mouth),
