@@ -48,8 +48,8 @@ SPEC.md leaves these open. Each has the answer that the service gives today.
   lines. New samples that change none of those leave it alone, and it goes on showing the stations'
   figures from when it was proposed.
 - A superseded reopening is kept only if somebody had signed it. Otherwise its id gets 404.
-- A field officer's signature on a pending review lapses while they don't hold that role, and another
-  officer may then sign in their place.
+- A field officer's signature on a pending review lapses while they don't hold that role. The review
+  still names them, but its stage is `awaiting_field`, and another officer may sign in their place.
 - A reopening that's sent back is proposed again with no signatures, if its water is still clean. A
   closure can't be sent back.
 - A member has one role, for all bays. The administrator is trusted to give no person two accounts.

@@ -136,7 +136,7 @@ pub fn sign(edit state: State, edit tx: Tx, bay: Str, id: Str) -> Review {
   change(edit state, edit tx, bay, :sign, current => {
     var signed = error.found(current.reviews.get((bay, id)))
     role = current.staff.get(signature.member_id) else panic("only staff are permitted")
-    first_role = if signed.field is some(first) { current.staff.get(first.member_id) } else { none }
+    first_role = current.first_role(signed)
     signed.sign(signature, role, first_role) catch refusal { fail explain(refusal) }
     current.reviews.put((bay, id), signed)
     if signed.stage() is :approved and signed.change.kind is :reopening {

@@ -167,6 +167,12 @@ pub fn Review.stage(self) -> Stage {
   }
 }
 
+// The stage to show, given the role that the field signer holds now.
+pub fn Review.stage_given(self, first_role: Role?) -> Stage {
+  has_lapsed = @stage() is :awaiting_agency and first_role != :field_officer
+  if has_lapsed { :awaiting_field } else { @stage() }
+}
+
 pub fn Review.is_pending(self) -> Bool { @stage() is :awaiting_field | :awaiting_agency }
 
 // Whether it's a proposal that nobody has acted on, so that it records no decision.

@@ -51,6 +51,9 @@ pub fn State.permit(self, member_id: Str, action: Action) {
   }
 }
 
+// The role that's held now by whoever gave this review its first signature.
+pub fn State.first_role(self, signed: Review) -> Role? { @staff.get((try signed.field).member_id) }
+
 pub fn State.bay(self, name: Str) -> Bay { error.found(@bays.get(name)) }
 pub fn State.saved_chart(self, bay: Str) -> Chart { error.found(@charts.get(bay)) }
 

@@ -10,7 +10,7 @@ import /src/chart { Report }
 import /src/quality { Limits }
 import /src/review { Affected, Change, Kind, Objection, Review, Stage }
 import /src/roles { Stamp }
-import /src/state { database }
+import /src/state { State, database }
 import ./paging { Wanted }
 
 pub fn add_routes(edit router: http.Router<Text>) {
@@ -32,11 +32,11 @@ data Summary is Json {
   objection: Objection?,
 }
 
-fn summarize(id: Str, review: Review) -> Summary {
+fn summarize(state: State, id: Str, review: Review) -> Summary {
   Summary {
     id,
     kind: review.change.kind,
-    stage: review.stage(),
+    stage: review.stage_given(state.first_role(review)),
     cells: review.change.region.count(is_changed => is_changed),
     made_at: review.made_at,
     field: review.field,
@@ -55,12 +55,12 @@ data Details is Json {
   limits: Limits,
 }
 
-fn detail(id: Str, review: Review) -> Details {
+fn detail(state: State, id: Str, review: Review) -> Details {
   Change { region, chart, affected, limits, .. } = review.change
   changed =
     region.chunks(chart.width).map(row => row.map(is_in => if is_in { "*" } else { "-" }).join(""))
   Details {
-    summary: format.Flat { value: summarize(id, review) },
+    summary: format.Flat { value: summarize(state, id, review) },
     rows: chart.rows(),
     changed,
     affected,
@@ -76,7 +76,11 @@ fn list(caller: SignedIn<Text>, request: Request, bay: Str, wanted: Wanted) -> R
     state.permit(caller.id, :see_records)
     if not state.bays.has(bay) { fail error.not_found() }
     newest_first = state.reviews.all().under(bay).reversed()
-    page = newest_first.page(wanted.from, wanted.limit, ((_, id), review) => summarize(id, review))
+    page = newest_first.page(
+      wanted.from,
+      wanted.limit,
+      ((_, id), review) => summarize(state, id, review),
+    )
     ReviewList { reviews: page.items, next: page.next }
   })
 }
@@ -84,7 +88,7 @@ fn list(caller: SignedIn<Text>, request: Request, bay: Str, wanted: Wanted) -> R
 fn show(caller: SignedIn<Text>, request: Request, bay: Str, id: Str) -> Details {
   database.read(request, state => {
     state.permit(caller.id, :see_records)
-    detail(id, error.found(state.reviews.get((bay, id))))
+    detail(state, id, error.found(state.reviews.get((bay, id))))
   })
 }
 
@@ -92,13 +96,14 @@ fn show_proposal(caller: SignedIn<Text>, request: Request, bay: Str) -> Details 
   database.read(request, state => {
     state.permit(caller.id, :see_records)
     ((_, id), review) = error.found(state.reviews.find(it => it.proposal, bay))
-    detail(id, review)
+    detail(state, id, review)
   })
 }
 
 fn sign(caller: SignedIn<Text>, request: Request, bay: Str, id: Str) -> Response {
   database.write(request, caller, (state, tx) => {
-    http.json_of(200, summarize(id, boundaries.sign(edit state, edit tx, bay, id)))
+    signed = boundaries.sign(edit state, edit tx, bay, id)
+    http.json_of(200, summarize(state, id, signed))
   })
 }
 
@@ -113,6 +118,6 @@ fn send_back(
 ) -> Response {
   database.write(request, caller, (state, tx) => {
     ended = boundaries.send_back(edit state, edit tx, bay, id, given.reason)
-    http.json_of(200, summarize(id, ended))
+    http.json_of(200, summarize(state, id, ended))
   })
 }
