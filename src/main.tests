@@ -431,6 +431,39 @@ test "a failure that came and went while the server was down still needs signatu
   })
 }
 
+test "the first count after a long outage is accepted" with scenarios {
+  set_time_limit(5m)
+  with_server(() => {
+    crew = set_up_cove()
+    limits = Limits { ..usual, max_samples: 100, max_age_days: 100 }
+    expect crew.head.post("/bays", new_bay("sea", List.filled(256, ".".repeat(256)), limits))
+        .status()
+      == 201
+    expect crew.field.post("/bays/sea/stations", `{"name":"buoy","at":{"x":0,"y":0}}`).status()
+      == 201
+    daily = List.filled_by(100, at => Reading {
+      station: "buoy",
+      taken_at: Clock.now() - day * at,
+      count: 2,
+    })
+
+    expect crew.lab.post("/bays/sea/samples", json.encode(Readings { samples: daily })).status()
+      == 201
+
+    // A sample grows too old on each of these days, and each calls for a redraw.
+    kill()
+    wait(day * 90)
+    set_disk_fault(:slow(100ms))
+    start([])
+    expect enter("/login", "lab")
+        .post("/bays/sea/samples", batch("buoy", [90_000, 90_000]))
+        .status()
+      == 201
+    expect anonymous().get("/bays/sea/cells/9/9").text_at("status") == "closed_polluted"
+    set_disk_fault(:ok)
+  })
+}
+
 test "a bad count that races the last signature leaves its water closed" with scenarios {
   with_server(() => {
     crew = set_up_cove()
