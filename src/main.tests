@@ -431,11 +431,11 @@ test "a failure that came and went while the server was down still needs signatu
   })
 }
 
-test "the first count after a long outage is accepted" with scenarios {
+test "however long an outage was, the first request after it is answered" with scenarios {
   set_time_limit(5m)
   with_server(() => {
     crew = set_up_cove()
-    limits = Limits { ..usual, max_samples: 100, max_age_days: 100 }
+    limits = Limits { ..usual, max_percent_high: 0, max_samples: 100, max_age_days: 100 }
     expect crew.head.post("/bays", new_bay("sea", List.filled(256, ".".repeat(256)), limits))
         .status()
       == 201
@@ -450,15 +450,19 @@ test "the first count after a long outage is accepted" with scenarios {
     expect crew.lab.post("/bays/sea/samples", json.encode(Readings { samples: daily })).status()
       == 201
 
-    // A sample grows too old on each of these days, and each calls for a redraw.
+    // A sample grows too old on each day, and each calls for a redraw.
+    days = each(1, 90, 400)
     kill()
-    wait(day * 90)
-    set_disk_fault(:slow(100ms))
+    wait(day * days)
+    bad = batch("buoy", [900])
+    set_disk_fault(:slow(100ms))  // so that the job is still at work as the requests arrive
     start([])
-    expect enter("/login", "lab")
-        .post("/bays/sea/samples", batch("buoy", [90_000, 90_000]))
-        .status()
-      == 201
+    if each(true, false) {
+      expect anonymous().get("/bays/sea/cells/9/9").text_at("status")
+        == if days < 100 { "closed_in_review" } else { "closed_unsampled" }
+    }
+
+    expect enter("/login", "lab").post("/bays/sea/samples", bad).status() == 201
     expect anonymous().get("/bays/sea/cells/9/9").text_at("status") == "closed_polluted"
     set_disk_fault(:ok)
   })
