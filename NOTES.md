@@ -38,6 +38,7 @@ SPEC.md leaves these open. Each has the answer that the service gives today.
 - A batch of samples is saved whole or not at all, and is judged once it's all in.
 - Voiding is final. To correct a count, void it and enter it again.
 - A failure that comes and goes while the server is down, as samples grow old, still closes its water.
+- After an outage the server redraws each day that it missed, and only then starts to listen.
 - A failing station can't be removed. A removed station keeps its samples, and if it has any, its name
   can't be used again.
 - A line may start and end ashore, but its water has to be one unbroken run. A closure goes around a

@@ -43,14 +43,15 @@ pub fn change_layout<E>(
   change(edit state, edit tx, bay, action, current => current.edit_bay(bay, make_edit))
 }
 
-fn catch_up(edit state: State, edit tx: Tx, bay: Str) {
+pub fn catch_up(edit state: State, edit tx: Tx, bay: Str) {
   claim state.is_redrawn_from(old state, bay)
+  claim if succeeds { identical(state, old state) or state.is_in_step(bay, tx.now) }
   claim if succeeds and (old state).is_in_step(bay, tx.now) { state.is_up_to_date(bay, tx.now) }
   claim if succeeds and (old state).proposes_rightly(bay) { state.proposes_rightly(bay) }
 
   while state.saved_chart(bay).is_stale(tx.now) {
     invariant state.is_redrawn_from(old state, bay)
-    invariant if (old state).is_in_step(bay, tx.now) { state.is_in_step(bay, tx.now) }
+    invariant identical(state, old state) or state.is_in_step(bay, tx.now)
     invariant if (old state).proposes_rightly(bay) { state.proposes_rightly(bay) }
 
     age(edit state, edit tx, bay)

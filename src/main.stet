@@ -9,6 +9,7 @@ import server/config
 import server/http
 import server/jobs
 import server/members
+import server/rules
 import server/saved_state
 import ./boundaries
 import ./roles
@@ -38,6 +39,19 @@ fn sign_in(request: http.SignInRequest) -> auth.SignIn<Text> {
   members.identify_caller(request, database.members())
 }
 
+// After a long outage there are more days to redraw than one request has time for, so this comes
+// before any is served.
+fn catch_up_bays() {
+  for bay in database.state().bays.all().keys() {
+    database.change(rules.no_caller(), (state, tx) => {
+      boundaries.catch_up(edit state, edit tx, bay)
+    }) catch e {
+      // The map that's read is right even so, and the job will try again.
+      Log.line("couldn't bring a bay up to date: {e}")
+    }
+  }
+}
+
 fn main() {
   system.private_file_modes()  // so that this machine's other users can't read what it saves
   host = settings.host("HOST") else "127.0.0.1"
@@ -48,6 +62,7 @@ fn main() {
   http_config.validate(host)
   with saved_state.Store = database.open() {
     members.add_admin_from_env("ADMIN_NAME", "ADMIN_PASSWORD", database, role: roles.admin_level)
+    catch_up_bays()
     cores.each(config.core_count(port), _ => {
       http.serve(
         host,

@@ -402,6 +402,18 @@ test "the map shows that closure even if it can't be saved" with scenarios {
   })
 }
 
+test "the server starts and shows that closure, even if the disk is still full" with scenarios {
+  with_server(() => {
+    _ = cove_with_aging_guard()
+    kill()
+    wait(day)
+    set_disk_fault(:full)
+    start([])
+    expect shown() == "XXXXX"
+    set_disk_fault(:ok)
+  })
+}
+
 test "a reopening can't be signed once its samples are too old" with scenarios {
   with_server(() => {
     crew = set_up_cove()
