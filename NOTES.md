@@ -15,7 +15,23 @@ SPEC.md leaves these open. Each has the answer that the service gives today.
 - **Which stations guard a line?** Those that stand on it. It needs at least one, and all must pass.
 - **Is a guarded line's own water closed?** Yes, where a closure touches it. Otherwise a line between
   two closures would be a strip of open water.
-- **Is the map public?** Yes. Counts, growers and reviews are for staff.
+- **Does a change of layout or limits need a second person?** No. It opens nothing, but it can shrink a
+  later closure. One field officer can remove a station that isn't failing, or draw a line close around
+  a station and on to a passing one far away. The alternative is to review those changes too.
+- **Should a sample that's dated ahead count at once?** It does, up to a day ahead, in case the server's
+  clock is slow. So misdated samples can make up the number for a reopening, and `max_samples` of them
+  hide a bad count that's taken today. The alternative is that they only count toward closing until
+  their time comes.
+- **What if the clock runs days fast and is then put right?** The map stays as it was drawn until the
+  bay's next change. So water that was signed open, as a bad sample aged early, stays open until then.
+  The alternative is to redraw every bay when the clock goes back.
+- **Should anything be limited or archived, to keep room for counts?** Nothing is. Anyone may sign up,
+  and every closure, and every reopening that's signed or sent back, keeps its map in memory: 0.2 to
+  1.4 MB on the largest bay. Once the store is full, counts get 507 on all but tiny bays (16 by 16 fit,
+  and 32 by 32 didn't), and so do tighter limits. Their water then stays open. The alternatives are
+  quotas, sign-up by invitation, or keeping old reviews on disk.
+- **Is the map public?** Yes, and its picture has the stations' names and verdicts and the guarded lines.
+  Counts, growers and reviews are for staff.
 
 ## Rules that must always hold
 1. Water that a failing station can reach is closed at once, with nobody's signature.

@@ -12,6 +12,7 @@ head have signed. A new bay starts closed. NOTES.md has the finer rules.
     ADMIN_NAME=root ADMIN_PASSWORD='a long password' tmp/main
 
 It listens on `HOST` and `PORT` (127.0.0.1:8080), and keeps its data in the folder `DATA` (data/).
+The data also has to fit in memory. A full store refuses counts, so give it room with `STET_MEMORY`.
 This opens a small cove, and then closes its creek:
 
 ```sh
@@ -123,11 +124,13 @@ over a day ahead, or a second sample from the same time.
 
 **Where the proofs stop**
 - They're about calls that return, so they don't rule out a request that panics, runs out of time or
-  meets a full disk. It then saves nothing, and the laboratory has to send its count again.
+  finds the disk or the store's memory full. It then saves nothing, and the laboratory has to send its
+  count again.
 - They take the store's word for its tables and indexes, and the library's for who is signed in.
 - That the map which is read follows the evidence, that an opening cell is clean and that a reopening
   matches are each kept by every change. So they hold from an empty store on, and the first two as long
   as the clock isn't set back. For data that an earlier build saved, they hold after the bay's next change.
+- That drafts don't pile up also holds from an empty store on. Any that an earlier build kept stay.
 - They end at the map and the review as values, short of the JSON and the pictures.
 
 **Checked at run time:** that no sample comes twice in a history, on every redraw; and by the store,
@@ -137,7 +140,8 @@ staff, grids and other reviews.
 
 **Only tested:** that the second signature does open all of a review's cells; that a failure which came
 and went while the server was down still closes its water; that a failing station can't be removed; that
-routine samples don't restart a review; tracing lines; the other permissions; reading requests; the
-replies and pictures; that the public learns nothing of counts, growers or reviews beyond the map; and
-surviving crashes and races. The whole server is also compared with a plain model of one cove, on
-generated counts, voidings, signatures, days and outages.
+routine samples don't restart a review; the stage that a review shows; that the first count after a long
+outage is accepted; tracing lines; the other permissions; reading requests; the replies and pictures;
+that the public learns nothing of counts, growers or reviews beyond the map; and surviving crashes and
+races. The whole server is also compared with a plain model of one cove, on generated counts, voidings,
+signatures, changes of officer, days and outages.

@@ -1,6 +1,7 @@
 // The jobs that people hold, and what each may do.
 
-// The administrator's level in server/members. They appoint staff, and have no other power.
+// The administrator's level in server/members. It lets them appoint anyone, even themselves, and
+// gives no other power.
 pub const admin_level = 1
 
 pub type Role = laboratory | field_officer | agency_head

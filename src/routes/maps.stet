@@ -1,4 +1,4 @@
-// Reading a bay. Anyone may see where harvesting is allowed, and staff may see why.
+// Reading a bay. Anyone may see where harvesting is allowed, and staff may see the figures.
 import error
 import json { Json }
 import markup
