@@ -1,0 +1,2 @@
+
+2842299896 12090 26 2 4819
