@@ -89,14 +89,16 @@ fn publish(edit state: State, edit tx: Tx, bay: Str, time: Moment) {
       key.0 == bay
         and (old state).reviews.row(key) is none
         and state.reviews.row(key) is some(added)
-        and added.change.is_closure_of(layout, was, chart)
+        and added.kind is :closure
+        and state.filed.row(key) is some(closed)
+        and closed.is_closure_of(layout, was, chart)
     }
   }
 
   (layout, saved) = (state.bay(bay), state.saved_chart(bay))
   chart = state.redraw(bay, saved, time)
   if review.closure(layout, saved, chart) is some(closed) {
-    state.reviews.insert((bay, tx.new_id()), Review(closed, tx.now))
+    add_review(edit state, edit tx, bay, closed)
   }
 
   propose(edit state, edit tx, bay, review.reopening(layout, chart))
@@ -106,8 +108,8 @@ fn publish(edit state: State, edit tx: Tx, bay: Str, time: Moment) {
 // Makes `wanted` the bay's one pending reopening. One that differs is superseded, signatures and
 // all.
 fn propose(edit state: State, edit tx: Tx, bay: Str, wanted: Change?) {
-  claim identical(state, State { ..old state, reviews: state.reviews })
-  claim signs_nothing(old state.reviews, state.reviews, bay)
+  claim identical(state, State { ..old state, reviews: state.reviews, filed: state.filed })
+  claim signs_nothing(old state, state, bay)
   claim if keeps_no_old_drafts(old state.reviews) { keeps_no_old_drafts(state.reviews) }
   claim if wanted?.kind == :reopening { state.has_proposal(bay) }
   claim every key: (Text, Text) {
@@ -117,17 +119,24 @@ fn propose(edit state: State, edit tx: Tx, bay: Str, wanted: Change?) {
   }
 
   if state.reviews.find(it => it.proposal, bay) is some((key, pending)) {
-    if wanted is some(next) and next.is_same_decision(pending.change) { return }
+    shown = pending.change else panic("a proposal is never filed")
+    if wanted is some(next) and next.is_same_decision(shown) { return }
     if pending.is_draft() {
       state.reviews.remove(key)  // Each has a whole map, and they'd soon fill the store.
     } else {
-      _ = state.reviews.update(key, outdated => outdated.supersede())
+      var outdated = pending
+      outdated.supersede()
+      state.save_review(key, outdated)
     }
   }
 
-  if wanted is some(next) {
-    state.reviews.insert((bay, tx.new_id()), Review(next, tx.now))
-  }
+  if wanted is some(next) { add_review(edit state, edit tx, bay, next) }
+}
+
+fn add_review(edit state: State, edit tx: Tx, bay: Str, take change: Change) {
+  key = (copy bay, tx.new_id())
+  if state.reviews.has(key) { panic("an id came twice") }
+  state.save_review(key, Review(change, tx.now))
 }
 
 // Adds the caller's signature. The second one on a reopening opens its cells.
@@ -139,14 +148,16 @@ pub fn sign(edit state: State, edit tx: Tx, bay: Str, id: Str) -> Review {
     role = current.staff.get(signature.member_id) else panic("only staff are permitted")
     first_role = current.first_role(signed)
     signed.sign(signature, role, first_role) catch refusal { fail explain(refusal) }
-    current.reviews.put((bay, id), signed)
-    if signed.stage() is :approved and signed.change.kind is :reopening {
+    current.save_review((bay, id), signed)
+    if signed.stage() is :approved and signed.kind is :reopening {
+      approved = signed.change else panic("a proposal is never filed")
+
       // It was already the bay's proposal, since catching up signs nothing.
       prove before.reviews.row((bay, id)) is some(was)
         and was.is_pending()
         and was.change == signed.change
 
-      current.charts.put(bay, current.saved_chart(bay).reopened(signed.change.region))
+      current.charts.put(bay, current.saved_chart(bay).reopened(approved.region))
     }
 
     signed
@@ -159,7 +170,7 @@ pub fn send_back(edit state: State, edit tx: Tx, bay: Str, id: Str, reason: Word
   change(edit state, edit tx, bay, :sign, current => {
     var ended = error.found(current.reviews.get((bay, id)))
     ended.send_back(objection) catch refusal { fail explain(refusal) }
-    current.reviews.put((bay, id), ended)
+    current.save_review((bay, id), ended)
     ended
   })
 }

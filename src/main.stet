@@ -2,6 +2,7 @@
 // must always hold, and README.md says what checks each.
 
 import cores
+import error
 import settings
 import system
 import server/auth
@@ -11,6 +12,7 @@ import server/jobs
 import server/members
 import server/rules
 import server/saved_state
+import server/saved_state_disk
 import ./boundaries
 import ./roles
 import ./routes/accounts
@@ -39,6 +41,19 @@ fn sign_in(request: http.SignInRequest) -> auth.SignIn<Text> {
   members.identify_caller(request, database.members())
 }
 
+// An earlier build kept every review's map in memory, and may have left no room for a count.
+fn file_old_reviews() {
+  for key in database.state().reviews.all_by(it => it.unfiled).keys() {
+    database.change(rules.no_caller(), (state, tx) => {
+      tx.allow_when_full()
+      state.save_review(key, error.found(state.reviews.get(key)))
+    }) catch e {
+      Log.line("couldn't file the old reviews, which stay in memory until the next start: {e}")
+      return
+    }
+  }
+}
+
 // After a long outage there are more days to redraw than one request has time for, so this comes
 // before any is served.
 fn catch_up_bays() {
@@ -60,9 +75,13 @@ fn main() {
 
   // Check the settings first, since opening the data may upgrade it, and that can't be undone.
   http_config.validate(host)
-  with saved_state.Store = database.open() {
+  with saved_state.Store = saved_state_disk.open(database) {
     members.add_admin_from_env("ADMIN_NAME", "ADMIN_PASSWORD", database, role: roles.admin_level)
-    catch_up_bays()
+    saved_state_disk.run_engine(() => {
+      file_old_reviews()
+      catch_up_bays()
+    })
+
     cores.each(config.core_count(port), _ => {
       http.serve(
         host,

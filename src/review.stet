@@ -138,8 +138,11 @@ pub data Objection { reason: Words, by: Stamp }
 
 pub type Stage = awaiting_field | awaiting_agency | approved | superseded | sent_back
 
+// `change` has a whole map, so it's only here until the review is filed (see `State.save_review`).
 pub type Review {
-  pub readonly change: Change,
+  pub readonly kind: Kind,
+  pub readonly cells: Size,
+  pub readonly change: Change?,
   pub readonly made_at: Moment,
   pub readonly field: Stamp? = none,
   pub readonly agency: Stamp? = none,
@@ -150,10 +153,38 @@ pub type Review {
   claim if @agency is some(second) {
     @field is some(first) and first.member_id != second.member_id
   }
+  // A reopening isn't filed while it can be signed.
+  claim match @change {
+    some(held) => held.kind == @kind
+    none => @kind is :closure or @is_superseded or @objection is not none or @agency is not none
+  }
 
-pub Review is store.Row
+pub Review is store.Row {
+  version = 2
+  fn upgrade(take old: ReviewV1) -> Review {
+    ReviewV1 { change, made_at, field, agency, is_superseded, objection } = take old
+    Review { ..Review(change, made_at), field, agency, is_superseded, objection }
+  }
+}
 
-pub fn Review.new(take change: Change, made_at: Moment) -> Review { Review { change, made_at } }
+// A review as it was saved before any were filed.
+type ReviewV1 {
+  change: Change,
+  made_at: Moment,
+  field: Stamp? = none,
+  agency: Stamp? = none,
+  is_superseded: Bool = false,
+  objection: Objection? = none,
+}
+  claim if @agency is some(second) {
+    @field is some(first) and first.member_id != second.member_id
+  }
+
+pub ReviewV1 is store.Row
+
+pub fn Review.new(take change: Change, made_at: Moment) -> Review {
+  Review { kind: change.kind, cells: change.region.count(is_in => is_in), change, made_at }
+}
 
 pub fn Review.stage(self) -> Stage {
   if @is_superseded { return :superseded }
@@ -175,8 +206,18 @@ pub fn Review.stage_given(self, first_role: Role?) -> Stage {
 
 pub fn Review.is_pending(self) -> Bool { @stage() is :awaiting_field | :awaiting_agency }
 
+// Whether it's a reopening that can still be signed.
+pub fn Review.is_proposal(self) -> Bool { @kind is :reopening and @is_pending() }
+
+// Whether it still has a map that no decision will need.
+pub fn Review.needs_filing(self) -> Bool { @change is not none and not @is_proposal() }
+
+pub fn Review.take_for_filing(edit self) -> Change? {
+  if @is_proposal() { none } else { @change.take() }
+}
+
 // Whether it's a proposal that nobody has acted on, so that it records no decision.
-pub fn Review.is_draft(self) -> Bool { @change.kind is :reopening and @stage() is :awaiting_field }
+pub fn Review.is_draft(self) -> Bool { @kind is :reopening and @stage() is :awaiting_field }
 
 pub type Refusal =
   | not_pending
@@ -189,7 +230,7 @@ pub type Refusal =
 // `role` is the signer's, and `first_role` is the role that the field signer holds now. A signature
 // lapses if its officer leaves the post, and another officer may then give theirs.
 pub fn Review.sign(edit self, take signature: Stamp, role: Role, first_role: Role?) {
-  claim @change == old @change
+  claim @change == old @change and @kind == old @kind and @cells == old @cells
   claim if fails { self == old self }
   claim if succeeds { (old self).is_pending() }
   claim if @field != old @field { role is :field_officer and @field == old signature }
@@ -233,14 +274,15 @@ pub fn Review.sign(edit self, take signature: Stamp, role: Role, first_role: Rol
 
 // Nobody can overrule a closure.
 pub fn Review.send_back(edit self, take objection: Objection) {
-  if @change.kind is :closure { fail Refusal.not_a_reopening }
+  if @kind is :closure { fail Refusal.not_a_reopening }
   if not @is_pending() { fail Refusal.not_pending }
   @objection = objection
 }
 
 pub spec fn Review.is_superseded_form_of(self, earlier: Review) -> Bool {
   @is_superseded
-    and @change == earlier.change
+    and @kind == earlier.kind
+    and @cells == earlier.cells
     and @field == earlier.field
     and @agency == earlier.agency
 }

@@ -21,7 +21,7 @@ fn proposed() -> Review {
 fn by(name: Str) -> Stamp { Stamp { member_id: name, name, at: Moment.epoch() } }
 
 test "a change has the resulting map, and just the leases that it touches" {
-  opening = proposed().change
+  opening = proposed().change else panic("it isn't filed")
   expect opening.chart.rows() == ["..#?"]
   expect opening.affected == [Affected { grower: "Bo", lease: "both", cells: 1 }]
   expect reopening(two_ponds(), opening.chart) is none

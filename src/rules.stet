@@ -5,7 +5,7 @@ pub State is saved_state.Stored {
   keeps_members = true
 
   fn rules(before: State, after: State, edit tx: Tx) {
-    State { staff, bays, charts, samples, reviews } = after
+    State { staff, bays, charts, samples, reviews, filed } = after
 
     by_admin = staff.all_changes(before.staff, (_, _, _) => tx.role >= roles.admin_level)
     kept_by_admin = tx.keeps_rule("only the administrator appoints staff", by_admin)
@@ -34,16 +34,34 @@ pub State is saved_state.Stored {
     kept_truly_signed = tx.keeps_rule("people sign for themselves, in their own role", truly_signed)
     proved require kept_truly_signed
 
-    on_record = reviews.all_changes(before.reviews, (_, was, now) => is_draft_or_kept(was, now))
+    on_record = reviews.all_changes(before.reviews, (key, was, now) => {
+      was is none or was?.is_draft() == true or after.keeps_subject(key, was, now)
+    })
+
     kept_on_record = tx.keeps_rule("only a draft can be removed or replaced", on_record)
     proved require kept_on_record
 
     // For a draft this is only checked, since a proof doesn't know that an id is never used again.
     same_subject = reviews.all_changes(
       before.reviews,
-      (_, was, now) => was is none or now is none or was?.change == now?.change,
+      (key, was, now) => was is none or now is none or after.keeps_subject(key, was, now),
     )
     tx.guard_rule("what a review is about never changes", same_subject)
+
+    is_whole = reviews.all_changes(before.reviews, (key, was, now) => {
+      was is not none or now?.change is not none or filed.has(key)
+    })
+
+    kept_whole = tx.keeps_rule("a new review is saved with its map", is_whole)
+    proved require kept_whole
+
+    stays_filed = filed.all_old_rows(before.filed, _ => false)
+    kept_filed = tx.keeps_rule("what's filed is never altered or removed", stays_filed)
+    proved require kept_filed
+
+    leaves_room = reviews.all_changes(before.reviews, (_, _, now) => now?.needs_filing() != true)
+    kept_room = tx.keeps_rule("only a proposal keeps its map in memory", leaves_room)
+    proved require kept_room
 
     only_approved = charts.all_changes(before.charts, (bay, was, now) => {
       now is some(chart) and opens_only(was, chart, newly_approved(before, after, bay))
@@ -73,9 +91,13 @@ fn is_entry_or_voiding(was: Sample?, now: Sample?) -> Bool {
   earlier.voided is none and now is some(later) and Sample { ..later, voided: none } == earlier
 }
 
-fn is_draft_or_kept(was: Review?, now: Review?) -> Bool {
-  earlier = was else return true
-  earlier.is_draft() or now?.change == earlier.change
+// Whether a review is about just what it was, though that may since have been filed.
+fn State.keeps_subject(self, key: (Text, Text), was: Review?, now: Review?) -> Bool {
+  (earlier, later) = (was else return false, now else return false)
+  later.kind == earlier.kind
+    and later.cells == earlier.cells
+    and (later.change == earlier.change
+      or (later.change is none and @filed.get(key) == earlier.change))
 }
 
 fn is_kept_or_own(was: Stamp?, now: Stamp?, member_id: Str, holds_role: Bool) -> Bool {
@@ -85,12 +107,12 @@ fn is_kept_or_own(was: Stamp?, now: Stamp?, member_id: Str, holds_role: Bool) ->
 // The cells of the reopening that this change has approved, if both of its signers hold their
 // posts.
 fn newly_approved(before: State, after: State, bay: Str) -> List<Bool>? {
-  (key, _) = try before.reviews.find(it => it.proposal, bay)
+  (key, proposal) = try before.reviews.find(it => it.proposal, bay)
   review = try after.reviews.get(key)
   (first, second) = (try review.field, try review.agency)
   has_both = before.staff.get(first.member_id) == :field_officer
     and before.staff.get(second.member_id) == :agency_head
-  if has_both and review.stage() is :approved { review.change.region } else { none }
+  if has_both and review.stage() is :approved { proposal.change?.region } else { none }
 }
 
 fn opens_only(was: Chart?, now: Chart, approved: List<Bool>?) -> Bool {

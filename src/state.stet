@@ -17,12 +17,14 @@ pub ChartIndexes is store.Indexes<Text, Chart> {
   fn add_keys(edit self, _bay: Text, chart: Chart) { @stale.add(chart.stale_at) }
 }
 
-// `proposal` finds a bay's pending reopening, of which there's at most one.
-pub data ReviewIndexes { proposal: store.Index<Text> }
+// `proposal` finds a bay's pending reopening, of which there's at most one. `unfiled` finds those
+// of its other reviews whose maps an earlier build left in memory.
+pub data ReviewIndexes { proposal: store.Index<Text>, unfiled: store.Index<Text> }
 
 pub ReviewIndexes is store.Indexes<(Text, Text), Review> {
   fn add_keys(edit self, key: (Text, Text), review: Review) {
-    if review.change.kind is :reopening and review.is_pending() { @proposal.add_unique(key.0) }
+    if review.is_proposal() { @proposal.add_unique(key.0) }
+    if review.needs_filing() { @unfiled.add(key.0) }
   }
 }
 
@@ -35,6 +37,7 @@ pub type State {
   pub charts: store.Table<Text, Chart, store.InMemory, ChartIndexes> = store.Table(),  // by bay
   pub samples: Samples = store.Table(),
   pub reviews: Reviews = store.Table(),
+  pub filed: store.Table<(Text, Text), Change, store.OnDisk> = store.Table(),  // keyed as `reviews`
 }
 
 pub State is store.Tables
@@ -59,6 +62,18 @@ pub fn State.saved_chart(self, bay: Str) -> Chart { error.found(@charts.get(bay)
 
 pub fn State.edit_bay<E>(edit self, name: Str, make_edit: fn(edit Bay) fails E) {
   if not @bays.update(name, make_edit) { fail error.not_found() }
+}
+
+// Only a bay's proposal keeps its map in memory. The rest are filed on disk, where they can't take
+// the room that a count needs.
+pub fn State.save_review(edit self, key: (Text, Text), take review: Review) {
+  if review.take_for_filing() is some(change) { @filed.insert(key, change) }
+  @reviews.put(key, review)
+}
+
+// What the review at `key` is about, wherever that's kept.
+pub fn State.change_of(self, key: (Text, Text)) -> Change {
+  error.found(@reviews.get(key)).change else @filed.get(key) else panic("it was filed")
 }
 
 // The chart that follows `chart`, on the evidence as it stands at `now`.

@@ -21,7 +21,9 @@ fn State.save_redraw(edit self) {
 fn State.open_cell(edit self) { @charts.put("cove", @saved_chart("cove").reopened([true])) }
 
 fn State.approve(edit self, name: Str) {
-  expect @reviews.update(("cove", "r"), it => it.sign(by(name), :agency_head, :field_officer))
+  var signed = error.found(@reviews.get(("cove", "r")))
+  signed.sign(by(name), :agency_head, :field_officer)
+  @save_review(("cove", "r"), signed)
 }
 
 // One clean cell, whose reopening has a field officer's signature.
@@ -99,8 +101,7 @@ test "nobody signs for another, or outside their role" {
 
 test "a signed review can't be swapped for another" {
   rule = broken("fay", state => {
-    signed = error.found(state.reviews.get(("cove", "r")))
-    var swapped = Review(review.Change { ..signed.change, region: [false] }, now)
+    var swapped = Review(Change { ..state.change_of(("cove", "r")), region: [false] }, now)
     swapped.sign(by("fay"), :field_officer, none)
     state.reviews.put(("cove", "r"), swapped)
   })
@@ -110,7 +111,7 @@ test "a signed review can't be swapped for another" {
 
 test "nor can a draft, which an officer may be about to sign" {
   var before = half_signed()
-  change = error.found(before.reviews.get(("cove", "r"))).change
+  change = before.change_of(("cove", "r"))
   before.reviews.put(("cove", "r"), Review(change, now))
   swapped = Review(review.Change { ..change, region: [false] }, now)
   rule = broken_from(before, "fay", state => state.reviews.put(("cove", "r"), swapped))
@@ -120,12 +121,44 @@ test "nor can a draft, which an officer may be about to sign" {
 test "a closure, or a reopening that somebody has acted on, can't be removed" {
   var before = half_signed()
   signed = error.found(before.reviews.get(("cove", "r")))
-  var sent_back = Review(signed.change, now)
+  change = before.change_of(("cove", "r"))
+  var sent_back = Review(change, now)
   sent_back.send_back(review.Objection { reason: "a sewer burst", by: by("fay") })
-  closure = Review(review.Change { ..signed.change, kind: :closure }, now)
+  closure = Review(review.Change { ..change, kind: :closure }, now)
   (kept, rule) = each((signed, "themselves"), (sent_back, "removed"), (closure, "removed"))
   before.reviews.put(("cove", "r"), kept)
   expect broken_from(before, "fay", state => state.reviews.remove(("cove", "r"))).contains(rule)
+}
+
+test "a review that has ended is filed, as it was, and for good" {
+  key: (Text, Text) = ("cove", "r")
+  var approved = half_signed()
+  change = approved.change_of(key)
+  other = Change { ..change, region: [false] }
+  approved.approve("hal")
+  expect approved.reviews.get(key)?.change is none and approved.change_of(key) == change
+
+  expect broken("hal", state => {
+    expect state.reviews.update(key, it => it.sign(by("hal"), :agency_head, :field_officer))
+  }).contains("in memory")
+
+  expect broken("hal", state => {
+    state.approve("hal")
+    state.filed.put(key, other)
+  }).contains("replaced")
+
+  expect broken_from(approved, "hal", state => state.filed.put(key, other)).contains("altered")
+  expect broken_from(approved, "hal", state => state.filed.remove(key)).contains("removed")
+}
+
+test "a closure can't be saved without its map" {
+  rule = broken("lab", state => {
+    var closure = Review(Change { ..state.change_of(("cove", "r")), kind: :closure }, now)
+    _ = closure.take_for_filing()
+    state.reviews.put(("cove", "c"), closure)
+  })
+
+  expect rule.contains("with its map")
 }
 
 test "a cell opens only on its second signature" {

@@ -22,7 +22,7 @@ pub spec fn State.is_up_to_date(self, bay: Str, now: Moment) -> Bool {
 // The change that the review at `key` asks for, if that's a reopening and it can still be signed.
 pub spec fn proposal_at(reviews: Reviews, key: (Text, Text)) -> Change? {
   found = try reviews.row(key)
-  if found.change.kind is :reopening and found.is_pending() { found.change } else { none }
+  if found.is_proposal() { found.change } else { none }
 }
 
 // Whether any reopening that can be signed is about just the water that's waiting now, and the
@@ -46,7 +46,7 @@ pub spec fn State.has_proposal(self, bay: Str) -> Bool {
 pub spec fn keeps_no_old_drafts(reviews: Reviews) -> Bool {
   opaque
   every key: (Text, Text) {
-    if reviews.row(key) is some(found) and found.change.kind is :reopening {
+    if reviews.row(key) is some(found) and found.kind is :reopening {
       found.is_pending() or found.field is not none or found.objection is not none
     }
   }
@@ -54,10 +54,10 @@ pub spec fn keeps_no_old_drafts(reviews: Reviews) -> Bool {
 
 // Whether all that has happened since `was` is that this bay's chart was redrawn.
 pub spec fn State.is_redrawn_from(self, was: State, bay: Str) -> Bool {
-  identical(self, State { ..was, charts: @charts, reviews: @reviews })
+  identical(self, State { ..was, charts: @charts, reviews: @reviews, filed: @filed })
     and @charts.differs_only_at(was.charts, bay)
     and (not keeps_no_old_drafts(was.reviews) or keeps_no_old_drafts(@reviews))
-    and signs_nothing(was.reviews, @reviews, bay)
+    and signs_nothing(was, self, bay)
     and match (was.charts.row(bay), @charts.row(bay)) {
       (some(earlier), some(chart)) => chart.opens_nothing_since(earlier)
       (earlier, chart) => earlier == chart
@@ -66,15 +66,32 @@ pub spec fn State.is_redrawn_from(self, was: State, bay: Str) -> Bool {
 
 // Whether reviews have only been superseded, added with no signatures or dropped as drafts, and
 // only in this bay.
-pub spec fn signs_nothing(was: Reviews, now: Reviews, bay: Str) -> Bool {
-  now.has_same_origin(was) and every key: (Text, Text) {
-    match (was.row(key), now.row(key)) {
-      (none, none) => true
-      (none, some(added)) => key.0 == bay and added.field is none and added.agency is none
-      (some(earlier), some(later)) => later == earlier
-        or (key.0 == bay and earlier.is_pending() and later.is_superseded_form_of(earlier))
-        or (key.0 == bay and earlier.is_draft() and later.field is none and later.agency is none)
-      (some(earlier), none) => key.0 == bay and earlier.is_draft()
+pub spec fn signs_nothing(was: State, now: State, bay: Str) -> Bool {
+  now.reviews.has_same_origin(was.reviews)
+    and now.filed.has_same_origin(was.filed)
+    and (every key: (Text, Text) {
+      was.filed.row(key) is none or now.filed.row(key) == was.filed.row(key)
+    })
+    and every key: (Text, Text) {
+      match (was.reviews.row(key), now.reviews.row(key)) {
+        (none, none) => true
+        (none, some(added)) => key.0 == bay and now.is_newly_saved(key, added)
+        (some(earlier), some(later)) => later == earlier
+          or (key.0 == bay
+            and earlier.is_proposal()
+            and later.is_superseded_form_of(earlier)
+            and later.change is none
+            and now.filed.row(key) == earlier.change)
+          or (key.0 == bay and earlier.is_draft() and now.is_newly_saved(key, later))
+        (some(earlier), none) => key.0 == bay and earlier.is_draft()
+      }
     }
-  }
+}
+
+// Whether it has no signatures, and its map is where it belongs.
+spec fn State.is_newly_saved(self, key: (Text, Text), added: Review) -> Bool {
+  added.field is none
+    and added.agency is none
+    and not added.needs_filing()
+    and (added.change is not none or @filed.row(key) is not none)
 }

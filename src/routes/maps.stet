@@ -93,7 +93,7 @@ fn draw_map(_: Anyone, request: Request, bay: Str) -> Response {
 fn draw_review(caller: SignedIn<Text>, request: Request, bay: Str, id: Str) -> Response {
   svg(database.read(request, state => {
     state.permit(caller.id, :see_records)
-    change = error.found(state.reviews.get((bay, id))).change
+    change = state.change_of((bay, id))
     picture.draw(change.chart, change.region)
   }))
 }

@@ -35,9 +35,9 @@ data Summary is Json {
 fn summarize(state: State, id: Str, review: Review) -> Summary {
   Summary {
     id,
-    kind: review.change.kind,
+    kind: review.kind,
     stage: review.stage_given(state.first_role(review)),
-    cells: review.change.region.count(is_changed => is_changed),
+    cells: review.cells,
     made_at: review.made_at,
     field: review.field,
     agency: review.agency,
@@ -55,8 +55,8 @@ data Details is Json {
   limits: Limits,
 }
 
-fn detail(state: State, id: Str, review: Review) -> Details {
-  Change { region, chart, affected, limits, .. } = review.change
+fn detail(state: State, bay: Str, id: Str, review: Review) -> Details {
+  Change { region, chart, affected, limits, .. } = state.change_of((bay, id))
   changed =
     region.chunks(chart.width).map(row => row.map(is_in => if is_in { "*" } else { "-" }).join(""))
   Details {
@@ -88,7 +88,7 @@ fn list(caller: SignedIn<Text>, request: Request, bay: Str, wanted: Wanted) -> R
 fn show(caller: SignedIn<Text>, request: Request, bay: Str, id: Str) -> Details {
   database.read(request, state => {
     state.permit(caller.id, :see_records)
-    detail(state, id, error.found(state.reviews.get((bay, id))))
+    detail(state, bay, id, error.found(state.reviews.get((bay, id))))
   })
 }
 
@@ -96,7 +96,7 @@ fn show_proposal(caller: SignedIn<Text>, request: Request, bay: Str) -> Details 
   database.read(request, state => {
     state.permit(caller.id, :see_records)
     ((_, id), review) = error.found(state.reviews.find(it => it.proposal, bay))
-    detail(state, id, review)
+    detail(state, bay, id, review)
   })
 }
 
