@@ -1,6 +1,8 @@
 // With 512 MB, a fully laid-out bay keeps 2,000 reviews, and other water can still be closed.
 import json
-import ../test/crowding { add_bay, add_station, count, outlast_reviews, send_back, water }
+import ../test/crowding {
+  add_bay, add_leases, add_station, count, outlast_reviews, send_back, water,
+}
 import ../test/harness { Crew, Point, post }
 
 fn lay_out(crew: Crew) {
@@ -14,17 +16,7 @@ fn lay_out(crew: Crew) {
     post(crew.field, "/bays/big/lines", line.finish())
   }
 
-  for number in 0..1_000 {
-    at = Point { x: number % 250, y: number / 250 }
-    lease = json.object()
-      .put("name", number.zero_pad(60))
-      .put("grower", number.zero_pad(200))
-      .put("from", at)
-      .put("to", at)
-
-    post(crew.field, "/bays/big/leases", lease.finish())
-  }
-
+  add_leases(crew, "big", 1_000)
   for x in 0..200 { count(crew, "big", 2, "s{x}") }
 }
 

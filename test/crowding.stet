@@ -29,6 +29,20 @@ pub fn add_station(crew: Crew, bay: Str, x: Int) {
   post(crew.field, "/bays/{bay}/stations", station.finish())
 }
 
+// They're along the northern edge, and their names and growers are as long as they may be.
+pub fn add_leases(crew: Crew, bay: Str, total: Size) {
+  for number in 0..total {
+    at = Point { x: number % 100, y: 0 }
+    lease = json.object()
+      .put("name", number.zero_pad(60))
+      .put("grower", number.zero_pad(200))
+      .put("from", at)
+      .put("to", at)
+
+    post(crew.field, "/bays/{bay}/leases", lease.finish())
+  }
+}
+
 pub fn count(crew: Crew, bay: Str, count: Int, station: Str = "s0") {
   crew.enter_counts(bay, [Sample { station, taken_at: Clock.now(), count }])
 }

@@ -3,14 +3,14 @@
 import json
 import random
 import web
-import ./crowding { add_bay, count, open_and_close, outlast_reviews, send_back }
+import ./crowding { add_bay, add_leases, count, open_and_close, outlast_reviews, send_back }
 import ./harness { Crew, Point, post, sign }
 
 // A quarter of it is scattered land, so that its maps don't pack into less room.
 fn marsh() -> List<Text> {
   var rng = random.new(1)
-  List.filled_by(256, y => {
-    List.filled_by(256, _ => if y > 0 and rng.below(4) == 0 { "#" } else { "." }).join("")
+  List.filled_by(100, y => {
+    List.filled_by(100, _ => if y > 0 and rng.below(4) == 0 { "#" } else { "." }).join("")
   })
 }
 
@@ -34,9 +34,12 @@ fn end_in_each_way(crew: Crew) -> Text {
 fn main() {
   outlast_reviews(
     "64M",
-    rounds: 400,
-    kept: 1_600,
-    set_up: crew => add_bay(crew, "big", marsh()),
+    rounds: 160,
+    kept: 640,
+    set_up: crew => {
+      add_bay(crew, "big", marsh())
+      add_leases(crew, "big", 999)
+    },
     end_review: end_in_each_way,
   )
 }
