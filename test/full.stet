@@ -1,0 +1,47 @@
+// Once the store is too full for new work, whatever closes a small bay is still accepted.
+import json
+import web
+import ./crowding { add_bay, add_station, close_two_bays, count, new_bay, open_two_bays, water }
+import ./harness { Crew, Point, hire_crew, post, start, stop }
+
+// A bay whose failing corner is kept from the rest by one guarded line.
+fn fence_in(crew: Crew) {
+  add_bay(crew, "fenced", water(8))
+  add_station(crew, "fenced", 1)
+  line =
+    json.object().put("name", "bar").put("points", [Point { x: 1, y: 0 }, Point { x: 1, y: 7 }])
+  post(crew.field, "/bays/fenced/lines", line.finish())
+  count(crew, "fenced", 900)
+  count(crew, "fenced", 2, "s1")
+  _ = crew.approve("fenced")
+}
+
+// Adds bays, the largest first, until even the smallest is refused.
+fn fill(crew: Crew) {
+  var number = 0
+  for side in [256, 32, 1] {
+    loop {
+      number += 1
+      body = new_bay("filler-{number}", water(side))
+      match crew.head.send("/bays", web.Request { method: "POST", body: :json(body) }).status() {
+        some(201) => {}
+        some(503) => _ = Timer.sleep(100ms)  // It's short of memory only for the moment.
+        some(507) => break
+        else => panic("adding a bay failed for some other reason")
+      }
+    }
+  }
+}
+
+fn main() {
+  server = start("128M")
+  crew = hire_crew()
+  open_two_bays(crew, 8)
+  fence_in(crew)
+  fill(crew)
+
+  close_two_bays(crew, 8)
+  _ = crew.field.request("/bays/fenced/lines/bar", web.Request { method: "DELETE" })
+  if crew.rows("fenced") != List.filled(8, "XXXXXXXX") { panic("the closure should have spread") }
+  stop(server)
+}
