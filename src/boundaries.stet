@@ -95,6 +95,14 @@ fn publish(edit state: State, edit tx: Tx, bay: Str, time: Moment) {
     }
   }
 
+  // Whatever the cause of a closure, it comes first when room is short.
+  claim if succeeds
+      and (old state).charts.row(bay) is some(was)
+      and state.charts.row(bay) is some(chart)
+      and not was.opens_nothing_since(chart) {
+    Tx.allow_when_full called
+  }
+
   (layout, saved) = (state.bay(bay), state.saved_chart(bay))
   chart = state.redraw(bay, saved, time)
   if review.closure(layout, saved, chart) is some(closed) {
