@@ -106,6 +106,7 @@ fn publish(edit state: State, edit tx: Tx, bay: Str, time: Moment) {
   (layout, saved) = (state.bay(bay), state.saved_chart(bay))
   chart = state.redraw(bay, saved, time)
   if review.closure(layout, saved, chart) is some(closed) {
+    tx.allow_when_full()
     add_review(edit state, edit tx, bay, closed)
   }
 

@@ -4,7 +4,7 @@ import json
 import web
 import ./harness { Crew, Point, Sample, post, put, start, stop }
 
-data Limits is json.Json {
+pub data Limits is json.Json {
   typical: Int = 14,
   high: Int = 43,
   max_percent_high: Int = 10,

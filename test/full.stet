@@ -1,8 +1,10 @@
 // Once the store is too full for new work, whatever closes a small bay is still accepted.
 import json
 import web
-import ./crowding { add_bay, add_station, close_two_bays, count, new_bay, open_two_bays, water }
-import ./harness { Crew, Point, hire_crew, post, start, stop }
+import ./crowding {
+  Limits, add_bay, add_station, close_two_bays, count, new_bay, open_two_bays, water,
+}
+import ./harness { Crew, Point, hire_crew, post, put, start, stop }
 
 // A bay whose failing corner is kept from the rest by one guarded line.
 fn fence_in(crew: Crew) {
@@ -40,6 +42,7 @@ fn main() {
   fence_in(crew)
   fill(crew)
 
+  put(crew.head, "/bays/limited/limits", json.encode(Limits { typical: 13 }))  // It closes nothing.
   close_two_bays(crew, 8)
   _ = crew.field.request("/bays/fenced/lines/bar", web.Request { method: "DELETE" })
   if crew.rows("fenced") != List.filled(8, "XXXXXXXX") { panic("the closure should have spread") }

@@ -37,6 +37,7 @@ fn add_bay(caller: SignedIn<Text>, request: Request, new: NewBay) -> Response {
 
 fn set_limits(caller: SignedIn<Text>, request: Request, bay: Str, limits: Limits) -> Response {
   database.write(request, caller, (state, tx) => {
+    tx.allow_when_full()  // A closure may depend on it, now or at the next count.
     boundaries.change_layout(edit state, edit tx, bay, :set_up_bay, it => it.limits = limits)
     http.json_of(200, limits)
   })
