@@ -9,7 +9,7 @@ import server/scenarios {
 import server/two_worlds
 import ./fixtures { usual }
 import ./model { Cove, Level, Post }
-import ./quality { Limits }
+import ./quality { Limits, SampleTotal }
 
 fn with_server(scene: fn()) {
   scenarios.run(main, settings: ["ADMIN_NAME=root", "ADMIN_PASSWORD=root of the bay"], scene)
@@ -52,16 +52,19 @@ fn new_bay(name: Str, rows: List<Text>, limits: Limits) -> Text {
 const bar_line = `{"name":"bar","points":[{"x":2,"y":0},{"x":2,"y":1}]}`
 const east_lease = `{"name":"east","grower":"Eve","from":{"x":4,"y":0},"to":{"x":4,"y":0}}`
 
-// Lays out a cove, with a creek in the west, a line at its mouth and the sound in the east.
-fn set_up_cove() -> Crew {
+fn hire_crew() -> Crew {
   admin = enter("/login", "root")
-  crew = Crew {
+  Crew {
     admin,
     lab: hire(admin, "lab", "laboratory"),
     field: hire(admin, "fay", "field_officer"),
     head: hire(admin, "hal", "agency_head"),
   }
+}
 
+// Lays out a cove, with a creek in the west, a line at its mouth and the sound in the east.
+fn set_up_cove() -> Crew {
+  crew = hire_crew()
   expect crew.head.post("/bays", new_bay("cove", [".....", "#...#"], usual)).status() == 201
   for (kind, body) in [
     ("stations", `{"name":"creek","at":{"x":0,"y":0}}`),
@@ -189,6 +192,60 @@ test "a count closes water even if the server's clock is behind the laboratory's
     expect crew.lab.post("/bays/cove/samples", json.encode(Readings { samples: [ahead] })).status()
       == 201
     expect shown() == "XXX.."
+  })
+}
+
+// A cove of three cells, whose one station passes on a single count.
+fn set_up_strip(max_samples: SampleTotal = 1) -> Crew {
+  crew = hire_crew()
+  limits = Limits { ..usual, min_samples: 1, max_samples, max_age_days: 30 }
+  expect crew.head.post("/bays", new_bay("cove", ["..."], limits)).status() == 201
+  expect crew.field.post("/bays/cove/stations", `{"name":"creek","at":{"x":0,"y":0}}`).status()
+    == 201
+  crew
+}
+
+// Sends a batch of the creek's counts, each with how far it's dated ahead of the clock.
+fn Crew.send_dated(self, counts: [(Int, Duration)]) -> Reply {
+  samples = counts.map(((count, ahead)) => Reading {
+    station: "creek",
+    taken_at: Clock.now() + ahead,
+    count,
+  })
+
+  @lab.post("/bays/cove/samples", json.encode(Readings { samples }))
+}
+
+fn Crew.sign_open(self) {
+  id = @proposal()
+  expect sign(@field, id).status() == 200 and sign(@head, id).status() == 200
+  expect shown() == "..."
+}
+
+test "a sample may be dated five minutes ahead, and no more" with scenarios {
+  with_server(() => {
+    crew = set_up_strip()
+    for ahead in [23h, 5m + 1s] {
+      refusal = crew.send_dated([(2, ahead)])
+      expect refusal.status() == 400 and refusal.text_at("error") == "in_future"
+      expect shown() == "???"
+    }
+
+    expect crew.send_dated([(2, 5m)]).status() == 201
+    expect shown() == "RRR"
+  })
+}
+
+test "a misdated count can't hide a bad one, and none of its batch is saved" with scenarios {
+  with_server(() => {
+    crew = set_up_strip()
+    expect crew.send_dated([(2, -24h)]).status() == 201
+    crew.sign_open()
+    refusal = crew.send_dated([(9_000, 0s), (2, 1h)])
+    expect refusal.status() == 400 and refusal.text_at("error") == "in_future"
+    expect crew.lab.get("/bays/cove/stations/creek/samples").int_at("samples.size") == 1
+    expect crew.send_dated([(9_000, 0s)]).status() == 201
+    expect shown() == "XXX"
   })
 }
 
