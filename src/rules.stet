@@ -26,6 +26,14 @@ pub State is saved_state.Stored {
     kept_counts = tx.keeps_rule("no count is altered or removed", counts_last)
     proved require kept_counts
 
+    // `tx.now` is in whole milliseconds.
+    not_ahead = samples.all_changes(before.samples, (_, was, now) => {
+      was is not none or (now is some(sample) and sample.taken_at.round_down(1ms) <= tx.now + 5m)
+    })
+
+    kept_not_ahead = tx.keeps_rule("no new sample is dated over five minutes ahead", not_ahead)
+    proved require kept_not_ahead
+
     truly_signed = reviews.all_changes(before.reviews, (_, was, now) => {
       is_kept_or_own(was?.field, now?.field, tx.user_id, role == :field_officer)
         and is_kept_or_own(was?.agency, now?.agency, tx.user_id, role == :agency_head)

@@ -94,6 +94,16 @@ test "a voiding is final, and can't hide an altered count" {
   expect broken_from(before, "lab", state => state.put_count(0, 2, instead)).contains("altered")
 }
 
+test "no new sample is dated ahead, and one that was saved can still be voided" {
+  expect broken("lab", state => state.put_count(-300, 2)) == ""
+  expect broken("lab", state => state.put_count(-301, 2)).contains("ahead")
+
+  var before = half_signed()
+  before.put_count(-80_000, 2)
+  voiding = Voiding { reason: "misdated", by: by("lab") }
+  expect broken_from(before, "lab", state => state.put_count(-80_000, 2, voiding)) == ""
+}
+
 test "nobody signs for another, or outside their role" {
   expect broken("hal", state => state.approve("hilda")).contains("themselves")
   expect broken("lab", state => state.approve("lab")).contains("own role")
