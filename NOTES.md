@@ -18,10 +18,6 @@ SPEC.md leaves these open. Each has the answer that the service gives today.
 - **Does a change of layout or limits need a second person?** No. It opens nothing, but it can shrink a
   later closure. One field officer can remove a station that isn't failing, or draw a line close around
   a station and on to a passing one far away. The alternative is to review those changes too.
-- **Should a sample that's dated ahead count at once?** It does, up to a day ahead, in case the server's
-  clock is slow. So misdated samples can make up the number for a reopening, and `max_samples` of them
-  hide a bad count that's taken today. The alternative is that they only count toward closing until
-  their time comes.
 - **What if the clock runs days fast and is then put right?** The map stays as it was drawn until the
   bay's next change. So water that was signed open, as a bad sample aged early, stays open until then.
   The alternative is to redraw every bay when the clock goes back.
@@ -44,12 +40,16 @@ SPEC.md leaves these open. Each has the answer that the service gives today.
 8. A station is judged on all of its latest valid samples, and on none that's void, too old or another's.
 9. The public map follows the evidence as it stands, and opens nothing that the saved one has closed.
 10. A review has exactly the cells that change, and names every lease on them and no other.
+11. A bay's record of reviews is kept whole, and within README.md's sizes it never stops a count from
+    closing water.
+12. No sample is accepted from more than five minutes in the future.
 
 ## Other rules
 - A closure passes between cells that share a side, and never through a corner.
 - A count under 1 is taken as 1 in the geometric mean, so that a 0 can't hide the others.
 - A sample counts until the end of the UTC day that's `max_age_days` after the day it was taken.
-- A sample may be dated up to a day ahead of the server's clock, which may be slow, and counts at once.
+- A sample that's dated ahead counts at once. So does one that was saved when more was allowed, or while
+  the clock ran fast. It can hide newer counts until its time comes, unless the laboratory voids it.
 - A second valid sample with the same station and time is refused.
 - A batch of samples is saved whole or not at all, and is judged once it's all in.
 - Voiding is final. To correct a count, void it and enter it again.

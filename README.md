@@ -81,6 +81,8 @@ On a map, x counts from the west and y from the north, starting at 0.
 Samples and reviews are listed newest first. Pass a page's `next` as `?from=` for the one after it.
 A bay may have 256 by 256 cells, 200 stations, 100 lines of 100 points and 1,024 cells, and 1,000
 leases. A batch may have 1,000 samples, `max_samples` may be 100, and `max_age_days` 3,660.
+A sample may be dated up to five minutes ahead of the server's clock, to the millisecond. Any later, and
+its whole batch gets 400 `in_future`.
 
 ## What's proved
 
@@ -120,7 +122,7 @@ leases. A batch may have 1,000 samples, `max_samples` may be 100, and `max_age_d
 - Only the administrator appoints staff, and a bay keeps its grid.
 
 The function that enters a count saves it as given. It refuses one only for an unknown station, a time
-over a day ahead, or a second sample from the same time.
+over five minutes ahead, or a second sample from the same time.
 
 **Where the proofs stop**
 - They're about calls that return, so they don't rule out a request that panics, runs out of time or

@@ -173,7 +173,7 @@ test "a batch that has one bad sample saves none" with scenarios {
     for (bad, status) in [
       (good, 409),
       (Reading { ..good, station: "reef" }, 400),
-      (Reading { ..good, taken_at: Clock.now() + 24h + 1m }, 400),
+      (Reading { ..good, taken_at: Clock.now() + 5m + 1s }, 400),
       (Reading { ..good, station: "mouth", count: -1 }, 400),
     ] {
       expect crew.lab.post("/bays/cove/samples", json.encode(Readings { samples: [good, bad] }))
@@ -188,7 +188,7 @@ test "a batch that has one bad sample saves none" with scenarios {
 test "a count closes water even if the server's clock is behind the laboratory's" with scenarios {
   with_server(() => {
     crew = open_cove()
-    ahead = Reading { station: "creek", taken_at: Clock.now() + 24h - 1m, count: 900 }
+    ahead = Reading { station: "creek", taken_at: Clock.now() + 5m, count: 900 }
     expect crew.lab.post("/bays/cove/samples", json.encode(Readings { samples: [ahead] })).status()
       == 201
     expect shown() == "XXX.."

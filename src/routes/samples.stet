@@ -89,15 +89,16 @@ fn enter_all(
   views
 }
 
-// A server whose clock is slow mustn't turn away the count that would close a bed.
-const clock_allowance = 24h
+// Clocks differ a little. Any later date is a mistake, and would hide the counts that are taken
+// before it.
+const clock_allowance = 5m
 
 fn enter(edit state: State, bay: Str, id: Str, new: NewSample, entered: Stamp) -> SampleView {
   // However high a count is, that's never a reason to refuse it.
   claim succeeds
     == (old state.bays.row(bay) is some(layout)
       and layout.has_station(new.station)
-      and new.taken_at <= entered.at + 24h
+      and new.taken_at.round_down(1ms) <= entered.at + 5m
       and not (old state).samples.has_conflict((bay, id), Sample {
         station: new.station,
         taken_at: new.taken_at,
@@ -107,7 +108,9 @@ fn enter(edit state: State, bay: Str, id: Str, new: NewSample, entered: Stamp) -
 
   is_known = state.bays.read(bay, layout => layout.has_station(new.station)) == true
   error.check(is_known, "the bay has no such station", code: "unknown_station")
-  is_credible = new.taken_at <= entered.at + clock_allowance
+
+  // A stamp's time is in whole milliseconds.
+  is_credible = new.taken_at.round_down(1ms) <= entered.at + clock_allowance
   error.check(is_credible, "a sample can't be from the future", code: "in_future")
   sample = Sample { station: new.station, taken_at: new.taken_at, count: new.count, entered }
   if state.samples.has_conflict((bay, id), sample) {
