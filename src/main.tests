@@ -379,6 +379,19 @@ test "entering leases while a reopening waits doesn't save a map for each" with 
   })
 }
 
+test "a draft that's replaced takes its id with it" with scenarios {
+  with_server(() => {
+    crew = set_up_strip()
+    expect crew.send_dated([(2, 0s)]).status() == 201
+    draft = crew.proposal()
+    lease = `{"name":"new","grower":"Ned","from":{"x":1,"y":0},"to":{"x":1,"y":0}}`
+    expect crew.field.post("/bays/cove/leases", lease).status() == 201
+    expect crew.proposal() != draft
+    expect crew.review(crew.proposal()).text_at("affected.0.lease") == "new"
+    expect sign(crew.field, draft).status() == 404
+  })
+}
+
 test "a field officer who is promoted can't give both signatures" with scenarios {
   with_server(() => {
     crew = set_up_cove()

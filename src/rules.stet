@@ -49,12 +49,13 @@ pub State is saved_state.Stored {
     kept_on_record = tx.keeps_rule("only a draft can be removed or replaced", on_record)
     proved require kept_on_record
 
-    // For a draft this is only checked, since a proof doesn't know that an id is never used again.
     same_subject = reviews.all_changes(
       before.reviews,
       (key, was, now) => was is none or now is none or after.keeps_subject(key, was, now),
     )
-    tx.guard_rule("what a review is about never changes", same_subject)
+
+    kept_subject = tx.keeps_rule("what a review is about never changes", same_subject)
+    proved require kept_subject
 
     is_whole = reviews.all_changes(before.reviews, (key, was, now) => {
       was is not none or now?.change is not none or filed.has(key)
