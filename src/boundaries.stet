@@ -117,7 +117,7 @@ fn publish(edit state: State, edit tx: Tx, bay: Str, time: Moment) {
 // Makes `wanted` the bay's one pending reopening. One that differs is superseded, signatures and
 // all.
 fn propose(edit state: State, edit tx: Tx, bay: Str, wanted: Change?) {
-  claim identical(state, State { ..old state, reviews: state.reviews, filed: state.filed })
+  claim state.differs_only_in_reviews(old state)
   claim signs_nothing(old state, state, bay)
   claim if keeps_no_old_drafts(old state.reviews) { keeps_no_old_drafts(state.reviews) }
   claim if wanted?.kind == :reopening { state.has_proposal(bay) }
@@ -131,7 +131,8 @@ fn propose(edit state: State, edit tx: Tx, bay: Str, wanted: Change?) {
     shown = pending.change else panic("a proposal is never filed")
     if wanted is some(next) and next.is_same_decision(shown) { return }
     if pending.is_draft() {
-      state.reviews.remove(key)  // Each has a whole map, and they'd soon fill the store.
+      state.reviews.remove(key)  // Each has a whole map, and records no decision.
+      state.dropped.insert(key, tx.now)
     } else {
       var outdated = pending
       outdated.supersede()
@@ -144,7 +145,7 @@ fn propose(edit state: State, edit tx: Tx, bay: Str, wanted: Change?) {
 
 fn add_review(edit state: State, edit tx: Tx, bay: Str, take change: Change) {
   key = (copy bay, tx.new_id())
-  if state.reviews.has(key) { panic("an id came twice") }
+  if state.reviews.has(key) or state.dropped.has(key) { panic("an id came twice") }
   state.save_review(key, Review(change, tx.now))
 }
 

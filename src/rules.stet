@@ -5,7 +5,7 @@ pub State is saved_state.Stored {
   keeps_members = true
 
   fn rules(before: State, after: State, edit tx: Tx) {
-    State { staff, bays, charts, samples, reviews, filed } = after
+    State { staff, bays, charts, samples, reviews, filed, dropped } = after
 
     by_admin = staff.all_changes(before.staff, (_, _, _) => tx.role >= roles.admin_level)
     kept_by_admin = tx.keeps_rule("only the administrator appoints staff", by_admin)
@@ -56,6 +56,15 @@ pub State is saved_state.Stored {
 
     kept_subject = tx.keeps_rule("what a review is about never changes", same_subject)
     proved require kept_subject
+
+    // So an officer who was shown a draft can't later sign something else by its id.
+    ids_are_new = dropped.all_old_rows(before.dropped, _ => false)
+      and reviews.all_changes(before.reviews, (key, was, now) => {
+        if now is none { dropped.has(key) } else { was is not none or not before.dropped.has(key) }
+      })
+
+    kept_new_ids = tx.keeps_rule("a dropped draft's id is never used again", ids_are_new)
+    proved require kept_new_ids
 
     is_whole = reviews.all_changes(before.reviews, (key, was, now) => {
       was is not none or now?.change is not none or filed.has(key)

@@ -38,6 +38,9 @@ pub type State {
   pub samples: Samples = store.Table(),
   pub reviews: Reviews = store.Table(),
   pub filed: store.Table<(Text, Text), Change, store.OnDisk> = store.Table(),  // keyed as `reviews`
+
+  // When each draft was dropped. Its key is kept so that no other review can be given it.
+  pub dropped: store.Table<(Text, Text), Moment, store.OnDisk> = store.Table(),
 }
 
 pub State is store.Tables

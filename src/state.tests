@@ -128,6 +128,20 @@ test "nor can a draft, which an officer may be about to sign" {
   expect rule.contains("never changes")
 }
 
+test "a dropped draft's id is remembered, and never used again" {
+  key: (Text, Text) = ("cove", "r")
+  var before = half_signed()
+  draft = Review(before.change_of(key), now)
+  before.reviews.put(key, draft)
+  expect broken_from(before, "fay", state => state.reviews.remove(key)).contains("used again")
+
+  before.reviews.remove(key)
+  before.dropped.put(key, now)
+  expect broken_from(before, "fay", state => state.reviews.put(key, draft)).contains("used again")
+  expect broken_from(before, "fay", state => state.dropped.remove(key)).contains("used again")
+  expect broken_from(before, "fay", state => state.reviews.put(("cove", "s"), draft)) == ""
+}
+
 test "a closure, or a reopening that somebody has acted on, can't be removed" {
   var before = half_signed()
   signed = error.found(before.reviews.get(("cove", "r")))

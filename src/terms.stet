@@ -54,7 +54,13 @@ pub spec fn keeps_no_old_drafts(reviews: Reviews) -> Bool {
 
 // Whether all that has happened since `was` is that this bay's chart was redrawn.
 pub spec fn State.is_redrawn_from(self, was: State, bay: Str) -> Bool {
-  identical(self, State { ..was, charts: @charts, reviews: @reviews, filed: @filed })
+  identical(self, State {
+    ..was,
+    charts: @charts,
+    reviews: @reviews,
+    filed: @filed,
+    dropped: @dropped,
+  })
     and @charts.differs_only_at(was.charts, bay)
     and (not keeps_no_old_drafts(was.reviews) or keeps_no_old_drafts(@reviews))
     and signs_nothing(was, self, bay)
@@ -64,26 +70,35 @@ pub spec fn State.is_redrawn_from(self, was: State, bay: Str) -> Bool {
     }
 }
 
+pub spec fn State.differs_only_in_reviews(self, was: State) -> Bool {
+  identical(self, State { ..was, reviews: @reviews, filed: @filed, dropped: @dropped })
+}
+
 // Whether reviews have only been superseded, added with no signatures or dropped as drafts, and
 // only in this bay.
 pub spec fn signs_nothing(was: State, now: State, bay: Str) -> Bool {
   now.reviews.has_same_origin(was.reviews)
     and now.filed.has_same_origin(was.filed)
+    and now.dropped.has_same_origin(was.dropped)
+    and (every key: (Text, Text) {
+      was.dropped.row(key) is none or now.dropped.row(key) == was.dropped.row(key)
+    })
     and (every key: (Text, Text) {
       was.filed.row(key) is none or now.filed.row(key) == was.filed.row(key)
     })
     and every key: (Text, Text) {
       match (was.reviews.row(key), now.reviews.row(key)) {
         (none, none) => true
-        (none, some(added)) => key.0 == bay and now.is_newly_saved(key, added)
+        (none, some(added)) =>
+          key.0 == bay and was.dropped.row(key) is none and now.is_newly_saved(key, added)
         (some(earlier), some(later)) => later == earlier
           or (key.0 == bay
             and earlier.is_proposal()
             and later.is_superseded_form_of(earlier)
             and later.change is none
             and now.filed.row(key) == earlier.change)
-          or (key.0 == bay and earlier.is_draft() and now.is_newly_saved(key, later))
-        (some(earlier), none) => key.0 == bay and earlier.is_draft()
+        (some(earlier), none) =>
+          key.0 == bay and earlier.is_draft() and now.dropped.row(key) is not none
       }
     }
 }
