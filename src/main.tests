@@ -4,7 +4,7 @@ import tasks
 import server/access_test { Customer }
 import server/request_search
 import server/scenarios {
-  Reply, TestClient, anonymous, as_user, day, kill, set_disk_fault, start, wait,
+  Reply, TestClient, anonymous, as_user, day, kill, move_clock, set_disk_fault, start, wait,
 }
 import server/two_worlds
 import ./fixtures { usual }
@@ -547,6 +547,79 @@ test "however long an outage was, the first request after it is answered" with s
     expect enter("/login", "lab").post("/bays/sea/samples", bad).status() == 201
     expect anonymous().get("/bays/sea/cells/9/9").text_at("status") == "closed_polluted"
     set_disk_fault(:ok)
+  })
+}
+
+// Jumps the clock ten days ahead, where a bad count is too old, and signs the water open.
+fn open_on_fast_clock() -> Crew {
+  crew = set_up_strip(max_samples: 30)
+  expect crew.send_dated([(900, day * -25), (2, -day)]).status() == 201
+  expect shown() == "XXX"
+  move_clock(day * 10)
+  expect shown() == "RRR"
+  wait(5s)
+  crew.sign_open()
+  crew
+}
+
+fn Crew.expect_closure_of_strip(self) {
+  newest = @head.get("/bays/cove/reviews?limit=1")
+  expect newest.text_at("reviews.0.kind") == "closure" and newest.int_at("reviews.0.cells") == 3
+  expect shown() == "XXX"
+}
+
+test "water that opened on a fast clock closes by itself once the clock is put right"
+    with scenarios {
+  with_server(() => {
+    crew = open_on_fast_clock()
+    move_clock(day * -10)
+    wait(1m)
+    crew.expect_closure_of_strip()
+  })
+}
+
+test "if the clock is put right in an outage, the water closes before the first request"
+    with scenarios {
+  with_server(() => {
+    crew = open_on_fast_clock()
+    kill()
+    move_clock(day * -10)
+    set_disk_fault(:slow(100ms))  // so that a job would still be at work as the request arrives
+    start([])
+    crew.expect_closure_of_strip()
+    set_disk_fault(:ok)
+  })
+}
+
+test "the map follows a clock that's put right at once, even if that can't be saved"
+    with scenarios {
+  with_server(() => {
+    crew = open_on_fast_clock()
+    set_disk_fault(:full)
+    move_clock(day * -10)
+    expect shown() == "XXX"
+    expect anonymous().get("/bays/cove/cells/0/0").json_at("may_harvest") == "false"
+    wait(10m)
+    set_disk_fault(:ok)
+    wait(2m)
+    crew.expect_closure_of_strip()
+  })
+}
+
+test "water that was shown closed on a fast clock needs signatures once the clock is put right"
+    with scenarios {
+  with_server(() => {
+    crew = set_up_strip()
+    expect crew.send_dated([(2, -day)]).status() == 201
+    crew.sign_open()
+    move_clock(day * 40)
+    expect shown() == "???"
+
+    is_stopped = each(false, true)
+    if is_stopped { kill() }
+    move_clock(day * -40)
+    if is_stopped { start([]) }
+    expect shown() == "RRR"
   })
 }
 
