@@ -736,6 +736,8 @@ type Step =
   | toggle_lease
   | next_day
   | outage(DaysAgo)
+  | set_back(DaysAgo)
+  | set_back_in_outage(DaysAgo)
 
 type Steps = List<Step> where it.size <= 24
 
@@ -808,6 +810,17 @@ fn Twins.follow(edit self, step: Step) {
         @cove.today += 1
         @cove.settle()
       }
+    }
+    :set_back(days) => {
+      move_clock(day * -days)
+      wait(1m)
+      @cove.today -= days
+    }
+    :set_back_in_outage(days) => {
+      kill()
+      move_clock(day * -days)
+      start([])
+      @cove.today -= days
     }
   }
 
@@ -908,6 +921,25 @@ test "they agree through a closure, a changed proposal, a reopening and an outag
     :clean_up(:sound),
     :void(0),
     :clean_up(:mouth),
+  ]))
+}
+
+test "they agree as the clock goes back over a bad count, and over a reopening" with scenarios {
+  with_server(() => check_against_model([
+    :count(:creek, :foul, 0),
+    :count(:creek, :foul, 0),
+    :outage(3),
+    :clean_up(:mouth),
+    :clean_up(:sound),
+    :count(:creek, :clear, 0),
+    :count(:creek, :murky, 1),
+    :sign_in_field,
+    :sign_at_agency,
+    each(Step.set_back(1), Step.set_back_in_outage(3)),
+    :next_day,
+    :sign_in_field,
+    :set_back(1),
+    :sign_at_agency,
   ]))
 }
 
