@@ -25,7 +25,7 @@ pub fn change<R, E>(
 ) -> R {
   state.permit(tx.user_id, action)
 
-  // The job may be late, and nobody may sign on samples that have grown too old meanwhile.
+  // The jobs may be late, and nobody may sign on a chart from another day.
   catch_up(edit state, edit tx, bay)
   outcome = make_edit(edit state)
   publish(edit state, edit tx, bay, tx.now)
@@ -43,18 +43,27 @@ pub fn change_layout<E>(
   change(edit state, edit tx, bay, action, current => current.edit_bay(bay, make_edit))
 }
 
+// Brings the chart to the present, whichever way the clock has moved since it was drawn.
 pub fn catch_up(edit state: State, edit tx: Tx, bay: Str) {
   claim state.is_redrawn_from(old state, bay)
-  claim if succeeds { identical(state, old state) or state.is_in_step(bay, tx.now) }
-  claim if succeeds and (old state).is_in_step(bay, tx.now) { state.is_up_to_date(bay, tx.now) }
+  claim if succeeds {
+    identical(state, old state) or state.is_drawn_by(bay, tx.now)
+  }
+
+  claim if succeeds and (old state).is_in_step(bay) { state.is_up_to_date(bay, tx.now) }
   claim if succeeds and (old state).proposes_rightly(bay) { state.proposes_rightly(bay) }
 
   while state.saved_chart(bay).is_stale(tx.now) {
     invariant state.is_redrawn_from(old state, bay)
-    invariant identical(state, old state) or state.is_in_step(bay, tx.now)
+    invariant identical(state, old state) or state.is_drawn_by(bay, tx.now)
     invariant if (old state).proposes_rightly(bay) { state.proposes_rightly(bay) }
 
     age(edit state, edit tx, bay)
+  }
+
+  if state.saved_chart(bay).is_ahead_of(tx.now) {
+    tx.allow_when_full()
+    publish(edit state, edit tx, bay, tx.now)
   }
 }
 

@@ -25,6 +25,9 @@ pub type Chart {
   pub readonly reports: List<Report> = [],
   pub readonly guarded_lines: List<Line> = [],
   pub readonly stale_at: Moment? = none,  // when one of the samples behind it grows too old
+
+  // The start of the UTC day that it was drawn for. An earlier build didn't record that.
+  pub readonly drawn_on: Moment? = none,
 }
 
 pub Chart is store.Row
@@ -78,6 +81,12 @@ pub spec fn Chart.opens_nothing_since(self, earlier: Chart) -> Bool {
 
 pub fn Chart.is_stale(self, now: Moment) -> Bool { @stale_at is some(time) and time <= now }
 
+// Whether it may be from a later day, as it is once a fast clock has been put right. Samples that
+// it took to be too old may then count again.
+pub fn Chart.is_ahead_of(self, now: Moment) -> Bool { not (@drawn_on is some(day) and day <= now) }
+
+pub fn Chart.is_current(self, now: Moment) -> Bool { not @is_stale(now) and not @is_ahead_of(now) }
+
 pub fn Chart.is_failing(self, station: Str) -> Bool {
   @reports.any(report => report.station.name == station and report.finding.verdict is :failing)
 }
@@ -103,7 +112,7 @@ pub fn sites_of(grid: Grid, reports: [Report]) -> List<Site> {
 }
 
 // The chart that follows this one. `histories` has one for each of the bay's stations, in order.
-pub fn Chart.redrawn(self, bay: Bay, histories: [History]) -> Chart {
+pub fn Chart.redrawn(self, bay: Bay, histories: [History], day: Moment) -> Chart {
   require @statuses.size == bay.grid.size(), histories.size == bay.stations.size
   spec found = survey(bay.grid, bay.lines, sites_of(bay.grid, result.reports))
   claim result.fits(bay.grid)
@@ -137,6 +146,7 @@ pub fn Chart.redrawn(self, bay: Bay, histories: [History]) -> Chart {
 
   claim result.opens_nothing_since(self)
   claim result.shows_verdicts(bay)
+  claim result.drawn_on == day
 
   // It goes stale just when the first of its histories changes.
   claim every history in histories {
@@ -161,6 +171,7 @@ pub fn Chart.redrawn(self, bay: Bay, histories: [History]) -> Chart {
     reports,
     guarded_lines: bay.lines.filter(line => is_guarded(line, sites)),
     stale_at: histories.filter_map(history => history.changes_at).min(),
+    drawn_on: day,
   }
 }
 

@@ -1,4 +1,4 @@
-import ./fixtures { at, bay_of }
+import ./fixtures { at, bay_of, today }
 
 const good = History { counts: [2, 2, 2] }
 const bad = History { counts: [2, 2, 900] }
@@ -16,32 +16,32 @@ fn creek() -> Bay {
 fn Chart.all_signed(self) -> Chart { @reopened(List.filled(@statuses.size, true)) }
 
 fn opened() -> Chart {
-  Chart(creek().grid).redrawn(creek(), [good, good]).all_signed()
+  Chart(creek().grid).redrawn(creek(), [good, good], today).all_signed()
 }
 
 test "a new bay is closed until it's sampled and signed for" {
   new = Chart(creek().grid)
   expect new.all_signed().rows() == ["?????#?"]
-  expect new.redrawn(creek(), [good, good]).rows() == ["RRRRR#?"]
+  expect new.redrawn(creek(), [good, good], today).rows() == ["RRRRR#?"]
   expect opened().rows() == [".....#?"]
 }
 
 test "a failure closes water at once, and good samples alone don't reopen it" {
-  closed = opened().redrawn(creek(), [bad, good])
+  closed = opened().redrawn(creek(), [bad, good], today)
   expect closed.rows() == ["XXX..#?"]
   expect closed.all_signed().rows() == ["XXX..#?"]
-  expect closed.redrawn(creek(), [good, good]).rows() == ["RRR..#?"]
+  expect closed.redrawn(creek(), [good, good], today).rows() == ["RRR..#?"]
 }
 
 test "a closure spreads when its guard runs short of samples, even if its own are gone" {
-  closed = opened().redrawn(creek(), [bad, good])
-  spread_out = closed.redrawn(creek(), [each(bad, few), few])
+  closed = opened().redrawn(creek(), [bad, good], today)
+  spread_out = closed.redrawn(creek(), [each(bad, few), few], today)
   expect closed.guarded_lines.size == 1 and spread_out.guarded_lines.is_empty()
   expect spread_out.rows() == ["XXXXX#?"]
 }
 
 test "too few samples keep closed water closed, and close open water once no station passes" {
-  expect Chart(creek().grid).redrawn(creek(), [few, good]).all_signed().rows() == ["???..#?"]
-  expect opened().redrawn(creek(), [few, good]).rows() == [".....#?"]
-  expect opened().redrawn(creek(), [few, few]).rows() == ["?????#?"]
+  expect Chart(creek().grid).redrawn(creek(), [few, good], today).all_signed().rows() == ["???..#?"]
+  expect opened().redrawn(creek(), [few, good], today).rows() == [".....#?"]
+  expect opened().redrawn(creek(), [few, few], today).rows() == ["?????#?"]
 }

@@ -45,6 +45,12 @@ pub proof fn right_until_stale(
   claim follows(chart, samples, bay, layout, now)
 }
 
+// Samples only grow too old at midnight, so a chart was also right at the start of its day.
+pub proof fn right_all_day(chart: Chart, samples: Samples, bay: Str, layout: Bay, now: Moment) {
+  require follows(chart, samples, bay, layout, now)
+  claim follows(chart, samples, bay, layout, now.round_down(24h))
+}
+
 pub spec fn agree_on(was: Samples, now: Samples, bay: Str) -> Bool {
   every key: (Text, Text) {
     if key.0 == bay { was.row(key) == now.row(key) }

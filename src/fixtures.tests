@@ -12,6 +12,8 @@ pub const usual = Limits {
   max_age_days: 365,
 }
 
+pub const today = Moment.epoch()
+
 pub fn at(x: Coordinate, y: Coordinate) -> Point { Point { x, y } }
 
 pub fn bay_of(rows: [Text]) -> Bay { Bay(Grid.parse(rows) else panic("bad grid"), usual) }

@@ -14,6 +14,7 @@ import server/rules
 import server/saved_state
 import server/saved_state_disk
 import ./boundaries
+import ./chart { Chart }
 import ./roles
 import ./routes/accounts
 import ./routes/bays
@@ -34,6 +35,7 @@ fn add_routes(edit router: http.Router<Text>) {
     jobs.when_due(database, state => state.charts.times(it => it.stale), boundaries.age)
   })
 
+  router.background(follow_clock_back)
   router.health("/healthz", () => true)
 }
 
@@ -54,16 +56,24 @@ fn file_old_reviews() {
   }
 }
 
-// After a long outage there are more days to redraw than one request has time for, so this comes
-// before any is served.
-fn catch_up_bays() {
-  for bay in database.state().bays.all().keys() {
-    database.change(rules.no_caller(), (state, tx) => {
-      boundaries.catch_up(edit state, edit tx, bay)
+// Catches up each bay whose chart is due for it.
+fn catch_up_bays(is_due: fn(Chart) -> Bool) {
+  state = database.state()
+  for bay in state.charts.all().keys().filter(bay => state.charts.read(bay, is_due) == true) {
+    database.change(rules.no_caller(), (current, tx) => {
+      boundaries.catch_up(edit current, edit tx, bay)
     }) catch e {
-      // The map that's read is right even so, and the job will try again.
+      // The map that's read is right even so, and a job will try again.
       Log.line("couldn't bring a bay up to date: {e}")
     }
+  }
+}
+
+// `jobs.when_due` only follows the clock forward.
+fn follow_clock_back() {
+  while Timer.sleep(1s) is :woke {
+    now = Clock.now()
+    catch_up_bays(chart => chart.is_ahead_of(now))
   }
 }
 
@@ -77,9 +87,13 @@ fn main() {
   http_config.validate(host)
   with saved_state.Store = saved_state_disk.open(database) {
     members.add_admin_from_env("ADMIN_NAME", "ADMIN_PASSWORD", database, role: roles.admin_level)
+
+    // After a long outage there are more days to redraw than one request has time for, so this
+    // comes before any is served.
     saved_state_disk.run_engine(() => {
       file_old_reviews()
-      catch_up_bays()
+      now = Clock.now()
+      catch_up_bays(chart => not chart.is_current(now))
     })
 
     cores.each(config.core_count(port), _ => {

@@ -92,7 +92,7 @@ pub State is saved_state.Stored {
     if not tx.skips_proof {
       proved require every bay: Text { follows_evidence(before, after, bay, tx.now) }
       proved require every bay: Text {
-        if before.is_in_step(bay, tx.now) { opens_only_clean(before, after, bay, tx.now) }
+        if before.is_in_step(bay) { opens_only_clean(before, after, bay, tx.now) }
       }
 
       proved require every bay: Text {
@@ -149,7 +149,7 @@ spec fn has_same_evidence(before: State, after: State, bay: Str) -> Bool {
 // leaves it right for that moment or an earlier one, from which a reader catches up.
 spec fn follows_evidence(before: State, after: State, bay: Str, now: Moment) -> Bool {
   if has_same_evidence(before, after, bay) {
-    after.charts.row(bay) == before.charts.row(bay) or after.is_in_step(bay, now)
+    after.charts.row(bay) == before.charts.row(bay) or after.is_drawn_by(bay, now)
   } else {
     after.is_up_to_date(bay, now)
   }
@@ -168,15 +168,9 @@ spec fn opens_only_clean(before: State, after: State, bay: Str, now: Moment) -> 
     })
 }
 
-// A new store has no bays, so by this each bay is always in step, unless the clock is set back.
-pub proof fn bays_stay_in_step(
-  before: State,
-  after: State,
-  bay: Str,
-  earlier: Moment,
-  now: Moment,
-) {
-  require earlier <= now, follows_evidence(before, after, bay, now)
-  require before.bays.row(bay) is none or before.is_in_step(bay, earlier)
-  claim after.bays.row(bay) is none or after.is_in_step(bay, now)
+// A new store has no bays, so by this each bay is always in step, however the clock moves.
+pub proof fn bays_stay_in_step(before: State, after: State, bay: Str, now: Moment) {
+  require follows_evidence(before, after, bay, now)
+  require before.bays.row(bay) is none or before.is_in_step(bay)
+  claim after.bays.row(bay) is none or after.is_in_step(bay)
 }

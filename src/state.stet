@@ -6,7 +6,7 @@ import server/saved_state { Tx }
 import server/store
 import ./bay { Bay }
 import ./chart { Chart }
-import ./evidence { agree_on, follows }
+import ./evidence { agree_on, follows, right_all_day }
 import ./review { Change, Review }
 import ./roles { Action, Role, Stamp }
 import ./sample { Sample, Samples, recent_history }
@@ -82,16 +82,19 @@ pub fn State.change_of(self, key: (Text, Text)) -> Change {
 // The chart that follows `chart`, on the evidence as it stands at `now`.
 pub fn State.redraw(self, bay: Str, chart: Chart, now: Moment) -> Chart {
   claim @supports(bay, result, now)
-  claim not result.is_stale(now)
+  claim @supported(bay, result, now)
+  claim result.is_current(now)
   claim result.opens_nothing_since(chart)
 
   layout = @bays.get(bay) else panic("every chart has a bay")
   histories =
     layout.stations.map(station => recent_history(@samples, bay, station.name, layout.limits, now))
-  chart.redrawn(layout, histories)
+  redrawn = chart.redrawn(layout, histories, now.round_down(24h))
+  proof right_all_day(redrawn, @samples, bay, layout, now)
+  redrawn
 }
 
-// The chart that's in force. It doesn't wait for the job that saves it when samples grow too old.
+// The chart that's in force. It doesn't depend on the jobs that save it as the clock moves.
 pub fn State.chart_at(self, bay: Str, now: Moment) -> Chart {
   claim if succeeds and result.stale_at is some(time) { now < time }
   claim succeeds == @charts.has(bay)
@@ -99,16 +102,16 @@ pub fn State.chart_at(self, bay: Str, now: Moment) -> Chart {
     @charts.row(bay) is some(saved) and result.opens_nothing_since(saved)
   }
 
-  claim if succeeds and @is_in_step(bay, now) { @supports(bay, result, now) }
+  claim if succeeds and @is_in_step(bay) { @supports(bay, result, now) }
 
   var chart = @saved_chart(bay)
   while chart.stale_at is some(time) and time <= now {
-    invariant if @is_in_step(bay, now) { @supported(bay, chart, now) }
+    invariant if @is_in_step(bay) { @was_right(bay, chart) }
 
     chart = @redraw(bay, chart, time)
   }
 
-  chart
+  if chart.is_ahead_of(now) { @redraw(bay, chart, now) } else { chart }
 }
 
 // The mark of the signed-in member who is making this change.

@@ -203,3 +203,9 @@ test "a cell doesn't open on a signature that has lapsed" {
 
   expect rule.contains("second signature")
 }
+
+test "a chart that doesn't say when it was drawn is redrawn before it's used" {
+  var state = half_signed()
+  state.charts.put("cove", Chart(state.bay("cove").grid))
+  expect state.chart_at("cove", now).rows() == ["R"]
+}

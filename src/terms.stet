@@ -6,17 +6,27 @@ pub spec fn State.supports(self, bay: Str, chart: Chart, now: Moment) -> Bool {
   @bays.row(bay) is some(layout) and follows(chart, @samples, bay, layout, now)
 }
 
-// Whether `chart` has taken in all that's saved, so that only time can have put it out of date.
-pub spec fn State.supported(self, bay: Str, chart: Chart, now: Moment) -> Bool {
-  any drawn_at: Moment { drawn_at <= now and @supports(bay, chart, drawn_at) }
+// Whether `chart` has taken in all that's saved, so that only the clock can have put it out of
+// date. One that doesn't say when it was drawn is always redrawn before it's used.
+pub spec fn State.was_right(self, bay: Str, chart: Chart) -> Bool {
+  if chart.drawn_on is some(day) { @supports(bay, chart, day) } else { true }
 }
 
-pub spec fn State.is_in_step(self, bay: Str, now: Moment) -> Bool {
+// Whether it was right on the day that it names, which is no later than `now`.
+pub spec fn State.supported(self, bay: Str, chart: Chart, now: Moment) -> Bool {
+  @was_right(bay, chart) and not chart.is_ahead_of(now)
+}
+
+pub spec fn State.is_in_step(self, bay: Str) -> Bool {
+  @charts.row(bay) is some(chart) and @was_right(bay, chart)
+}
+
+pub spec fn State.is_drawn_by(self, bay: Str, now: Moment) -> Bool {
   @charts.row(bay) is some(chart) and @supported(bay, chart, now)
 }
 
 pub spec fn State.is_up_to_date(self, bay: Str, now: Moment) -> Bool {
-  @charts.row(bay) is some(chart) and @supports(bay, chart, now)
+  @is_drawn_by(bay, now) and @charts.row(bay) is some(chart) and @supports(bay, chart, now)
 }
 
 // The change that the review at `key` asks for, if that's a reopening and it can still be signed.

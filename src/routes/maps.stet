@@ -29,10 +29,22 @@ fn list_bays(_: Anyone, request: Request) -> BayList {
 // A stored copy could show water as open after it has closed.
 fn uncached(take response: Response) -> Response { response.header("cache-control", "no-store") }
 
+// The time to show the bay at. If the clock has moved its chart, this first gives the jobs a moment
+// to save that. Otherwise water that was shown closed would open again if the clock moved back.
+fn settled_time(bay: Str) -> Moment {
+  deadline = Clock.monotonic() + 3s
+  loop {
+    now = Clock.now()
+    is_unsaved = database.state().charts.read(bay, chart => chart.is_current(now)) == false
+    if not is_unsaved or Clock.monotonic() >= deadline { return now }
+    if Timer.sleep(20ms) is not :woke { return now }
+  }
+}
+
 data MapView is Json { rows: List<Text> }
 
 fn show_map(_: Anyone, request: Request, bay: Str) -> Response {
-  now = Clock.now()
+  now = settled_time(bay)
   rows = database.read(request, state => state.chart_at(bay, now).rows())
   uncached(http.json_of(200, MapView { rows }))
 }
@@ -40,7 +52,7 @@ fn show_map(_: Anyone, request: Request, bay: Str) -> Response {
 data CellView is Json { status: Status, may_harvest: Bool }
 
 fn show_cell(_: Anyone, request: Request, bay: Str, x: Coordinate, y: Coordinate) -> Response {
-  now = Clock.now()
+  now = settled_time(bay)
   status = database.read(request, state => {
     (grid, point) = (state.bay(bay).grid, Point { x, y })
     if not grid.has(point) { fail error.not_found() }
@@ -61,7 +73,7 @@ data BayView is Json {
 }
 
 fn show_bay(caller: SignedIn<Text>, request: Request, bay: Str) -> BayView {
-  now = Clock.now()
+  now = settled_time(bay)
   database.read(request, state => {
     state.permit(caller.id, :see_records)
     (layout, chart) = (state.bay(bay), state.chart_at(bay, now))
@@ -86,7 +98,7 @@ fn show_bay(caller: SignedIn<Text>, request: Request, bay: Str) -> BayView {
 }
 
 fn draw_map(_: Anyone, request: Request, bay: Str) -> Response {
-  now = Clock.now()
+  now = settled_time(bay)
   uncached(svg(database.read(request, state => picture.draw(state.chart_at(bay, now)))))
 }
 
