@@ -49,6 +49,19 @@ pub proof fn right_until_stale(
 pub proof fn right_all_day(chart: Chart, samples: Samples, bay: Str, layout: Bay, now: Moment) {
   require follows(chart, samples, bay, layout, now)
   claim follows(chart, samples, bay, layout, now.round_down(24h))
+
+  day = now.round_down(24h)
+  prove every sample: Sample {
+    (day < sample.too_old_at(layout.limits)) == (now < sample.too_old_at(layout.limits))
+  }
+
+  prove every report in chart.reports {
+    every chosen: List<Sample> {
+      if is_evidence(chosen, samples, bay, report.station.name, layout.limits, now) {
+        is_evidence(chosen, samples, bay, report.station.name, layout.limits, day)
+      }
+    }
+  }
 }
 
 pub spec fn agree_on(was: Samples, now: Samples, bay: Str) -> Bool {

@@ -45,7 +45,7 @@ pub fn Sample.too_old_at(self, limits: Limits) -> Moment {
     }
   }
 
-  @taken_at.round_down(24h) + 24h * (limits.max_age_days + 1)
+  (@taken_at + 24h * (limits.max_age_days + 1)).round_down(24h)
 }
 
 // Whether the row at `key` is one of this station's own samples, and hasn't been voided.

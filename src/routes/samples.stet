@@ -7,7 +7,7 @@ import /src/bay { Name, Words }
 import /src/boundaries
 import /src/quality { Count }
 import /src/roles { Stamp }
-import /src/sample { Sample, Voiding, was_ever_sampled }
+import /src/sample { Sample, Samples, Voiding, was_ever_sampled }
 import /src/state { State, database, stamp }
 import ./paging { Wanted }
 
@@ -45,6 +45,17 @@ spec fn NewSample.is_saved_as(self, row: Sample?) -> Bool {
     and saved.count == @count
 }
 
+// Whether all that's new is samples of this bay, which aren't dated too far ahead of `time`.
+spec fn only_adds(was: Samples, now: Samples, bay: Str, time: Moment) -> Bool {
+  now.has_same_origin(was) and every key: (Text, Text) {
+    now.row(key) == was.row(key)
+      or (key.0 == bay
+        and was.row(key) is none
+        and now.row(key) is some(added)
+        and added.taken_at.round_down(1ms) <= time + 5m)
+  }
+}
+
 // A batch is saved whole or not at all, and the stations are judged once it's all in.
 fn enter_batch(caller: SignedIn<Text>, request: Request, bay: Str, batch: Batch) -> Response {
   database.write(request, caller, (state, tx) => {
@@ -72,16 +83,12 @@ fn enter_all(
     every at, new in batch { new.is_saved_as(state.samples.row((bay, ids[at]))) }
   }
 
-  claim every key: (Text, Text) {
-    key.0 == bay or state.samples.row(key) == (old state).samples.row(key)
-  }
+  claim only_adds(old state.samples, state.samples, bay, entered.at)
 
   var views = List<SampleView>()
   for at, new in batch {
     invariant every done in 0..at { batch[done].is_saved_as(state.samples.row((bay, ids[done]))) }
-    invariant every key: (Text, Text) {
-      key.0 == bay or state.samples.row(key) == (old state).samples.row(key)
-    }
+    invariant only_adds(old state.samples, state.samples, bay, entered.at)
 
     views.push(enter(edit state, bay, ids[at], new, entered))
   }
