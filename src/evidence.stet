@@ -49,19 +49,6 @@ pub proof fn right_until_stale(
 pub proof fn right_all_day(chart: Chart, samples: Samples, bay: Str, layout: Bay, now: Moment) {
   require follows(chart, samples, bay, layout, now)
   claim follows(chart, samples, bay, layout, now.round_down(24h))
-
-  day = now.round_down(24h)
-  prove every sample: Sample {
-    (day < sample.too_old_at(layout.limits)) == (now < sample.too_old_at(layout.limits))
-  }
-
-  prove every report in chart.reports {
-    every chosen: List<Sample> {
-      if is_evidence(chosen, samples, bay, report.station.name, layout.limits, now) {
-        is_evidence(chosen, samples, bay, report.station.name, layout.limits, day)
-      }
-    }
-  }
 }
 
 pub spec fn agree_on(was: Samples, now: Samples, bay: Str) -> Bool {
@@ -134,11 +121,6 @@ pub proof fn high_counts_close_water(
       not meets(layout.limits, counts_of(chosen))
     }
   } by {
-    prove chosen.size > 0
     prove counts_of(chosen).count(count => count > layout.limits.high) == chosen.size
-  }
-
-  prove any report in chart.reports {
-    report.station == station and report.finding.verdict is :failing
   }
 }

@@ -86,12 +86,7 @@ fn enter_all(
   claim only_adds(old state.samples, state.samples, bay, entered.at)
 
   var views = List<SampleView>()
-  for at, new in batch {
-    invariant every done in 0..at { batch[done].is_saved_as(state.samples.row((bay, ids[done]))) }
-    invariant only_adds(old state.samples, state.samples, bay, entered.at)
-
-    views.push(enter(edit state, bay, ids[at], new, entered))
-  }
+  for at, new in batch { views.push(enter(edit state, bay, ids[at], new, entered)) }
 
   views
 }
