@@ -12,7 +12,7 @@ head have signed. A new bay starts closed. NOTES.md has the finer rules.
     ADMIN_NAME=root ADMIN_PASSWORD='a long password' tmp/main
 
 It listens on `HOST` and `PORT` (127.0.0.1:8080), and keeps its data in the folder `DATA` (data/).
-The data also has to fit in memory. A full store refuses counts, so give it room with `STET_MEMORY`.
+A full store refuses counts, so give it room with `STET_MEMORY` (see Room, below).
 This opens a small cove, and then closes its creek:
 
 ```sh
@@ -84,6 +84,30 @@ leases. A batch may have 1,000 samples, `max_samples` may be 100, and `max_age_d
 A sample may be dated up to five minutes ahead of the server's clock, to the millisecond. Any later, and
 its whole batch gets 400 `in_future`.
 
+## Room
+Each review's map, figures and growers are filed on disk, unless it's a bay's pending reopening. Its
+signatures stay in memory, and so do bays, samples and accounts. With `STET_MEMORY=512M`, we measured:
+
+| What's kept | How many | Result |
+|-|-|-|
+| Reviews of a plain bay of 256 by 256 | 10,000 | Counts and limits are accepted. About 100 MB of disk |
+| The same, with 200 stations, 100 guarded lines and 1,000 leases | 2,000 | The same, with about 500 MB of disk |
+| Reviews of small bays, each sent back with the longest reason | 1,069,000 | Memory is full |
+| Samples | 2,476,000 | Memory is full |
+
+So the limit that remains is about a million reviews or 2.4 million samples, less what the bays and
+accounts take, or else the disk. Leave the disk a few GB more, for the store's journal and its reserve.
+Once memory is full, writes get 507. Counts, voidings, changes of limits and any other change that closes
+water may use a small reserve. At both limits above, a count and tighter limits still closed plain bays
+of up to 256 by 256. When the reserve is spent they get 507 too, and their water stays open.
+
+On its first start, this build files the maps that an earlier one kept in memory, which took 19 s for a
+full 512 MB. The earlier build can't read the data after that, so take a backup.
+
+The first two rows are the scripts in slow/, which take a minute or two. Run each in an empty folder:
+
+    PROGRAM=$project/tmp/main PORT=8099 URL=http://127.0.0.1:8099 stet run $project/slow/plain_bay.stet
+
 ## What's proved
 
 **Judging the water**
@@ -97,16 +121,18 @@ its whole batch gets 400 `in_future`.
   and its body of water has a passing station.
 - Each cell has one status, which is `land` just where there's no water.
 
-**As time passes**
+**As the clock moves**
 - A map goes stale as soon as a sample behind it grows too old, and is right until then.
-- The map that's read is caught up to that moment. It follows the evidence, and opens nothing that the
-  saved one has closed. So no water is open in a bay whose samples are all void or too old.
+- The map that's read is brought to that moment, whichever way the clock has moved. It follows the
+  evidence, and opens nothing that the saved one has closed. So no water is open in a bay whose samples
+  are all void or too old.
 
 **Reviews**
 - A closure's cells are exactly those that were open and no longer are. A reopening's are exactly those
   that wait for signatures, and its map has just those opened.
 - Each names every lease on its cells and no other, with its grower and the number of its cells.
 - Saving a redraw adds a review of what it closes, and leaves a reopening pending if water is waiting.
+- A redraw that closes water asks the store for a count's preference, for when room is short.
 
 **For every route and job,** including any that's added later (src/rules.stet)
 - A change to a bay's samples, limits or layout is saved with a map that follows them. This is proved
@@ -117,7 +143,11 @@ its whole batch gets 400 `in_future`.
 - A reopening that can still be signed matches the saved map, leases and limits, and shows the same
   stations, verdicts and guarded lines. The stations' figures may be older.
 - A draft, which is a reopening that nobody has signed or sent back, is dropped once it's replaced, so
-  drafts can't pile up. No other review is ever removed, or changes what it's about.
+  drafts can't pile up. No other review is ever removed.
+- No review changes what it's about, not even a draft, and a dropped draft's id is never used again.
+- Each review is saved with its map, and what's filed on disk is never altered or removed. No change
+  saves a review with its map in memory, unless it's a pending reopening.
+- No new sample is dated more than five minutes after the change that saves it.
 - Only the laboratory enters or voids a count. No count is altered or removed, and a voiding is final.
 - Only the administrator appoints staff, and a bay keeps its grid.
 
@@ -130,20 +160,23 @@ over five minutes ahead, or a second sample from the same time.
   count again.
 - They take the store's word for its tables and indexes, and the library's for who is signed in.
 - That the map which is read follows the evidence, that an opening cell is clean and that a reopening
-  matches are each kept by every change. So they hold from an empty store on, and the first two as long
-  as the clock isn't set back. For data that an earlier build saved, they hold after the bay's next change.
+  matches are each kept by every change. So they hold from an empty store on. For data that an earlier
+  build saved, the first two hold at once, and the third after the bay's redraw at the first start.
+- The time of a change is the store's, which stands still while the clock steps back by up to a minute.
 - That drafts don't pile up also holds from an empty store on. Any that an earlier build kept stay.
 - They end at the map and the review as values, short of the JSON and the pictures.
 
 **Checked at run time:** that no sample comes twice in a history, on every redraw; and by the store,
-that a station has one valid sample for each time and a bay one pending reopening. That a draft never
-changes what it's about is checked on every change, and so are the proved rules on signatures, counts,
-staff, grids and other reviews.
+that a station has one valid sample for each time and a bay one pending reopening. A new review's id comes
+from the store at random, and is checked to be unused. The proved rules on signatures, counts, staff, grids
+and reviews are also checked on every change.
 
 **Only tested:** that the second signature does open all of a review's cells; that a failure which came
 and went while the server was down still closes its water; that a failing station can't be removed; that
 routine samples don't restart a review; the stage that a review shows; that the first count after a long
-outage is accepted; tracing lines; the other permissions; reading requests; the replies and pictures;
-that the public learns nothing of counts, growers or reviews beyond the map; and surviving crashes and
-races. The whole server is also compared with a plain model of one cove, on generated counts, voidings,
-signatures, changes of officer, days and outages.
+outage is accepted; that a clock which is put right gets its closure saved in time; that a closure which
+was shown is saved before the clock can undo it; the sizes under Room; opening an earlier build's data;
+tracing lines; the other permissions; reading requests; the replies and pictures; that the public learns
+nothing of counts, growers or reviews beyond the map; and surviving crashes and races. The whole server
+is also compared with a plain model of one cove, on generated counts, voidings, signatures, changes of
+officer, days, outages and clocks that go back.
