@@ -1,17 +1,18 @@
 # Notes
 
 ## Open questions
-- **Should samples that were dated by a fast clock still count once it's put right?** They do, as the
-  owner said of samples that are already saved. So `max_samples` of them hide a bad count that's taken
-  today, until their time comes or the laboratory voids them. The alternative is that a sample which is
-  over five minutes ahead counts only toward closing.
+- **Should samples that are too old for a verdict still clear an emergency?** They do, since the ticket
+  asks only that they're valid and from after the wait. So one that's dated long ago can clear on them,
+  though its water only reopens on samples that are in date.
+- **Should changing only the alarm supersede a pending reopening?** It does, as any change of limits
+  does, so a field officer has to sign again.
 
 ## Rules that must always hold
 1. Water that a failing station can reach is closed at once, with nobody's signature.
 2. No cell reopens until a field officer and an agency head, two people, have signed for that cell.
 3. No cell reopens without enough valid samples, within the limits, at every station that reaches it.
 4. A station with too few samples never guards a boundary.
-5. A closure never spreads across land, or past a guarded line.
+5. A closure never spreads across land, and a failing station's never passes a guarded line.
 6. Every water cell has exactly one status.
 7. Only the laboratory enters or voids a count, and no count is ever altered or lost.
 8. A station is judged on all of its latest valid samples, and on none that's void, too old or another's.
@@ -21,6 +22,12 @@
 11. A bay's record of reviews is kept whole, and within README.md's sizes it never stops a count from
     closing water.
 12. No sample is accepted from more than five minutes in the future.
+13. An emergency's water closes at once, and none of it is open or proposed for reopening until the
+    emergency is cleared.
+14. An emergency is cleared only on valid, clean samples from after its wait, at every station in its
+    water. Time alone never clears one.
+15. An emergency closes only water within its reach, and never across land.
+16. No emergency is ever removed, and a bay's limit on them never refuses a count or a voiding.
 
 ## Other rules
 - The laboratory doesn't sign. Its review is entering counts, and voiding those that it doesn't stand
@@ -41,7 +48,8 @@
 - A closure passes between cells that share a side, and never through a corner.
 - A count under 1 is taken as 1 in the geometric mean, so that a 0 can't hide the others.
 - A sample counts until the end of the UTC day that's `max_age_days` after the day it was taken.
-- A sample that's dated ahead counts at once, even one that was saved when a day was allowed.
+- A sample that's dated ahead counts at once, even one that was saved when a day was allowed. One
+  that was dated by a fast clock goes on counting once the clock is put right, until it's voided.
 - A second valid sample with the same station and time is refused.
 - A batch of samples is saved whole or not at all, and is judged once it's all in.
 - Voiding is final. To correct a count, void it and enter it again.
@@ -67,3 +75,11 @@
   closure can't be sent back.
 - A member has one role, for all bays. The administrator is trusted with all appointments, including
   their own, and to give no person two accounts.
+- An emergency's terms can't be changed, nor can an end that somebody gave. One that's declared by
+  mistake has to be ended and cleared like any other.
+- A second end gets `already_ended`, whatever its time. An end may equal `began_at`.
+- The newest emergency, or a station's newest alarm, is the last to be declared, whenever it began.
+- An alarm is declared and ended by whoever entered its first count. One that's declared by hand with
+  the reason `alarm` isn't an alarm.
+- Limits that are set without an `alarm` turn it off.
+- Voiding can leave a bay with over 100 uncleared emergencies. Declaring is refused until there are fewer.
