@@ -4,6 +4,7 @@ import server/store
 import ./bay { Bay, Line, Station }
 import ./grid { Grid, Side }
 import ./quality { Count, Finding, Verdict, judge, meets }
+import ./reach { Source, any_reaches, water_within }
 import ./survey { Condition, Site, has_guard, is_guarded, survey, true_condition }
 
 pub table Status   | symbol: Str | meaning: Str {
@@ -12,6 +13,7 @@ pub table Status   | symbol: Str | meaning: Str {
   closed_polluted  | "X"         | "Closed: a failing station reaches it"
   closed_unsampled | "?"         | "Closed: too few samples"
   closed_in_review | "R"         | "Closed: clean, and waiting for signatures"
+  closed_emergency | "!"         | "Closed: an emergency"
 }
 
 pub data Report { station: Station, finding: Finding }
@@ -68,6 +70,7 @@ pub spec fn suits(status: Status, condition: Condition) -> Bool {
     :closed_polluted => condition is :polluted
     :closed_unsampled => condition is :unwatched | :doubtful
     :closed_in_review => condition is :clean
+    :closed_emergency => condition is :unwatched | :doubtful | :clean
   }
 }
 
@@ -112,7 +115,8 @@ pub fn sites_of(grid: Grid, reports: [Report]) -> List<Site> {
 }
 
 // The chart that follows this one. `histories` has one for each of the bay's stations, in order.
-pub fn Chart.redrawn(self, bay: Bay, histories: [History], day: Moment) -> Chart {
+// `spills` has one for each emergency that isn't cleared.
+pub fn Chart.redrawn(self, bay: Bay, histories: [History], spills: [Source], day: Moment) -> Chart {
   require @statuses.size == bay.grid.size(), histories.size == bay.stations.size
   spec found = survey(bay.grid, bay.lines, sites_of(bay.grid, result.reports))
   claim result.fits(bay.grid)
@@ -130,18 +134,29 @@ pub fn Chart.redrawn(self, bay: Bay, histories: [History], day: Moment) -> Chart
     }
   }
 
-  // It opens nothing, and closes all the water that's polluted or unwatched.
+  // It opens nothing, and closes all the water that's polluted, unwatched or in an emergency.
   claim every cell, status in result.statuses {
-    (status is :open) == (@statuses[cell] is :open and found[cell] is :clean | :doubtful)
+    (status is :open)
+      == (@statuses[cell] is :open
+        and found[cell] is :clean | :doubtful
+        and not any_reaches(bay.grid, spills, cell))
   }
 
   claim every cell, status in result.statuses {
     (status is :closed_polluted) == (found[cell] is :polluted)
   }
 
+  claim every cell, status in result.statuses {
+    (status is :closed_emergency)
+      == (any_reaches(bay.grid, spills, cell) and found[cell] is not :polluted)
+  }
+
   // Only clean water is put up for reopening.
   claim every cell, status in result.statuses {
-    (status is :closed_in_review) == (@statuses[cell] is not :open and found[cell] is :clean)
+    (status is :closed_in_review)
+      == (@statuses[cell] is not :open
+        and found[cell] is :clean
+        and not any_reaches(bay.grid, spills, cell))
   }
 
   claim result.opens_nothing_since(self)
@@ -162,11 +177,12 @@ pub fn Chart.redrawn(self, bay: Bay, histories: [History], day: Moment) -> Chart
 
   sites = sites_of(bay.grid, reports)
   conditions = survey(bay.grid, bay.lines, sites)
+  in_emergency = water_within(bay.grid, spills)
   Chart {
     width: @width,
     statuses: List.filled_by(
       conditions.size,
-      cell => next_status(@statuses[cell], conditions[cell]),
+      cell => next_status(@statuses[cell], conditions[cell], in_emergency[cell]),
     ),
     reports,
     guarded_lines: bay.lines.filter(line => is_guarded(line, sites)),
@@ -175,13 +191,14 @@ pub fn Chart.redrawn(self, bay: Bay, histories: [History], day: Moment) -> Chart
   }
 }
 
-table next_status(status: Status, condition: Condition) -> Status {
-  _     | :land               => :land
-  _     | :polluted           => :closed_polluted
-  _     | :unwatched          => :closed_unsampled
-  :open | :doubtful or :clean => :open
-  _     | :doubtful           => :closed_unsampled
-  _     | :clean              => :closed_in_review
+table next_status(status: Status, condition: Condition, in_emergency: Bool) -> Status {
+  _     | :land               | _    => :land
+  _     | :polluted           | _    => :closed_polluted
+  _     | _                   | true => :closed_emergency
+  _     | :unwatched          | _    => :closed_unsampled
+  :open | :doubtful or :clean | _    => :open
+  _     | :doubtful           | _    => :closed_unsampled
+  _     | :clean              | _    => :closed_in_review
 }
 
 // Opens the cells of `region` that are waiting for signatures, and changes no others.

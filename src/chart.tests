@@ -16,32 +16,43 @@ fn creek() -> Bay {
 fn Chart.all_signed(self) -> Chart { @reopened(List.filled(@statuses.size, true)) }
 
 fn opened() -> Chart {
-  Chart(creek().grid).redrawn(creek(), [good, good], today).all_signed()
+  Chart(creek().grid).redrawn(creek(), [good, good], [], today).all_signed()
 }
 
 test "a new bay is closed until it's sampled and signed for" {
   new = Chart(creek().grid)
   expect new.all_signed().rows() == ["?????#?"]
-  expect new.redrawn(creek(), [good, good], today).rows() == ["RRRRR#?"]
+  expect new.redrawn(creek(), [good, good], [], today).rows() == ["RRRRR#?"]
   expect opened().rows() == [".....#?"]
 }
 
 test "a failure closes water at once, and good samples alone don't reopen it" {
-  closed = opened().redrawn(creek(), [bad, good], today)
+  closed = opened().redrawn(creek(), [bad, good], [], today)
   expect closed.rows() == ["XXX..#?"]
   expect closed.all_signed().rows() == ["XXX..#?"]
-  expect closed.redrawn(creek(), [good, good], today).rows() == ["RRR..#?"]
+  expect closed.redrawn(creek(), [good, good], [], today).rows() == ["RRR..#?"]
 }
 
 test "a closure spreads when its guard runs short of samples, even if its own are gone" {
-  closed = opened().redrawn(creek(), [bad, good], today)
-  spread_out = closed.redrawn(creek(), [each(bad, few), few], today)
+  closed = opened().redrawn(creek(), [bad, good], [], today)
+  spread_out = closed.redrawn(creek(), [each(bad, few), few], [], today)
   expect closed.guarded_lines.size == 1 and spread_out.guarded_lines.is_empty()
   expect spread_out.rows() == ["XXXXX#?"]
 }
 
 test "too few samples keep closed water closed, and close open water once no station passes" {
-  expect Chart(creek().grid).redrawn(creek(), [few, good], today).all_signed().rows() == ["???..#?"]
-  expect opened().redrawn(creek(), [few, good], today).rows() == [".....#?"]
-  expect opened().redrawn(creek(), [few, few], today).rows() == ["?????#?"]
+  expect Chart(creek().grid).redrawn(creek(), [few, good], [], today).all_signed().rows()
+    == ["???..#?"]
+  expect opened().redrawn(creek(), [few, good], [], today).rows() == [".....#?"]
+  expect opened().redrawn(creek(), [few, few], [], today).rows() == ["?????#?"]
+}
+
+test "an emergency passes a guarded line, and only pollution outranks it" {
+  spills: List<Source> = [Source { cell: 1, reach: 2 }, Source { cell: 6, reach: 9 }]
+  closed = opened().redrawn(creek(), [good, good], spills, today)
+  expect closed.all_signed().rows() == ["!!!!.#!"]
+  expect closed.reports == opened().reports and closed.guarded_lines == opened().guarded_lines
+  expect closed.redrawn(creek(), [bad, good], spills, today).rows() == ["XXX!.#!"]
+  expect closed.redrawn(creek(), [few, few], spills, today).rows() == ["!!!!?#!"]
+  expect closed.redrawn(creek(), [good, good], [], today).rows() == ["RRRR.#?"]
 }

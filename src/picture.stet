@@ -6,7 +6,6 @@ import ./quality { Verdict }
 
 const map_pixels = 768
 const margin = 24
-const key_height = 130
 
 table fill(status: Status) -> Str {
   :land             => "#d9d2b8"
@@ -14,6 +13,7 @@ table fill(status: Status) -> Str {
   :closed_polluted  => "#e0705f"
   :closed_unsampled => "#a9adb5"
   :closed_in_review => "#f3cd62"
+  :closed_emergency => "#b07fd6"
 }
 
 table marker(verdict: Verdict) -> (Str, Str) {
@@ -28,8 +28,13 @@ pub fn draw(chart: Chart, changed: [Bool] = []) -> Html {
   scale = min(map_pixels / max(chart.width, rows), 64)
   (width, key_top) = (map_pixels + 2 * margin, rows * scale + 2 * margin)
 
+  // Emergencies are rare, so the key only names them on a map that has one.
+  statuses =
+    Status.all.filter(status => status is not :closed_emergency or chart.statuses.has(status))
+  key_height = statuses.size * 22 + 20
+
   var areas = List<Html>()
-  for status in Status.all {
+  for status in statuses {
     areas.push(
       "<path fill='{fill(status)}' d='{outline(chart.region(status), chart.width, scale)}'/>"
     )
@@ -43,7 +48,7 @@ pub fn draw(chart: Chart, changed: [Bool] = []) -> Html {
     {areas}<path fill="url(#hatch)" d="{outline(changed, chart.width, scale)}"/>
     {guarded_lines(chart, scale)}{stations(chart, scale)}
     </g>
-    <g transform="translate({margin} {key_top})">{key(not changed.is_empty())}</g>
+    <g transform="translate({margin} {key_top})">{key(statuses, not changed.is_empty())}</g>
     </svg>
     """
 }
@@ -94,9 +99,9 @@ fn dot(x: Int, y: Int, verdict: Verdict) -> Html {
   "<circle cx='{x}' cy='{y}' r='6' fill='{marker(verdict).0}' stroke='#222'/>"
 }
 
-fn key(has_change: Bool) -> List<Html> {
+fn key(statuses: [Status], has_change: Bool) -> List<Html> {
   var entries = List<Html>()
-  for row, status in Status.all {
+  for row, status in statuses {
     entries.push("<rect y='{row * 22}' width='16' height='16' fill='{fill(status)}'/>")
     entries.push("<text x='24' y='{row * 22 + 13}'>{status.meaning}</text>")
   }

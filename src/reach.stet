@@ -13,13 +13,15 @@ pub spec fn is_within(grid: Grid, start: Int, steps: Int, cell: Int) -> Bool {
   }
 }
 
+pub spec fn any_reaches(grid: Grid, sources: [Source], cell: Int) -> Bool {
+  any source in sources { is_within(grid, source.cell, source.reach, cell) }
+}
+
 // Returns the region that any of the sources reaches. They all grow in one pass, which each joins
 // when just its own reach is left, so that many cost little more than one.
 pub fn water_within(grid: Grid, sources: [Source]) -> List<Bool> {
   claim result.size == grid.size()
-  claim every cell, is_in in result {
-    is_in == any source in sources { is_within(grid, source.cell, source.reach, cell) }
-  }
+  claim every cell, is_in in result { is_in == any_reaches(grid, sources, cell) }
 
   var unreached = copy grid.is_water, edge = List<Size>()
   longest = sources.map(source => source.reach).max() else 0

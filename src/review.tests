@@ -11,7 +11,7 @@ fn two_ponds() -> Bay {
 }
 
 fn clean_chart() -> Chart {
-  Chart(two_ponds().grid).redrawn(two_ponds(), [History { counts: [2, 2, 2] }], today)
+  Chart(two_ponds().grid).redrawn(two_ponds(), [History { counts: [2, 2, 2] }], [], today)
 }
 
 fn proposed() -> Review {
@@ -26,7 +26,7 @@ test "a change has the resulting map, and just the leases that it touches" {
   expect opening.affected == [Affected { grower: "Bo", lease: "both", cells: 1 }]
   expect reopening(two_ponds(), opening.chart) is none
 
-  polluted = opening.chart.redrawn(two_ponds(), [History { counts: [900] }], today)
+  polluted = opening.chart.redrawn(two_ponds(), [History { counts: [900] }], [], today)
   expect closure(two_ponds(), opening.chart, polluted)?.affected == opening.affected
   expect closure(two_ponds(), clean_chart(), polluted) is none
 }

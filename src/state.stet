@@ -89,7 +89,7 @@ pub fn State.redraw(self, bay: Str, chart: Chart, now: Moment) -> Chart {
   layout = @bays.get(bay) else panic("every chart has a bay")
   histories =
     layout.stations.map(station => recent_history(@samples, bay, station.name, layout.limits, now))
-  redrawn = chart.redrawn(layout, histories, now.round_down(24h))
+  redrawn = chart.redrawn(layout, histories, [], now.round_down(24h))
   proof right_all_day(redrawn, @samples, bay, layout, now)
   redrawn
 }
