@@ -144,8 +144,10 @@ fn trace_line(grid: Grid, points: [Point]) -> List<Size> {
 
 pub fn name_taken() -> error.Error { error.conflict("that name is taken", code: "name_taken") }
 
+pub fn bay_full() -> error.Error {
+  error.conflict("the bay has no room for another", code: "bay_full")
+}
+
 fn check_room(used: Size, most: Size) {
-  if used >= most {
-    fail error.conflict("the bay has no room for another", code: "bay_full")
-  }
+  if used >= most { fail bay_full() }
 }

@@ -18,6 +18,7 @@ import ./chart { Chart }
 import ./roles
 import ./routes/accounts
 import ./routes/bays
+import ./routes/emergencies
 import ./routes/maps
 import ./routes/reviews
 import ./routes/samples
@@ -29,6 +30,7 @@ fn add_routes(edit router: http.Router<Text>) {
   staff.add_routes(edit router)
   bays.add_routes(edit router)
   samples.add_routes(edit router)
+  emergencies.add_routes(edit router)
   reviews.add_routes(edit router)
   maps.add_routes(edit router)
   router.background(() => {

@@ -7,7 +7,9 @@ import server/scenarios {
   Reply, TestClient, anonymous, as_user, day, kill, move_clock, set_disk_fault, start, wait,
 }
 import server/two_worlds
+import ./emergency { Terms }
 import ./fixtures { usual }
+import ./grid { Point }
 import ./model { Cove, Level, Post }
 import ./quality { Limits, SampleTotal }
 
@@ -676,6 +678,8 @@ fn set_up_staff(name: Str) -> Customer {
     expect field.post("{bay}/{kind}", body).status() == 201
   }
 
+  corner = Terms { ..spill(Clock.now()), at: Point { x: 2, y: 1 }, reach: 0 }
+  expect field.post("{bay}/emergencies", json.encode(corner)).status() == 201
   bad = lab.post("{bay}/samples", batch("creek", [900, 2, 2, 2])).text_at("samples.0.id")
   expect lab.post("{bay}/samples/{bad}/void", `{"reason":"warm"}`).status() == 200
   id = field.get("{bay}/proposal").text_at("id")
@@ -691,7 +695,10 @@ fn set_up_staff(name: Str) -> Customer {
       (field, "POST /bays"),
       (field, "/bays/:bay/limits"),
       (field, "/bays/:bay/samples/*"),
-      (head, "POST PUT DELETE /bays/* except /bays /bays/:bay/limits /bays/:bay/reviews/*"),
+      (
+        head,
+        "POST PUT DELETE /bays/* except /bays /bays/:bay/limits /bays/:bay/reviews/* /bays/:bay/emergencies/*",
+      ),
       (head, "/staff/*"),
     ],
   }
@@ -959,5 +966,166 @@ test "the public learns nothing of counts, growers or reviews beyond the map" wi
 
     for outsider in outsiders { _ = sign(outsider, id) }  // The lease has superseded it.
     worlds.also_get(["/bays/cove/cells/3/0"])
+  })
+}
+
+const channel_limits = Limits { ..usual, min_samples: 15 }
+
+// A cove of seven cells in a row, for emergencies. Its times count back from `now`.
+data Channel { crew: Crew, now: Moment }
+
+// It has the stations a and b at its ends, and g guards a line in the middle.
+fn open_channel() -> Channel {
+  crew = hire_crew()
+  channel = Channel { crew, now: Clock.now() }
+  expect crew.head.post("/bays", new_bay("cove", ["......."], channel_limits)).status() == 201
+  for (name, x) in [("a", 0), ("g", 3), ("b", 6)] {
+    channel.add_station(name, x)
+    _ = channel.enter(name, List.filled_by(29, at => (2, day * (40 + at))))
+  }
+
+  for (kind, body) in [
+    ("lines", `{"name":"bar","points":[{"x":3,"y":0},{"x":3,"y":0}]}`),
+    ("leases", `{"name":"west","grower":"Wes","from":{"x":1,"y":0},"to":{"x":2,"y":0}}`),
+  ] {
+    expect crew.field.post("/bays/cove/{kind}", body).status() == 201
+  }
+
+  channel.sign_open()
+  channel
+}
+
+fn Channel.add_station(self, name: Str, x: Int) {
+  station = json.object().put("name", name).put("at", Point { x, y: 0 }).finish()
+  expect @crew.field.post("/bays/cove/stations", station).status() == 201
+}
+
+fn Channel.sign_open(self) {
+  id = @crew.proposal()
+  expect sign(@crew.field, id).status() == 200 and sign(@crew.head, id).status() == 200
+  expect shown() == "......."
+}
+
+// Enters a batch of counts, each with how long ago it was taken. Returns their ids.
+fn Channel.enter(self, station: Str, counts: [(Int, Duration)]) -> List<Text> {
+  samples = counts.map(((count, ago)) => Reading { station, taken_at: @now - ago, count })
+  reply = @crew.lab.post("/bays/cove/samples", json.encode(Readings { samples }))
+  List.filled_by(counts.size, at => reply.text_at("samples.{at}.id"))
+}
+
+fn spill(now: Moment) -> Terms {
+  Terms {
+    reason: "a sewer broke",
+    at: Point { x: 1, y: 0 },
+    reach: 3,
+    began_at: now - day * 10,
+    wait_hours: 48,
+    clean_samples: 2,
+  }
+}
+
+fn declare(officer: TestClient, terms: Terms) -> Reply {
+  officer.post("/bays/cove/emergencies", json.encode(terms))
+}
+
+fn Channel.declare_spill(self) -> Text { declare(@crew.field, spill(@now)).text_at("id") }
+fn Channel.emergency(self, id: Str) -> Reply { @crew.lab.get("/bays/cove/emergencies/{id}") }
+fn Channel.reviews(self) -> Reply { @crew.head.get("/bays/cove/reviews") }
+
+fn Channel.expect_stage(self, id: Str, stage: Str, waiting_for: List<Text>) {
+  found = @emergency(id)
+  expect found.text_at("stage") == stage
+    and found.json_at("waiting_for") == json.encode(waiting_for)
+  expect found.contains("cleared_on") == (stage == "cleared")
+}
+
+fn Channel.expect_closure_by_spill(self) {
+  expect shown() == "!!!!!.."
+  newest = @crew.review(@reviews().text_at("reviews.0.id"))
+  expect newest.text_at("kind") == "closure" and newest.int_at("cells") == 5
+  expect newest.json_at("affected") == `[{"grower":"Wes","lease":"west","cells":2}]`
+}
+
+test "an emergency closes its water at once, whatever the counts are" with scenarios {
+  with_server(() => {
+    channel = open_channel()
+    expect declare(channel.crew.lab, spill(channel.now)).status() == 403
+    declared = declare(channel.crew.field, spill(channel.now))
+    expect declared.status() == 201 and declared.text_at("stage") == "active"
+    expect json.decode<Terms>(declared.body) == spill(channel.now)
+    expect declared.text_at("declared.name") == "fay"
+    channel.expect_closure_by_spill()
+
+    id = declared.text_at("id")
+    for station in ["a", "g"] { _ = channel.enter(station, [(2, day * 2), (2, day)]) }
+    if each(false, true) {
+      kill()
+      start([])
+    }
+
+    channel.expect_closure_by_spill()
+    expect anonymous().get("/bays/cove/cells/4/0").body
+      == `{"status":"closed_emergency","may_harvest":false}`
+    channel.expect_stage(id, "active", ["a", "g"])
+    refusal = channel.crew.field.delete("/bays/cove/stations/g")
+    expect refusal.status() == 409 and refusal.text_at("error") == "station_needed"
+  })
+}
+
+test "an emergency needs only the stations in its water" with scenarios {
+  with_server(() => {
+    channel = open_channel()
+    _ = channel.declare_spill()
+    _ = channel.enter("a", List.filled_by(4, at => (900, day * at)))
+    expect shown() == "XXXX!.."
+    expect channel.crew.field.delete("/bays/cove/stations/a").text_at("error") == "station_failing"
+    expect channel.crew.field.delete("/bays/cove/stations/g").text_at("error") == "station_needed"
+    expect channel.crew.field.delete("/bays/cove/stations/b").status() == 204
+  })
+}
+
+test "an emergency's terms have limits" with scenarios {
+  with_server(() => {
+    head = open_channel().crew.head
+    terms = spill(Clock.now())
+    expect declare(head, Terms { ..terms, at: Point { x: 7, y: 0 } }).text_at("error")
+      == "not_in_water"
+    expect declare(head, Terms { ..terms, began_at: Clock.now() + 5m + 1s }).text_at("error")
+      == "in_future"
+    for (good, bad) in [
+      (`"reach":3`, `"reach":-1`),
+      (`"reach":3`, `"reach":65536`),
+      (`"wait_hours":48`, `"wait_hours":-1`),
+      (`"wait_hours":48`, `"wait_hours":2161`),
+      (`"clean_samples":2`, `"clean_samples":0`),
+      (`"clean_samples":2`, `"clean_samples":11`),
+    ] {
+      expect head.post("/bays/cove/emergencies", json.encode(terms).replace(good, bad)).status()
+        == 400
+    }
+
+    expect shown() == "......."
+    most = Terms {
+      ..terms,
+      reach: 65_535,
+      began_at: Clock.now() + 5m,
+      wait_hours: 2_160,
+      clean_samples: 10,
+    }
+
+    expect declare(head, most).status() == 201 and shown() == "!!!!!!!"
+  })
+}
+
+test "emergencies are listed newest first, in pages" with scenarios {
+  with_server(() => {
+    channel = open_channel()
+    (lab, ids) = (channel.crew.lab, List.filled_by(3, _ => channel.declare_spill()))
+    first = lab.get("/bays/cove/emergencies?limit=2")
+    expect first.json_at("emergencies.0") == channel.emergency(ids[2]).body
+    second = lab.get("/bays/cove/emergencies?from={first.text_at("next")}")
+    expect second.int_at("emergencies.size") == 1 and second.text_at("emergencies.0.id") == ids[0]
+    expect lab.get("/bays/sea/emergencies").status() == 404
+    expect channel.emergency("other").status() == 404
   })
 }

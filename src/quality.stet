@@ -2,6 +2,8 @@
 import big { Nat }
 import json { Json }
 
+pub const max_clean_samples = 10
+
 pub type Tenths = Decimal(1)
 pub type Hundredths = Decimal(2)
 
@@ -11,6 +13,8 @@ pub type CountLimit = Tenths where 1 <= it <= 1_000_000_000
 pub type Percent = Int where 0 <= it <= 100
 pub type SampleTotal = Int where 1 <= it <= 100
 pub type Days = Int where 1 <= it <= 3_660
+pub type WaitHours = Int where 0 <= it <= 2_160
+pub type CleanSamples = Int where 1 <= it <= max_clean_samples
 
 // A station's recent history is its latest `max_samples` valid samples of the last `max_age_days`.
 pub data Limits is Json {

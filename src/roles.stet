@@ -6,15 +6,22 @@ pub const admin_level = 1
 
 pub type Role = laboratory | field_officer | agency_head
 
-pub type Action = see_records | set_up_bay | lay_out_bay | record_samples | sign
+pub type Action =
+  | see_records
+  | set_up_bay
+  | lay_out_bay
+  | record_samples
+  | sign
+  | handle_emergencies
 
 pub table may(role: Role, action: Action) -> Bool {
-  _                              | :see_records    => true
-  :agency_head                   | :set_up_bay     => true
-  :field_officer                 | :lay_out_bay    => true
-  :laboratory                    | :record_samples => true
-  :field_officer or :agency_head | :sign           => true
-  _                              | _               => false
+  _                              | :see_records        => true
+  :agency_head                   | :set_up_bay         => true
+  :field_officer                 | :lay_out_bay        => true
+  :laboratory                    | :record_samples     => true
+  :field_officer or :agency_head | :sign               => true
+  :field_officer or :agency_head | :handle_emergencies => true
+  _                              | _                   => false
 }
 
 // Who did something, and when.

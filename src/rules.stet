@@ -5,7 +5,7 @@ pub State is saved_state.Stored {
   keeps_members = true
 
   fn rules(before: State, after: State, edit tx: Tx) {
-    State { staff, bays, charts, samples, reviews, filed, dropped } = after
+    State { staff, bays, charts, samples, reviews, filed, dropped, emergencies } = after
 
     by_admin = staff.all_changes(before.staff, (_, _, _) => tx.role >= roles.admin_level)
     kept_by_admin = tx.keeps_rule("only the administrator appoints staff", by_admin)
@@ -88,6 +88,11 @@ pub State is saved_state.Stored {
     kept_only_approved = tx.keeps_rule("a cell opens only on its second signature", only_approved)
     proved require kept_only_approved
 
+    emergencies_last =
+      emergencies.all_changes(before.emergencies, (_, was, now) => keeps_terms(was, now))
+    kept_emergencies = tx.keeps_rule("no emergency is altered or removed", emergencies_last)
+    proved require kept_emergencies
+
     // These never run, so they can't turn away the count that would close a bed.
     if not tx.skips_proof {
       proved require every bay: Text { follows_evidence(before, after, bay, tx.now) }
@@ -107,6 +112,11 @@ pub State is saved_state.Stored {
 fn is_entry_or_voiding(was: Sample?, now: Sample?) -> Bool {
   earlier = was else return true
   earlier.voided is none and now is some(later) and Sample { ..later, voided: none } == earlier
+}
+
+fn keeps_terms(was: Emergency?, now: Emergency?) -> Bool {
+  (earlier, later) = (was else return true, now else return false)
+  later.terms == earlier.terms and later.declared == earlier.declared
 }
 
 // Whether a review is about just what it was, though that may since have been filed.

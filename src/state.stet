@@ -6,6 +6,7 @@ import server/saved_state { Tx }
 import server/store
 import ./bay { Bay }
 import ./chart { Chart }
+import ./emergency { Emergencies, Emergency, spills }
 import ./evidence { agree_on, follows, right_all_day }
 import ./review { Change, Review }
 import ./roles { Action, Role, Stamp }
@@ -41,6 +42,7 @@ pub type State {
 
   // When each draft was dropped. Its key is kept so that no other review can be given it.
   pub dropped: store.Table<(Text, Text), Moment, store.OnDisk> = store.Table(),
+  pub emergencies: Emergencies = store.Table(),
 }
 
 pub State is store.Tables
@@ -89,7 +91,8 @@ pub fn State.redraw(self, bay: Str, chart: Chart, now: Moment) -> Chart {
   layout = @bays.get(bay) else panic("every chart has a bay")
   histories =
     layout.stations.map(station => recent_history(@samples, bay, station.name, layout.limits, now))
-  redrawn = chart.redrawn(layout, histories, [], now.round_down(24h))
+  redrawn =
+    chart.redrawn(layout, histories, spills(@emergencies, bay, layout.grid), now.round_down(24h))
   proof right_all_day(redrawn, @samples, bay, layout, now)
   redrawn
 }

@@ -1,6 +1,7 @@
 // These break each rule on purpose. The routes never do, so nothing else would notice a weakened
 // one.
 import ./bay { Station }
+import ./emergency { Terms }
 import ./fixtures { at, bay_of }
 import ./quality { Count }
 import ./sample { Voiding }
@@ -208,4 +209,26 @@ test "a chart that doesn't say when it was drawn is redrawn before it's used" {
   var state = half_signed()
   state.charts.put("cove", Chart(state.bay("cove").grid))
   expect state.chart_at("cove", now).rows() == ["R"]
+}
+
+fn spill() -> Emergency {
+  terms = Terms {
+    reason: "a sewer broke",
+    at: at(0, 0),
+    reach: 1,
+    began_at: now - 9h,
+    wait_hours: 1,
+    clean_samples: 1,
+  }
+
+  Emergency { terms, declared: by("fay") }
+}
+
+test "no emergency is altered or removed" {
+  key: (Text, Text) = ("cove", "e")
+  var before = half_signed(), shrunk = spill()
+  before.emergencies.put(key, spill())
+  shrunk.terms.reach = 0
+  expect broken_from(before, "fay", state => state.emergencies.put(key, shrunk)).contains("altered")
+  expect broken_from(before, "fay", state => state.emergencies.remove(key)).contains("removed")
 }

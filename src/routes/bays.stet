@@ -5,8 +5,10 @@ import server/http { Request, Response, SignedIn }
 import server/verbs { Verbs }
 import /src/bay { Bay, Lease, Name, Station, name_taken }
 import /src/boundaries
+import /src/emergency { spills }
 import /src/grid { Grid, Point }
 import /src/quality { Limits }
+import /src/reach { water_within }
 import /src/sample { was_ever_sampled }
 import /src/state { database }
 
@@ -61,6 +63,13 @@ fn remove_station(caller: SignedIn<Text>, request: Request, bay: Str, name: Str)
       // Otherwise its water could reopen without ever being found clean.
       if current.saved_chart(bay).is_failing(name) {
         fail error.conflict("a failing station can't be removed", code: "station_failing")
+      }
+
+      layout = current.bay(bay)
+      station = error.found(layout.stations.first_where(it => it.name == name))
+      closed = water_within(layout.grid, spills(current.emergencies, bay, layout.grid))
+      if closed[layout.grid.cell_at(station.at)] {
+        fail error.conflict("an emergency needs that station's samples", code: "station_needed")
       }
 
       current.edit_bay(bay, it => it.remove_station(name))

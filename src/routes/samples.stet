@@ -9,6 +9,7 @@ import /src/quality { Count }
 import /src/roles { Stamp }
 import /src/sample { Sample, Samples, Voiding, was_ever_sampled }
 import /src/state { State, database, stamp }
+import ./dates { is_credible }
 import ./paging { Wanted }
 
 pub fn add_routes(edit router: http.Router<Text>) {
@@ -91,10 +92,6 @@ fn enter_all(
   views
 }
 
-// Clocks differ a little. Any later date is a mistake, and would hide the counts that are taken
-// before it.
-const clock_allowance = 5m
-
 fn enter(edit state: State, bay: Str, id: Str, new: NewSample, entered: Stamp) -> SampleView {
   // However high a count is, that's never a reason to refuse it.
   claim succeeds
@@ -110,10 +107,11 @@ fn enter(edit state: State, bay: Str, id: Str, new: NewSample, entered: Stamp) -
 
   is_known = state.bays.read(bay, layout => layout.has_station(new.station)) == true
   error.check(is_known, "the bay has no such station", code: "unknown_station")
-
-  // A stamp's time is in whole milliseconds.
-  is_credible = new.taken_at.round_down(1ms) <= entered.at + clock_allowance
-  error.check(is_credible, "a sample can't be from the future", code: "in_future")
+  error.check(
+    is_credible(new.taken_at, entered),
+    "a sample can't be from the future",
+    code: "in_future",
+  )
   sample = Sample { station: new.station, taken_at: new.taken_at, count: new.count, entered }
   if state.samples.has_conflict((bay, id), sample) {
     fail error.conflict("the station already has a sample from that time", code: "duplicate_sample")
