@@ -3,6 +3,7 @@ import error
 import server/saved_state { Tx }
 import ./bay { Bay, Words, name_taken }
 import ./chart { Chart }
+import ./clearing { clear_waiting }
 import ./review { Change, Objection, Refusal, Review }
 import ./roles { Action }
 import ./state { State, keeps_no_old_drafts, proposal_at, signs_nothing, stamp }
@@ -15,7 +16,8 @@ pub fn add_bay(edit state: State, edit tx: Tx, name: Str, take bay: Bay) {
   publish(edit state, edit tx, name, tx.now)
 }
 
-// Makes an edit if the caller's role allows `action`, and redraws the chart in the same change.
+// Makes an edit if the caller's role allows `action`. In the same change, it clears whichever
+// emergencies it then can, and redraws the chart.
 pub fn change<R, E>(
   edit state: State,
   edit tx: Tx,
@@ -28,6 +30,8 @@ pub fn change<R, E>(
   // The jobs may be late, and nobody may sign on a chart from another day.
   catch_up(edit state, edit tx, bay)
   outcome = make_edit(edit state)
+  layout = state.bay(bay)
+  clear_waiting(edit state.emergencies, edit state.clearings, state.samples, bay, layout)
   publish(edit state, edit tx, bay, tx.now)
   outcome
 }

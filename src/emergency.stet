@@ -20,13 +20,31 @@ pub data Terms is Json {
 
 pub type Stage = active | waiting | cleared
 
-pub data Emergency { terms: Terms, declared: Stamp }
+pub data Ending { at: Moment, by: Stamp }
+
+pub data Emergency {
+  terms: Terms,
+  declared: Stamp,
+  ending: Ending? = none,
+  cleared_through: Moment? = none,  // when the newest sample that it's cleared on was taken
+}
+
+pub fn Emergency.stage(self) -> Stage {
+  if @cleared_through is not none { :cleared } else if @ending is none { :active } else { :waiting }
+}
+
+pub fn Emergency.is_after_wait(self, time: Moment) -> Bool {
+  @ending is some(ending) and time - ending.at >= 1h * @terms.wait_hours
+}
 
 // Each is by bay.
-pub data EmergencyIndexes { uncleared: store.Index<Text> }
+pub data EmergencyIndexes { uncleared: store.Index<Text>, waiting: store.Index<Text> }
 
 pub EmergencyIndexes is store.Indexes<(Text, Text), Emergency> {
-  fn add_keys(edit self, key: (Text, Text), _emergency: Emergency) { @uncleared.add(key.0) }
+  fn add_keys(edit self, key: (Text, Text), emergency: Emergency) {
+    if emergency.stage() is not :cleared { @uncleared.add(key.0) }
+    if emergency.stage() is :waiting { @waiting.add(key.0) }
+  }
 }
 
 // By bay and id.

@@ -682,6 +682,10 @@ fn set_up_staff(name: Str) -> Customer {
   expect field.post("{bay}/emergencies", json.encode(corner)).status() == 201
   bad = lab.post("{bay}/samples", batch("creek", [900, 2, 2, 2])).text_at("samples.0.id")
   expect lab.post("{bay}/samples/{bad}/void", `{"reason":"warm"}`).status() == 200
+  cleared = head.post("{bay}/emergencies", json.encode(spill(Clock.now()))).text_at("id")
+  expect field.post("{bay}/emergencies/{cleared}/end", ending(Clock.now() - day * 9))
+      .text_at("stage")
+    == "cleared"
   id = field.get("{bay}/proposal").text_at("id")
   expect field.post("{bay}/reviews/{id}/sign", "").status() == 200
 
@@ -1032,6 +1036,17 @@ fn Channel.declare_spill(self) -> Text { declare(@crew.field, spill(@now)).text_
 fn Channel.emergency(self, id: Str) -> Reply { @crew.lab.get("/bays/cove/emergencies/{id}") }
 fn Channel.reviews(self) -> Reply { @crew.head.get("/bays/cove/reviews") }
 
+fn ending(time: Moment) -> Text { json.object().put("ended_at", time).finish() }
+
+fn Channel.end(self, id: Str, ago: Duration) -> Reply {
+  @crew.head.post("/bays/cove/emergencies/{id}/end", ending(@now - ago))
+}
+
+fn Channel.expect_cleared_on(self, id: Str, samples: [Text]) {
+  @expect_stage(id, "cleared", [])
+  expect json.decode<List<Text>>(@emergency(id).json_at("cleared_on")).sorted() == samples.sorted()
+}
+
 fn Channel.expect_stage(self, id: Str, stage: Str, waiting_for: List<Text>) {
   found = @emergency(id)
   expect found.text_at("stage") == stage
@@ -1069,6 +1084,12 @@ test "an emergency closes its water at once, whatever the counts are" with scena
     channel.expect_stage(id, "active", ["a", "g"])
     refusal = channel.crew.field.delete("/bays/cove/stations/g")
     expect refusal.status() == 409 and refusal.text_at("error") == "station_needed"
+
+    ended = channel.end(id, day * 9)
+    expect ended.status() == 200 and ended.text_at("stage") == "cleared"
+    expect ended.text_at("ended.name") == "hal"
+    expect ended.json_at("ended_at") == json.encode(channel.now - day * 9)
+    expect shown() == "RRRRR.."
   })
 }
 
@@ -1127,5 +1148,113 @@ test "emergencies are listed newest first, in pages" with scenarios {
     expect second.int_at("emergencies.size") == 1 and second.text_at("emergencies.0.id") == ids[0]
     expect lab.get("/bays/sea/emergencies").status() == 404
     expect channel.emergency("other").status() == 404
+  })
+}
+
+test "an emergency goes around land, ends once, and isn't cleared without a station"
+    with scenarios {
+  with_server(() => {
+    crew = hire_crew()
+    channel = Channel { crew, now: Clock.now() }
+    expect crew.head.post("/bays", new_bay("cove", [".#.", ".#.", "..."], channel_limits)).status()
+      == 201
+    ashore = declare(crew.field, spill(channel.now))
+    expect ashore.status() == 400 and ashore.text_at("error") == "not_in_water"
+    id = declare(crew.field, Terms { ..spill(channel.now), at: Point { x: 0, y: 0 } }).text_at("id")
+    closed = `{"rows":["!#?","!#?","!!?"]}`
+    expect anonymous().get("/bays/cove/map").body == closed
+    expect channel.reviews().int_at("reviews.size") == 0
+
+    for (ago, code) in [(day * 11, "before_start"), (-1h, "in_future")] {
+      refusal = channel.end(id, ago)
+      expect refusal.status() == 400 and refusal.text_at("error") == code
+    }
+
+    expect channel.end("other", day).status() == 404
+    expect channel.end(id, each(day * 9, day * 10, -5m)).status() == 200
+    again = channel.end(id, day * 9)
+    expect again.status() == 409 and again.text_at("error") == "already_ended"
+    wait(day * 3)
+    channel.expect_stage(id, "waiting", [])
+    expect anonymous().get("/bays/cove/map").body == closed
+  })
+}
+
+// The ids of an emergency, and of its stations' samples, oldest first.
+data Cleared { id: Text, a: List<Text>, g: List<Text> }
+
+// Ends the spill, and clears it after some samples that aren't good enough.
+fn Channel.clear(self, id: Str) -> Cleared {
+  expect @end(id, day * 9).text_at("stage") == "waiting"
+  a = @enter("a", [(2, day * 7), (43, day * 6)])
+  var g = @enter("g", [(2, day * 7 + 1s), (2, day * 6)])
+  for next in [(44, day * 5), (2, day * 4), (2, day * 3)] {
+    @expect_stage(id, "waiting", ["g"])
+    g += @enter("g", [next])
+  }
+
+  @expect_cleared_on(id, a + g[3..])
+  Cleared { id, a, g }
+}
+
+test "fresh, clean samples at each station clear an emergency, and two signatures open its water"
+    with scenarios {
+  with_server(() => {
+    channel = open_channel()
+    _ = channel.clear(channel.declare_spill())
+    expect shown() == "RRRRR.."
+    channel.sign_open()
+    expect channel.crew.field.delete("/bays/cove/stations/g").status() == 204
+  })
+}
+
+test "where emergencies overlap, each has to clear" with scenarios {
+  with_server(() => {
+    channel = open_channel()
+    (field, terms, first) = (channel.crew.field, spill(channel.now), channel.declare_spill())
+    expect declare(field, Terms { ..terms, at: Point { x: 5, y: 0 }, reach: 1 }).status() == 201
+    expect shown() == "!!!!!!!"
+    _ = channel.clear(first)
+    expect shown() == "RRRR!!!"
+
+    reopening = channel.crew.proposal()
+    expect sign(field, reopening).status() == 200
+    expect declare(field, Terms { ..terms, at: Point { x: 0, y: 0 }, reach: 0 }).status() == 201
+    expect channel.crew.review(reopening).text_at("stage") == "superseded"
+    expect shown() == "!RRR!!!"
+    _ = channel.enter("b", List.filled_by(4, at => (900, day * at)))
+    expect shown() == "!RRXXXX"
+  })
+}
+
+fn Channel.set_limits(self, limits: Limits) {
+  expect @crew.head.put("/bays/cove/limits", json.encode(limits)).status() == 200
+}
+
+test "an emergency is judged on the present stations and limits, until it's cleared"
+    with scenarios {
+  with_server(() => {
+    channel = open_channel()
+    id = channel.declare_spill()
+    expect channel.end(id, day * 9).status() == 200
+    channel.add_station("c", 4)
+    channel.expect_stage(id, "waiting", ["a", "c", "g"])
+
+    // Each station passes on its latest count alone, but the emergency asks for two.
+    latest_only = Limits { ..usual, min_samples: 1, max_samples: 1 }
+    channel.set_limits(latest_only)
+    samples = [("a", 2), ("g", 2), ("c", 50)].flat_map(((station, count)) => {
+      channel.enter(station, [(count, day * 2), (2, day)])
+    })
+
+    channel.expect_stage(id, "waiting", ["c"])
+    expect channel.crew.field.delete("/bays/cove/stations/c").text_at("error") == "station_needed"
+    channel.set_limits(Limits { ..latest_only, high: 50 })
+    channel.expect_cleared_on(id, samples)
+
+    channel.set_limits(latest_only)
+    channel.add_station("d", 2)
+    channel.expect_cleared_on(id, samples)
+    expect shown() == "????R.."
   })
 }

@@ -5,7 +5,7 @@ pub State is saved_state.Stored {
   keeps_members = true
 
   fn rules(before: State, after: State, edit tx: Tx) {
-    State { staff, bays, charts, samples, reviews, filed, dropped, emergencies } = after
+    State { staff, bays, charts, samples, reviews, filed, dropped, emergencies, .. } = after
 
     by_admin = staff.all_changes(before.staff, (_, _, _) => tx.role >= roles.admin_level)
     kept_by_admin = tx.keeps_rule("only the administrator appoints staff", by_admin)
@@ -116,7 +116,9 @@ fn is_entry_or_voiding(was: Sample?, now: Sample?) -> Bool {
 
 fn keeps_terms(was: Emergency?, now: Emergency?) -> Bool {
   (earlier, later) = (was else return true, now else return false)
-  later.terms == earlier.terms and later.declared == earlier.declared
+  later.terms == earlier.terms
+    and later.declared == earlier.declared
+    and (earlier.ending is none or later.ending == earlier.ending)
 }
 
 // Whether a review is about just what it was, though that may since have been filed.

@@ -168,7 +168,12 @@ spec fn is_no_later(samples: Samples, key: (Text, Text), other: (Text, Text)) ->
   samples.row(key) is some(a) and samples.row(other) is some(b) and a.taken_at <= b.taken_at
 }
 
-fn latest_keys(samples: Samples, bay: Str, station: Str, most: SampleTotal) -> List<(Text, Text)> {
+pub fn latest_keys(
+  samples: Samples,
+  bay: Str,
+  station: Str,
+  most: SampleTotal,
+) -> List<(Text, Text)> {
   claim result.size <= most
   claim every key in result { is_valid_at(samples, key, bay, station) }
   claim every at, key in result {

@@ -6,6 +6,7 @@ import server/saved_state { Tx }
 import server/store
 import ./bay { Bay }
 import ./chart { Chart }
+import ./clearing { Clearings }
 import ./emergency { Emergencies, Emergency, spills }
 import ./evidence { agree_on, follows, right_all_day }
 import ./review { Change, Review }
@@ -43,6 +44,7 @@ pub type State {
   // When each draft was dropped. Its key is kept so that no other review can be given it.
   pub dropped: store.Table<(Text, Text), Moment, store.OnDisk> = store.Table(),
   pub emergencies: Emergencies = store.Table(),
+  pub clearings: Clearings = store.Table(),
 }
 
 pub State is store.Tables

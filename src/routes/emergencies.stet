@@ -4,16 +4,18 @@ import format
 import json { Json }
 import server/http { Request, Response, SignedIn }
 import server/verbs { Verbs }
-import /src/bay { Bay, bay_full }
+import /src/bay { bay_full }
 import /src/boundaries
-import /src/emergency { Emergency, Stage, Terms, max_uncleared }
+import /src/clearing { records_of, waiting_for }
+import /src/emergency { Emergency, Ending, Stage, Terms, max_uncleared }
 import /src/roles { Stamp }
-import /src/state { database, stamp }
+import /src/state { State, database, stamp }
 import ./dates { is_credible }
 import ./paging { Wanted }
 
 pub fn add_routes(edit router: http.Router<Text>) {
   router.write("POST /bays/:bay/emergencies", declare)
+  router.write("POST /bays/:bay/emergencies/:id/end", end)
   router.read("GET /bays/:bay/emergencies", list)
   router.read("GET /bays/:bay/emergencies/:id", show)
 }
@@ -21,22 +23,33 @@ pub fn add_routes(edit router: http.Router<Text>) {
 data EmergencyView is Json {
   id: Text,
   terms: format.Flat<Terms>,
+  ended_at: Moment?,
   stage: Stage,
   declared: Stamp,
+  ended: Stamp?,
   waiting_for: List<Text>,
+  cleared_on: List<Text>?,
 }
 
-fn view(layout: Bay, id: Str, found: Emergency) -> EmergencyView {
-  water = found.terms.water(layout.grid)
-  needed = layout.stations.filter(station => water[layout.grid.cell_at(station.at)])
-  EmergencyView {
-    id,
-    terms: format.Flat { value: found.terms },
-    stage: :active,
-    declared: found.declared,
-    waiting_for: needed.map(station => station.name).sorted(),
-  }
+fn views(state: State, bay: Str, ids: [Text]) -> List<EmergencyView> {
+  layout = state.bay(bay)
+  records = records_of(state.samples, bay, layout)
+  ids.map(id => {
+    found = error.found(state.emergencies.get((bay, id)))
+    EmergencyView {
+      id,
+      terms: format.Flat { value: found.terms },
+      ended_at: found.ending?.at,
+      stage: found.stage(),
+      declared: found.declared,
+      ended: found.ending?.by,
+      waiting_for: waiting_for(found, layout, records),
+      cleared_on: state.clearings.get((bay, id)),
+    }
+  })
 }
+
+fn view(state: State, bay: Str, id: Str) -> EmergencyView { views(state, bay, [id])[0] }
 
 fn declare(caller: SignedIn<Text>, request: Request, bay: Str, terms: Terms) -> Response {
   database.write(request, caller, (state, tx) => {
@@ -55,14 +68,42 @@ fn declare(caller: SignedIn<Text>, request: Request, bay: Str, terms: Terms) -> 
       current.emergencies.insert((bay, id), new)
     })
 
-    http.json_of(201, view(state.bay(bay), id, new))
+    http.json_of(201, view(state, bay, id))
+  })
+}
+
+data End is Json { ended_at: Moment }
+
+fn end(caller: SignedIn<Text>, request: Request, bay: Str, id: Str, given: End) -> Response {
+  database.write(request, caller, (state, tx) => {
+    ending = Ending { at: given.ended_at, by: stamp(tx) }
+    boundaries.change(edit state, edit tx, bay, :handle_emergencies, current => {
+      found = error.found(current.emergencies.get((bay, id)))
+      if found.ending is not none {
+        fail error.conflict("it has already ended", code: "already_ended")
+      }
+
+      error.check(
+        is_credible(ending.at, ending.by),
+        "it can't end in the future",
+        code: "in_future",
+      )
+      error.check(
+        ending.at >= found.terms.began_at,
+        "it can't end before it began",
+        code: "before_start",
+      )
+      current.emergencies.put((bay, id), Emergency { ..found, ending })
+    })
+
+    http.json_of(200, view(state, bay, id))
   })
 }
 
 fn show(caller: SignedIn<Text>, request: Request, bay: Str, id: Str) -> EmergencyView {
   database.read(request, state => {
     state.permit(caller.id, :see_records)
-    view(state.bay(bay), id, error.found(state.emergencies.get((bay, id))))
+    view(state, bay, id)
   })
 }
 
@@ -71,9 +112,8 @@ data EmergencyList is Json { emergencies: List<EmergencyView>, next: Text? }
 fn list(caller: SignedIn<Text>, request: Request, bay: Str, wanted: Wanted) -> EmergencyList {
   database.read(request, state => {
     state.permit(caller.id, :see_records)
-    layout = state.bay(bay)
     newest_first = state.emergencies.all().under(bay).reversed()
-    page = newest_first.page(wanted.from, wanted.limit, ((_, id), found) => view(layout, id, found))
-    EmergencyList { emergencies: page.items, next: page.next }
+    page = newest_first.page(wanted.from, wanted.limit, ((_, id), _) => id)
+    EmergencyList { emergencies: views(state, bay, page.items), next: page.next }
   })
 }
