@@ -85,3 +85,23 @@ pub fn clear_waiting(
     }
   }
 }
+
+// Puts each emergency that was cleared on this sample back to waiting, so that it's judged again.
+pub fn undo_clearings(
+  edit emergencies: Emergencies,
+  edit clearings: Clearings,
+  bay: Str,
+  sample_id: Str,
+  taken_at: Moment,
+) {
+  // The sample's time rules out most of a bay's past, without a read of the disk.
+  cleared = emergencies.all_by(it => it.cleared).under(bay).from((bay, taken_at)).to_list()
+  for (key, emergency) in cleared {
+    if emergency.is_after_wait(taken_at)
+        and clearings.get(key) is some(ids)
+        and ids.has(sample_id) {
+      emergencies.put(key, Emergency { ..emergency, cleared_through: none })
+      clearings.remove(key)
+    }
+  }
+}

@@ -37,13 +37,18 @@ pub fn Emergency.is_after_wait(self, time: Moment) -> Bool {
   @ending is some(ending) and time - ending.at >= 1h * @terms.wait_hours
 }
 
-// Each is by bay.
-pub data EmergencyIndexes { uncleared: store.Index<Text>, waiting: store.Index<Text> }
+// Each is by bay, and `cleared` is then by `cleared_through`.
+pub data EmergencyIndexes {
+  uncleared: store.Index<Text>,
+  waiting: store.Index<Text>,
+  cleared: store.Index<(Text, Moment)>,
+}
 
 pub EmergencyIndexes is store.Indexes<(Text, Text), Emergency> {
   fn add_keys(edit self, key: (Text, Text), emergency: Emergency) {
     if emergency.stage() is not :cleared { @uncleared.add(key.0) }
     if emergency.stage() is :waiting { @waiting.add(key.0) }
+    if emergency.cleared_through is some(time) { @cleared.add((key.0, time)) }
   }
 }
 

@@ -1258,3 +1258,52 @@ test "an emergency is judged on the present stations and limits, until it's clea
     expect shown() == "????R.."
   })
 }
+
+test "voiding a sample that an emergency was cleared on closes its water again" with scenarios {
+  with_server(() => {
+    channel = open_channel()
+    Cleared { id, a, g } = channel.clear(channel.declare_spill())
+    channel.sign_open()
+    expect channel.crew.void(g[2]).status() == 200
+    high = channel.enter("a", [(100, day)])
+    expect channel.crew.void(g[0]).status() == 200
+    channel.expect_cleared_on(id, a + g[3..])
+    expect shown() == "......."
+
+    if each(false, true) {
+      kill()
+      start([])
+    }
+
+    expect channel.crew.void(g[4]).status() == 200
+    channel.expect_stage(id, "waiting", ["a"])
+    channel.expect_closure_by_spill()
+
+    expect channel.crew.void(high[0]).status() == 200
+    expect shown() == "RRRRR.."
+  })
+}
+
+test "its water stays open if the emergency clears on the samples that are left" with scenarios {
+  with_server(() => {
+    channel = open_channel()
+    Cleared { id, a, g } = channel.clear(channel.declare_spill())
+    channel.sign_open()
+    reviews = channel.reviews().body
+    for sample in [g[2], g[4]] { expect channel.crew.void(sample).status() == 200 }
+    channel.expect_cleared_on(id, a + [g[1], g[3]])
+    expect shown() == "......." and channel.reviews().body == reviews
+  })
+}
+
+test "a removed station's sample can undo a clearing, which a new station then holds up"
+    with scenarios {
+  with_server(() => {
+    channel = open_channel()
+    Cleared { id, a, .. } = channel.clear(channel.declare_spill())
+    expect channel.crew.field.delete("/bays/cove/stations/a").status() == 204
+    channel.add_station("c", 2)
+    expect channel.crew.void(a[0]).status() == 200
+    channel.expect_stage(id, "waiting", ["c"])
+  })
+}

@@ -5,6 +5,7 @@ import server/http { Request, Response, SignedIn }
 import server/verbs { Verbs }
 import /src/bay { Name, Words }
 import /src/boundaries
+import /src/clearing { undo_clearings }
 import /src/quality { Count }
 import /src/roles { Stamp }
 import /src/sample { Sample, Samples, Voiding, was_ever_sampled }
@@ -135,6 +136,7 @@ fn void(caller: SignedIn<Text>, request: Request, bay: Str, id: Str, given: Reas
 
       sample.voided = voiding
       current.samples.put((bay, id), sample)
+      undo_clearings(edit current.emergencies, edit current.clearings, bay, id, sample.taken_at)
       http.json_of(200, view(id, sample))
     })
   })
