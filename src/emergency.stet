@@ -25,6 +25,7 @@ pub data Ending { at: Moment, by: Stamp }
 pub data Emergency {
   terms: Terms,
   declared: Stamp,
+  alarm_station: Text? = none,  // whose count raised it, if it's an alarm
   ending: Ending? = none,
   cleared_through: Moment? = none,  // when the newest sample that it's cleared on was taken
 }
@@ -37,11 +38,14 @@ pub fn Emergency.is_after_wait(self, time: Moment) -> Bool {
   @ending is some(ending) and time - ending.at >= 1h * @terms.wait_hours
 }
 
-// Each is by bay, and `cleared` is then by `cleared_through`.
+// Each is by bay. `cleared` is then by `cleared_through`, and `alarms` by station. `limited` has
+// those that count toward `max_uncleared`.
 pub data EmergencyIndexes {
   uncleared: store.Index<Text>,
   waiting: store.Index<Text>,
   cleared: store.Index<(Text, Moment)>,
+  alarms: store.Index<(Text, Text)>,
+  limited: store.Index<Text>,
 }
 
 pub EmergencyIndexes is store.Indexes<(Text, Text), Emergency> {
@@ -49,6 +53,11 @@ pub EmergencyIndexes is store.Indexes<(Text, Text), Emergency> {
     if emergency.stage() is not :cleared { @uncleared.add(key.0) }
     if emergency.stage() is :waiting { @waiting.add(key.0) }
     if emergency.cleared_through is some(time) { @cleared.add((key.0, time)) }
+    if emergency.alarm_station is some(station) {
+      @alarms.add((key.0, station))
+    } else if emergency.stage() is not :cleared {
+      @limited.add(key.0)
+    }
   }
 }
 

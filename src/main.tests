@@ -11,7 +11,7 @@ import ./emergency { Terms }
 import ./fixtures { usual }
 import ./grid { Point }
 import ./model { Cove, Level, Post }
-import ./quality { Limits, SampleTotal }
+import ./quality { Alarm, Limits, SampleTotal }
 
 fn with_server(scene: fn()) {
   scenarios.run(main, settings: ["ADMIN_NAME=root", "ADMIN_PASSWORD=root of the bay"], scene)
@@ -669,7 +669,8 @@ fn set_up_staff(name: Str) -> Customer {
 
   bay = "/bays/{name}"
   expect head.post("/bays", new_bay(name, ["...", "..."], usual)).status() == 201
-  expect head.put("{bay}/limits", json.encode(usual)).status() == 200
+  expect head.put("{bay}/limits", json.encode(Limits { ..usual, alarm: usual_alarm })).status()
+    == 200
   for (kind, body) in [
     ("stations", `{"name":"creek","at":{"x":0,"y":0}}`),
     ("lines", `{"name":"bar","points":[{"x":1,"y":0},{"x":1,"y":1}]}`),
@@ -682,6 +683,10 @@ fn set_up_staff(name: Str) -> Customer {
   expect field.post("{bay}/emergencies", json.encode(corner)).status() == 201
   bad = lab.post("{bay}/samples", batch("creek", [900, 2, 2, 2])).text_at("samples.0.id")
   expect lab.post("{bay}/samples/{bad}/void", `{"reason":"warm"}`).status() == 200
+  alarming = Reading { station: "creek", taken_at: Clock.now() - day * 2, count: 1_001 }
+  raised =
+    lab.post("{bay}/samples", json.encode(Readings { samples: [alarming] })).text_at("samples.0.id")
+  expect lab.post("{bay}/samples/{raised}/void", `{"reason":"warm"}`).status() == 200
   cleared = head.post("{bay}/emergencies", json.encode(spill(Clock.now()))).text_at("id")
   expect field.post("{bay}/emergencies/{cleared}/end", ending(Clock.now() - day * 9))
       .text_at("stage")
@@ -1305,5 +1310,116 @@ test "a removed station's sample can undo a clearing, which a new station then h
     channel.add_station("c", 2)
     expect channel.crew.void(a[0]).status() == 200
     channel.expect_stage(id, "waiting", ["c"])
+  })
+}
+
+const usual_alarm = Alarm { count: 1_000, reach: 1, wait_hours: 24, clean_samples: 1 }
+
+fn Channel.set_alarm(self, alarm: Alarm = usual_alarm) {
+  @set_limits(Limits { ..channel_limits, alarm })
+}
+
+// The ids of the cove's emergencies, newest first.
+fn Channel.emergencies(self) -> List<Text> {
+  listed = @crew.lab.get("/bays/cove/emergencies?limit=200")
+  List.filled_by(listed.int_at("emergencies.size"), at => listed.text_at("emergencies.{at}.id"))
+}
+
+fn Channel.expect_times(self, id: Str, began: Duration, ended: Duration) {
+  expect @emergency(id).json_at("began_at") == json.encode(@now - began)
+  expect @emergency(id).json_at("ended_at") == json.encode(@now - ended)
+}
+
+test "a count over the alarm declares an emergency, and later ones move its end" with scenarios {
+  with_server(() => {
+    channel = open_channel()
+    channel.set_alarm()
+    _ = channel.enter("b", [(1_000, day * 6)])
+    expect channel.emergencies().is_empty() and shown() == "......."
+    _ = channel.enter("b", [(1_600_000, day * 5)])
+    expect shown() == ".....!!"
+    expect channel.crew.lab.get("/bays/cove").text_at("stations.2.finding.verdict") == "passing"
+
+    id = channel.emergencies()[0]
+    raised = channel.emergency(id)
+    expect raised.text_at("reason") == "alarm"
+    expect raised.text_at("declared.name") == "lab" and raised.text_at("ended.name") == "lab"
+    expect channel.end(id, day).text_at("error") == "already_ended"
+    for ago in [day * 3, day * 4] {
+      later = channel.enter("b", [(2_000, ago)])
+      channel.expect_times(id, day * 5, day * 3)
+      expect channel.crew.void(later[0]).status() == 200
+      channel.expect_times(id, day * 5, day * 3)
+      expect channel.emergencies() == [id]
+    }
+
+    _ = channel.enter("b", [(2, 60h)])
+    channel.expect_stage(id, "waiting", ["b"])
+    _ = channel.enter("b", [(2, 48h)])
+    expect shown() == ".....RR"
+  })
+}
+
+test "an alarm ignores earlier and old counts, and closes nothing if its batch clears it"
+    with scenarios {
+  with_server(() => {
+    channel = open_channel()
+    reviews = channel.reviews().body
+    _ = channel.enter("a", [(1_600_000, day)])
+    channel.set_alarm()
+    _ = channel.enter("b", [(5_000, day * 400)])
+    expect channel.emergencies().is_empty()
+
+    samples = channel.enter("b", [(2, day * 10), (5_000, day * 20)])
+    expect channel.emergencies().size == 1
+    channel.expect_cleared_on(channel.emergencies()[0], samples[..1])
+    expect shown() == "......." and channel.reviews().body == reviews
+  })
+}
+
+test "alarms are raised oldest first, and only a station's newest is moved" with scenarios {
+  with_server(() => {
+    channel = open_channel()
+    channel.set_alarm()
+    clean = channel.enter("b", [(2, day * 7), (5_000, day * 8), (5_000, day * 9)])[0]
+    _ = channel.enter("b", [(5_000, day * 6)])
+    expect channel.crew.void(clean).status() == 200
+
+    channel.set_alarm(Alarm { ..usual_alarm, reach: 9 })
+    _ = channel.enter("b", [(5_000, day * 5)])
+    [second, first] = channel.emergencies() else panic("there should be two")
+    channel.expect_stage(first, "waiting", ["b"])
+    channel.expect_times(first, day * 9, day * 8)
+    channel.expect_times(second, day * 6, day * 5)
+    expect channel.emergency(second).int_at("reach") == 1
+  })
+}
+
+test "an alarm's count is at least the high limit" with scenarios {
+  with_server(() => {
+    channel = open_channel()
+    limits = Limits { ..channel_limits, alarm: Alarm { ..usual_alarm, count: 43 } }
+    channel.set_limits(limits)
+    lower = json.encode(limits).replace(`"count":43.0`, `"count":42.9`)
+    expect channel.crew.head.put("/bays/cove/limits", lower).status() == 400
+    expect channel.crew.lab.get("/bays/cove").json_at("limits") == json.encode(limits)
+  })
+}
+
+test "a bay's limit on emergencies leaves out alarms and those that are cleared" with scenarios {
+  with_server(() => {
+    channel = open_channel()
+    channel.set_alarm()
+    cleared = channel.clear(channel.declare_spill())
+    _ = channel.enter("b", [(5_000, day)])
+    for _ in 0..100 { _ = channel.declare_spill() }
+    refusal = declare(channel.crew.field, Terms { ..spill(channel.now), reason: "alarm" })
+    expect refusal.status() == 409 and refusal.text_at("error") == "bay_full"
+
+    _ = channel.enter("a", [(5_000, day)])
+    expect channel.crew.void(cleared.a[0]).status() == 200
+    channel.expect_stage(cleared.id, "waiting", ["a"])
+    expect declare(channel.crew.field, spill(channel.now)).text_at("error") == "bay_full"
+    expect channel.emergencies().size == 103
   })
 }

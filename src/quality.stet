@@ -1,6 +1,7 @@
 // Judging one station's counts against a bay's limits.
 import big { Nat }
 import json { Json }
+import ./reach { Reach }
 
 pub const max_clean_samples = 10
 
@@ -16,6 +17,14 @@ pub type Days = Int where 1 <= it <= 3_660
 pub type WaitHours = Int where 0 <= it <= 2_160
 pub type CleanSamples = Int where 1 <= it <= max_clean_samples
 
+// One count over `count` declares an emergency, on these terms.
+pub data Alarm {
+  count: CountLimit,
+  reach: Reach,
+  wait_hours: WaitHours,
+  clean_samples: CleanSamples,
+}
+
 // A station's recent history is its latest `max_samples` valid samples of the last `max_age_days`.
 pub data Limits is Json {
   typical: CountLimit,
@@ -24,7 +33,10 @@ pub data Limits is Json {
   min_samples: SampleTotal,
   max_samples: SampleTotal,
   max_age_days: Days,
-} where min_samples <= max_samples, "min_samples can't be more than max_samples"
+  alarm: Alarm? = none,
+}
+  where min_samples <= max_samples, "min_samples can't be more than max_samples",
+    not (alarm is some(set) and set.count < high), "the alarm's count can't be less than high"
 
 pub type Verdict = passing | failing | too_few_samples
 

@@ -118,7 +118,14 @@ fn keeps_terms(was: Emergency?, now: Emergency?) -> Bool {
   (earlier, later) = (was else return true, now else return false)
   later.terms == earlier.terms
     and later.declared == earlier.declared
-    and (earlier.ending is none or later.ending == earlier.ending)
+    and later.alarm_station == earlier.alarm_station
+    and keeps_ending(earlier, later)
+}
+
+// Only an alarm's end can move, and never earlier, so no wait is cut short.
+fn keeps_ending(earlier: Emergency, later: Emergency) -> Bool {
+  (was, now) = (earlier.ending else return true, later.ending else return false)
+  now == was or (earlier.alarm_station is not none and now.by == was.by and now.at > was.at)
 }
 
 // Whether a review is about just what it was, though that may since have been filed.

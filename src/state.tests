@@ -1,7 +1,7 @@
 // These break each rule on purpose. The routes never do, so nothing else would notice a weakened
 // one.
 import ./bay { Station }
-import ./emergency { Terms }
+import ./emergency { Ending, Terms }
 import ./fixtures { at, bay_of }
 import ./quality { Count }
 import ./sample { Voiding }
@@ -231,4 +231,16 @@ test "no emergency is altered or removed" {
   shrunk.terms.reach = 0
   expect broken_from(before, "fay", state => state.emergencies.put(key, shrunk)).contains("altered")
   expect broken_from(before, "fay", state => state.emergencies.remove(key)).contains("removed")
+}
+
+test "only an alarm's end moves, and only later" {
+  key: (Text, Text) = ("cove", "e")
+  (is_alarm, shift) = (each(false, true), each(1s, -1s))
+  var before = half_signed(), ended = spill()
+  if is_alarm { ended.alarm_station = "s" }
+  ended.ending = Ending { at: now, by: by("lab") }
+  before.emergencies.put(key, ended)
+  ended.ending = Ending { at: now + shift, by: by("lab") }
+  rule = broken_from(before, "lab", state => state.emergencies.put(key, ended))
+  expect if is_alarm and shift > 0s { rule == "" } else { rule.contains("altered") }
 }

@@ -63,7 +63,7 @@ fn declare(caller: SignedIn<Text>, request: Request, bay: Str, terms: Terms) -> 
         "it can't begin in the future",
         code: "in_future",
       )
-      if current.emergencies.count_by(it => it.uncleared, bay) >= max_uncleared { fail bay_full() }
+      if current.emergencies.count_by(it => it.limited, bay) >= max_uncleared { fail bay_full() }
 
       current.emergencies.insert((bay, id), new)
     })

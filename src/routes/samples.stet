@@ -3,6 +3,7 @@ import error
 import json { Json }
 import server/http { Request, Response, SignedIn }
 import server/verbs { Verbs }
+import /src/alarm { raise_alarms }
 import /src/bay { Name, Words }
 import /src/boundaries
 import /src/clearing { undo_clearings }
@@ -39,6 +40,10 @@ data NewSample { station: Name, taken_at: Moment, count: Count }
 type NewSamples = List<NewSample> where 1 <= it.size <= 1_000
 data Batch is Json { samples: NewSamples }
 
+fn NewSample.stamped(self, entered: Stamp) -> Sample {
+  Sample { station: @station, taken_at: @taken_at, count: @count, entered }
+}
+
 spec fn NewSample.is_saved_as(self, row: Sample?) -> Bool {
   row is some(saved)
     and saved.voided is none
@@ -64,8 +69,12 @@ fn enter_batch(caller: SignedIn<Text>, request: Request, bay: Str, batch: Batch)
     tx.allow_when_full()  // A closure may depend on it.
     entered = stamp(tx)
     ids = batch.samples.map(_ => tx.new_id())
+    alarm_ids = batch.samples.map(_ => tx.new_id())
     samples = boundaries.change(edit state, edit tx, bay, :record_samples, current => {
-      enter_all(edit current, bay, ids, batch.samples, entered)
+      views = enter_all(edit current, bay, ids, batch.samples, entered)
+      (layout, saved) = (current.bay(bay), batch.samples.map(new => new.stamped(entered)))
+      raise_alarms(edit current.emergencies, bay, layout, saved, alarm_ids)
+      views
     })
 
     http.json_of(201, SampleList { samples })
@@ -113,7 +122,7 @@ fn enter(edit state: State, bay: Str, id: Str, new: NewSample, entered: Stamp) -
     "a sample can't be from the future",
     code: "in_future",
   )
-  sample = Sample { station: new.station, taken_at: new.taken_at, count: new.count, entered }
+  sample = new.stamped(entered)
   if state.samples.has_conflict((bay, id), sample) {
     fail error.conflict("the station already has a sample from that time", code: "duplicate_sample")
   }
