@@ -28,10 +28,16 @@ import ./state { database }
 fn add_routes(edit router: http.Router<Text>) {
   accounts.add_routes(edit router)
   staff.add_routes(edit router)
-  bays.add_routes(edit router)
-  samples.add_routes(edit router)
-  emergencies.add_routes(edit router)
-  reviews.add_routes(edit router)
+
+  // A change to a bay judges its waiting emergencies, and a voiding may bring back any number of
+  // them. The usual limit on a request's time would then refuse changes that close water.
+  router.with(http.Options { cpu: 20s }, group => {
+    bays.add_routes(edit group)
+    samples.add_routes(edit group)
+    emergencies.add_routes(edit group)
+    reviews.add_routes(edit group)
+  })
+
   maps.add_routes(edit router)
   router.background(() => {
     jobs.when_due(database, state => state.charts.times(it => it.stale), boundaries.age)

@@ -35,16 +35,32 @@ fn fill(crew: Crew) {
   }
 }
 
+// None of its water is open, so it doesn't get a closure's preference.
+fn declare_spill(crew: Crew) {
+  terms = json.object()
+    .put("reason", "a sewer broke")
+    .put("at", Point { x: 0, y: 0 })
+    .put("reach", 14)
+    .put("began_at", Clock.now())
+    .put("wait_hours", 48)
+    .put("clean_samples", 2)
+
+  post(crew.field, "/bays/spilled/emergencies", terms.finish())
+  if crew.rows("spilled") != List.filled(8, "!!!!!!!!") { panic("the spill should be shown") }
+}
+
 fn main() {
   server = start("128M")
   crew = hire_crew()
   open_two_bays(crew, 8)
   fence_in(crew)
+  add_bay(crew, "spilled", water(8))
   fill(crew)
 
   put(crew.head, "/bays/limited/limits", json.encode(Limits { typical: 13 }))  // It closes nothing.
   close_two_bays(crew, 8)
   _ = crew.field.request("/bays/fenced/lines/bar", web.Request { method: "DELETE" })
   if crew.rows("fenced") != List.filled(8, "XXXXXXXX") { panic("the closure should have spread") }
+  declare_spill(crew)
   stop(server)
 }
