@@ -10,7 +10,7 @@ import server/two_worlds
 import ./emergency { Terms }
 import ./fixtures { usual }
 import ./grid { Point }
-import ./model { Cove, Level, Post }
+import ./model { Cove, Level, Patch, Post }
 import ./quality { Alarm, Limits, SampleTotal }
 
 fn with_server(scene: fn()) {
@@ -754,8 +754,19 @@ type Step =
   | outage(DaysAgo)
   | set_back(DaysAgo)
   | set_back_in_outage(DaysAgo)
+  | declare(Patch)
+  | end(u8, DaysAgo)
+  | toggle_alarm
 
 type Steps = List<Step> where it.size <= 24
+
+const model_limits = Limits {
+  ..usual,
+  max_percent_high: 34,
+  min_samples: model.least,
+  max_samples: model.most,
+  max_age_days: model.last_day,
+}
 
 // The server and the model, side by side.
 type Twins { crew: Crew, cove: Cove, officer: Text = "fay", sample_ids: List<Text> = [] }
@@ -838,13 +849,52 @@ fn Twins.follow(edit self, step: Step) {
       start([])
       @cove.today -= days
     }
+    :declare(patch) => {
+      at = Point { x: patch.x, y: patch.y }
+      terms = Terms { ..spill(Moment.epoch()), at, reach: patch.reach, wait_hours: 24 }
+      expect declare(@crew.field, terms).status() == 201
+      @cove.declare(patch)
+    }
+    :end(choice, days_ago) => if not @cove.spills.is_empty() {
+      wait(1s)
+      back = choice % @cove.spills.size
+      id = @crew.lab.get("/bays/cove/emergencies").text_at("emergencies.{back}.id")
+      reply =
+        @crew.field.post("/bays/cove/emergencies/{id}/end", ending(Clock.now() - day * days_ago))
+      expect reply.status()
+        == if @cove.end(@cove.spills.size - 1 - back, days_ago) { 200 } else { 409 }
+    }
+    :toggle_alarm => {
+      @cove.has_alarm = not @cove.has_alarm
+      var limits = model_limits
+      if @cove.has_alarm {
+        limits.alarm = Alarm { count: 43, reach: 4, wait_hours: 0, clean_samples: 1 }
+      }
+
+      expect @crew.head.put("/bays/cove/limits", json.encode(limits)).status() == 200
+    }
   }
 
   @cove.settle()
 }
 
+fn Twins.compare_emergencies(self) {
+  listed = @crew.lab.get("/bays/cove/emergencies")
+  expect listed.int_at("emergencies.size") == @cove.spills.size
+  for at, modeled in @cove.spills.reversed() {
+    expect listed.text_at("emergencies.{at}.stage") == modeled.stage()
+    expect listed.json_at("emergencies.{at}.waiting_for")
+      == json.encode(@cove.waiting_for(modeled).map(post => "{post.name}"))
+    if modeled.stage() == "cleared" {
+      expect json.decode<List<Text>>(listed.json_at("emergencies.{at}.cleared_on")).sorted()
+        == modeled.cleared_on.map(number => @sample_ids[number]).sorted()
+    }
+  }
+}
+
 fn Twins.compare(self) {
   expect shown() == @cove.symbols.join("")
+  @compare_emergencies()
   for x in [0, 4] {
     expect anonymous().get("/bays/cove/cells/{x}/0").json_at("may_harvest")
       == "{@cove.symbols[x] == "."}"
@@ -881,15 +931,7 @@ fn Crew.closures(self) -> List<Text> {
 // Opens the cove, and then takes each step on both the server and the model.
 fn check_against_model(steps: [Step]) {
   var twins = Twins { crew: set_up_cove(), cove: Cove() }
-  limits = Limits {
-    ..usual,
-    max_percent_high: 34,
-    min_samples: model.least,
-    max_samples: model.most,
-    max_age_days: model.last_day,
-  }
-
-  expect twins.crew.head.put("/bays/cove/limits", json.encode(limits)).status() == 200
+  expect twins.crew.head.put("/bays/cove/limits", json.encode(model_limits)).status() == 200
   expect twins.crew.field.post("/bays/cove/stations", `{"name":"sound","at":{"x":4,"y":0}}`)
       .status()
     == 201
@@ -959,17 +1001,46 @@ test "they agree as the clock goes back over a bad count, and over a reopening" 
   ]))
 }
 
-test "the public learns nothing of counts, growers or reviews beyond the map" with scenarios {
+test "they agree as emergencies and alarms overlap, clear and come back" with scenarios {
+  with_server(() => check_against_model([
+    :declare(each(Patch.all)),
+    :toggle_alarm,
+    :count(:sound, :foul, 3),
+    :count(:creek, :foul, 0),
+    :count(:creek, :foul, 1),
+    :end(1, 0),
+    :clean_up(:creek),
+    :outage(1),
+    :clean_up(:creek),
+    :clean_up(:mouth),
+    :clean_up(:sound),
+    :sign_in_field,
+    :sign_at_agency,
+    :set_back(1),
+    :void(each(0, 2, 4)),
+    :count(:creek, :foul, 0),
+    :outage(3),
+  ]))
+}
+
+test "the public learns nothing of counts, growers, reviews or emergencies beyond the map"
+    with scenarios {
   set_time_limit(5m)
   two_worlds.run(with_server, worlds => {
     crew = set_up_cove()
     crew.sample_well()
+    terms = Terms { ..spill(Clock.now()), reach: 0 }
+    declared = declare(crew.field, terms).text_at("id")
     (id, outsiders) = (crew.proposal(), [enter("/join", "ann"), anonymous()])
     harmless = batch("creek", [7])
     lease = `{"name":"new","grower":"Ned","from":{"x":3,"y":0},"to":{"x":3,"y":0}}`
     _ = worlds.secretly(owner: crew.head, outsiders: outsiders, () => {
       expect crew.field.post("/bays/cove/leases", lease).status() == 201
       expect sign(crew.field, crew.proposal()).status() == 200
+      expect declare(crew.head, terms).status() == 201
+      expect crew.head.post("/bays/cove/emergencies/{declared}/end", ending(terms.began_at))
+          .status()
+        == 200
       crew.lab.post("/bays/cove/samples", harmless)
     })
 
@@ -1421,5 +1492,41 @@ test "a bay's limit on emergencies leaves out alarms and those that are cleared"
     channel.expect_stage(cleared.id, "waiting", ["a"])
     expect declare(channel.crew.field, spill(channel.now)).text_at("error") == "bay_full"
     expect channel.emergencies().size == 103
+  })
+}
+
+test "a voiding and a new emergency that race the last signature leave their water closed"
+    with scenarios {
+  with_server(() => {
+    channel = open_channel()
+    (crew, cleared) = (channel.crew, channel.clear(channel.declare_spill()))
+    id = crew.proposal()
+    expect sign(crew.field, id).status() == 200
+    east = Terms { ..spill(channel.now), at: Point { x: 6, y: 0 }, reach: 0 }
+    statuses = simulate(only: [], () => tasks.map_index(3, turn => match turn {
+      0 => crew.void(cleared.a[0]).status()
+      1 => declare(crew.field, east).status()
+      else => sign(crew.head, id).status()
+    }))
+
+    expect statuses
+      == [200, 201, if crew.review(id).text_at("stage") == "approved" { 200 } else { 409 }]
+    expect shown() == "!!!!!.!"
+    expect crew.field.get("/bays/cove/proposal").status() == 404
+  })
+}
+
+test "whatever fails, a count is saved together with its alarm, and only once" with scenarios {
+  with_server(() => {
+    channel = open_channel()
+    channel.set_alarm()
+    (lab, bad) = (channel.crew.lab.with_header("idempotency-key", "k"), batch("b", [5_000]))
+    reply = simulate(() => lab.post("/bays/cove/samples", bad))
+    is_saved = channel.crew.lab.get("/bays/cove/stations/b/samples").int_at("samples.size") == 30
+    expect is_saved or reply.end is not :status(201)
+    expect shown() == if is_saved { ".....!!" } else { "......." }
+
+    expect lab.post("/bays/cove/samples", bad).status() == 201
+    expect shown() == ".....!!" and channel.emergencies().size == 1
   })
 }

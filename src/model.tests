@@ -1,4 +1,4 @@
-// A plain model of one cove, written from SPEC.md and NOTES.md. It shares no code with the server.
+// A plain model of one cove, written from its rules. It shares no code with the server.
 //
 // The cove has five columns, and all the water in a column has the same status. It has a station
 // at each end, and one on the line down the middle.
@@ -19,15 +19,43 @@ pub const least = 2
 pub const most = 3
 pub const last_day = 2
 
-data Taken { post: Post, count: Int, day: Int, is_void: Bool = false }
+// Emergencies whose water is whole columns, from `west` to `east`.
+pub table Patch | x: Int | y: Int | reach: Int | west: Int | east: Int {
+  in_creek      | 0      | 0      | 0          | 0         | 0
+  middle        | 2      | 1      | 2          | 1         | 3
+  in_sound      | 4      | 0      | 0          | 4         | 4
+  whole         | 0      | 0      | 4          | 0         | 4
+}
+
+// A day, and the number of samples that had been entered, which orders the times within it.
+type Time = (Int, Int)
+
+pub data Spill {
+  patch: Patch,
+  wait_days: Int,
+  needed: Size,
+  ended: Time? = none,
+  alarm_at: Post? = none,
+  cleared_on: List<Size> = [],  // the samples' numbers
+}
+
+pub fn Spill.stage(self) -> Text {
+  if @ended is none { "active" } else if @cleared_on.is_empty() { "waiting" } else { "cleared" }
+}
+
+fn Spill.has(self, column: Int) -> Bool { @patch.west <= column <= @patch.east }
+
+data Taken { number: Size, post: Post, count: Int, day: Int, is_void: Bool = false }
 
 pub type Cove {
   pub has_line: Bool = true,
   pub has_east_lease: Bool = true,
+  pub has_alarm: Bool = false,
   pub today: Int = 0,
   pub is_half_signed: Bool = false,
   pub readonly symbols: List<Text> = ["?", "?", "?", "?", "?"],
   pub readonly closures: List<Text> = [],  // the columns of each, oldest first
+  pub readonly spills: List<Spill> = [],
   taken: List<Taken> = [],
   verdicts: List<Verdict> = [:few, :few, :few],
   decision: Text = "",
@@ -38,11 +66,68 @@ type Verdict = passes | fouled | few
 pub fn Cove.new() -> Cove { Cove {} }
 
 pub fn Cove.enter(edit self, post: Post, level: Level, days_ago: Int) {
-  @taken.push(Taken { post, count: level.count, day: @today - days_ago })
+  (day, number) = (@today - days_ago, @taken.size)
+  @taken.push(Taken { number, post, count: level.count, day })
+  if @has_alarm and level is :foul and days_ago <= last_day { @raise_alarm(post, (day, number)) }
+}
+
+fn Cove.raise_alarm(edit self, post: Post, time: Time) {
+  if @spills.find_last_where(spill => spill.alarm_at == post) is some(newest)
+      and @spills[newest].stage() == "waiting" {
+    if @spills[newest].ended is some(ended) and ended < time { @spills[newest].ended = time }
+  } else {
+    @spills.push(Spill { patch: :whole, wait_days: 0, needed: 1, ended: time, alarm_at: post })
+  }
+}
+
+pub fn Cove.declare(edit self, patch: Patch) {
+  @spills.push(Spill { patch, wait_days: 1, needed: 2 })
+}
+
+// Returns false if it had already ended.
+pub fn Cove.end(edit self, number: Size, days_ago: Int) -> Bool {
+  if @spills[number].ended is not none { return false }
+  @spills[number].ended = (@today - days_ago, @taken.size)
+  true
+}
+
+// The samples that satisfy a station, or none at all.
+fn Cove.satisfying(self, spill: Spill, post: Post) -> List<Size> {
+  (day, number) = spill.ended else return []
+  fresh = @taken
+    .filter(
+      it => it.post == post
+        and not it.is_void
+        and (it.day, it.number) >= (day + spill.wait_days, number)
+    )
+    .sorted_by(it => it.day)
+
+  latest = fresh.last_items(spill.needed)
+  if latest.count(it => it.count <= 43) == spill.needed { latest.map(it => it.number) } else { [] }
+}
+
+pub fn Cove.waiting_for(self, spill: Spill) -> List<Post> {
+  if spill.stage() == "cleared" { return [] }
+  Post.all.filter(post => spill.has(post.column) and @satisfying(spill, post).is_empty())
+}
+
+fn Cove.clear_spills(edit self) {
+  for number, spill in copy @spills {
+    if spill.stage() == "waiting" and @waiting_for(spill).is_empty() {
+      posts = Post.all.filter(post => spill.has(post.column))
+      @spills[number].cleared_on = posts.flat_map(post => @satisfying(spill, post))
+    }
+  }
 }
 
 // Returns false if it was already void.
-pub fn Cove.void(edit self, number: Size) -> Bool { not replace(edit @taken[number].is_void, true) }
+pub fn Cove.void(edit self, number: Size) -> Bool {
+  for edit spill in @spills {
+    if spill.cleared_on.has(number) { spill.cleared_on = [] }
+  }
+
+  not replace(edit @taken[number].is_void, true)
+}
 
 fn Cove.verdict(self, post: Post) -> Verdict {
   valid = @taken
@@ -80,11 +165,14 @@ pub fn Cove.waiting(self) -> Text {
 // Call this after each change.
 pub fn Cove.settle(edit self) {
   @verdicts = Post.all.map(post => @verdict(post))
+  @clear_spills()
   var closed = ""
   for column in 0..5 {
     was_open = @symbols[column] == "."
     @symbols[column] = if @is_reached(column, :fouled) {
       "X"
+    } else if @spills.any(spill => spill.has(column) and spill.stage() != "cleared") {
+      "!"
     } else if not @verdicts.has(:passes) {
       "?"
     } else if was_open {
@@ -99,7 +187,7 @@ pub fn Cove.settle(edit self) {
   }
 
   if closed.contains("*") { @closures.push(closed) }
-  decision = "{@symbols} {@verdicts} {@is_guarded()} {@growers()}"
+  decision = "{@symbols} {@verdicts} {@is_guarded()} {@growers()} {@has_alarm}"
   if decision != @decision { @is_half_signed = false }
   @decision = decision
 }
