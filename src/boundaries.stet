@@ -30,8 +30,11 @@ pub fn change<R, E>(
   // The jobs may be late, and nobody may sign on a chart from another day.
   catch_up(edit state, edit tx, bay)
   outcome = make_edit(edit state)
-  layout = state.bay(bay)
-  clear_waiting(edit state.emergencies, edit state.clearings, state.samples, bay, layout)
+  if action is not :sign {  // A reviewer changes no evidence.
+    layout = state.bay(bay)
+    clear_waiting(edit state.emergencies, edit state.clearings, state.samples, bay, layout)
+  }
+
   publish(edit state, edit tx, bay, tx.now)
   outcome
 }

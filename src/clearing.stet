@@ -1,9 +1,11 @@
 // Clearing an emergency, which takes fresh, clean samples at every station in its water.
+part grounds
+
 import server/store
 import ./bay { Bay, Station }
-import ./emergency { Emergencies, Emergency }
+import ./emergency { Emergencies, Emergency, Ending, Terms }
 import ./quality { Count, Limits, max_clean_samples }
-import ./sample { Samples, latest_keys }
+import ./sample { Samples, is_valid_at, latest_keys }
 
 // The ids of the samples that each cleared emergency was cleared on, by its bay and id. One may
 // have 2,000, so they're on disk, where they can't take the room that a count needs.
@@ -15,14 +17,25 @@ pub data Reading { id: Text, taken_at: Moment, count: Count }
 pub data Record { station: Station, latest: List<Reading> }
 
 pub fn records_of(samples: Samples, bay: Str, layout: Bay) -> List<Record> {
+  claim are_records(result, samples, bay, layout)
+
   layout.stations.map(station => record_of(samples, bay, station))
 }
 
 fn record_of(samples: Samples, bay: Str, station: Station) -> Record {
+  claim result.station == station and are_latest(result.latest, samples, bay, station.name)
+
   latest = latest_keys(samples, bay, station.name, max_clean_samples).map(key => {
     sample = samples.get(key) else panic("it was just found")
     Reading { id: key.1, taken_at: sample.taken_at, count: sample.count }
   })
+
+  // The store keeps the index unique, but doesn't tell a proof so.
+  for at in 1..latest.size {
+    invariant are_newest_first(latest.first_items(at))
+
+    if latest[at - 1].taken_at == latest[at].taken_at { panic("a sample came twice") }
+  }
 
   Record { station, latest }
 }
@@ -51,6 +64,9 @@ pub fn waiting_for(emergency: Emergency, layout: Bay, records: [Record]) -> List
 
 // The samples that it can be cleared on. There are none if it can't be.
 fn grounds_for(emergency: Emergency, layout: Bay, records: [Record]) -> List<Reading> {
+  claim result.is_empty() != is_ready(emergency, layout, records)
+  claim result.is_empty() or are_grounds(result, emergency, layout, records)
+
   // Finding its water is most of the work, and a count that raises alarms shouldn't wait for that.
   if not records.any(record => record.satisfies(emergency, layout.limits)) { return [] }
 
@@ -74,14 +90,35 @@ pub fn clear_waiting(
   bay: Str,
   layout: Bay,
 ) {
+  claim emergencies.has_same_origin(old emergencies) and clearings.has_same_origin(old clearings)
+  claim only_clears(old emergencies, old clearings, emergencies, clearings, samples, bay, layout)
+  claim if clearings_stand(old emergencies, old clearings, samples) {
+    clearings_stand(emergencies, clearings, samples)
+  }
+
   waiting = emergencies.all_with_key(it => it.waiting, bay).to_list()
   if waiting.is_empty() { return }
   records = records_of(samples, bay, layout)
   for (key, emergency) in waiting {
+    invariant only_clears(
+      old emergencies,
+      old clearings,
+      emergencies,
+      clearings,
+      samples,
+      bay,
+      layout,
+    )
+    invariant if clearings_stand(old emergencies, old clearings, samples) {
+      clearings_stand(emergencies, clearings, samples)
+    }
+
     grounds = grounds_for(emergency, layout, records)
     if grounds.map(reading => reading.taken_at).max() is some(newest) {
+      ids = grounds.map(reading => reading.id)
+      proof grounds_suffice(grounds, ids, newest, emergency, records, samples, bay, layout)
       emergencies.put(key, Emergency { ..emergency, cleared_through: newest })
-      clearings.put(key, grounds.map(reading => reading.id))
+      clearings.put(key, ids)
     }
   }
 }
@@ -94,9 +131,32 @@ pub fn undo_clearings(
   sample_id: Str,
   taken_at: Moment,
 ) {
+  claim emergencies.has_same_origin(old emergencies) and clearings.has_same_origin(old clearings)
+  claim only_undoes(old emergencies, old clearings, emergencies, clearings, bay, sample_id)
+  claim every key: (Text, Text) {
+    if key.0 == bay
+        and emergencies.row(key) is some(found)
+        and found.cleared_through is some(newest)
+        and is_fresh(found.terms, found.ending, taken_at)
+        and taken_at <= newest
+        and clearings.row(key) is some(ids) {
+      not ids.has(sample_id)
+    }
+  }
+
   // The sample's time rules out most of a bay's past, without a read of the disk.
-  cleared = emergencies.all_by(it => it.cleared).under(bay).from((bay, taken_at)).to_list()
-  for (key, emergency) in cleared {
+  keys = cleared_since(emergencies, bay, taken_at)
+  for at, key in keys {
+    invariant only_undoes(old emergencies, old clearings, emergencies, clearings, bay, sample_id)
+    invariant every done in 0..at {
+      if (old emergencies).row(keys[done]) is some(was)
+          and was.is_after_wait(taken_at)
+          and clearings.row(keys[done]) is some(left) {
+        not left.has(sample_id)
+      }
+    }
+
+    emergency = emergencies.get(key) else panic("it was just found")
     if emergency.is_after_wait(taken_at)
         and clearings.get(key) is some(ids)
         and ids.has(sample_id) {
@@ -104,4 +164,19 @@ pub fn undo_clearings(
       clearings.remove(key)
     }
   }
+}
+
+// The bay's emergencies that were cleared on a sample from `time` or later.
+fn cleared_since(emergencies: Emergencies, bay: Str, time: Moment) -> List<(Text, Text)> {
+  claim every key in result { key.0 == bay }
+  claim every key: (Text, Text) {
+    if key.0 == bay
+        and emergencies.row(key) is some(found)
+        and found.cleared_through is some(newest)
+        and time <= newest {
+      result.has(key)
+    }
+  }
+
+  emergencies.all_by(it => it.cleared).from((bay, time)).through(bay).keys()
 }

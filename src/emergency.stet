@@ -4,7 +4,7 @@ import server/store
 import ./bay { Words }
 import ./grid { Grid, Point }
 import ./quality { CleanSamples, WaitHours }
-import ./reach { Reach, Source, water_within }
+import ./reach { Reach, Source, any_reaches, is_within, water_within }
 import ./roles { Stamp }
 
 pub const max_uncleared = 100
@@ -64,12 +64,35 @@ pub EmergencyIndexes is store.Indexes<(Text, Text), Emergency> {
 // By bay and id.
 pub type Emergencies = store.Table<(Text, Text), Emergency, store.InMemory, EmergencyIndexes>
 
+pub spec fn Terms.reaches(self, grid: Grid, cell: Int) -> Bool {
+  is_within(grid, @at.y * grid.width + @at.x, @reach, cell)
+}
+
+// Whether one of the bay's emergencies reaches the cell, and isn't cleared.
+pub spec fn is_in_emergency(emergencies: Emergencies, bay: Str, grid: Grid, cell: Int) -> Bool {
+  any key: (Text, Text) {
+    key.0 == bay
+      and emergencies.row(key) is some(found)
+      and found.cleared_through is none
+      and found.terms.reaches(grid, cell)
+  }
+}
+
 fn Terms.source(self, grid: Grid) -> Source { Source { cell: grid.cell_at(@at), reach: @reach } }
 
-pub fn Terms.water(self, grid: Grid) -> List<Bool> { water_within(grid, [@source(grid)]) }
+pub fn Terms.water(self, grid: Grid) -> List<Bool> {
+  claim result.size == grid.size()
+  claim every cell, is_in in result { is_in == @reaches(grid, cell) }
+
+  water_within(grid, [@source(grid)])
+}
 
 // Where each of the bay's uncleared emergencies is, and how far it reaches.
 pub fn spills(emergencies: Emergencies, bay: Str, grid: Grid) -> List<Source> {
+  claim every cell in 0..grid.size() {
+    any_reaches(grid, result, cell) == is_in_emergency(emergencies, bay, grid, cell)
+  }
+
   uncleared = emergencies.all_with_key(it => it.uncleared, bay).values()
   uncleared.map(emergency => emergency.terms.source(grid))
 }

@@ -2,7 +2,10 @@
 // code that picks samples, judges a station or spreads a closure.
 import ./bay { Bay, Station }
 import ./chart { Chart, Report, sites_of }
+import ./emergency { Emergencies, is_in_emergency }
+import ./grid { Grid }
 import ./quality { Limits, meets }
+import ./review { Change }
 import ./sample { Sample, Samples, counts_of, is_evidence, is_valid_at }
 import ./survey { encloses }
 
@@ -122,5 +125,58 @@ pub proof fn high_counts_close_water(
     }
   } by {
     prove counts_of(chosen).count(count => count > layout.limits.high) == chosen.size
+  }
+}
+
+// Whether all the water that's in an emergency is closed for that or for pollution, and no other
+// is closed for an emergency.
+pub spec fn heeds(chart: Chart, emergencies: Emergencies, bay: Str, grid: Grid) -> Bool {
+  opaque
+  every cell, status in chart.statuses {
+    if is_in_emergency(emergencies, bay, grid, cell) {
+      status is :closed_emergency | :closed_polluted
+    } else {
+      status is not :closed_emergency
+    }
+  }
+}
+
+pub spec fn has_same_emergencies(was: Emergencies, now: Emergencies, bay: Str) -> Bool {
+  every key: (Text, Text) {
+    if key.0 == bay { was.row(key) == now.row(key) }
+  }
+}
+
+// No bay's chart depends on another's emergencies.
+pub proof fn ignores_other_emergencies(
+  chart: Chart,
+  was: Emergencies,
+  now: Emergencies,
+  bay: Str,
+  grid: Grid,
+) {
+  about heeds(chart, was, bay, grid), has_same_emergencies(was, now, bay)
+
+  require heeds(chart, was, bay, grid), has_same_emergencies(was, now, bay)
+
+  claim heeds(chart, now, bay, grid)
+}
+
+// Nobody is told that they may harvest near a spill, or asked to sign that water open.
+pub proof fn no_harvest_near_spill(
+  chart: Chart,
+  proposed: Change,
+  emergencies: Emergencies,
+  key: (Text, Text),
+  layout: Bay,
+  cell: Int,
+) {
+  require heeds(chart, emergencies, key.0, layout.grid)
+  require emergencies.row(key) is some(spill)
+    and spill.stage() is not :cleared
+    and spill.terms.reaches(layout.grid, cell)
+  claim not chart.is_open(cell)
+  claim if proposed.is_reopening_of(layout, chart) {
+    proposed.region.get(cell) != true and not proposed.chart.is_open(cell)
   }
 }

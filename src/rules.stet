@@ -5,7 +5,7 @@ pub State is saved_state.Stored {
   keeps_members = true
 
   fn rules(before: State, after: State, edit tx: Tx) {
-    State { staff, bays, charts, samples, reviews, filed, dropped, emergencies, .. } = after
+    State { staff, bays, charts, samples, reviews, filed, dropped, emergencies, clearings } = after
 
     by_admin = staff.all_changes(before.staff, (_, _, _) => tx.role >= roles.admin_level)
     kept_by_admin = tx.keeps_rule("only the administrator appoints staff", by_admin)
@@ -105,6 +105,10 @@ pub State is saved_state.Stored {
       }
 
       proved require if keeps_no_old_drafts(before.reviews) { keeps_no_old_drafts(reviews) }
+      proved require every key: (Text, Text) { clears_rightly(before, after, key) }
+      proved require if clearings_stand(before.emergencies, before.clearings, before.samples) {
+        clearings_stand(emergencies, clearings, samples)
+      }
     }
   }
 }
@@ -161,7 +165,9 @@ fn opens_only(was: Chart?, now: Chart, approved: List<Bool>?) -> Bool {
 }
 
 spec fn has_same_evidence(before: State, after: State, bay: Str) -> Bool {
-  after.bays.row(bay) == before.bays.row(bay) and agree_on(before.samples, after.samples, bay)
+  after.bays.row(bay) == before.bays.row(bay)
+    and agree_on(before.samples, after.samples, bay)
+    and has_same_emergencies(before.emergencies, after.emergencies, bay)
 }
 
 // A change to a bay's evidence leaves its chart right for `now`. Any other change to the chart
@@ -185,6 +191,17 @@ spec fn opens_only_clean(before: State, after: State, bay: Str, now: Moment) -> 
         }
       }
     })
+}
+
+// If the emergency is cleared, either it already was on the same samples, or they're enough now.
+spec fn clears_rightly(before: State, after: State, key: (Text, Text)) -> Bool {
+  found = after.emergencies.row(key) else return true
+  found.cleared_through is none
+    or (before.emergencies.row(key) == found
+      and before.clearings.row(key) == after.clearings.row(key))
+    or (after.bays.row(key.0) is some(layout)
+      and after.clearings.row(key) is some(ids)
+      and is_cleared_by(found.terms, found.ending, ids, after.samples, key.0, layout))
 }
 
 // A new store has no bays, so by this each bay is always in step, however the clock moves.

@@ -6,9 +6,9 @@ import server/saved_state { Tx }
 import server/store
 import ./bay { Bay }
 import ./chart { Chart }
-import ./clearing { Clearings }
+import ./clearing { Clearings, clearings_stand, is_cleared_by }
 import ./emergency { Emergencies, Emergency, spills }
-import ./evidence { agree_on, follows, right_all_day }
+import ./evidence { agree_on, follows, has_same_emergencies, heeds, right_all_day }
 import ./review { Change, Review }
 import ./roles { Action, Role, Stamp }
 import ./sample { Sample, Samples, recent_history }

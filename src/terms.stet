@@ -1,9 +1,11 @@
 // The terms in which the claims describe a State. None of this runs.
 part of state
 
-// Whether `chart` is right at `now`, given the bay's saved samples and layout.
+// Whether `chart` is right at `now`, given the bay's saved samples, layout and emergencies.
 pub spec fn State.supports(self, bay: Str, chart: Chart, now: Moment) -> Bool {
-  @bays.row(bay) is some(layout) and follows(chart, @samples, bay, layout, now)
+  @bays.row(bay) is some(layout)
+    and follows(chart, @samples, bay, layout, now)
+    and heeds(chart, @emergencies, bay, layout.grid)
 }
 
 // Whether `chart` has taken in all that's saved, so that only the clock can have put it out of

@@ -79,7 +79,7 @@ fn end(caller: SignedIn<Text>, request: Request, bay: Str, id: Str, given: End) 
     ending = Ending { at: given.ended_at, by: stamp(tx) }
     boundaries.change(edit state, edit tx, bay, :handle_emergencies, current => {
       found = error.found(current.emergencies.get((bay, id)))
-      if found.ending is not none {
+      if found.stage() is not :active {
         fail error.conflict("it has already ended", code: "already_ended")
       }
 
