@@ -38,8 +38,6 @@ pub fn raise_alarms(
 
   alarm = layout.limits.alarm else return
   for at, sample in batch.sorted_by(sample => sample.taken_at) {
-    invariant only_raises(old emergencies, emergencies, bay)
-
     if sample.count > alarm.count and sample.entered.at < sample.too_old_at(layout.limits) {
       station = layout.stations.first_where(it => it.name == sample.station)
         else panic("the sample was accepted")

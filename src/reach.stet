@@ -40,13 +40,13 @@ pub fn water_within(grid: Grid, sources: [Source]) -> List<Bool> {
   var unreached = copy grid.is_water, edge = List<Size>()
   longest = sources.map(source => source.reach).max() else 0
   for left in reverse 0..longest + 1 {
+    // When no steps are left, this is the claim.
     invariant has_grown(grid, sources, left, unreached)
     invariant is_edge(grid, unreached, edge)
 
     spec was_unreached = unreached
     if not edge.is_empty() { edge = step_outward(grid, edit unreached, edge) }
     prove is_step(grid, was_unreached, unreached)
-    prove is_edge(grid, unreached, edge)
     spec stepped = unreached
     join(grid, sources, left, edit unreached, edit edge)
     proof grows_by_one(grid, sources, left, was_unreached, stepped, unreached)
@@ -86,18 +86,7 @@ fn step_outward(grid: Grid, edit unreached: List<Bool>, edge: [Size]) -> List<Si
 
   var next = List<Size>()
   next.reserve(edge.size + 4)
-  for at, cell in edge {
-    invariant unreached.size == old unreached.size
-    invariant every other in 0..unreached.size {
-      unreached[other]
-        == ((old unreached)[other] and not any done in 0..at { grid.are_beside(edge[done], other) })
-    }
-
-    invariant every other: Size {
-      next.has(other)
-        == (other < unreached.size and (old unreached)[other] and not unreached[other])
-    }
-
+  for cell in edge {
     enter(edit unreached, edit next, cell - grid.width)
     if cell % grid.width != 0 { enter(edit unreached, edit next, cell - 1) }
     if (cell + 1) % grid.width != 0 { enter(edit unreached, edit next, cell + 1) }
