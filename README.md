@@ -4,7 +4,8 @@ An HTTP service that turns water sample histories into harvest boundaries. A lab
 bacteria counts, and each station is tested against its bay's limits. A closure spreads through the
 water from each failing station, as far as the lines that passing stations guard. It applies at once.
 Water that's clean again is proposed for reopening, and opens when a field officer and then an agency
-head have signed. A new bay starts closed. NOTES.md has the finer rules.
+head have signed. A new bay starts closed. An emergency, such as a broken sewer, closes water whatever
+the stations' histories are. NOTES.md has the finer rules.
 
 ## Run it
 
@@ -59,6 +60,7 @@ On a map, x counts from the west and y from the north, starting at 0.
 | `#` | `land` | |
 | `.` | `open` | Harvesting is allowed |
 | `X` | `closed_polluted` | A failing station reaches it |
+| `!` | `closed_emergency` | An emergency reaches it, and isn't cleared. Only `X` outranks this |
 | `?` | `closed_unsampled` | There are too few samples to open it |
 | `R` | `closed_in_review` | It's clean, and waiting for signatures |
 
@@ -77,12 +79,48 @@ On a map, x counts from the west and y from the north, starting at 0.
 | Any role | `GET …`, `…/stations/:name/samples` | The layout, the verdicts and the counts |
 | Any role | `GET …/proposal`, `…/reviews`, `…/reviews/:id`, `…/reviews/:id/map.svg` | Each change, with its map and affected growers |
 | Field officer, agency head | `POST …/reviews/:id/sign`, `…/reviews/:id/send-back` | Sign, or send a reopening back with a `reason` |
+| Field officer, agency head | `POST …/emergencies`, `…/emergencies/:id/end` | Declare an emergency, or give its `ended_at` |
+| Any role | `GET …/emergencies`, `…/emergencies/:id` | Each emergency, and what it's waiting for |
 
-Samples and reviews are listed newest first. Pass a page's `next` as `?from=` for the one after it.
+Samples, reviews and emergencies are listed newest first. Pass a page's `next` as `?from=` to go on.
 A bay may have 256 by 256 cells, 200 stations, 100 lines of 100 points and 1,024 cells, and 1,000
 leases. A batch may have 1,000 samples, `max_samples` may be 100, and `max_age_days` 3,660.
 A sample may be dated up to five minutes ahead of the server's clock, to the millisecond. Any later, and
 its whole batch gets 400 `in_future`.
+
+**If the clock has been fast, the laboratory should void the samples that were dated by it,** and enter
+them again with their true times. They go on counting once the clock is put right. As a station's latest,
+they can hide a bad count that's taken today, or clear an emergency.
+
+## Emergencies
+
+```sh
+id=$(call $fay POST /bays/cove/emergencies '{"reason":"a sewer broke","at":{"x":4,"y":0},"reach":1,
+  "began_at":"2027-01-04T06:00:00Z","wait_hours":48,"clean_samples":2}' | field id)
+curl -s 127.0.0.1:8080/bays/cove/map    # {"rows":["XXX!!","#XX.#"]}
+call $fay POST /bays/cove/emergencies/$id/end '{"ended_at":"2027-01-05T18:00:00Z"}'
+```
+
+Its water is every cell within `reach` steps of `at`, through water cells that share a side. It passes
+guarded lines, and stays closed until the emergency is cleared. Until then no station there can be removed.
+
+| `stage` | Meaning |
+|-|-|
+| `active` | It hasn't been ended |
+| `waiting` | It has ended. `waiting_for` names its unsatisfied stations. If its water has no station, add one |
+| `cleared` | Every station in its water was satisfied, by the samples in `cleared_on`. Reopening still takes two signatures |
+
+A station is satisfied when its latest `clean_samples` valid samples are each at most the bay's `high`,
+and were taken at least `wait_hours` after `ended_at`. Only voiding a sample in `cleared_on` undoes a
+clearing, and the emergency is then judged again. `declared` and `ended` say who did each, and when.
+
+A bay's limits may have an alarm, as in `"alarm":{"count":1000,"reach":1,"wait_hours":24,"clean_samples":1}`,
+whose `count` is at least `high`. Entering a count over it, unless that's already too old, declares an
+emergency at its station, which began and ended when the sample was taken. If the station's newest alarm
+is still waiting, the count only moves that one's `ended_at`, and never earlier. Voiding it undoes neither.
+
+`reach` may be 0 to 65,535, `wait_hours` 0 to 2,160 and `clean_samples` 1 to 10. Either time may be five
+minutes ahead. With 100 uncleared emergencies in a bay, not counting alarms, declaring gets 409 `bay_full`.
 
 ## Room
 Each review's map, figures and growers are filed on disk, unless it's a bay's pending reopening. Its
@@ -97,14 +135,21 @@ signatures stay in memory, and so do bays, samples and accounts. With `STET_MEMO
 
 So the limit that remains is about a million reviews or 2.4 million samples, less what the bays and
 accounts take, or else the disk. Leave the disk a few GB more, for the store's journal and its reserve.
-Once memory is full, writes get 507. Counts, voidings, changes of limits and any other change that closes
-water may use a small reserve. At both limits above, a count and tighter limits still closed plain bays
-of up to 256 by 256. When the reserve is spent they get 507 too, and their water stays open.
+Once memory is full, writes get 507. Counts, voidings, new emergencies, changes of limits and any other
+change that closes water may use a small reserve. At both limits above, a count and tighter limits still
+closed plain bays of up to 256 by 256. When the reserve is spent they get 507 too, and their water stays
+open.
+
+Emergencies stay in memory, and the ids that they were cleared on go on disk. With 300 of them over all of
+the largest bay, a change took up to 0.3 s, and up to 0.8 s if it cleared them all on 2,000 samples each.
+Any number may be cleared on one sample over time, and voiding it judges them all in one change. That
+worked for 4,000 with one sample each, and for 600 with 2,000 each. For 900 of those it got 507.
 
 On its first start, this build files the maps that an earlier one kept in memory, which took 19 s for a
-full 512 MB. The earlier build can't read the data after that, so take a backup.
+full 512 MB. No earlier build can read this one's data, so take a backup.
 
-The first two rows are the scripts in slow/, which take a minute or two. Run each in an empty folder:
+The scripts in slow/ are the first two rows and the 4,000 emergencies, and take a minute or two. Run each
+in an empty folder:
 
     PROGRAM=$project/tmp/main PORT=8099 URL=http://127.0.0.1:8099 stet run $project/slow/plain_bay.stet
 
@@ -116,10 +161,20 @@ The first two rows are the scripts in slow/, which take a minute or two. Run eac
 - A station passes exactly when it has enough counts and they meet both limits. A line is guarded
   exactly when it has a station and all of its stations pass.
 - A redraw closes all the water that a failing station reaches, and opens nothing. That closure never
-  crosses land or passes a guarded line. The only other water that it closes has no passing station.
+  crosses land or passes a guarded line. The only other water that it closes has no passing station, or
+  is in an emergency.
 - Closed water is marked as waiting for signatures exactly when every station that reaches it passes,
-  and its body of water has a passing station.
+  its body of water has a passing station, and it's in no emergency.
 - Each cell has one status, which is `land` just where there's no water.
+
+**Emergencies,** for every route and job
+- All of an uncleared emergency's water is `!` or `X`, from the change that saves it on. None of it is
+  open, or in a reopening that can be signed.
+- Water is `!` only within an uncleared emergency's reach, which never crosses land.
+- An emergency is cleared only on the latest `clean_samples` valid samples of every station in its water,
+  of which there's at least one. Each is from after its wait, and at most `high`. So time alone clears none.
+- No emergency stays cleared on a sample that has been voided.
+- No emergency is removed, and its terms never change. Only an alarm's end moves, and only later.
 
 **As the clock moves**
 - A map goes stale as soon as a sample behind it grows too old, and is right until then.
@@ -135,8 +190,9 @@ The first two rows are the scripts in slow/, which take a minute or two. Run eac
 - A redraw that closes water asks the store for a count's preference, for when room is short.
 
 **For every route and job,** including any that's added later (src/rules.stet)
-- A change to a bay's samples, limits or layout is saved with a map that follows them. This is proved
-  against src/evidence.stet, which doesn't call the redraw. It never runs, so it can't refuse a count.
+- A change to a bay's samples, limits, layout or emergencies is saved with a map that follows them. This
+  is proved against src/evidence.stet, which doesn't call the redraw. It never runs, so it can't refuse
+  a count.
 - A cell opens only as a review of it gets its second signature. The two are from different members,
   who are then a field officer and an agency head, and each signed for themselves.
 - A cell opens only if it's clean, on enough valid samples, at that moment.
@@ -166,10 +222,10 @@ over five minutes ahead, or a second sample from the same time.
 - That drafts don't pile up also holds from an empty store on. Any that an earlier build kept stay.
 - They end at the map and the review as values, short of the JSON and the pictures.
 
-**Checked at run time:** that no sample comes twice in a history, on every redraw; and by the store,
+**Checked at run time:** that no sample comes twice in a history, whenever one is read; and by the store,
 that a station has one valid sample for each time and a bay one pending reopening. A new review's id comes
-from the store at random, and is checked to be unused. The proved rules on signatures, counts, staff, grids
-and reviews are also checked on every change.
+from the store at random, and is checked to be unused. The proved rules on signatures, counts, staff, grids,
+reviews and an emergency's terms are also checked on every change.
 
 **Only tested:** that the second signature does open all of a review's cells; that a failure which came
 and went while the server was down still closes its water; that a failing station can't be removed; that
@@ -177,6 +233,11 @@ routine samples don't restart a review; the stage that a review shows; that the 
 outage is accepted; that a clock which is put right gets its closure saved in time; that a closure which
 was shown is saved before the clock can undo it; the sizes under Room; opening an earlier build's data;
 tracing lines; the other permissions; reading requests; the replies and pictures; that the public learns
-nothing of counts, growers or reviews beyond the map; and surviving crashes and races. The whole server
-is also compared with a plain model of one cove, on generated counts, voidings, signatures, changes of
-officer, days, outages and clocks that go back.
+nothing of counts, growers, reviews or emergencies beyond the map; and surviving crashes and races.
+
+Of emergencies, these are only tested: that one is saved as it was declared and ended; that it clears as
+soon as it can, and nothing but a voiding undoes that; which counts raise or move an alarm; `waiting_for`;
+that its stations can't be removed; and the limit of 100.
+
+The whole server is also compared with a plain model of one cove, on generated counts, voidings,
+signatures, emergencies, alarms, changes of officer, days, outages and clocks that go back.
