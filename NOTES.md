@@ -1,11 +1,13 @@
 # Notes
 
 ## Open questions
-- **Should samples that are too old for a verdict still clear an emergency?** They do, since the ticket
-  asks only that they're valid and from after the wait. So one that's dated long ago can clear on them,
-  though its water only reopens on samples that are in date.
-- **Should changing only the alarm supersede a pending reopening?** It does, as any change of limits
-  does, so a field officer has to sign again.
+- **Should a withdrawal reopen water without two signatures?** It doesn't. The ticket puts the map back "as
+  it would have been", but for water that was open, that would let one person open it, against rules 2
+  and 9. So that water goes to `R`, and is proposed for reopening at once. If a station that reaches it
+  has too few samples, it goes to `?` until there are enough (rule 3), though it would have stayed open.
+- **Should a true count that joined a mistaken alarm still close water once that's withdrawn?** It doesn't.
+  A count over the alarm only moves a waiting alarm's end, so it has no emergency of its own, and the
+  ticket gives a new one only to the next count that's entered. It still counts toward its station's verdict.
 
 ## Rules that must always hold
 1. Water that a failing station can reach is closed at once, with nobody's signature.
@@ -23,11 +25,15 @@
     closing water.
 12. No sample is accepted from more than five minutes in the future.
 13. An emergency's water closes at once, and none of it is open or proposed for reopening until the
-    emergency is cleared.
+    emergency is cleared or withdrawn.
 14. An emergency is cleared only on valid, clean samples from after its wait, at every station in its
     water. Time alone never clears one.
 15. An emergency closes only water within its reach, and never across land.
 16. No emergency is ever removed, and a bay's limit on them never refuses a count or a voiding.
+17. Only an agency head withdraws an emergency.
+18. A withdrawal is final, and stays on record with who made it, when and why. A withdrawn emergency
+    never clears.
+19. No cell is `closed_emergency` on account of a withdrawn emergency.
 
 ## Other rules
 - The laboratory doesn't sign. Its review is entering counts, and voiding those that it doesn't stand
@@ -65,9 +71,9 @@
   line that leaves a gap.
 - A bay can't be removed, and its grid can't be changed.
 - A pending reopening is superseded, and its signature lost, if its cells, its resulting map, its
-  affected leases or the limits change. The map includes the stations, their verdicts and the guarded
-  lines. New samples that change none of those leave it alone, and it goes on showing the stations'
-  figures from when it was proposed.
+  affected leases or the limits change, even just the alarm. The map includes the stations, their verdicts
+  and the guarded lines. New samples that change none of those leave it alone, and it goes on showing the
+  stations' figures from when it was proposed.
 - A superseded reopening is kept only if somebody had signed it. Otherwise its id gets 404, for good.
 - A field officer's signature on a pending review lapses while they don't hold that role. The review
   still names them, but its stage is `awaiting_field`, and another officer may sign in their place.
@@ -75,11 +81,15 @@
   closure can't be sent back.
 - A member has one role, for all bays. The administrator is trusted with all appointments, including
   their own, and to give no person two accounts.
-- An emergency's terms can't be changed, nor can an end that somebody gave. One that's declared by
-  mistake has to be ended and cleared like any other.
-- A second end gets `already_ended`, whatever its time. An end may equal `began_at`.
+- An emergency's terms can't be changed, nor can an end that somebody gave.
+- Samples that are too old for a verdict may clear an emergency. Its water only reopens on ones in date.
+- A withdrawal leaves the review of the emergency's closure on record, and brings back no signature that
+  the emergency superseded. It isn't a signature itself, and whoever made it may sign the reopening.
+- A second end gets `already_ended`, whatever its time, or `already_withdrawn` if the emergency has since
+  been withdrawn. An end may equal `began_at`.
 - The newest emergency, or a station's newest alarm, is the last to be declared, whenever it began.
 - An alarm is declared and ended by whoever entered its first count. One that's declared by hand with
   the reason `alarm` isn't an alarm.
 - Limits that are set without an `alarm` turn it off.
-- Voiding can leave a bay with over 100 uncleared emergencies. Declaring is refused until there are fewer.
+- Voiding can leave a bay with over 100 active or waiting emergencies. Declaring is refused until there
+  are fewer.
