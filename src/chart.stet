@@ -115,7 +115,7 @@ pub fn sites_of(grid: Grid, reports: [Report]) -> List<Site> {
 }
 
 // The chart that follows this one. `histories` has one for each of the bay's stations, in order.
-// `spills` has one for each emergency that isn't cleared.
+// `spills` has one for each emergency that's active or waiting.
 pub fn Chart.redrawn(self, bay: Bay, histories: [History], spills: [Source], day: Moment) -> Chart {
   require @statuses.size == bay.grid.size(), histories.size == bay.stations.size
   spec found = survey(bay.grid, bay.lines, sites_of(bay.grid, result.reports))

@@ -49,7 +49,7 @@ fn Record.satisfies(self, emergency: Emergency, limits: Limits) -> Bool {
 
 // The names of the stations that keep it from being cleared.
 pub fn waiting_for(emergency: Emergency, layout: Bay, records: [Record]) -> List<Text> {
-  if emergency.stage() is :cleared { return [] }
+  if not emergency.holds_water() { return [] }
   water = emergency.terms.water(layout.grid)
   var names = List<Text>()
   for record in records {

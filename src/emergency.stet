@@ -1,4 +1,5 @@
-// An emergency, such as a broken sewer, which closes the water around it until it's cleared.
+// An emergency, such as a broken sewer, which closes the water around it until it's cleared or
+// withdrawn.
 import json { Json }
 import server/store
 import ./bay { Words }
@@ -18,9 +19,10 @@ pub data Terms is Json {
   clean_samples: CleanSamples,
 }
 
-pub type Stage = active | waiting | cleared
+pub type Stage = active | waiting | cleared | withdrawn
 
 pub data Ending { at: Moment, by: Stamp }
+pub data Withdrawal { reason: Words, by: Stamp }
 
 pub data Emergency {
   terms: Terms,
@@ -28,11 +30,15 @@ pub data Emergency {
   alarm_station: Text? = none,  // whose count raised it, if it's an alarm
   ending: Ending? = none,
   cleared_through: Moment? = none,  // when the newest sample that it's cleared on was taken
-}
+  withdrawal: Withdrawal? = none,
+} where withdrawal is none or cleared_through is none
 
 pub fn Emergency.stage(self) -> Stage {
+  if @withdrawal is not none { return :withdrawn }
   if @cleared_through is not none { :cleared } else if @ending is none { :active } else { :waiting }
 }
+
+pub fn Emergency.holds_water(self) -> Bool { @stage() is :active | :waiting }
 
 pub fn Emergency.is_after_wait(self, time: Moment) -> Bool {
   @ending is some(ending) and time - ending.at >= 1h * @terms.wait_hours
@@ -41,7 +47,7 @@ pub fn Emergency.is_after_wait(self, time: Moment) -> Bool {
 // Each is by bay. `cleared` is then by `cleared_through`, and `alarms` by station. `limited` has
 // those that count toward `max_uncleared`.
 pub data EmergencyIndexes {
-  uncleared: store.Index<Text>,
+  holding: store.Index<Text>,
   waiting: store.Index<Text>,
   cleared: store.Index<(Text, Moment)>,
   alarms: store.Index<(Text, Text)>,
@@ -50,12 +56,12 @@ pub data EmergencyIndexes {
 
 pub EmergencyIndexes is store.Indexes<(Text, Text), Emergency> {
   fn add_keys(edit self, key: (Text, Text), emergency: Emergency) {
-    if emergency.stage() is not :cleared { @uncleared.add(key.0) }
+    if emergency.holds_water() { @holding.add(key.0) }
     if emergency.stage() is :waiting { @waiting.add(key.0) }
     if emergency.cleared_through is some(time) { @cleared.add((key.0, time)) }
     if emergency.alarm_station is some(station) {
       @alarms.add((key.0, station))
-    } else if emergency.stage() is not :cleared {
+    } else if emergency.holds_water() {
       @limited.add(key.0)
     }
   }
@@ -68,12 +74,13 @@ pub spec fn Terms.reaches(self, grid: Grid, cell: Int) -> Bool {
   is_within(grid, @at.y * grid.width + @at.x, @reach, cell)
 }
 
-// Whether one of the bay's emergencies reaches the cell, and isn't cleared.
+// Whether one of the bay's emergencies reaches the cell, and isn't cleared or withdrawn.
 pub spec fn is_in_emergency(emergencies: Emergencies, bay: Str, grid: Grid, cell: Int) -> Bool {
   any key: (Text, Text) {
     key.0 == bay
       and emergencies.row(key) is some(found)
       and found.cleared_through is none
+      and found.withdrawal is none
       and found.terms.reaches(grid, cell)
   }
 }
@@ -87,12 +94,12 @@ pub fn Terms.water(self, grid: Grid) -> List<Bool> {
   water_within(grid, [@source(grid)])
 }
 
-// Where each of the bay's uncleared emergencies is, and how far it reaches.
+// Where each of the bay's active or waiting emergencies is, and how far it reaches.
 pub fn spills(emergencies: Emergencies, bay: Str, grid: Grid) -> List<Source> {
   claim every cell in 0..grid.size() {
     any_reaches(grid, result, cell) == is_in_emergency(emergencies, bay, grid, cell)
   }
 
-  uncleared = emergencies.all_with_key(it => it.uncleared, bay).values()
-  uncleared.map(emergency => emergency.terms.source(grid))
+  holding = emergencies.all_with_key(it => it.holding, bay).values()
+  holding.map(emergency => emergency.terms.source(grid))
 }

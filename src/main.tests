@@ -691,6 +691,9 @@ fn set_up_staff(name: Str) -> Customer {
   expect field.post("{bay}/emergencies/{cleared}/end", ending(Clock.now() - day * 9))
       .text_at("stage")
     == "cleared"
+  mistaken = field.post("{bay}/emergencies", json.encode(corner)).text_at("id")
+  expect head.post("{bay}/emergencies/{mistaken}/withdraw", `{"reason":"wrong creek"}`).status()
+    == 200
   id = field.get("{bay}/proposal").text_at("id")
   expect field.post("{bay}/reviews/{id}/sign", "").status() == 200
 
@@ -704,6 +707,7 @@ fn set_up_staff(name: Str) -> Customer {
       (field, "POST /bays"),
       (field, "/bays/:bay/limits"),
       (field, "/bays/:bay/samples/*"),
+      (field, "/bays/:bay/emergencies/:id/withdraw"),
       (
         head,
         "POST PUT DELETE /bays/* except /bays /bays/:bay/limits /bays/:bay/reviews/* /bays/:bay/emergencies/*",
@@ -1055,7 +1059,7 @@ const channel_limits = Limits { ..usual, min_samples: 15 }
 data Channel { crew: Crew, now: Moment }
 
 // It has the stations a and b at its ends, and g guards a line in the middle.
-fn open_channel() -> Channel {
+fn new_channel() -> Channel {
   crew = hire_crew()
   channel = Channel { crew, now: Clock.now() }
   expect crew.head.post("/bays", new_bay("cove", ["......."], channel_limits)).status() == 201
@@ -1064,13 +1068,16 @@ fn open_channel() -> Channel {
     _ = channel.enter(name, List.filled_by(29, at => (2, day * (40 + at))))
   }
 
-  for (kind, body) in [
-    ("lines", `{"name":"bar","points":[{"x":3,"y":0},{"x":3,"y":0}]}`),
-    ("leases", `{"name":"west","grower":"Wes","from":{"x":1,"y":0},"to":{"x":2,"y":0}}`),
-  ] {
-    expect crew.field.post("/bays/cove/{kind}", body).status() == 201
-  }
+  line = `{"name":"bar","points":[{"x":3,"y":0},{"x":3,"y":0}]}`
+  expect crew.field.post("/bays/cove/lines", line).status() == 201
+  expect shown() == "RRRRRRR"
+  channel
+}
 
+fn open_channel() -> Channel {
+  channel = new_channel()
+  lease = `{"name":"west","grower":"Wes","from":{"x":1,"y":0},"to":{"x":2,"y":0}}`
+  expect channel.crew.field.post("/bays/cove/leases", lease).status() == 201
   channel.sign_open()
   channel
 }
@@ -1528,5 +1535,186 @@ test "whatever fails, a count is saved together with its alarm, and only once" w
 
     expect lab.post("/bays/cove/samples", bad).status() == 201
     expect shown() == ".....!!" and channel.emergencies().size == 1
+  })
+}
+
+fn withdraw(officer: TestClient, id: Str, reason: Str = "wrong creek") -> Reply {
+  officer.post("/bays/cove/emergencies/{id}/withdraw", json.object().put("reason", reason).finish())
+}
+
+fn Channel.withdraw(self, id: Str) {
+  expect withdraw(@crew.head, id).status() == 200
+  @expect_stage(id, "withdrawn", [])
+}
+
+fn expect_conflict(reply: Reply, code: Str) {
+  expect reply.status() == 409 and reply.text_at("error") == code
+}
+
+test "the agency head withdraws an emergency, for good and on the record" with scenarios {
+  with_server(() => {
+    channel = new_channel()
+    (crew, id) = (channel.crew, channel.declare_spill())
+    for other in [crew.lab, crew.field, crew.admin] { expect withdraw(other, id).status() == 403 }
+    for reason in ["", " ", "x".repeat(201)] {
+      expect withdraw(crew.head, id, reason).status() == 400
+    }
+
+    expect withdraw(crew.head, "other").status() == 404
+    expect shown() == "!!!!!RR" and not channel.emergency(id).contains("withdrawn")
+
+    wait(1h)
+    asked_at = Clock.now().round_down(1ms)
+    reply = withdraw(crew.head, id)
+    expect reply.status() == 200 and reply.text_at("withdrawn.name") == "hal"
+    expect asked_at <= json.decode<Moment>(reply.json_at("withdrawn.at")) <= Clock.now()
+    expect reply.text_at("withdrawn_reason") == "wrong creek"
+    expect json.decode<Terms>(reply.body) == spill(channel.now) and not reply.contains("ended")
+    if each(false, true) {
+      kill()
+      start([])
+    }
+
+    expect_conflict(withdraw(crew.head, id, "another reason"), "already_withdrawn")
+    expect_conflict(channel.end(id, day * 9), "already_withdrawn")
+    channel.expect_stage(id, "withdrawn", [])
+    expect channel.emergency(id).body == reply.body
+    expect shown() == "RRRRRRR" and crew.review(crew.proposal()).int_at("cells") == 7
+  })
+}
+
+test "after a withdrawal, only the other emergencies hold water and stations" with scenarios {
+  with_server(() => {
+    channel = new_channel()
+    (field, first) = (channel.crew.field, channel.declare_spill())
+    east = Terms { ..spill(channel.now), at: Point { x: 5, y: 0 }, reach: 1 }
+    expect declare(field, east).status() == 201 and shown() == "!!!!!!!"
+    channel.withdraw(first)
+    expect shown() == "RRRR!!!"
+    expect_conflict(field.delete("/bays/cove/stations/b"), "station_needed")
+    expect field.delete("/bays/cove/stations/a").status() == 204
+  })
+}
+
+test "after a withdrawal, a failing station still closes its water" with scenarios {
+  with_server(() => {
+    channel = new_channel()
+    id = channel.declare_spill()
+    _ = channel.enter("a", List.filled_by(4, at => (900, day * at)))
+    expect shown() == "XXXX!RR"
+    channel.withdraw(id)
+    expect shown() == "XXXXRRR"
+  })
+}
+
+test "after a withdrawal, water that was open still needs two signatures" with scenarios {
+  with_server(() => {
+    channel = open_channel()
+    channel.withdraw(channel.declare_spill())
+    expect shown() == "RRRRR.." and channel.crew.closures() == ["*****--"]
+    expect_conflict(sign(channel.crew.head, channel.crew.proposal()), "field_first")
+    channel.sign_open()
+  })
+}
+
+test "after a withdrawal, water that was open still needs enough samples" with scenarios {
+  with_server(() => {
+    channel = open_channel()
+    channel.add_station("c", 1)
+    expect shown() == "......."
+    channel.withdraw(channel.declare_spill())
+    expect shown() == "????R.."
+  })
+}
+
+test "a withdrawn alarm never clears or moves, and the next count raises a new one" with scenarios {
+  with_server(() => {
+    channel = new_channel()
+    channel.set_alarm()
+    _ = channel.enter("b", [(4_500, day * 5)])
+    expect shown() == "RRRRR!!"
+    first = channel.emergencies()[0]
+    channel.withdraw(first)
+    expect shown() == "RRRRRRR"
+    counts = channel.crew.lab.get("/bays/cove/stations/b/samples")
+    expect counts.json_at("samples.0.count") == "4500.0" and not counts.contains("voided")
+
+    _ = channel.enter("b", [(2, day * 3)])
+    channel.expect_stage(first, "withdrawn", [])
+    _ = channel.enter("b", [(2_000, day * 2)])
+    expect shown() == "RRRRR!!" and channel.emergencies().size == 2
+    channel.expect_stage(channel.emergencies()[0], "waiting", ["b"])
+    channel.expect_times(first, day * 5, day * 5)
+    expect_conflict(channel.end(first, day), "already_withdrawn")
+  })
+}
+
+test "once the newest alarm is withdrawn, a count doesn't move an older one" with scenarios {
+  with_server(() => {
+    channel = new_channel()
+    channel.set_alarm()
+    clean = channel.enter("b", [(2, day * 7), (5_000, day * 9)])[0]
+    _ = channel.enter("b", [(5_000, day * 5)])
+    expect channel.crew.void(clean).status() == 200
+    channel.withdraw(channel.emergencies()[0])
+    expect shown() == "RRRRR!!"
+
+    _ = channel.enter("b", [(5_000, day * 6)])
+    [third, _, first] = channel.emergencies() else panic("there should be three")
+    channel.expect_times(first, day * 9, day * 9)
+    channel.expect_times(third, day * 6, day * 6)
+  })
+}
+
+test "a count that joined a withdrawn alarm raises its own only if it's entered again"
+    with scenarios {
+  with_server(() => {
+    channel = new_channel()
+    channel.set_alarm()
+    _ = channel.enter("b", [(4_500, day * 5)])
+    joined = channel.enter("b", [(2_000, day * 2)])[0]
+    channel.withdraw(channel.emergencies()[0])
+    expect shown() == "RRRRRRR"
+
+    expect channel.crew.void(joined).status() == 200
+    _ = channel.enter("b", [(2_000, day * 2)])
+    expect shown() == "RRRRR!!"
+  })
+}
+
+test "a cleared emergency can't be withdrawn, unless a voiding brings it back" with scenarios {
+  with_server(() => {
+    channel = new_channel()
+    (crew, id) = (channel.crew, channel.declare_spill())
+    expect channel.end(id, day * 9).status() == 200
+    a = channel.enter("a", [(2, day * 2), (2, day)])
+    g = channel.enter("g", [(2, day * 2), (2, day)])
+    expect_conflict(withdraw(crew.head, id), "already_cleared")
+    channel.expect_cleared_on(id, a + g)
+
+    expect crew.void(g[1]).status() == 200 and shown() == "!!!!!RR"
+    channel.expect_stage(id, "waiting", ["g"])
+    channel.withdraw(id)
+    expect shown() == "RRRRRRR"
+    withdrawn = channel.emergency(id).body
+    expect crew.void(a[1]).status() == 200
+    expect shown() == "RRRRRRR" and channel.emergency(id).body == withdrawn
+  })
+}
+
+test "a withdrawn emergency stays listed, and leaves room for another" with scenarios {
+  with_server(() => {
+    channel = Channel { crew: hire_crew(), now: Clock.now() }
+    expect channel.crew.head.post("/bays", new_bay("cove", ["..."], channel_limits)).status() == 201
+    ids = List.filled_by(100, _ => channel.declare_spill())
+    expect_conflict(declare(channel.crew.field, spill(channel.now)), "bay_full")
+    channel.withdraw(ids[0])
+    expect shown() == "!!!"
+
+    another = declare(channel.crew.field, spill(channel.now))
+    expect another.status() == 201 and channel.emergencies().size == 101
+    for id in ids[1..] { channel.withdraw(id) }
+    channel.withdraw(another.text_at("id"))
+    expect shown() == "???"
   })
 }

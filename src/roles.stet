@@ -13,15 +13,17 @@ pub type Action =
   | record_samples
   | sign
   | handle_emergencies
+  | withdraw_emergencies
 
 pub table may(role: Role, action: Action) -> Bool {
-  _                              | :see_records        => true
-  :agency_head                   | :set_up_bay         => true
-  :field_officer                 | :lay_out_bay        => true
-  :laboratory                    | :record_samples     => true
-  :field_officer or :agency_head | :sign               => true
-  :field_officer or :agency_head | :handle_emergencies => true
-  _                              | _                   => false
+  _                              | :see_records          => true
+  :agency_head                   | :set_up_bay           => true
+  :field_officer                 | :lay_out_bay          => true
+  :laboratory                    | :record_samples       => true
+  :field_officer or :agency_head | :sign                 => true
+  :field_officer or :agency_head | :handle_emergencies   => true
+  :agency_head                   | :withdraw_emergencies => true
+  _                              | _                     => false
 }
 
 // Who did something, and when.

@@ -1,13 +1,14 @@
-// Field officers and agency heads declare emergencies and end them, and any role may read them.
+// Field officers and agency heads declare emergencies and end them. An agency head withdraws a
+// mistaken one, and any role may read them.
 import error
 import format
 import json { Json }
 import server/http { Request, Response, SignedIn }
 import server/verbs { Verbs }
-import /src/bay { bay_full }
+import /src/bay { Words, bay_full }
 import /src/boundaries
 import /src/clearing { records_of, waiting_for }
-import /src/emergency { Emergency, Ending, Stage, Terms, max_uncleared }
+import /src/emergency { Emergency, Ending, Stage, Terms, Withdrawal, max_uncleared }
 import /src/roles { Stamp }
 import /src/state { State, database, stamp }
 import ./dates { is_credible }
@@ -16,6 +17,7 @@ import ./paging { Wanted }
 pub fn add_routes(edit router: http.Router<Text>) {
   router.write("POST /bays/:bay/emergencies", declare)
   router.write("POST /bays/:bay/emergencies/:id/end", end)
+  router.write("POST /bays/:bay/emergencies/:id/withdraw", withdraw)
   router.read("GET /bays/:bay/emergencies", list)
   router.read("GET /bays/:bay/emergencies/:id", show)
 }
@@ -27,6 +29,8 @@ data EmergencyView is Json {
   stage: Stage,
   declared: Stamp,
   ended: Stamp?,
+  withdrawn: Stamp?,
+  withdrawn_reason: Words?,
   waiting_for: List<Text>,
   cleared_on: List<Text>?,
 }
@@ -43,6 +47,8 @@ fn views(state: State, bay: Str, ids: [Text]) -> List<EmergencyView> {
       stage: found.stage(),
       declared: found.declared,
       ended: found.ending?.by,
+      withdrawn: found.withdrawal?.by,
+      withdrawn_reason: found.withdrawal?.reason,
       waiting_for: waiting_for(found, layout, records),
       cleared_on: state.clearings.get((bay, id)),
     }
@@ -79,6 +85,7 @@ fn end(caller: SignedIn<Text>, request: Request, bay: Str, id: Str, given: End) 
     ending = Ending { at: given.ended_at, by: stamp(tx) }
     boundaries.change(edit state, edit tx, bay, :handle_emergencies, current => {
       found = error.found(current.emergencies.get((bay, id)))
+      if found.stage() is :withdrawn { fail already_withdrawn() }
       if found.stage() is not :active {
         fail error.conflict("it has already ended", code: "already_ended")
       }
@@ -98,6 +105,34 @@ fn end(caller: SignedIn<Text>, request: Request, bay: Str, id: Str, given: End) 
 
     http.json_of(200, view(state, bay, id))
   })
+}
+
+data Reason is Json { reason: Words }
+
+fn withdraw(
+  caller: SignedIn<Text>,
+  request: Request,
+  bay: Str,
+  id: Str,
+  given: Reason,
+) -> Response {
+  database.write(request, caller, (state, tx) => {
+    withdrawal = Withdrawal { reason: given.reason, by: stamp(tx) }
+    boundaries.change(edit state, edit tx, bay, :withdraw_emergencies, current => {
+      found = error.found(current.emergencies.get((bay, id)))
+      match found.stage() {
+        :active | :waiting => current.emergencies.put((bay, id), Emergency { ..found, withdrawal })
+        :cleared => fail error.conflict("it has already been cleared", code: "already_cleared")
+        :withdrawn => fail already_withdrawn()
+      }
+    })
+
+    http.json_of(200, view(state, bay, id))
+  })
+}
+
+fn already_withdrawn() -> error.Error {
+  error.conflict("it has already been withdrawn", code: "already_withdrawn")
 }
 
 fn show(caller: SignedIn<Text>, request: Request, bay: Str, id: Str) -> EmergencyView {
