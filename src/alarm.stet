@@ -15,6 +15,7 @@ pub spec fn only_raises(was: Emergencies, now: Emergencies, bay: Str) -> Bool {
 spec fn is_raised_from(raised: Emergency, was: Emergency?) -> Bool {
   raised.alarm_station is not none
     and raised.cleared_through is none
+    and raised.withdrawal is none
     and raised.ending is some(ending)
     and match was {
       none => true

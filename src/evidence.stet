@@ -173,10 +173,28 @@ pub proof fn no_harvest_near_spill(
 ) {
   require heeds(chart, emergencies, key.0, layout.grid)
   require emergencies.row(key) is some(spill)
-    and spill.stage() is not :cleared
+    and spill.stage() is :active | :waiting
     and spill.terms.reaches(layout.grid, cell)
   claim not chart.is_open(cell)
   claim if proposed.is_reopening_of(layout, chart) {
     proposed.region.get(cell) != true and not proposed.chart.is_open(cell)
   }
+}
+
+// No grower is kept off their beds for an emergency, where every one has been withdrawn or cleared.
+pub proof fn no_closure_once_withdrawn(
+  chart: Chart,
+  emergencies: Emergencies,
+  bay: Str,
+  grid: Grid,
+  cell: Int,
+) {
+  require heeds(chart, emergencies, bay, grid)
+  require every key: (Text, Text) {
+    if key.0 == bay and emergencies.row(key) is some(spill) and spill.terms.reaches(grid, cell) {
+      spill.stage() is :withdrawn | :cleared
+    }
+  }
+
+  claim chart.statuses.get(cell) != :closed_emergency
 }

@@ -128,6 +128,7 @@ pub spec fn only_clears(
     (emergencies.row(key) == was.row(key) and clearings.row(key) == had.row(key))
       or (key.0 == bay
         and emergencies.row(key) is some(cleared)
+        and cleared.withdrawal is none
         and was.row(key) == Emergency { ..cleared, cleared_through: none }
         and clearings.row(key) is some(ids)
         and is_cleared_by(cleared.terms, cleared.ending, ids, samples, bay, layout))

@@ -93,6 +93,24 @@ pub State is saved_state.Stored {
     kept_emergencies = tx.keeps_rule("no emergency is altered or removed", emergencies_last)
     proved require kept_emergencies
 
+    by_head = emergencies.all_changes(before.emergencies, (_, was, now) => {
+      withdrawal = now?.withdrawal else return true
+      was?.withdrawal is not none
+        or (role == :agency_head
+          and withdrawal.by.member_id == tx.user_id
+          and withdrawal.by.at == tx.now)
+    })
+
+    kept_by_head = tx.keeps_rule("only an agency head withdraws, with their own stamp", by_head)
+    proved require kept_by_head
+
+    is_final = emergencies.all_changes(
+      before.emergencies,
+      (_, was, now) => was?.withdrawal is none or now == was,
+    )
+    kept_final = tx.keeps_rule("a withdrawal is final", is_final)
+    proved require kept_final
+
     // These never run, so they can't turn away the count that would close a bed.
     if not tx.skips_proof {
       proved require every bay: Text { follows_evidence(before, after, bay, tx.now) }

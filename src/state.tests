@@ -1,7 +1,7 @@
 // These break each rule on purpose. The routes never do, so nothing else would notice a weakened
 // one.
 import ./bay { Station }
-import ./emergency { Ending, Terms }
+import ./emergency { Ending, Terms, Withdrawal }
 import ./fixtures { at, bay_of }
 import ./quality { Count }
 import ./sample { Voiding }
@@ -243,4 +243,38 @@ test "only an alarm's end moves, and only later" {
   ended.ending = Ending { at: now + shift, by: by("lab") }
   rule = broken_from(before, "lab", state => state.emergencies.put(key, ended))
   expect if is_alarm and shift > 0s { rule == "" } else { rule.contains("altered") }
+}
+
+fn withdrawn_by(mark: Stamp) -> Emergency {
+  Emergency { ..spill(), withdrawal: Withdrawal { reason: "wrong creek", by: mark } }
+}
+
+test "only an agency head withdraws, with their own stamp" {
+  key: (Text, Text) = ("cove", "e")
+  var before = half_signed()
+  if each(false, true) { before.emergencies.put(key, spill()) }
+  user_id = each("hal", "fay", "lab", "")
+  mark = Stamp { ..by(each("hal", "fay", "lab", "")), at: now - each(0s, 1s) }
+  rule = broken_from(before, user_id, state => state.emergencies.put(key, withdrawn_by(mark)))
+  expect if user_id == "hal" and mark == by("hal") {
+    rule == ""
+  } else {
+    rule.contains("withdraws")
+  }
+}
+
+test "a withdrawal is final" {
+  key: (Text, Text) = ("cove", "e")
+  withdrawn = withdrawn_by(by("hal"))
+  var before = half_signed()
+  before.emergencies.put(key, withdrawn)
+  for altered in [
+    spill(),
+    withdrawn_by(by("fay")),
+    Emergency { ..withdrawn, withdrawal: Withdrawal { reason: "a typo", by: by("hal") } },
+    Emergency { ..withdrawn, ending: Ending { at: now, by: by("hal") } },
+  ] {
+    expect broken_from(before, "hal", state => state.emergencies.put(key, altered))
+      .contains("final")
+  }
 }
