@@ -760,6 +760,7 @@ type Step =
   | set_back_in_outage(DaysAgo)
   | declare(Patch)
   | end(u8, DaysAgo)
+  | withdraw(u8)
   | toggle_alarm
 
 type Steps = List<Step> where it.size <= 24
@@ -867,6 +868,12 @@ fn Twins.follow(edit self, step: Step) {
         @crew.field.post("/bays/cove/emergencies/{id}/end", ending(Clock.now() - day * days_ago))
       expect reply.status()
         == if @cove.end(@cove.spills.size - 1 - back, days_ago) { 200 } else { 409 }
+    }
+    :withdraw(choice) => if not @cove.spills.is_empty() {
+      back = choice % @cove.spills.size
+      id = @crew.lab.get("/bays/cove/emergencies").text_at("emergencies.{back}.id")
+      expect withdraw(@crew.head, id).status()
+        == if @cove.withdraw(@cove.spills.size - 1 - back) { 200 } else { 409 }
     }
     :toggle_alarm => {
       @cove.has_alarm = not @cove.has_alarm
@@ -1027,6 +1034,28 @@ test "they agree as emergencies and alarms overlap, clear and come back" with sc
   ]))
 }
 
+test "they agree as emergencies and alarms are withdrawn" with scenarios {
+  with_server(() => check_against_model([
+    :declare(each(Patch.all)),
+    :toggle_alarm,
+    :count(:creek, :foul, 1),
+    :withdraw(each(0, 1)),
+    :end(1, 2),
+    :count(:creek, :foul, 0),
+    :clean_up(:creek),
+    :clean_up(:mouth),
+    :withdraw(0),
+    :withdraw(1),
+    :sign_in_field,
+    :sign_at_agency,
+    :void(0),
+    :set_back(1),
+    :count(:creek, :foul, 0),
+    :withdraw(0),
+    :outage(3),
+  ]))
+}
+
 test "the public learns nothing of counts, growers, reviews or emergencies beyond the map"
     with scenarios {
   set_time_limit(5m)
@@ -1045,6 +1074,7 @@ test "the public learns nothing of counts, growers, reviews or emergencies beyon
       expect crew.head.post("/bays/cove/emergencies/{declared}/end", ending(terms.began_at))
           .status()
         == 200
+      expect withdraw(crew.head, declare(crew.head, terms).text_at("id")).status() == 200
       crew.lab.post("/bays/cove/samples", harmless)
     })
 
@@ -1716,5 +1746,44 @@ test "a withdrawn emergency stays listed, and leaves room for another" with scen
     for id in ids[1..] { channel.withdraw(id) }
     channel.withdraw(another.text_at("id"))
     expect shown() == "???"
+  })
+}
+
+test "of two withdrawals and a clearing that race, just one wins" with scenarios {
+  with_server(() => {
+    channel = open_channel()
+    (crew, id) = (channel.crew, channel.declare_spill())
+    deputy = hire(crew.admin, "dee", "agency_head")
+    for station in ["a", "g"] { _ = channel.enter(station, [(2, day * 2), (2, day)]) }
+    replies = simulate(only: [], () => tasks.map_index(3, turn => match turn {
+      0 => withdraw(crew.head, id)
+      1 => withdraw(deputy, id, "a drill")
+      else => channel.end(id, day * 9)
+    }))
+
+    saved = channel.emergency(id)
+    expect replies.count(reply => reply.status() == 200) == 1
+    for reply in replies {
+      if reply.status() == 200 {
+        expect reply.body == saved.body
+      } else {
+        expect_conflict(reply, "already_{saved.text_at("stage")}")
+      }
+    }
+
+    expect shown() == "RRRRR.."
+  })
+}
+
+test "whatever fails, a withdrawal is saved together with its map" with scenarios {
+  with_server(() => {
+    channel = open_channel()
+    (head, id) = (channel.crew.head.with_header("idempotency-key", "k"), channel.declare_spill())
+    reply = simulate(() => withdraw(head, id))
+    is_saved = channel.emergency(id).text_at("stage") == "withdrawn"
+    expect is_saved or reply.end is not :status(200)
+    expect shown() == if is_saved { "RRRRR.." } else { "!!!!!.." }
+
+    expect withdraw(head, id).status() == 200 and shown() == "RRRRR.."
   })
 }

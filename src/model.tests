@@ -37,12 +37,15 @@ pub data Spill {
   ended: Time? = none,
   alarm_at: Post? = none,
   cleared_on: List<Size> = [],  // the samples' numbers
+  is_withdrawn: Bool = false,
 }
 
 pub fn Spill.stage(self) -> Text {
+  if @is_withdrawn { return "withdrawn" }
   if @ended is none { "active" } else if @cleared_on.is_empty() { "waiting" } else { "cleared" }
 }
 
+fn Spill.is_over(self) -> Bool { @stage() is "cleared" | "withdrawn" }
 fn Spill.has(self, column: Int) -> Bool { @patch.west <= column <= @patch.east }
 
 data Taken { number: Size, post: Post, count: Int, day: Int, is_void: Bool = false }
@@ -84,10 +87,17 @@ pub fn Cove.declare(edit self, patch: Patch) {
   @spills.push(Spill { patch, wait_days: 1, needed: 2 })
 }
 
-// Returns false if it had already ended.
+// Returns false if it had already ended, or been withdrawn.
 pub fn Cove.end(edit self, number: Size, days_ago: Int) -> Bool {
-  if @spills[number].ended is not none { return false }
+  if @spills[number].stage() != "active" { return false }
   @spills[number].ended = (@today - days_ago, @taken.size)
+  true
+}
+
+// Returns false if it had already been cleared or withdrawn.
+pub fn Cove.withdraw(edit self, number: Size) -> Bool {
+  if @spills[number].is_over() { return false }
+  @spills[number].is_withdrawn = true
   true
 }
 
@@ -107,7 +117,7 @@ fn Cove.satisfying(self, spill: Spill, post: Post) -> List<Size> {
 }
 
 pub fn Cove.waiting_for(self, spill: Spill) -> List<Post> {
-  if spill.stage() == "cleared" { return [] }
+  if spill.is_over() { return [] }
   Post.all.filter(post => spill.has(post.column) and @satisfying(spill, post).is_empty())
 }
 
@@ -171,7 +181,7 @@ pub fn Cove.settle(edit self) {
     was_open = @symbols[column] == "."
     @symbols[column] = if @is_reached(column, :fouled) {
       "X"
-    } else if @spills.any(spill => spill.has(column) and spill.stage() != "cleared") {
+    } else if @spills.any(spill => spill.has(column) and not spill.is_over()) {
       "!"
     } else if not @verdicts.has(:passes) {
       "?"
