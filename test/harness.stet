@@ -77,6 +77,11 @@ pub fn sign(signer: web.Client, bay: Str, id: Str) {
   post(signer, "/bays/{bay}/reviews/{id}/sign", json.object().finish())
 }
 
+pub fn withdraw(head: web.Client, bay: Str, id: Str) {
+  longest_reason = json.object().put("reason", "x".repeat(200)).finish()
+  post(head, "/bays/{bay}/emergencies/{id}/withdraw", longest_reason)
+}
+
 // Gives the bay's proposal both signatures, and returns it.
 pub fn Crew.approve(self, bay: Str) -> Review {
   proposal = @proposal(bay)

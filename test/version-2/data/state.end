@@ -1,0 +1,2 @@
+
+59981365 19029 28 2 10584
