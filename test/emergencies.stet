@@ -1,10 +1,11 @@
 // Takes the most emergencies through the built server, each over all of the largest bay. They're
-// cleared at once on the most samples, judged again at once, and read back after a kill.
+// cleared at once on the most samples, judged again at once, and read back after a kill. Then
+// an alarm and a declared one are withdrawn.
 import exec
 import json
 import web
 import ./crowding { add_station, water }
-import ./harness { Crew, Point, Sample, hire_crew, post, start, stop }
+import ./harness { Crew, Point, Sample, hire_crew, post, start, stop, withdraw }
 
 const side = 256
 const stations = 200
@@ -95,5 +96,11 @@ fn main() {
   _ = exec.stop(server, :kill, 0s)
   server = start()
   _ = check_all(crew, "waiting", waiting_for: 1, cleared_on: 0)
+
+  all = list(crew)
+  mistaken: List<Text> = [all[0].id, all[299].id]
+  for id in mistaken { withdraw(crew.head, "big", id) }
+  withdrawn = list(crew).filter(it => it.stage == "withdrawn").map(it => it.id)
+  if withdrawn != mistaken { panic("just those two should be withdrawn") }
   stop(server)
 }
