@@ -80,6 +80,7 @@ On a map, x counts from the west and y from the north, starting at 0.
 | Any role | `GET …/proposal`, `…/reviews`, `…/reviews/:id`, `…/reviews/:id/map.svg` | Each change, with its map and affected growers |
 | Field officer, agency head | `POST …/reviews/:id/sign`, `…/reviews/:id/send-back` | Sign, or send a reopening back with a `reason` |
 | Field officer, agency head | `POST …/emergencies`, `…/emergencies/:id/end` | Declare an emergency, or give its `ended_at` |
+| Agency head | `POST …/emergencies/:id/withdraw` | Withdraw a mistaken one, with a `reason` |
 | Any role | `GET …/emergencies`, `…/emergencies/:id` | Each emergency, and what it's waiting for |
 
 Samples, reviews and emergencies are listed newest first. Pass a page's `next` as `?from=` to go on.
@@ -102,13 +103,15 @@ call $fay POST /bays/cove/emergencies/$id/end '{"ended_at":"2027-01-05T18:00:00Z
 ```
 
 Its water is every cell within `reach` steps of `at`, through water cells that share a side. It passes
-guarded lines, and stays closed until the emergency is cleared. Until then no station there can be removed.
+guarded lines, and stays closed until the emergency is cleared or withdrawn. Until then no station there
+can be removed.
 
 | `stage` | Meaning |
 |-|-|
 | `active` | It hasn't been ended |
 | `waiting` | It has ended. `waiting_for` names its unsatisfied stations. If its water has no station, add one |
 | `cleared` | Every station in its water was satisfied, by the samples in `cleared_on`. Reopening still takes two signatures |
+| `withdrawn` | The agency head took it back. `withdrawn` says who and when, and `withdrawn_reason` why |
 
 A station is satisfied when its latest `clean_samples` valid samples are each at most the bay's `high`,
 and were taken at least `wait_hours` after `ended_at`. Only voiding a sample in `cleared_on` undoes a
@@ -120,7 +123,26 @@ emergency at its station, which began and ended when the sample was taken. If th
 is still waiting, the count only moves that one's `ended_at`, and never earlier. Voiding it undoes neither.
 
 `reach` may be 0 to 65,535, `wait_hours` 0 to 2,160 and `clean_samples` 1 to 10. Either time may be five
-minutes ahead. With 100 uncleared emergencies in a bay, not counting alarms, declaring gets 409 `bay_full`.
+minutes ahead. With 100 active or waiting emergencies in a bay, not counting alarms, declaring gets 409
+`bay_full`.
+
+### Withdrawing a mistaken one
+
+```sh
+call $hal POST /bays/cove/emergencies/$id/withdraw '{"reason":"wrong creek"}'
+curl -s 127.0.0.1:8080/bays/cove/map    # {"rows":["XXXRR","#XX.#"]}
+```
+
+The agency head can withdraw an active or waiting emergency, or alarm, with no wait and no fresh samples.
+Other emergencies and failing stations still close their water. **Reopening still takes two signatures,**
+even if the water was open before. A withdrawal is final, and the emergency stays in the list. Withdrawing
+or ending it again gets 409 `already_withdrawn`, and withdrawing a cleared one gets 409 `already_cleared`.
+
+Withdrawing voids no sample, so the laboratory has to void a mistyped count too. Once a station's newest
+alarm is withdrawn, the next count that's entered over the alarm there declares a new one.
+
+**Before withdrawing an alarm, read its station's counts.** A true one that was entered while the alarm was
+waiting has no emergency of its own. To keep its water closed, first declare one by hand.
 
 ## Room
 Each review's map, figures and growers are filed on disk, unless it's a bay's pending reopening. Its
@@ -168,13 +190,16 @@ in an empty folder:
 - Each cell has one status, which is `land` just where there's no water.
 
 **Emergencies,** for every route and job
-- All of an uncleared emergency's water is `!` or `X`, from the change that saves it on. None of it is
-  open, or in a reopening that can be signed.
-- Water is `!` only within an uncleared emergency's reach, which never crosses land.
+- All of an active or waiting emergency's water is `!` or `X`, from the change that saves it on. None of it
+  is open, or in a reopening that can be signed.
+- Water is `!` only within an active or waiting emergency's reach, which never crosses land. So none is `!`
+  on account of a withdrawn one.
 - An emergency is cleared only on the latest `clean_samples` valid samples of every station in its water,
   of which there's at least one. Each is from after its wait, and at most `high`. So time alone clears none.
 - No emergency stays cleared on a sample that has been voided.
 - No emergency is removed, and its terms never change. Only an alarm's end moves, and only later.
+- Only an agency head withdraws an emergency, which is saved with their member id and the time.
+- A withdrawn emergency never changes again. So it never clears, and keeps who withdrew it, when and why.
 
 **As the clock moves**
 - A map goes stale as soon as a sample behind it grows too old, and is right until then.
@@ -224,8 +249,9 @@ over five minutes ahead, or a second sample from the same time.
 
 **Checked at run time:** that no sample comes twice in a history, whenever one is read; and by the store,
 that a station has one valid sample for each time and a bay one pending reopening. A new review's id comes
-from the store at random, and is checked to be unused. The proved rules on signatures, counts, staff, grids,
-reviews and an emergency's terms are also checked on every change.
+from the store at random, and is checked to be unused. No emergency is both cleared and withdrawn. The
+proved rules on signatures, counts, staff, grids, reviews, withdrawals and an emergency's terms are also
+checked on every change.
 
 **Only tested:** that the second signature does open all of a review's cells; that a failure which came
 and went while the server was down still closes its water; that a failing station can't be removed; that
@@ -237,7 +263,8 @@ nothing of counts, growers, reviews or emergencies beyond the map; and surviving
 
 Of emergencies, these are only tested: that one is saved as it was declared and ended; that it clears as
 soon as it can, and nothing but a voiding undoes that; which counts raise or move an alarm; `waiting_for`;
-that its stations can't be removed; and the limit of 100.
+when its stations can be removed; the limit of 100; which ones can be withdrawn; and that a withdrawal is
+saved with the right name and reason.
 
 The whole server is also compared with a plain model of one cove, on generated counts, voidings,
-signatures, emergencies, alarms, changes of officer, days, outages and clocks that go back.
+signatures, emergencies, alarms, withdrawals, changes of officer, days, outages and clocks that go back.
