@@ -177,14 +177,16 @@ in an empty folder:
 
 ## What's proved
 
+A bay's map is redrawn whenever the bay changes, and whenever a sample that it rests on grows too old.
+
 **Judging the water**
 - A station is judged on its latest `max_samples` valid samples that aren't too old. None of those is
   left out, and none is void, too old, or another station's or bay's.
 - A station passes exactly when it has enough counts and they meet both limits. A line is guarded
   exactly when it has a station and all of its stations pass.
 - A redraw closes all the water that a failing station reaches, and opens nothing. That closure never
-  crosses land or passes a guarded line. The only other water that it closes has no passing station, or
-  is in an emergency.
+  crosses land or passes a guarded line. Other water closes only for an emergency, or where a whole
+  body of water has no passing station.
 - Closed water is marked as waiting for signatures exactly when every station that reaches it passes,
   its body of water has a passing station, and it's in no emergency.
 - Each cell has one status, which is `land` just where there's no water.
@@ -202,24 +204,24 @@ in an empty folder:
 - A withdrawn emergency never changes again. So it never clears, and keeps who withdrew it, when and why.
 
 **As the clock moves**
-- A map goes stale as soon as a sample behind it grows too old, and is right until then.
-- The map that's read is brought to that moment, whichever way the clock has moved. It follows the
-  evidence, and opens nothing that the saved one has closed. So no water is open in a bay whose samples
-  are all void or too old.
+- As time passes, a saved map stays right until a sample that it rests on grows too old. It's then due
+  for a redraw.
+- The map for any moment follows the samples that are in date then, whichever way the clock has moved,
+  and opens nothing that the saved one has closed. So no water is open in a bay whose samples are all
+  void or too old. That the public is sent the map for the present moment is only tested.
 
 **Reviews**
 - A closure's cells are exactly those that were open and no longer are. A reopening's are exactly those
   that wait for signatures, and its map has just those opened.
 - Each names every lease on its cells and no other, with its grower and the number of its cells.
-- Saving a redraw adds a review of what it closes, and leaves a reopening pending if water is waiting.
-- A redraw that closes water asks the store for a count's preference, for when room is short.
+- Saving a redraw adds a review of what it closes, and proposes a reopening if water is waiting. If it
+  closes water, it may use a full store's reserve. That every route saves its redraw this way is only tested.
 
 **For every route and job,** including any that's added later (src/rules.stet)
-- A change to a bay's samples, limits, layout or emergencies is saved with a map that follows them. This
-  is proved against src/evidence.stet, which doesn't call the redraw. It never runs, so it can't refuse
-  a count.
+- A change to a bay's samples, limits, layout or emergencies is saved with a map that follows them.
+  src/evidence.stet says what that means, without calling the code that draws the map.
 - A cell opens only as a review of it gets its second signature. The two are from different members,
-  who are then a field officer and an agency head, and each signed for themselves.
+  who are a field officer and an agency head at that moment, and each signed for themselves.
 - A cell opens only if it's clean, on enough valid samples, at that moment.
 - A reopening that can still be signed matches the saved map, leases and limits, and shows the same
   stations, verdicts and guarded lines. The stations' figures may be older.
@@ -232,20 +234,22 @@ in an empty folder:
 - Only the laboratory enters or voids a count. No count is altered or removed, and a voiding is final.
 - Only the administrator appoints staff, and a bay keeps its grid.
 
-The function that enters a count saves it as given. It refuses one only for an unknown station, a time
-over five minutes ahead, or a second sample from the same time.
+**Entering a count**
+- The function that enters a count saves it as given. It refuses one only for an unknown station, a time
+  over five minutes ahead, or a second sample from the same time.
 
 **Where the proofs stop**
-- They're about calls that return, so they don't rule out a request that panics, runs out of time or
-  finds the disk or the store's memory full. It then saves nothing, and the laboratory has to send its
-  count again.
-- They take the store's word for its tables and indexes, and the library's for who is signed in.
-- That the map which is read follows the evidence, that an opening cell is clean and that a reopening
-  matches are each kept by every change. So they hold from an empty store on. For data that an earlier
-  build saved, the first two hold at once, and the third after the bay's redraw at the first start.
+- The map is proved to follow what's saved. Apart from a count, it's only tested that what you send is
+  saved, and as you sent it: a voiding, limits, the layout, or an emergency, its end or its withdrawal.
+- The proofs know people by member id. The name that's shown for who did something is only tested.
+- A request can still panic, run out of time or find the disk or the store's memory full. It then saves
+  nothing, and the laboratory has to send its count again.
+- The proofs take the store's word for its tables and indexes, and the library's for who is signed in.
+- They cover data from an earlier build, with two exceptions. Its pending reopening is only known to match
+  the map after the bay's redraw at the first start. And any old drafts that it kept stay, in which case the
+  proof that drafts don't pile up doesn't apply.
 - The time of a change is the store's, which stands still while the clock steps back by up to a minute.
-- That drafts don't pile up also holds from an empty store on. Any that an earlier build kept stay.
-- They end at the map and the review as values, short of the JSON and the pictures.
+- The proofs don't cover turning a map or a review into JSON or a picture.
 
 **Checked at run time:** that no sample comes twice in a history, whenever one is read; and by the store,
 that a station has one valid sample for each time and a bay one pending reopening. A new review's id comes
@@ -253,18 +257,22 @@ from the store at random, and is checked to be unused. No emergency is both clea
 proved rules on signatures, counts, staff, grids, reviews, withdrawals and an emergency's terms are also
 checked on every change.
 
-**Only tested:** that the second signature does open all of a review's cells; that a failure which came
-and went while the server was down still closes its water; that a failing station can't be removed; that
-routine samples don't restart a review; the stage that a review shows; that the first count after a long
-outage is accepted; that a clock which is put right gets its closure saved in time; that a closure which
-was shown is saved before the clock can undo it; the sizes under Room; opening an earlier build's data;
-tracing lines; the other permissions; reading requests; the replies and pictures; that the public learns
-nothing of counts, growers, reviews or emergencies beyond the map; and surviving crashes and races.
-
-Of emergencies, these are only tested: that one is saved as it was declared and ended; that it clears as
-soon as it can, and nothing but a voiding undoes that; which counts raise or move an alarm; `waiting_for`;
-when its stations can be removed; the limit of 100; which ones can be withdrawn; and that a withdrawal is
-saved with the right name and reason.
+**Only tested,** besides what's named above
+- Stations and lines: the geometric mean that's shown, which no verdict uses; that a failing station can't be
+  removed; and which cells a line covers.
+- Reviews: that the second signature does open all of a review's cells; that routine samples don't restart
+  a review; and the stage that a review shows.
+- Emergencies: that one clears as soon as it can, and nothing but a voiding undoes that; which counts raise
+  or move an alarm; `waiting_for`; when its stations can be removed; the limit of 100; and which ones can be
+  withdrawn.
+- Outages: that a failure which came and went while the server was down still closes its water, and that
+  the first count after a long outage is accepted.
+- The clock: that a clock which is put right gets its closure saved in time, and that a closure which was
+  shown is saved before the clock can undo it.
+- Access: the other permissions, and that the public learns nothing of counts, growers, reviews or
+  emergencies beyond the map.
+- The rest: reading requests; the replies and pictures; the sizes under Room; opening an earlier build's
+  data; and surviving crashes and races.
 
 The whole server is also compared with a plain model of one cove, on generated counts, voidings,
 signatures, emergencies, alarms, withdrawals, changes of officer, days, outages and clocks that go back.
