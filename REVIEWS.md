@@ -66,3 +66,64 @@ In a copy, I made five slips at once, and `stet prove` still passed: the public 
 and not for the present; a voiding isn't saved; new limits aren't saved; stamps have the wrong name; and the mean
 that's shown is a tenth of the true one. The program has none of these faults, but README.md didn't say that
 they're outside the proofs, except for a withdrawal's name. The next commit does.
+
+## 2027-01-08, of 54731f9
+
+The code is the same as in the review above, so I looked where that one didn't, and don't repeat its findings.
+There are three bugs. None gives a wrong status for a cell, or loses data.
+
+**Tried,** on the built server:
+- Accounts: odd and look-alike names, logging out, a dismissed officer's repeat, requests from another site, and
+  replacing the administrator.
+- Requests with misspelt or doubled fields, times from the year 0, the longest batch, and pages of tied samples.
+- What covers what in the pictures, and lines drawn from either end.
+- Data from two earlier builds (7289553 and 73be586), with 60 random bays each, and kills during the first start.
+  Every bay, sample, review and picture read as before. An earlier build refuses data that it can't keep.
+- Each data file removed, cut short or changed by a bit; the folder linked, replaced or removed; and a second server
+  on it. Damage that mattered stopped the start, or gave 500 for the one review that it touched.
+- Moving the running server's clock, with 3,400 bays and with the largest. All 3,400 were redrawn in about 4 s at
+  midnight, and 7 s when it went back. With two of the largest, starting took 2 s after a month's outage, 15 s after
+  a year's and 79 s after ten years'. Just after a jump of ten years, a count got 503.
+- 12 callers who opened and closed bays 6,649 times as the clock jumped, and counts among 100 public readers.
+
+### Bugs
+I worked out 1 and 3 from the SVG's shapes and their order, and didn't draw them.
+
+1. **The pictures can hide a whole closure under a passing station.** Take an all-water bay of 256 by 256, with the
+   ticket's limits and alarm (`reach` 1). Give station b, at 50,50, 29 counts of 2, sign the bay open, and enter
+   1,600,000 at b. `…/map` rightly has five `!` cells, and the emergency's ticket says that they have their own
+   colour in the pictures. But they're all within 5.4 pixels of b, whose solid blue dot has a radius of 6 and is
+   drawn over them. So the public `map.svg` shows open water and a passing station, with no closed water but in its
+   key. The closure review's picture loses its hatching too. With `reach` 0, a bay of 86 by 86 is enough.
+2. **Someone who joins with an email address can never be given a role.** `POST /join` with the name
+   `fay@agency.gov` gets 200, and she can log in. The administrator's `PUT /staff/fay@agency.gov` should appoint her,
+   since README.md has anyone join and the administrator appoint, and gives no rule for names. Or else joining should
+   refuse the name. It gets 404 `not_found`, as if she had no account. So do `fay%40agency.gov` and her member id,
+   and the name still does after a restart. `fay@lab` is the same. She has to guess why, and join again.
+3. **A passing station hides a failing one on the same cell.** In the bay `.......`, with `min_samples` 1, add
+   `bottom` and then `surface`, both at 3,0. Enter 900 at the first and 2 at the second. The map is rightly `XXXXXXX`.
+   NOTES.md says that the picture shows the stations' names and verdicts. But the passing dot exactly covers the
+   failing one, and the names are printed on top of each other, so it shows a closure with no failing station.
+
+### For the owner to decide
+I saw each of these. The bay is the one in the cases of "Withdraw a mistaken emergency", signed open, with no alarm.
+Items 3 to 6 use smaller ones.
+
+1. **An emergency that's dated in the wrong year clears on samples from before the spill.** On 8 January 2027,
+   declare one at 1,0 with `reach` 3 and `wait_hours` 504, but type its start and end as 7 and 8 January 2026. Ending
+   it clears it at once, on samples that are 40 days old, and gives `RRRRR..`. The reopening doesn't mention the
+   emergency or those samples, and two signatures open it. Its dates can't be corrected, so declare another.
+2. **A clearing depends on the order in which counts are entered.** Declare the spill, and end it 9 days ago. Counts
+   of 2 at a and g, from 3 days and 1 day ago, clear it. Then enter a 900 at a from 2 days ago. It's one of a's
+   latest two, so entered first it would have kept the emergency waiting. The water stays `R`, and is signed open.
+   The ticket does say that later counts don't undo a clearing, but this one was taken earlier.
+3. **An administrator can't be replaced, and no password can be changed.** A new `ADMIN_PASSWORD` is ignored, and
+   the old one still works. A new `ADMIN_NAME` adds a second administrator, whose `DELETE /staff/root` gets 204.
+   But root could still log in, appoint both signers and open a bay. So a leaked password works for good.
+4. **A station can be removed while its last sample is in the laboratory.** That sample's 9,000 then gets 400
+   `unknown_station`, and none of its batch is saved. The water stays open, and the name can't be added again.
+5. **`/healthz` says `ok` while nothing can be saved.** With the data folder replaced or removed under the running
+   server, a count of 900 got 503 and the water stayed open. The log does say why.
+6. **A diagonal line's cells depend on which end comes first.** In open water, a station at 1,0 guards a line from
+   4,4 to 0,0, but not one from 0,0 to 4,4. In the rows `.#` and `..`, a line from 0,0 to 1,1 is accepted, and its
+   reverse gets 400 `not_in_water`. `GET /bays/:bay` shows each line's cells and guards, so check there.
