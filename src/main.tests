@@ -11,7 +11,7 @@ import ./emergency { Terms }
 import ./fixtures { usual }
 import ./grid { Point }
 import ./model { Cove, Level, Patch, Post }
-import ./quality { Alarm, Limits, SampleTotal }
+import ./quality { Alarm, Count, Limits, SampleTotal }
 
 fn with_server(scene: fn()) {
   scenarios.run(main, settings: ["ADMIN_NAME=root", "ADMIN_PASSWORD=root of the bay"], scene)
@@ -1785,5 +1785,94 @@ test "whatever fails, a withdrawal is saved together with its map" with scenario
     expect shown() == if is_saved { "RRRRR.." } else { "!!!!!.." }
 
     expect withdraw(head, id).status() == 200 and shown() == "RRRRR.."
+  })
+}
+
+fn Channel.enter_one(self, station: Str, count: Count, ago: Duration) -> Text {
+  sample = json.object().put("station", station).put("taken_at", @now - ago).put("count", count)
+  @crew.lab.post("/bays/cove/samples", "\{\"samples\":[{sample.finish()}]}").text_at("samples.0.id")
+}
+
+// Withdraws the newest emergency, and returns the alarm that takes its place.
+fn Channel.replace_newest(self) -> Text {
+  earlier = @emergencies()
+  reply = withdraw(@crew.head, earlier[0])
+  expect reply.status() == 200 and reply.body == @emergency(earlier[0]).body
+  expect reply.text_at("stage") == "withdrawn"
+
+  listed = @emergencies()
+  expect listed[1..] == earlier
+  expect @emergency(listed[0]).text_at("reason") == "alarm"
+  listed[0]
+}
+
+test "a true count keeps its closure when the mistaken alarm that it joined is withdrawn"
+    with scenarios {
+  with_server(() => {
+    channel = open_channel()
+    channel.set_alarm()
+    expect channel.crew.void(channel.enter_one("b", 4_500, day * 5)).status() == 200
+    _ = channel.enter_one("b", 4.5, day * 5)
+    _ = channel.enter_one("b", 1_600_000, 2h)
+    expect channel.emergencies().size == 1
+    reviews = channel.reviews().body
+    kill()
+    start([])
+
+    second = channel.replace_newest()
+    expect shown() == ".....!!" and channel.reviews().body == reviews
+    expect channel.crew.field.get("/bays/cove/proposal").status() == 404
+    channel.expect_stage(second, "waiting", ["b"])
+    channel.expect_times(second, 2h, 2h)
+
+    channel.withdraw(second)
+    expect shown() == ".....RR" and channel.emergencies().size == 2
+  })
+}
+
+test "with no void count, each withdrawal takes back just the one that declared the alarm"
+    with scenarios {
+  with_server(() => {
+    channel = open_channel()
+    channel.set_alarm()
+    for count in [(2_000, day * 5), (3_000, day * 8), (4_000, day * 6)] {
+      _ = channel.enter("b", [count])
+    }
+
+    other = Alarm { count: 9_000, reach: 5, wait_hours: 1, clean_samples: 3 }
+    channel.set_limits(Limits { ..channel_limits, alarm: each(none, some(other)) })
+    for began in [day * 8, day * 6] {
+      expect shown() == ".....!!"
+      id = channel.replace_newest()
+      expect json.decode<Terms>(channel.emergency(id).body) == Terms {
+        reason: "alarm",
+        at: Point { x: 6, y: 0 },
+        reach: 1,
+        began_at: channel.now - began,
+        wait_hours: 24,
+        clean_samples: 1,
+      }
+
+      channel.expect_times(id, began, day * 6)
+      expect channel.emergency(id).text_at("declared.name") == "lab"
+    }
+
+    expect shown() == ".....!!" and channel.emergencies().size == 3
+  })
+}
+
+test "the alarm that takes a withdrawn one's place is judged at once" with scenarios {
+  with_server(() => {
+    channel = open_channel()
+    channel.set_alarm()
+    _ = channel.enter_one("b", 4_500, day * 9)
+    expect channel.crew.void(channel.enter_one("b", 4_500, 1h)).status() == 200
+    clean = channel.enter("b", [(2, day * 3)])
+    channel.expect_stage(channel.emergencies()[0], "waiting", ["b"])
+
+    second = channel.replace_newest()
+    channel.expect_times(second, day * 9, day * 9)
+    channel.expect_cleared_on(second, clean)
+    expect shown() == ".....RR"
   })
 }
