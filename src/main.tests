@@ -964,6 +964,24 @@ test "the server agrees with a plain model" (steps: Steps) with scenarios {
   with_server(() => check_against_model(steps))
 }
 
+type Back = u8 where it <= 3
+type AlarmStep = count(DaysAgo) | clean(DaysAgo) | void(Back) | withdraw(Back)
+type AlarmSteps = List<AlarmStep> where it.size <= 12
+
+// Among all the steps, several counts seldom meet in one alarm.
+test "they agree on one station's alarms" (steps: AlarmSteps) with scenarios {
+  set_time_limit(5m)
+  drawn = steps.map(step => match step {
+    :count(days_ago) => Step.count(:creek, :foul, days_ago)
+    :clean(days_ago) => Step.count(:creek, :clear, days_ago)
+    :void(back) => Step.void(back)
+    :withdraw(back) => Step.withdraw(back)
+  })
+
+  start_with: List<Step> = [:toggle_alarm, :count(:creek, :foul, 1)]
+  with_server(() => check_against_model(start_with + drawn + [:withdraw(0)]))
+}
+
 test "they agree through a closure, a changed proposal, a reopening and an outage" with scenarios {
   with_server(() => check_against_model([
     :count(:creek, :foul, 0),
@@ -1874,5 +1892,47 @@ test "the alarm that takes a withdrawn one's place is judged at once" with scena
     channel.expect_times(second, day * 9, day * 9)
     channel.expect_cleared_on(second, clean)
     expect shown() == ".....RR"
+  })
+}
+
+type Mishap = count(DaysAgo) | void(Back) | withdraw(Back)
+type Mishaps = List<Mishap> where it.size <= 12
+
+data Listed { stage: Text, ended_at: Moment }
+data Listing is json.Json { emergencies: List<Listed> }
+
+// No sample here is clean, so a count can only lose its closure if it's void, or its own alarm is
+// withdrawn.
+test "no count over the alarm loses its closure because another is taken back" (mishaps: Mishaps)
+    with scenarios {
+  set_time_limit(5m)
+  with_server(() => {
+    channel = open_channel()
+    channel.set_alarm()
+    var standing = List<(Text, Moment)>()
+    for at, mishap in [Mishap.count(1)] + mishaps + [Mishap.withdraw(0)] {
+      match mishap {
+        :count(days_ago) => {
+          ago = day * days_ago + 1s * at
+          standing.push((channel.enter_one("b", 1_001, ago), channel.now - ago))
+        }
+        :void(back) => if not standing.is_empty() {
+          expect channel.crew.void(standing.remove(back % standing.size).0).status() == 200
+        }
+        :withdraw(back) => {
+          ids = channel.emergencies()
+          reply = withdraw(channel.crew.head, ids[back % ids.size])
+          if reply.status() == 200 {
+            standing.retain(((_, taken_at)) => taken_at != json.decode<Terms>(reply.body).began_at)
+          }
+        }
+      }
+
+      alarms = json.decode<Listing>(channel.crew.lab.get("/bays/cove/emergencies").body).emergencies
+      for (_, taken_at) in standing {
+        expect alarms.any(alarm => alarm.stage == "waiting" and alarm.ended_at >= taken_at)
+        expect shown().ends_with("!!") or shown().ends_with("XX")
+      }
+    }
   })
 }

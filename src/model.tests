@@ -28,7 +28,7 @@ pub table Patch | x: Int | y: Int | reach: Int | west: Int | east: Int {
 }
 
 // A day, and the number of samples that had been entered, which orders the times within it.
-type Time = (Int, Int)
+type Time = (Int, Size)
 
 pub data Spill {
   patch: Patch,
@@ -36,6 +36,7 @@ pub data Spill {
   needed: Size,
   ended: Time? = none,
   alarm_at: Post? = none,
+  counts: List<Size> = [],      // an alarm's samples, by number, and first the one that declared it
   cleared_on: List<Size> = [],  // the samples' numbers
   is_withdrawn: Bool = false,
 }
@@ -78,9 +79,16 @@ fn Cove.raise_alarm(edit self, post: Post, time: Time) {
   if @spills.find_last_where(spill => spill.alarm_at == post) is some(newest)
       and @spills[newest].stage() == "waiting" {
     if @spills[newest].ended is some(ended) and ended < time { @spills[newest].ended = time }
+    @spills[newest].counts.push(time.1)
   } else {
-    @spills.push(Spill { patch: :whole, wait_days: 0, needed: 1, ended: time, alarm_at: post })
+    @spills.push(alarm(post, [time]))
   }
+}
+
+// The times are in order.
+fn alarm(post: Post, times: [Time]) -> Spill {
+  counts = times.map(time => time.1)
+  Spill { patch: :whole, wait_days: 0, needed: 1, ended: times.last(), alarm_at: post, counts }
 }
 
 pub fn Cove.declare(edit self, patch: Patch) {
@@ -98,6 +106,13 @@ pub fn Cove.end(edit self, number: Size, days_ago: Int) -> Bool {
 pub fn Cove.withdraw(edit self, number: Size) -> Bool {
   if @spills[number].is_over() { return false }
   @spills[number].is_withdrawn = true
+  if @spills[number].alarm_at is some(post) {
+    var left = @spills[number].counts.map(count => @taken[count])
+    if left.any(it => it.is_void) { left.retain(it => not it.is_void) } else { _ = left.remove(0) }
+    times = left.map(it => (it.day, it.number)).sorted()
+    if not times.is_empty() { @spills.push(alarm(post, times)) }
+  }
+
   true
 }
 
