@@ -1,13 +1,7 @@
 # Notes
 
 ## Open questions
-- **Should a withdrawal reopen water without two signatures?** It doesn't. The ticket puts the map back "as
-  it would have been", but for water that was open, that would let one person open it, against rules 2
-  and 9. So that water goes to `R`, and is proposed for reopening at once. If a station that reaches it
-  has too few samples, it goes to `?` until there are enough (rule 3), though it would have stayed open.
-- **Should a true count that joined a mistaken alarm still close water once that's withdrawn?** It doesn't.
-  A count over the alarm only moves a waiting alarm's end, so it has no emergency of its own, and the
-  ticket gives a new one only to the next count that's entered. It still counts toward its station's verdict.
+None.
 
 ## Rules that must always hold
 1. Water that a failing station can reach is closed at once, with nobody's signature.
@@ -34,6 +28,7 @@
 18. A withdrawal is final, and stays on record with who made it, when and why. A withdrawn emergency
     never clears.
 19. No cell is `closed_emergency` on account of a withdrawn emergency.
+20. A valid count over the alarm never loses its closure because another count is taken back.
 
 ## Other rules
 - The laboratory doesn't sign. Its review is entering counts, and voiding those that it doesn't stand
@@ -83,13 +78,17 @@
   their own, and to give no person two accounts.
 - An emergency's terms can't be changed, nor can an end that somebody gave.
 - Samples that are too old for a verdict may clear an emergency. Its water only reopens on ones in date.
+- A withdrawal opens no water. What was open goes to `R`, or to `?` if a station that reaches it has too
+  few samples.
 - A withdrawal leaves the review of the emergency's closure on record, and brings back no signature that
   the emergency superseded. It isn't a signature itself, and whoever made it may sign the reopening.
 - A second end gets `already_ended`, whatever its time, or `already_withdrawn` if the emergency has since
   been withdrawn. An end may equal `began_at`.
 - The newest emergency, or a station's newest alarm, is the last to be declared, whenever it began.
-- An alarm is declared and ended by whoever entered its first count. One that's declared by hand with
-  the reason `alarm` isn't an alarm.
+- An alarm is declared and ended by whoever entered the count that declared it, and at that time, even if
+  it takes a withdrawn one's place. One that's declared by hand with the reason `alarm` isn't an alarm.
+- The counts that a withdrawal leaves get their new alarm even if they've grown too old, their station has
+  been removed, or the bay's alarm has been changed or turned off.
 - Limits that are set without an `alarm` turn it off.
 - Voiding can leave a bay with over 100 active or waiting emergencies. Declaring is refused until there
   are fewer.

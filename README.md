@@ -120,7 +120,8 @@ clearing, and the emergency is then judged again. `declared` and `ended` say who
 A bay's limits may have an alarm, as in `"alarm":{"count":1000,"reach":1,"wait_hours":24,"clean_samples":1}`,
 whose `count` is at least `high`. Entering a count over it, unless that's already too old, declares an
 emergency at its station, which began and ended when the sample was taken. If the station's newest alarm
-is still waiting, the count only moves that one's `ended_at`, and never earlier. Voiding it undoes neither.
+is still waiting, the count joins that one instead, and moves its `ended_at` if it was taken later. Voiding it
+undoes neither.
 
 `reach` may be 0 to 65,535, `wait_hours` 0 to 2,160 and `clean_samples` 1 to 10. Either time may be five
 minutes ahead. With 100 active or waiting emergencies in a bay, not counting alarms, declaring gets 409
@@ -138,11 +139,18 @@ Other emergencies and failing stations still close their water. **Reopening stil
 even if the water was open before. A withdrawal is final, and the emergency stays in the list. Withdrawing
 or ending it again gets 409 `already_withdrawn`, and withdrawing a cleared one gets 409 `already_cleared`.
 
-Withdrawing voids no sample, so the laboratory has to void a mistyped count too. Once a station's newest
-alarm is withdrawn, the next count that's entered over the alarm there declares a new one.
+Withdrawing voids no sample, so the laboratory has to void a mistyped count too. If a station's newest
+alarm is a withdrawn one, the next count that's entered over the alarm there declares a new one.
 
-**Before withdrawing an alarm, read its station's counts.** A true one that was entered while the alarm was
-waiting has no emergency of its own. To keep its water closed, first declare one by hand.
+An alarm's counts are the one that declared it and those that joined it. Withdrawing it takes back its void
+counts, or if none is void, only the one that declared it. **So void a mistyped count first.** If any are left,
+the same change declares one new alarm for them, with the same cell, `reach`, `wait_hours` and `clean_samples`.
+The earliest taken declares it, and the rest join it. It's the newest emergency, and is judged at once. The
+reply is still the withdrawn one.
+
+**Earlier builds didn't record an alarm's counts.** So withdrawing an alarm that one of them saved gives no new
+alarm to the counts that were entered then. Read its station's counts first, and if one is true, declare an
+emergency by hand. Counts that have joined it since are kept as above.
 
 ## Room
 Each review's map, figures and growers are filed on disk, unless it's a bay's pending reopening. Its

@@ -1714,22 +1714,6 @@ test "once the newest alarm is withdrawn, a count doesn't move an older one" wit
   })
 }
 
-test "a count that joined a withdrawn alarm raises its own only if it's entered again"
-    with scenarios {
-  with_server(() => {
-    channel = new_channel()
-    channel.set_alarm()
-    _ = channel.enter("b", [(4_500, day * 5)])
-    joined = channel.enter("b", [(2_000, day * 2)])[0]
-    channel.withdraw(channel.emergencies()[0])
-    expect shown() == "RRRRRRR"
-
-    expect channel.crew.void(joined).status() == 200
-    _ = channel.enter("b", [(2_000, day * 2)])
-    expect shown() == "RRRRR!!"
-  })
-}
-
 test "a cleared emergency can't be withdrawn, unless a voiding brings it back" with scenarios {
   with_server(() => {
     channel = new_channel()
@@ -1934,5 +1918,55 @@ test "no count over the alarm loses its closure because another is taken back" (
         expect shown().ends_with("!!") or shown().ends_with("XX")
       }
     }
+  })
+}
+
+test "an older alarm's counts get the newest one, even once their station is removed"
+    with scenarios {
+  with_server(() => {
+    channel = open_channel()
+    channel.set_alarm()
+    _ = channel.enter("b", [(5_000, day * 8), (5_000, day * 9)])
+    (first, clean) = (channel.emergencies()[0], channel.enter_one("b", 2, day * 6))
+    _ = channel.enter_one("b", 5_000, day * 20)
+    expect channel.crew.field.delete("/bays/cove/stations/b").status() == 204
+    expect channel.crew.void(clean).status() == 200
+
+    channel.withdraw(first)
+    [third, second, _] = channel.emergencies() else panic("there should be three")
+    channel.expect_times(third, day * 8, day * 8)
+    channel.withdraw(second)
+    expect shown() == ".....!!"
+  })
+}
+
+test "a true count that races a withdrawal keeps its water closed" with scenarios {
+  with_server(() => {
+    channel = open_channel()
+    channel.set_alarm()
+    expect channel.crew.void(channel.enter_one("b", 4_500, day * 5)).status() == 200
+    id = channel.emergencies()[0]
+    _ = simulate(only: [], () => tasks.map_index(3, turn => {
+      if turn == 0 { channel.withdraw(id) } else { _ = channel.enter_one("b", 9_000, 1h * turn) }
+    }))
+
+    [second, _] = channel.emergencies() else panic("there should be two")
+    expect channel.emergency(second).json_at("ended_at") == json.encode(channel.now - 1h)
+    _ = channel.replace_newest()
+    expect shown() == ".....!!"
+  })
+}
+
+test "whatever fails, a withdrawal is saved together with its new alarm, and only once"
+    with scenarios {
+  with_server(() => {
+    channel = open_channel()
+    channel.set_alarm()
+    _ = channel.enter("b", [(4_500, day * 5), (9_000, 2h)])
+    (head, id) = (channel.crew.head.with_header("idempotency-key", "k"), channel.emergencies()[0])
+    _ = simulate(() => withdraw(head, id))
+    expect shown() == ".....!!"
+    expect withdraw(head, id).status() == 200
+    expect shown() == ".....!!" and channel.emergencies().size == 2
   })
 }

@@ -5,7 +5,18 @@ pub State is saved_state.Stored {
   keeps_members = true
 
   fn rules(before: State, after: State, edit tx: Tx) {
-    State { staff, bays, charts, samples, reviews, filed, dropped, emergencies, clearings } = after
+    State {
+      staff,
+      bays,
+      charts,
+      samples,
+      reviews,
+      filed,
+      dropped,
+      emergencies,
+      clearings,
+      alarm_counts,
+    } = after
 
     by_admin = staff.all_changes(before.staff, (_, _, _) => tx.role >= roles.admin_level)
     kept_by_admin = tx.keeps_rule("only the administrator appoints staff", by_admin)
@@ -110,6 +121,10 @@ pub State is saved_state.Stored {
     )
     kept_final = tx.keeps_rule("a withdrawal is final", is_final)
     proved require kept_final
+
+    counts_stay = alarm_counts.all_old_rows(before.alarm_counts, _ => false)
+    kept_in_alarm = tx.keeps_rule("no count leaves its alarm", counts_stay)
+    proved require kept_in_alarm
 
     // These never run, so they can't turn away the count that would close a bed.
     if not tx.skips_proof {

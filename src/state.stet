@@ -4,6 +4,7 @@ part rules, terms
 import error
 import server/saved_state { Tx }
 import server/store
+import ./alarm { AlarmCounts }
 import ./bay { Bay }
 import ./chart { Chart }
 import ./clearing { Clearings, clearings_stand, is_cleared_by }
@@ -45,6 +46,7 @@ pub type State {
   pub dropped: store.Table<(Text, Text), Moment, store.OnDisk> = store.Table(),
   pub emergencies: Emergencies = store.Table(),
   pub clearings: Clearings = store.Table(),
+  pub alarm_counts: AlarmCounts = store.Table(),
 }
 
 pub State is store.Tables

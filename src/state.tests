@@ -278,3 +278,12 @@ test "a withdrawal is final" {
       .contains("final")
   }
 }
+
+test "no count leaves its alarm" {
+  key: (Text, Text, Text) = ("cove", "e", "0")
+  var before = half_signed()
+  before.alarm_counts.put(key, :joined)
+  expect broken_from(before, "lab", state => state.alarm_counts.remove(key)).contains("its alarm")
+  expect broken_from(before, "lab", state => state.alarm_counts.put(key, :declared))
+    .contains("its alarm")
+}

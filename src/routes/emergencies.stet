@@ -5,6 +5,7 @@ import format
 import json { Json }
 import server/http { Request, Response, SignedIn }
 import server/verbs { Verbs }
+import /src/alarm { replace_alarm }
 import /src/bay { Words, bay_full }
 import /src/boundaries
 import /src/clearing { records_of, waiting_for }
@@ -117,7 +118,7 @@ fn withdraw(
   given: Reason,
 ) -> Response {
   database.write(request, caller, (state, tx) => {
-    withdrawal = Withdrawal { reason: given.reason, by: stamp(tx) }
+    (withdrawal, new_id) = (Withdrawal { reason: given.reason, by: stamp(tx) }, tx.new_id())
     boundaries.change(edit state, edit tx, bay, :withdraw_emergencies, current => {
       found = error.found(current.emergencies.get((bay, id)))
       match found.stage() {
@@ -125,6 +126,15 @@ fn withdraw(
         :cleared => fail error.conflict("it has already been cleared", code: "already_cleared")
         :withdrawn => fail already_withdrawn()
       }
+
+      replace_alarm(
+        edit current.emergencies,
+        edit current.alarm_counts,
+        current.samples,
+        bay,
+        id,
+        new_id,
+      )
     })
 
     http.json_of(200, view(state, bay, id))

@@ -3,7 +3,7 @@ import error
 import json { Json }
 import server/http { Request, Response, SignedIn }
 import server/verbs { Verbs }
-import /src/alarm { raise_alarms }
+import /src/alarm { Entry, raise_alarms }
 import /src/bay { Name, Words }
 import /src/boundaries
 import /src/clearing { undo_clearings }
@@ -72,8 +72,19 @@ fn enter_batch(caller: SignedIn<Text>, request: Request, bay: Str, batch: Batch)
     alarm_ids = batch.samples.map(_ => tx.new_id())
     samples = boundaries.change(edit state, edit tx, bay, :record_samples, current => {
       views = enter_all(edit current, bay, ids, batch.samples, entered)
-      (layout, saved) = (current.bay(bay), batch.samples.map(new => new.stamped(entered)))
-      raise_alarms(edit current.emergencies, bay, layout, saved, alarm_ids)
+      layout = current.bay(bay)
+      saved = List.filled_by(ids.size, at => {
+        Entry { id: ids[at], sample: batch.samples[at].stamped(entered) }
+      })
+
+      raise_alarms(
+        edit current.emergencies,
+        edit current.alarm_counts,
+        bay,
+        layout,
+        saved,
+        alarm_ids,
+      )
       views
     })
 
