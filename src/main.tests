@@ -1970,3 +1970,52 @@ test "whatever fails, a withdrawal is saved together with its new alarm, and onl
     expect shown() == ".....!!" and channel.emergencies().size == 2
   })
 }
+
+// Declares the spill, clears it on counts of 2 from these days ago, and signs its water open.
+fn Channel.reopen_spill(self, days_at_a: [Int], days_at_g: [Int]) -> Cleared {
+  id = @declare_spill()
+  expect @end(id, day * 9).status() == 200
+  a = @enter("a", days_at_a.map(days => (2, day * days)))
+  g = @enter("g", days_at_g.map(days => (2, day * days)))
+  @expect_cleared_on(id, a + g)
+  @sign_open()
+  Cleared { id, a, g }
+}
+
+test "a high count that's entered late undoes the clearing that it was taken among" with scenarios {
+  with_server(() => {
+    channel = open_channel()
+    Cleared { id, a, g } = channel.reopen_spill([3, 1], [3, 1])
+    _ = channel.enter("a", [(900, day * 2)])
+    channel.expect_stage(id, "waiting", ["a"])
+    channel.expect_closure_by_spill()
+    expect channel.crew.closures() == ["*****--", "*****--"]
+
+    fresh = channel.enter("a", [(2, 1h)])
+    channel.expect_cleared_on(id, a[1..] + fresh + g)
+    expect shown() == "RRRRR.."
+  })
+}
+
+test "other counts undo no clearing" with scenarios {
+  with_server(() => {
+    channel = open_channel()
+    Cleared { id, a, g } = channel.reopen_spill([5, 4], [3, 1])
+    for (station, count, ago) in [
+      ("a", 900, day * 6),
+      ("g", 900, day * 4),
+      ("g", 43, day * 2),
+      ("b", 900, day * 2),
+      ("g", 900, 1h),
+    ] {
+      _ = channel.enter(station, [(count, ago)])
+      channel.expect_cleared_on(id, a + g)
+      expect shown() == "......."
+    }
+
+    // The latest sample of any station ends the span, and is within it.
+    _ = channel.enter("a", [(44, each(day * 2, day))])
+    channel.expect_stage(id, "waiting", ["a", "g"])
+    expect shown() == "!!!!!.."
+  })
+}
