@@ -5,7 +5,7 @@ import server/store
 import ./bay { Bay, Station }
 import ./emergency { Emergencies, Emergency, Ending, Terms }
 import ./quality { Count, Limits, max_clean_samples }
-import ./sample { Samples, is_valid_at, latest_keys }
+import ./sample { Sample, Samples, is_valid_at, latest_keys }
 
 // The ids of the samples that each cleared emergency was cleared on, by its bay and id. One may
 // have 2,000, so they're on disk, where they can't take the room that a count needs.

@@ -96,6 +96,26 @@ spec fn are_standing(
   }
 }
 
+// Whether `late` is a high count, which was taken after one of its own station's samples in `ids`,
+// and no later than one of any station's.
+pub spec fn is_high_among(
+  late: Sample,
+  ids: [Text],
+  samples: Samples,
+  bay: Str,
+  limits: Limits,
+) -> Bool {
+  late.count > limits.high
+    and (any id in ids {
+      samples.row((bay, id)) is some(sample)
+        and sample.station == late.station
+        and sample.taken_at < late.taken_at
+    })
+    and any id in ids {
+      samples.row((bay, id)) is some(sample) and late.taken_at <= sample.taken_at
+    }
+}
+
 // Whether just the cleared emergencies name their samples, and none of those has been voided.
 pub spec fn clearings_stand(
   emergencies: Emergencies,

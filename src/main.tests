@@ -982,6 +982,25 @@ test "they agree on one station's alarms" (steps: AlarmSteps) with scenarios {
   with_server(() => check_against_model(start_with + drawn + [:withdraw(0)]))
 }
 
+type LateCounts = List<(Post, Level, DaysAgo)> where it.size <= 10
+
+// Each station's clean samples are from different days, so that a later count can fall among them.
+test "they agree on counts that are entered after a clearing" (
+  patch: Patch,
+  has_alarm: Bool,
+  counts: LateCounts,
+) with scenarios {
+  set_time_limit(5m)
+  var steps: List<Step> = [:outage(3), :declare(patch), :end(0, 3)]
+  if has_alarm { steps.push(:toggle_alarm) }
+  for (post, earlier, later) in [(Post.creek, 2, 2), (Post.mouth, 2, 1), (Post.sound, 1, 0)] {
+    steps.extend([:count(post, :clear, earlier), :count(post, :clear, later)])
+  }
+
+  steps.append(counts.map(((post, level, days_ago)) => Step.count(post, level, days_ago)))
+  with_server(() => check_against_model(steps))
+}
+
 test "they agree through a closure, a changed proposal, a reopening and an outage" with scenarios {
   with_server(() => check_against_model([
     :count(:creek, :foul, 0),

@@ -73,6 +73,7 @@ pub fn Cove.enter(edit self, post: Post, level: Level, days_ago: Int) {
   (day, number) = (@today - days_ago, @taken.size)
   @taken.push(Taken { number, post, count: level.count, day })
   if @has_alarm and level is :foul and days_ago <= last_day { @raise_alarm(post, (day, number)) }
+  if level is :foul { @undo_clearings(post, (day, number)) }
 }
 
 fn Cove.raise_alarm(edit self, post: Post, time: Time) {
@@ -82,6 +83,15 @@ fn Cove.raise_alarm(edit self, post: Post, time: Time) {
     @spills[newest].counts.push(time.1)
   } else {
     @spills.push(alarm(post, [time]))
+  }
+}
+
+fn Cove.undo_clearings(edit self, post: Post, time: Time) {
+  for edit spill in @spills {
+    used = spill.cleared_on.map(number => @taken[number])
+    earliest = used.filter(it => it.post == post).map(it => (it.day, it.number)).min() else continue
+    latest = used.map(it => (it.day, it.number)).max() else continue
+    if earliest < time <= latest { spill.cleared_on = [] }
   }
 }
 

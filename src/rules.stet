@@ -142,6 +142,10 @@ pub State is saved_state.Stored {
       proved require if clearings_stand(before.emergencies, before.clearings, before.samples) {
         clearings_stand(emergencies, clearings, samples)
       }
+
+      proved require if clearings_stand(before.emergencies, before.clearings, before.samples) {
+        every key: (Text, Text) { heeds_late_counts(before, after, key) }
+      }
     }
   }
 }
@@ -232,9 +236,29 @@ spec fn clears_rightly(before: State, after: State, key: (Text, Text)) -> Bool {
   found.cleared_through is none
     or (before.emergencies.row(key) == found
       and before.clearings.row(key) == after.clearings.row(key))
-    or (after.bays.row(key.0) is some(layout)
-      and after.clearings.row(key) is some(ids)
-      and is_cleared_by(found.terms, found.ending, ids, after.samples, key.0, layout))
+    or after.has_grounds_for(key)
+}
+
+// Whether the samples that the emergency is cleared on are enough, as the evidence stands.
+spec fn State.has_grounds_for(self, key: (Text, Text)) -> Bool {
+  @emergencies.row(key) is some(found)
+    and @bays.row(key.0) is some(layout)
+    and @clearings.row(key) is some(ids)
+    and is_cleared_by(found.terms, found.ending, ids, @samples, key.0, layout)
+}
+
+// A new high count that was taken among the samples that cleared an emergency has it judged again.
+spec fn heeds_late_counts(before: State, after: State, key: (Text, Text)) -> Bool {
+  every late_key: (Text, Text) {
+    if late_key.0 == key.0
+        and before.samples.row(late_key) is none
+        and after.samples.row(late_key) is some(late)
+        and before.clearings.row(key) is some(ids)
+        and after.bays.row(key.0) is some(layout)
+        and is_high_among(late, ids, after.samples, key.0, layout.limits) {
+      after.clearings.row(key) is none or after.has_grounds_for(key)
+    }
+  }
 }
 
 // A new store has no bays, so by this each bay is always in step, however the clock moves.

@@ -7,7 +7,7 @@ import server/store
 import ./alarm { AlarmCounts }
 import ./bay { Bay }
 import ./chart { Chart }
-import ./clearing { Clearings, clearings_stand, is_cleared_by }
+import ./clearing { Clearings, clearings_stand, is_cleared_by, is_high_among }
 import ./emergency { Emergencies, Emergency, spills }
 import ./evidence { agree_on, follows, has_same_emergencies, heeds, right_all_day }
 import ./review { Change, Review }
