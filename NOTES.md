@@ -29,6 +29,8 @@ None.
     never clears.
 19. No cell is `closed_emergency` on account of a withdrawn emergency.
 20. A valid count over the alarm never loses its closure because another count is taken back.
+21. A high count that was taken among the samples that cleared an emergency has it judged again, however
+    late it's entered.
 
 ## Other rules
 - The laboratory doesn't sign. Its review is entering counts, and voiding those that it doesn't stand
@@ -89,6 +91,7 @@ None.
   it takes a withdrawn one's place. One that's declared by hand with the reason `alarm` isn't an alarm.
 - The counts that a withdrawal leaves get their new alarm even if they've grown too old, their station has
   been removed, or the bay's alarm has been changed or turned off.
+- A count never joins an alarm that was cleared when it was entered, even if it undoes that clearing.
 - Limits that are set without an `alarm` turn it off.
-- Voiding can leave a bay with over 100 active or waiting emergencies. Declaring is refused until there
-  are fewer.
+- A voiding or a late count can leave a bay with over 100 active or waiting emergencies. Declaring is
+  refused until there are fewer.

@@ -114,8 +114,13 @@ can be removed.
 | `withdrawn` | The agency head took it back. `withdrawn` says who and when, and `withdrawn_reason` why |
 
 A station is satisfied when its latest `clean_samples` valid samples are each at most the bay's `high`,
-and were taken at least `wait_hours` after `ended_at`. Only voiding a sample in `cleared_on` undoes a
-clearing, and the emergency is then judged again. `declared` and `ended` say who did each, and when.
+and were taken at least `wait_hours` after `ended_at`. `declared` and `ended` say who did each, and when.
+
+Two things undo a clearing. One is voiding a sample in `cleared_on`. The other is entering a count over the
+bay's present `high`, if it was taken after its own station's earliest sample in `cleared_on`, and no later
+than the latest there of any station. The emergency is then judged again, once the whole batch is in. Unless
+it clears on today's evidence, its water closes, even if it had reopened. Counts that were entered under an
+earlier build aren't looked at again.
 
 A bay's limits may have an alarm, as in `"alarm":{"count":1000,"reach":1,"wait_hours":24,"clean_samples":1}`,
 whose `count` is at least `high`. Entering a count over it, unless that's already too old, declares an

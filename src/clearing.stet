@@ -166,6 +166,41 @@ pub fn undo_clearings(
   }
 }
 
+// The counts in `highs` have just been entered, and are over the bay's `high`. This puts each
+// emergency back to waiting if one of them was taken among the samples that it was cleared on.
+pub fn undo_clearings_around(
+  edit emergencies: Emergencies,
+  edit clearings: Clearings,
+  samples: Samples,
+  bay: Str,
+  highs: [Sample],
+) {
+  earliest = highs.map(high => high.taken_at).min() else return
+  by_station = highs.group_by(high => high.station)
+  for key in cleared_since(emergencies, bay, earliest) {
+    emergency = emergencies.get(key) else panic("it was just found")
+    if emergency.cleared_through is some(newest)
+        and highs.any(high => emergency.is_after_wait(high.taken_at) and high.taken_at <= newest)
+        and clearings.get(key) is some(ids)
+        and ids.any(id => is_followed(samples, (bay, id), by_station, newest)) {
+      emergencies.put(key, Emergency { ..emergency, cleared_through: none })
+      clearings.remove(key)
+    }
+  }
+}
+
+// Whether the sample's station has one of these counts from after it, and no later than `newest`.
+fn is_followed(
+  samples: Samples,
+  key: (Text, Text),
+  by_station: Map<Text, List<Sample>>,
+  newest: Moment,
+) -> Bool {
+  sample = samples.get(key) else panic("no count is removed")
+  by_station.get(sample.station) is some(highs)
+    and highs.any(high => sample.taken_at < high.taken_at <= newest)
+}
+
 // The bay's emergencies that were cleared on a sample from `time` or later.
 fn cleared_since(emergencies: Emergencies, bay: Str, time: Moment) -> List<(Text, Text)> {
   claim every key in result { key.0 == bay }

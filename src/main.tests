@@ -11,7 +11,7 @@ import ./emergency { Terms }
 import ./fixtures { usual }
 import ./grid { Point }
 import ./model { Cove, Level, Patch, Post }
-import ./quality { Alarm, Count, Limits, SampleTotal }
+import ./quality { Alarm, Count, CountLimit, Limits, SampleTotal }
 
 fn with_server(scene: fn()) {
   scenarios.run(main, settings: ["ADMIN_NAME=root", "ADMIN_PASSWORD=root of the bay"], scene)
@@ -2036,5 +2036,42 @@ test "other counts undo no clearing" with scenarios {
     _ = channel.enter("a", [(44, each(day * 2, day))])
     channel.expect_stage(id, "waiting", ["a", "g"])
     expect shown() == "!!!!!.."
+  })
+}
+
+test "a late count is measured against the present high limit, however old it is" with scenarios {
+  with_server(() => {
+    channel = open_channel()
+    id = channel.reopen_spill([3, 1], [3, 1]).id
+    high = each(Int(39), 40)
+    channel.set_limits(Limits { ..usual, high: CountLimit(high), min_samples: 1, max_age_days: 1 })
+    _ = channel.enter("a", [(40, day * 2)])
+    expect shown() == if high < 40 { "!!!!!.." } else { "......." }
+    expect channel.emergency(id).text_at("stage") == if high < 40 { "waiting" } else { "cleared" }
+  })
+}
+
+test "its water stays open if a late count's batch clears the emergency again" with scenarios {
+  with_server(() => {
+    channel = open_channel()
+    Cleared { id, a, g } = channel.reopen_spill([3, 1], [3, 1])
+    reviews = channel.reviews().body
+    entered = channel.enter("a", [(900, day * 2), (2, 1h)])
+    channel.expect_cleared_on(id, a[1..] + entered[1..] + g)
+    expect shown() == "......." and channel.reviews().body == reviews
+  })
+}
+
+test "a late count over the alarm declares its own, beside the one whose clearing it undoes"
+    with scenarios {
+  with_server(() => {
+    channel = open_channel()
+    channel.set_alarm(Alarm { ..usual_alarm, clean_samples: 2 })
+    _ = channel.enter("b", [(5_000, day * 9), (2, day * 3), (2, day)])
+    _ = channel.enter("b", [(5_000, day * 2)])
+    [second, first] = channel.emergencies() else panic("there should be two")
+    for id in [first, second] { channel.expect_stage(id, "waiting", ["b"]) }
+    channel.expect_times(first, day * 9, day * 9)
+    channel.expect_times(second, day * 2, day * 2)
   })
 }

@@ -6,7 +6,7 @@ import server/verbs { Verbs }
 import /src/alarm { Entry, raise_alarms }
 import /src/bay { Name, Words }
 import /src/boundaries
-import /src/clearing { undo_clearings }
+import /src/clearing { undo_clearings, undo_clearings_around }
 import /src/quality { Count }
 import /src/roles { Stamp }
 import /src/sample { Sample, Samples, Voiding, was_ever_sampled }
@@ -84,6 +84,16 @@ fn enter_batch(caller: SignedIn<Text>, request: Request, bay: Str, batch: Batch)
         layout,
         saved,
         alarm_ids,
+      )
+
+      // This comes second, so that no count joins an alarm that was cleared when it was entered.
+      highs = saved.map(entry => entry.sample).filter(sample => sample.count > layout.limits.high)
+      undo_clearings_around(
+        edit current.emergencies,
+        edit current.clearings,
+        current.samples,
+        bay,
+        highs,
       )
       views
     })
