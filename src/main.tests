@@ -7,11 +7,13 @@ import server/scenarios {
   Reply, TestClient, anonymous, as_user, day, kill, move_clock, set_disk_fault, start, wait,
 }
 import server/two_worlds
+import ./canvas { Canvas }
 import ./emergency { Terms }
 import ./fixtures { usual }
 import ./grid { Point }
 import ./model { Cove, Level, Patch, Post }
 import ./quality { Alarm, Count, CountLimit, Limits, SampleTotal }
+import ./reach { Reach }
 
 fn with_server(scene: fn()) {
   scenarios.run(main, settings: ["ADMIN_NAME=root", "ADMIN_PASSWORD=root of the bay"], scene)
@@ -2073,5 +2075,38 @@ test "a late count over the alarm declares its own, beside the one whose clearin
     for id in [first, second] { channel.expect_stage(id, "waiting", ["b"]) }
     channel.expect_times(first, day * 9, day * 9)
     channel.expect_times(second, day * 2, day * 2)
+  })
+}
+
+test "both pictures of the largest bay show a small closure at a passing station" with scenarios {
+  set_time_limit(2m)
+  with_server(() => {
+    (crew, reach) = (hire_crew(), each(Reach(1), 0))
+    channel = Channel { crew, now: Clock.now() }
+    limits = Limits { ..channel_limits, alarm: Alarm { ..usual_alarm, reach } }
+    expect crew.head.post("/bays", new_bay("cove", List.filled(256, ".".repeat(256)), limits))
+        .status()
+      == 201
+    expect crew.field.post("/bays/cove/stations", `{"name":"b","at":{"x":50,"y":50}}`).status()
+      == 201
+    _ = channel.enter("b", List.filled_by(29, at => (2, day * (40 + at))))
+    id = crew.proposal()
+    expect sign(crew.field, id).status() == 200 and sign(crew.head, id).status() == 200
+
+    _ = channel.enter("b", [(1_600_000, 1h)])
+    closed = [(50, 50), (49, 50), (51, 50), (50, 49), (50, 51)].first_items(1 + 4 * reach)
+    expect anonymous().get("/bays/cove/map").body.count("!") == closed.size
+    public = Canvas(anonymous().get("/bays/cove/map.svg").body)
+    closure = channel.reviews().text_at("reviews.0.id")
+    reviewed = Canvas(crew.head.get("/bays/cove/reviews/{closure}/map.svg").body)
+    for (x, y) in closed {
+      expect public.share("#b07fd6", canvas.cell(x, y, 3)) == 1.0
+      expect reviewed.share("#b07fd6", canvas.cell(x, y, 3)) > 0.75
+      expect reviewed.share(canvas.hatch, canvas.cell(x, y, 3)) > 0.05
+    }
+
+    for shown in [public, reviewed] {
+      expect shown.share("#0b6fb8", canvas.around(50, 50, 3)) > 0.1
+    }
   })
 }
