@@ -48,6 +48,7 @@ None.
 - Anyone may sign up, and nobody has a quota.
 - The public picture shows the stations' names and verdicts, and the guarded lines. Counts, growers and
   reviews are for staff.
+- Nothing that's drawn on a picture hides a closure or what a review changes, even if that's one cell.
 - A closure passes between cells that share a side, and never through a corner.
 - A count under 1 is taken as 1 in the geometric mean, so that a 0 can't hide the others.
 - A sample counts until the end of the UTC day that's `max_age_days` after the day it was taken.

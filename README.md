@@ -64,6 +64,10 @@ On a map, x counts from the west and y from the north, starting at 0.
 | `?` | `closed_unsampled` | There are too few samples to open it |
 | `R` | `closed_in_review` | It's clean, and waiting for signatures |
 
+In the pictures, a passing station is a circle, a failing one a square, and one with too few samples a diamond.
+They're outlines, and the water's colour shows through them, their names and the guarded lines. A review's
+hatching crosses every cell that it changes.
+
 ## Routes
 
 `…` stands for `/bays/:bay`.

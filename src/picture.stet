@@ -19,7 +19,7 @@ table fill(status: Status) -> Str {
 table marker(verdict: Verdict) -> (Str, Str) {
   :passing         => ("#0b6fb8", "Passing station")
   :failing         => ("#7a0c0c", "Failing station")
-  :too_few_samples => ("#ffffff", "Station with too few samples")
+  :too_few_samples => ("#333333", "Station with too few samples")
 }
 
 // `changed` is a region to hatch, if the picture is of a review.
@@ -33,6 +33,7 @@ pub fn draw(chart: Chart, changed: [Bool] = []) -> Html {
     Status.all.filter(status => status is not :closed_emergency or chart.statuses.has(status))
   key_height = statuses.size * 22 + 20
 
+  tile = min(scale, 8)  // so that the hatching crosses every cell
   var areas = List<Html>()
   for status in statuses {
     areas.push(
@@ -42,13 +43,14 @@ pub fn draw(chart: Chart, changed: [Bool] = []) -> Html {
 
   """
     <svg xmlns="http://www.w3.org/2000/svg" width="{width}" height="{key_top + key_height}" font-family="sans-serif" font-size="13">
-    <pattern id="hatch" width="8" height="8" patternUnits="userSpaceOnUse"><path d="M0 8L8 0" stroke="#0007"/></pattern>
+    <pattern id="hatch" width="{tile}" height="{tile}" patternUnits="userSpaceOnUse"><path d="M0 {tile}L{tile} 0" stroke="#0007"/></pattern>
     <rect width="100%" height="100%" fill="white"/>
     <g transform="translate({margin} {margin})">
-    {areas}<path fill="url(#hatch)" d="{outline(changed, chart.width, scale)}"/>
-    {guarded_lines(chart, scale)}{stations(chart, scale)}
+    {areas}
+    {see_through(guarded_lines(chart, scale) + stations(chart, scale))}
+    <path fill="url(#hatch)" d="{outline(changed, chart.width, scale)}"/>
     </g>
-    <g transform="translate({margin} {key_top})">{key(statuses, not changed.is_empty())}</g>
+    <g transform="translate({margin} {key_top})">{key(statuses, not changed.is_empty(), scale)}</g>
     </svg>
     """
 }
@@ -73,33 +75,50 @@ fn outline(region: [Bool], width: Side, scale: Int) -> Text {
 fn middle(coordinate: Int, scale: Int) -> Int { coordinate * scale + scale / 2 }
 
 fn guarded_lines(chart: Chart, scale: Int) -> List<Html> {
-  var drawn = List<Html>()
-  for line in chart.guarded_lines {
+  chart.guarded_lines.map(line => {
     points = line.cells.map(
       cell => "{middle(cell % chart.width, scale)},{middle(cell / chart.width, scale)}"
     )
-    drawn.push("<polyline points='{points.join(" ")}' fill='none' stroke='#222' stroke-width='3'/>")
-  }
-
-  drawn
+    guarded_line(points.join(" "), scale)
+  })
 }
 
+// It's at most a third as wide as a cell.
+fn guarded_line(points: Str, scale: Int) -> Html {
+  "<polyline points='{points}' fill='none' stroke='#222' stroke-width='{min(scale / 3, 3)}'/>"
+}
+
+// The markers come last, so that no name covers one.
 fn stations(chart: Chart, scale: Int) -> List<Html> {
-  var drawn = List<Html>()
+  var names = List<Html>(), markers = List<Html>()
   for report in chart.reports {
     (x, y) = (middle(report.station.at.x, scale), middle(report.station.at.y, scale))
-    drawn.push(dot(x, y, report.finding.verdict))
-    drawn.push("<text x='{x + 9}' y='{y - 6}'>{report.station.name}</text>")
+    names.push("<text x='{x + 11}' y='{y - 6}'>{report.station.name}</text>")
+    markers.push(draw_marker(x, y, report.finding.verdict))
   }
 
-  drawn
+  names + markers
 }
 
-fn dot(x: Int, y: Int, verdict: Verdict) -> Html {
-  "<circle cx='{x}' cy='{y}' r='6' fill='{marker(verdict).0}' stroke='#222'/>"
+// A marker is an outline, which is thinner than the smallest cell. Each verdict has its own shape,
+// so that two on one cell both show.
+fn draw_marker(x: Int, y: Int, verdict: Verdict) -> Html {
+  colour = marker(verdict).0
+  corners = match verdict {
+    :passing =>
+      return "<circle cx='{x}' cy='{y}' r='7' fill='none' stroke='{colour}' stroke-width='2'/>"
+    :failing => [(-8, -8), (8, -8), (8, 8), (-8, 8)]
+    :too_few_samples => [(0, -9), (9, 0), (0, 9), (-9, 0)]
+  }
+
+  points = corners.map(((across, down)) => "{x + across},{y + down}").join(" ")
+  "<polygon points='{points}' fill='none' stroke='{colour}' stroke-width='2'/>"
 }
 
-fn key(statuses: [Status], has_change: Bool) -> List<Html> {
+// The water's colour shows through these, however many of them overlap.
+fn see_through(shapes: List<Html>) -> Html { "<g opacity='0.6'>{shapes}</g>" }
+
+fn key(statuses: [Status], has_change: Bool, scale: Int) -> List<Html> {
   var entries = List<Html>()
   for row, status in statuses {
     entries.push("<rect y='{row * 22}' width='16' height='16' fill='{fill(status)}'/>")
@@ -107,11 +126,11 @@ fn key(statuses: [Status], has_change: Bool) -> List<Html> {
   }
 
   for row, verdict in Verdict.all {
-    entries.push(dot(368, row * 22 + 8, verdict))
+    entries.push(see_through([draw_marker(368, row * 22 + 8, verdict)]))
     entries.push("<text x='384' y='{row * 22 + 13}'>{marker(verdict).1}</text>")
   }
 
-  entries.push("<path d='M360 74h16' stroke='#222' stroke-width='3'/>")
+  entries.push(see_through([guarded_line("360,74 376,74", scale)]))
   entries.push("<text x='384' y='79'>Guarded line</text>")
   if has_change {
     entries.push("<rect x='360' y='88' width='16' height='16' fill='url(#hatch)'/>")

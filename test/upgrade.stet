@@ -1,6 +1,7 @@
 // Opens data from the last build that kept every review's map in memory. It has an approved
 // reopening, a closure, and a reopening that only the field officer has signed, on samples that
-// count until the end of 2036. replies.txt is what that build showed of them.
+// count until the end of 2036. replies.txt is what that build showed of them, but with today's
+// markers in the pictures.
 import exec
 import io
 import json
