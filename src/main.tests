@@ -2110,3 +2110,35 @@ test "both pictures of the largest bay show a small closure at a passing station
     }
   })
 }
+
+fn start_with_admin(name: Str) {
+  start(["ADMIN_NAME={name}", "ADMIN_PASSWORD={name} of the bay"])
+}
+
+// The statuses of listing the staff, appointing the laboratory and dismissing it.
+fn try_staffing(member: TestClient) -> List<Int> {
+  [member.get("/staff"), appoint(member, "lab", "laboratory"), member.delete("/staff/lab")].map(
+    reply => Int(reply.status())
+  )
+}
+
+test "starting with a new name replaces the administrator, for good" with scenarios {
+  with_server(() => {
+    crew = set_up_cove()
+    expect appoint(crew.admin, "root", "laboratory").status() == 200
+    (id, staff) = (crew.half_sign(), crew.admin.get("/staff").body)
+    start_with_admin("root2")
+    successor = enter("/login", "root2")
+    expect successor.get("/staff").body == staff
+    expect sign(crew.head, id).text_at("stage") == "approved"
+    expect crew.admin.get("/bays/cove").status() == 200
+
+    for name in ["root2", "root", "fay", ""] {
+      start_with_admin(name)
+      expect try_staffing(successor) == [200, 200, 204]
+      for other in [crew.admin, enter("/login", "root"), crew.field] {
+        expect try_staffing(other) == [403, 403, 403]
+      }
+    }
+  })
+}
