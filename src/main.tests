@@ -2142,3 +2142,52 @@ test "starting with a new name replaces the administrator, for good" with scenar
     }
   })
 }
+
+type Person = root | ann | bob | cat
+type Turn = start_as(Person) | start_without_password(Person) | start_without_name | join(Person)
+type Turns = List<Turn> where it.size <= 6
+
+test "only the last new name that the server started with has any power" (turns: Turns)
+    with scenarios {
+  set_time_limit(5m)
+  with_server(() => {
+    _ = enter("/join", "lab")
+    var accounts = Map.of_pairs([(Person.root, enter("/login", "root"))]), admin = Person.root
+    for turn in turns {
+      match turn {
+        :start_as(person) => {
+          start_with_admin(person.name)
+          if not accounts.has(person) {
+            accounts[person] = enter("/login", person.name)
+            admin = person
+          }
+        }
+        :start_without_password(person) => start(["ADMIN_NAME={person.name}", "ADMIN_PASSWORD="])
+        :start_without_name => start_with_admin("")
+        :join(person) => if not accounts.has(person) {
+          accounts[person] = enter("/join", person.name)
+        }
+      }
+
+      for person, member in accounts {
+        expect try_staffing(member)
+          == if person == admin { [200, 200, 204] } else { [403, 403, 403] }
+      }
+    }
+  })
+}
+
+test "whatever fails, there's just one administrator" with scenarios {
+  with_server(() => {
+    (first, _) = (enter("/login", "root"), enter("/join", "lab"))
+    simulate(() => start_with_admin("root2"))
+    start_with_admin("")
+    is_replaced =
+      anonymous().post("/login", "name=root2&password=root2+of+the+bay", :form).status() == 200
+    expect first.get("/staff").status() == if is_replaced { 403 } else { 200 }
+
+    start_with_admin("root2")
+    expect try_staffing(first) == [403, 403, 403]
+    expect try_staffing(enter("/login", "root2")) == [200, 200, 204]
+  })
+}
