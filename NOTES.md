@@ -31,6 +31,7 @@ None.
 20. A valid count over the alarm never loses its closure because another count is taken back.
 21. A high count that was taken among the samples that cleared an emergency has it judged again, however
     late it's entered.
+22. A replaced administrator can appoint and dismiss nobody.
 
 ## Other rules
 - The laboratory doesn't sign. Its review is entering counts, and voiding those that it doesn't stand

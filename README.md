@@ -97,6 +97,16 @@ its whole batch gets 400 `in_future`.
 them again with their true times. They go on counting once the clock is put right. As a station's latest,
 they can hide a bad count that's taken today, or clear an emergency.
 
+## Accounts
+
+**If the administrator's password leaks, restart with a new `ADMIN_NAME` and `ADMIN_PASSWORD`.** That replaces
+the administrator. Every earlier one loses that power for good, even with an old token. Starting with no name,
+or with one that any account has, changes nothing, so a new password alone is ignored.
+
+Then log in as the new one and read `GET /staff`, which also shows that the name was free. Accounts, staff roles
+and signatures stay as they are, including any role that an earlier administrator held. So dismiss whoever
+shouldn't be there. An earlier build could leave several administrators, and they all stay until you do this.
+
 ## Emergencies
 
 ```sh

@@ -94,7 +94,7 @@ fn main() {
   // Check the settings first, since opening the data may upgrade it, and that can't be undone.
   http_config.validate(host)
   with saved_state.Store = saved_state_disk.open(database) {
-    members.add_admin_from_env("ADMIN_NAME", "ADMIN_PASSWORD", database, role: roles.admin_level)
+    staff.install_administrator()
 
     // After a long outage there are more days to redraw than one request has time for, so this
     // comes before any is served.

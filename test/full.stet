@@ -1,10 +1,11 @@
-// Once the store is too full for new work, whatever closes a small bay is still accepted.
+// Once the store is too full for new work, whatever closes a small bay is still accepted, and the
+// administrator can still be replaced.
 import json
 import web
 import ./crowding {
   Limits, add_bay, add_station, close_two_bays, count, new_bay, open_two_bays, water,
 }
-import ./harness { Crew, Point, hire_crew, post, put, start, stop }
+import ./harness { Crew, Point, enter, hire_crew, is_admin, post, put, start, stop }
 
 // A bay whose failing corner is kept from the rest by one guarded line.
 fn fence_in(crew: Crew) {
@@ -63,4 +64,11 @@ fn main() {
   if crew.rows("fenced") != List.filled(8, "XXXXXXXX") { panic("the closure should have spread") }
   declare_spill(crew)
   stop(server)
+
+  restarted = start("128M", admin: "root2")
+  if is_admin(enter("/login", "root")) or not is_admin(enter("/login", "root2")) {
+    panic("the administrator should have been replaced")
+  }
+
+  stop(restarted)
 }

@@ -5,13 +5,13 @@ import settings
 import web
 
 // Starts the server, and waits until it says that it's ready.
-pub fn start(memory: Setting = "512M") -> exec.Child {
+pub fn start(memory: Setting = "512M", admin: Setting = "root") -> exec.Child {
   program = settings.program("PROGRAM") else panic("PROGRAM isn't set")
   options = exec.Start {
     output: :pipe,
     error: :inherit,
     settings: [
-      exec.EnvVar { name: "ADMIN_NAME", value: "root" },
+      exec.EnvVar { name: "ADMIN_NAME", value: admin },
       exec.EnvVar { name: "ADMIN_PASSWORD", value: "a long password" },
       exec.EnvVar { name: "STET_MEMORY", value: memory },
     ],
@@ -48,6 +48,10 @@ pub fn post(client: web.Client, path: Url, body: json.Whole) {
 
 pub fn put(client: web.Client, path: Url, body: json.Whole) {
   _ = client.request(path, web.Request { method: "PUT", body: :json(body) })
+}
+
+pub fn is_admin(member: web.Client) -> Bool {
+  member.send("/staff", web.Request { method: "GET" }).status() == 200
 }
 
 fn hire(admin: web.Client, role: Str) -> web.Client {

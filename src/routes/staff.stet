@@ -2,14 +2,34 @@
 import error
 import json { Json }
 import server/http { Request, Response, Staff }
+import server/members
+import server/saved_state { Draft }
 import server/verbs { Verbs }
-import /src/roles { Role }
+import /src/roles { Role, admin_level }
 import /src/state { database }
 
 pub fn add_routes(edit router: http.Router<Text>) {
   router.read("GET /staff", list)
   router.write("PUT /staff/:name", appoint)
   router.write("DELETE /staff/:name", dismiss)
+}
+
+// If ADMIN_NAME is a new name, this adds that administrator. In the same change, every earlier one
+// becomes an ordinary member.
+pub fn install_administrator() {
+  members.add_admin_from_env_with(
+    "ADMIN_NAME",
+    "ADMIN_PASSWORD",
+    database,
+    role: admin_level,
+    (Draft { tx, .. }, new) => {
+      for member in tx.members.list().items {
+        if member.role >= admin_level and member.id != new.id {
+          members.set_role(edit tx, member.id, 0, members.allowed_by_app(), database)
+        }
+      }
+    },
+  )
 }
 
 data Appointment is Json { role: Role }
