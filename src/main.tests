@@ -2191,3 +2191,41 @@ test "whatever fails, there's just one administrator" with scenarios {
     expect try_staffing(enter("/login", "root2")) == [200, 200, 204]
   })
 }
+
+fn send_login(path: Str, name: Str) -> Reply {
+  anonymous()
+    .post(path, json.object().put("name", name).put("password", "a long password").finish())
+}
+
+test "nobody can join with an email address" with scenarios {
+  with_server(() => {
+    for name in ["fay@agency.gov", "fay@lab", "@fay"] {
+      for refusal in [
+        send_login("/join", name),
+        anonymous().post("/join", "name={name.percent_encode()}&password=a+long+password", :form),
+      ] {
+        expect refusal.status() == 400 and refusal.text_at("error") == "bad_name"
+        expect refusal.contains("email address")
+      }
+
+      expect send_login("/login", name).status() == 401
+    }
+  })
+}
+
+fn expect_appointable(admin: TestClient, name: Str) {
+  expect appoint(admin, name.percent_encode(), "laboratory").status() == 200
+  expect admin.get("/staff").int_at("staff.size") == 1
+  expect admin.delete("/staff/{name.percent_encode()}").status() == 204
+  expect admin.get("/staff").int_at("staff.size") == 0
+}
+
+test "a name may have spaces, dots and accents" with scenarios {
+  with_server(() => {
+    admin = enter("/login", "root")
+    for name in ["Fay Smith", "fay.smith", "zoë"] {
+      expect send_login("/join", name).status() == 200
+      expect_appointable(admin, name)
+    }
+  })
+}
