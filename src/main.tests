@@ -2229,3 +2229,16 @@ test "a name may have spaces, dots and accents" with scenarios {
     }
   })
 }
+
+type Piece = Text where it is "fay" | "Ë" | "." | "@" | "＠" | " " | "/" | "%" | "?" | "#" | "+"
+type Pieces = List<Piece> where it.size <= 4
+
+test "whoever can join can be appointed and dismissed" (names: [Pieces; 6]) with scenarios {
+  set_time_limit(5m)
+  with_server(() => {
+    admin = enter("/login", "root")
+    for name in names.map(pieces => pieces.join("")) {
+      if send_login("/join", name).status() == 200 { expect_appointable(admin, name) }
+    }
+  })
+}
