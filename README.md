@@ -99,6 +99,11 @@ they can hide a bad count that's taken today, or clear an emergency.
 
 ## Accounts
 
+A name has 1 to 64 bytes, and names that differ only in case are the same. **It can't have an `@`,** since we
+can't confirm an email address. Nor can it have a `/` or an invisible character, begin or end with a space, or be
+`.` or `..`. Joining with such a name gets 400 `bad_name`. Someone who joined with an `@` under an earlier build
+can still log in, but has to join again under another name to be given a role.
+
 **If the administrator's password leaks, restart with a new `ADMIN_NAME` and `ADMIN_PASSWORD`.** That replaces
 the administrator. Every earlier one loses that power for good, even with an old token. Starting with no name,
 or with one that any account has, changes nothing, so a new password alone is ignored.

@@ -1,5 +1,6 @@
 // Signing up and logging in. A new member has no role. Accounts are never removed, since counts and
 // signatures name them.
+import error
 import server/http { Anyone, NoLimit, Request, Response, SignedIn }
 import server/members
 import server/verbs { Verbs }
@@ -17,6 +18,12 @@ pub fn add_routes(edit router: http.Router<Text>) {
 
 // server/members limits these two itself.
 fn join(_: Anyone<NoLimit>, request: Request) -> Response {
+  // The library takes a name with an @ for an address, and won't find it until that's confirmed.
+  error.check(
+    not members.login_in(request, "name").name.contains("@"),
+    "a name can't have an @, since we can't confirm an email address",
+    code: "bad_name",
+  )
   members.sign_up_by_name(request, database)
 }
 
