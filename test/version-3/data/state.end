@@ -1,0 +1,2 @@
+
+3446969587 16140 13 3 15635
