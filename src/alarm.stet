@@ -35,6 +35,42 @@ spec fn is_raised_from(raised: Emergency, was: Emergency?) -> Bool {
     }
 }
 
+// Whether every count that was in an alarm still is.
+pub spec fn keeps_counts(had: AlarmCounts, counts: AlarmCounts) -> Bool {
+  counts.has_same_origin(had)
+    and every key: (Text, Text, Text) { had.row(key) is none or counts.row(key) == had.row(key) }
+}
+
+// Whether it's one of this alarm's counts, and withdrawing the alarm doesn't take it back.
+pub spec fn is_left(
+  counts: AlarmCounts,
+  samples: Samples,
+  bay: Str,
+  alarm_id: Str,
+  id: Str,
+) -> Bool {
+  counts.row((bay, alarm_id, id)) is some(part)
+    and samples.row((bay, id)) is some(sample)
+    and sample.voided is none
+    and (part is :joined or any other: Text {
+      counts.row((bay, alarm_id, other)) is not none
+        and samples.row((bay, other)) is some(mistaken)
+        and mistaken.voided is not none
+    })
+}
+
+// Whether it closes the same water as the `withdrawn` alarm, and can only be cleared as that could,
+// on samples that are taken a full wait after this one.
+pub spec fn takes_over(alarm: Emergency?, withdrawn: Emergency, sample: Sample?) -> Bool {
+  alarm is some(new)
+    and new.withdrawal is none
+    and new.alarm_station == withdrawn.alarm_station
+    and new.terms == Terms { ..withdrawn.terms, began_at: new.terms.began_at }
+    and new.ending is some(ending)
+    and sample is some(count)
+    and new.terms.began_at <= count.taken_at <= ending.at
+}
+
 // `batch` has just been entered. `ids` has a new one for each of its samples, in rising order.
 pub fn raise_alarms(
   edit emergencies: Emergencies,
@@ -46,6 +82,7 @@ pub fn raise_alarms(
 ) {
   require ids.size == batch.size
   claim only_raises(old emergencies, emergencies, bay)
+  claim keeps_counts(old counts, counts)
 
   alarm = layout.limits.alarm else return
   for at, entry in batch.sorted_by(entry => entry.sample.taken_at) {
@@ -109,10 +146,24 @@ pub fn replace_alarm(
   id: Str,
   new_id: Str,
 ) {
+  claim keeps_counts(old counts, counts)
+  claim emergencies.differs_only_at(old emergencies, (bay, new_id))
+  claim emergencies.row((bay, new_id)) == (old emergencies).row((bay, new_id))
+    or ((old emergencies).row((bay, new_id)) is none
+      and emergencies.row((bay, new_id)) is some(new)
+      and new.stage() is :waiting)
+  claim every count: Text {
+    if is_left(old counts, samples, bay, id, count) {
+      counts.row((bay, new_id, count)) is not none
+        and (old emergencies).row((bay, id)) is some(withdrawn)
+        and takes_over(emergencies.row((bay, new_id)), withdrawn, samples.row((bay, count)))
+    }
+  }
+
   withdrawn = emergencies.get((bay, id)) else panic("it was just withdrawn")
-  left = counts_left(counts, samples, bay, id)
-  first = left.min_by(entry => entry.sample.taken_at) else return
-  last = left.max_by(entry => entry.sample.taken_at) else return
+  left = counts_left(counts, samples, bay, id).sorted_by(entry => entry.sample.taken_at)
+  if left.is_empty() { return }
+  (first, last) = (left[0], left[left.size - 1])
   emergencies.insert((bay, new_id), Emergency {
     terms: Terms { ..withdrawn.terms, began_at: first.sample.taken_at },
     declared: first.sample.entered,
@@ -127,6 +178,13 @@ pub fn replace_alarm(
 
 // A withdrawal takes back an alarm's void counts, or if none is void, the one that declared it.
 fn counts_left(counts: AlarmCounts, samples: Samples, bay: Str, alarm_id: Str) -> List<Entry> {
+  claim every entry in result { samples.row((bay, entry.id)) == entry.sample }
+  claim every id: Text {
+    if is_left(counts, samples, bay, alarm_id, id) {
+      any entry in result { entry.id == id }
+    }
+  }
+
   all = counts.all().under((bay, alarm_id)).to_list().map((((_, _, id), part)) => {
     (Entry { id, sample: samples.get((bay, id)) else panic("no count is removed") }, part)
   })

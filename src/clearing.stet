@@ -175,9 +175,21 @@ pub fn undo_clearings_around(
   bay: Str,
   highs: [Sample],
 ) {
+  claim emergencies.has_same_origin(old emergencies) and clearings.has_same_origin(old clearings)
+  claim only_undoes_any(old emergencies, old clearings, emergencies, clearings, bay)
+  claim every key: (Text, Text) {
+    if key.0 == bay { is_undisturbed(emergencies, clearings, samples, key, highs) }
+  }
+
   earliest = highs.map(high => high.taken_at).min() else return
   by_station = highs.group_by(high => high.station)
-  for key in cleared_since(emergencies, bay, earliest) {
+  keys = cleared_since(emergencies, bay, earliest)
+  for at, key in keys {
+    invariant only_undoes_any(old emergencies, old clearings, emergencies, clearings, bay)
+    invariant every done in 0..at {
+      is_undisturbed(emergencies, clearings, samples, keys[done], highs)
+    }
+
     emergency = emergencies.get(key) else panic("it was just found")
     if emergency.cleared_through is some(newest)
         and highs.any(high => emergency.is_after_wait(high.taken_at) and high.taken_at <= newest)

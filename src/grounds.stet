@@ -175,6 +175,45 @@ pub spec fn only_undoes(
   }
 }
 
+// Whether all that has changed is that some of the bay's emergencies are no longer cleared.
+pub spec fn only_undoes_any(
+  was: Emergencies,
+  had: Clearings,
+  emergencies: Emergencies,
+  clearings: Clearings,
+  bay: Str,
+) -> Bool {
+  every key: (Text, Text) {
+    (emergencies.row(key) == was.row(key) and clearings.row(key) == had.row(key))
+      or (key.0 == bay
+        and was.row(key) is some(cleared)
+        and cleared.cleared_through is not none
+        and emergencies.row(key) == Emergency { ..cleared, cleared_through: none }
+        and clearings.row(key) is none)
+  }
+}
+
+// Whether none of `highs` was taken between its station's samples in this clearing and the newest.
+spec fn is_undisturbed(
+  emergencies: Emergencies,
+  clearings: Clearings,
+  samples: Samples,
+  key: (Text, Text),
+  highs: [Sample],
+) -> Bool {
+  found = emergencies.row(key) else return true
+  newest = found.cleared_through else return true
+  ids = clearings.row(key) else return true
+  every id in ids {
+    every high in highs {
+      not (samples.row((key.0, id)) is some(sample)
+        and is_fresh(found.terms, found.ending, sample.taken_at)
+        and sample.station == high.station
+        and sample.taken_at < high.taken_at <= newest)
+    }
+  }
+}
+
 pub spec fn are_records(records: [Record], samples: Samples, bay: Str, layout: Bay) -> Bool {
   records.size == layout.stations.size and every at, record in records {
     record.station == layout.stations[at]

@@ -139,6 +139,7 @@ pub State is saved_state.Stored {
 
       proved require if keeps_no_old_drafts(before.reviews) { keeps_no_old_drafts(reviews) }
       proved require every key: (Text, Text) { clears_rightly(before, after, key) }
+      proved require every key: (Text, Text) { hands_on_counts(before, after, key) }
       proved require if clearings_stand(before.emergencies, before.clearings, before.samples) {
         clearings_stand(emergencies, clearings, samples)
       }
@@ -257,6 +258,20 @@ spec fn heeds_late_counts(before: State, after: State, key: (Text, Text)) -> Boo
         and after.bays.row(key.0) is some(layout)
         and is_high_among(late, ids, after.samples, key.0, layout.limits) {
       after.clearings.row(key) is none or after.has_grounds_for(key)
+    }
+  }
+}
+
+// If this change withdraws the alarm, each count that it doesn't take back is in another.
+spec fn hands_on_counts(before: State, after: State, key: (Text, Text)) -> Bool {
+  was = before.emergencies.row(key) else return true
+  now = after.emergencies.row(key) else return true
+  was.withdrawal is not none or now.withdrawal is none or any heir: Text {
+    every id: Text {
+      if is_left(before.alarm_counts, before.samples, key.0, key.1, id) {
+        after.alarm_counts.row((key.0, heir, id)) is not none
+          and takes_over(after.emergencies.row((key.0, heir)), was, before.samples.row((key.0, id)))
+      }
     }
   }
 }

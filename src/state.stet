@@ -4,7 +4,7 @@ part rules, terms
 import error
 import server/saved_state { Tx }
 import server/store
-import ./alarm { AlarmCounts }
+import ./alarm { AlarmCounts, is_left, takes_over }
 import ./bay { Bay }
 import ./chart { Chart }
 import ./clearing { Clearings, clearings_stand, is_cleared_by, is_high_among }

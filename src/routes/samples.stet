@@ -71,6 +71,7 @@ fn enter_batch(caller: SignedIn<Text>, request: Request, bay: Str, batch: Batch)
     ids = batch.samples.map(_ => tx.new_id())
     alarm_ids = batch.samples.map(_ => tx.new_id())
     samples = boundaries.change(edit state, edit tx, bay, :record_samples, current => {
+      spec had = current.samples
       views = enter_all(edit current, bay, ids, batch.samples, entered)
       layout = current.bay(bay)
       saved = List.filled_by(ids.size, at => {
@@ -87,7 +88,16 @@ fn enter_batch(caller: SignedIn<Text>, request: Request, bay: Str, batch: Batch)
       )
 
       // This comes second, so that no count joins an alarm that was cleared when it was entered.
-      highs = saved.map(entry => entry.sample).filter(sample => sample.count > layout.limits.high)
+      highs =
+        batch.samples.map(new => new.stamped(entered)).filter(it => it.count > layout.limits.high)
+      prove every key: (Text, Text) {
+        if had.row(key) is none
+            and current.samples.row(key) is some(added)
+            and added.count > layout.limits.high {
+          highs.has(added)
+        }
+      }
+
       undo_clearings_around(
         edit current.emergencies,
         edit current.clearings,
@@ -116,6 +126,11 @@ fn enter_all(
   }
 
   claim only_adds(old state.samples, state.samples, bay, entered.at)
+  claim every key: (Text, Text) {
+    if (old state).samples.row(key) is none and state.samples.row(key) is some(added) {
+      any new in batch { added == new.stamped(entered) }
+    }
+  }
 
   var views = List<SampleView>()
   for at, new in batch { views.push(enter(edit state, bay, ids[at], new, entered)) }
