@@ -49,6 +49,8 @@ pub fn water_within(grid: Grid, sources: [Source]) -> List<Bool> {
     prove is_step(grid, was_unreached, unreached)
     spec stepped = unreached
     join(grid, sources, left, edit unreached, edit edge)
+
+    // A step outward and the sources that join there make the water one step larger.
     proof grows_by_one(grid, sources, left, was_unreached, stepped, unreached)
   }
 
