@@ -1,6 +1,6 @@
 // Takes the most emergencies through the built server, each over all of the largest bay. They're
-// cleared at once on the most samples, judged again at once, and read back after a kill. Then
-// an alarm and a declared one are withdrawn.
+// cleared at once on the most samples, judged again at once after late counts and voidings, and
+// read back after a kill. Then an alarm of 10,000 counts and a declared one are withdrawn.
 import exec
 import json
 import web
@@ -70,6 +70,15 @@ fn void(crew: Crew, id: Str) {
   post(crew.lab, "/bays/big/samples/{id}/void", json.object().put("reason", "warm").finish())
 }
 
+// One batch, with a high count among each station's clean ones but the first's, and a newer one
+// that takes it out of the latest ten.
+fn count_late(crew: Crew, now: Moment) {
+  crew.enter_counts("big", List.filled_by(2 * (stations - 1), at => {
+    (taken_at, count) = if at % 2 == 0 { (now - 510s, 44) } else { (now + 1s, 2) }
+    Sample { station: "s{1 + at / 2}", taken_at, count }
+  }))
+}
+
 fn main() {
   var server = start()
   (crew, now) = (hire_crew(), Clock.now())
@@ -89,6 +98,9 @@ fn main() {
 
   crew.enter_counts("big", [Sample { station: "s0", taken_at: now - 30m, count: 2 }])  // a spare
   for latest in [now - 5m, now] { count_everywhere(crew, 2, latest, 1m) }
+  first_grounds = check_all(crew, "cleared", waiting_for: 0, cleared_on: 2_000).cleared_on
+  count_late(crew, now)
+  if list(crew).any(it => it.cleared_on == first_grounds) { panic("each should be judged again") }
   for _ in 0..2 {
     void(crew, check_all(crew, "cleared", waiting_for: 0, cleared_on: 2_000).cleared_on[0])
   }
@@ -97,10 +109,16 @@ fn main() {
   server = start()
   _ = check_all(crew, "waiting", waiting_for: 1, cleared_on: 0)
 
+  joining = List.filled_by(9_995, at => {
+    Sample { station: "s{stations - 1}", taken_at: now - 200h - 1s * at, count: 9_000 }
+  })
+
+  for batch in joining.chunks(1_000) { crew.enter_counts("big", batch) }
   all = list(crew)
   mistaken: List<Text> = [all[0].id, all[299].id]
   for id in mistaken { withdraw(crew.head, "big", id) }
   withdrawn = list(crew).filter(it => it.stage == "withdrawn").map(it => it.id)
   if withdrawn != mistaken { panic("just those two should be withdrawn") }
+  if list(crew).size != 301 { panic("the alarm's other counts should have a new one") }
   stop(server)
 }
