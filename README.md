@@ -197,7 +197,11 @@ open.
 Emergencies stay in memory, and the ids that they were cleared on go on disk. With 300 of them over all of
 the largest bay, a change took up to 0.3 s, and up to 0.8 s if it cleared them all on 2,000 samples each.
 Any number may be cleared on one sample over time, and voiding it judges them all in one change. That
-worked for 4,000 with one sample each, and for 600 with 2,000 each. For 900 of those it got 507.
+worked for 4,000 with one sample each, and for 600 with 2,000 each. For 900 of those it got 507. A late
+count that's among their samples has the same work to do.
+
+The ids of an alarm's counts go on disk too. Withdrawing an alarm of 100,000 counts took 0.5 s. With 300,000
+it ran out of memory, and the alarm stayed.
 
 On its first start, this build files the maps that an earlier one kept in memory, which took 19 s for a
 full 512 MB. No earlier build can read this one's data, so take a backup.
@@ -230,7 +234,11 @@ A bay's map is redrawn whenever the bay changes, and whenever a sample that it r
   on account of a withdrawn one.
 - An emergency is cleared only on the latest `clean_samples` valid samples of every station in its water,
   of which there's at least one. Each is from after its wait, and at most `high`. So time alone clears none.
-- No emergency stays cleared on a sample that has been voided.
+- No emergency stays cleared on a sample that has been voided. When a high count is entered among the samples
+  that cleared one, that's either no longer cleared, or cleared on the latest samples as they now stand.
+- Withdrawing an alarm takes back none of its valid counts but the one that declared it, and that only if none
+  is void. The rest get an alarm with the same cell and terms, which ends no earlier than any of them was taken.
+  Recording each count in its alarm as it's entered is only tested.
 - No emergency is removed, and its terms never change. Only an alarm's end moves, and only later.
 - Only an agency head withdraws an emergency, which is saved with their member id and the time.
 - A withdrawn emergency never changes again. So it never clears, and keeps who withdrew it, when and why.
@@ -286,24 +294,26 @@ A bay's map is redrawn whenever the bay changes, and whenever a sample that it r
 **Checked at run time:** that no sample comes twice in a history, whenever one is read; and by the store,
 that a station has one valid sample for each time and a bay one pending reopening. A new review's id comes
 from the store at random, and is checked to be unused. No emergency is both cleared and withdrawn. The
-proved rules on signatures, counts, staff, grids, reviews, withdrawals and an emergency's terms are also
-checked on every change.
+proved rules on signatures, counts, staff, grids, reviews, an emergency's terms, who withdraws it and that this is
+final are also checked on every change, and so is that no count leaves its alarm.
 
 **Only tested,** besides what's named above
 - Stations and lines: the geometric mean that's shown, which no verdict uses; that a failing station can't be
   removed; and which cells a line covers.
 - Reviews: that the second signature does open all of a review's cells; that routine samples don't restart
   a review; and the stage that a review shows.
-- Emergencies: that one clears as soon as it can, and nothing but a voiding undoes that; which counts raise
-  or move an alarm; `waiting_for`; when its stations can be removed; the limit of 100; and which ones can be
-  withdrawn.
+- Emergencies: that one clears as soon as it can, and nothing but a voiding or a late high count undoes that;
+  which counts raise or join an alarm; `waiting_for`; when its stations can be removed; the limit of 100; which
+  ones can be withdrawn; and that a withdrawal does take back the counts that it should.
+- Accounts: that a replaced administrator has no power, and that whoever can join can be appointed.
+- Pictures: that nothing hides a closure, a change or a verdict. The tests work that out from the SVG's shapes.
 - Outages: that a failure which came and went while the server was down still closes its water, and that
   the first count after a long outage is accepted.
 - The clock: that a clock which is put right gets its closure saved in time, and that a closure which was
   shown is saved before the clock can undo it.
 - Access: the other permissions, and that the public learns nothing of counts, growers, reviews or
   emergencies beyond the map.
-- The rest: reading requests; the replies and pictures; the sizes under Room; opening an earlier build's
+- The rest: reading requests; the replies; the sizes under Room; opening an earlier build's
   data; and surviving crashes and races.
 
 The whole server is also compared with a plain model of one cove, on generated counts, voidings,
