@@ -237,8 +237,8 @@ A bay's map is redrawn whenever the bay changes, and whenever a sample that it r
 - No emergency stays cleared on a sample that has been voided. When a high count is entered among the samples
   that cleared one, that's either no longer cleared, or cleared on the latest samples as they now stand.
 - Withdrawing an alarm takes back none of its valid counts but the one that declared it, and that only if none
-  is void. The rest get an alarm with the same cell and terms, which ends no earlier than any of them was taken.
-  Recording each count in its alarm as it's entered is only tested.
+  is void. The rest get an alarm with the same cell, `reach`, `wait_hours` and `clean_samples`, which ends no
+  earlier than any of them was taken. Recording each count in its alarm as it's entered is only tested.
 - No emergency is removed, and its terms never change. Only an alarm's end moves, and only later.
 - Only an agency head withdraws an emergency, which is saved with their member id and the time.
 - A withdrawn emergency never changes again. So it never clears, and keeps who withdrew it, when and why.
@@ -294,8 +294,8 @@ A bay's map is redrawn whenever the bay changes, and whenever a sample that it r
 **Checked at run time:** that no sample comes twice in a history, whenever one is read; and by the store,
 that a station has one valid sample for each time and a bay one pending reopening. A new review's id comes
 from the store at random, and is checked to be unused. No emergency is both cleared and withdrawn. The
-proved rules on signatures, counts, staff, grids, reviews, an emergency's terms, who withdraws it and that this is
-final are also checked on every change, and so is that no count leaves its alarm.
+proved rules on signatures, counts, staff, grids, reviews and an emergency's terms are also checked on every
+change. So are who withdraws an emergency, that a withdrawal is final, and that no count leaves its alarm.
 
 **Only tested,** besides what's named above
 - Stations and lines: the geometric mean that's shown, which no verdict uses; that a failing station can't be
