@@ -19,9 +19,12 @@ fn with_server(scene: fn()) {
   scenarios.run(main, settings: ["ADMIN_NAME=root", "ADMIN_PASSWORD=root of the bay"], scene)
 }
 
-fn enter(path: Str, name: Str) -> TestClient {
+fn signed_in(path: Str, name: Str) -> TestClient {
   as_user(name).with_login(anonymous().post(path, "name={name}&password={name}+of+the+bay", :form))
 }
+
+fn join(name: Str) -> TestClient { signed_in("/join", name) }
+fn log_in(name: Str) -> TestClient { signed_in("/login", name) }
 
 fn appoint(admin: TestClient, name: Str, role: Str) -> Reply {
   admin.put("/staff/{name}", json.object().put("role", role).finish())
@@ -29,7 +32,7 @@ fn appoint(admin: TestClient, name: Str, role: Str) -> Reply {
 
 test "only the administrator appoints and dismisses staff" with scenarios {
   with_server(() => {
-    (admin, ann) = (enter("/login", "root"), enter("/join", "ann"))
+    (admin, ann) = (log_in("root"), join("ann"))
     expect appoint(ann, "ann", "agency_head").status() == 403
     expect appoint(admin, "nobody", "laboratory").status() == 404
     expect appoint(admin, "ann", "queen").status() == 400
@@ -41,10 +44,11 @@ test "only the administrator appoints and dismisses staff" with scenarios {
   })
 }
 
-data Crew { admin: TestClient, lab: TestClient, field: TestClient, head: TestClient }
+// The staff of a scene. `now` is when they were hired, and the scene's times count back from it.
+data Crew { admin: TestClient, lab: TestClient, field: TestClient, head: TestClient, now: Moment }
 
 fn hire(admin: TestClient, name: Str, role: Str) -> TestClient {
-  member = enter("/join", name)
+  member = join(name)
   expect appoint(admin, name, role).status() == 200
   member
 }
@@ -57,22 +61,23 @@ const bar_line = `{"name":"bar","points":[{"x":2,"y":0},{"x":2,"y":1}]}`
 const east_lease = `{"name":"east","grower":"Eve","from":{"x":4,"y":0},"to":{"x":4,"y":0}}`
 
 fn hire_crew() -> Crew {
-  admin = enter("/login", "root")
+  admin = log_in("root")
   Crew {
     admin,
     lab: hire(admin, "lab", "laboratory"),
     field: hire(admin, "fay", "field_officer"),
     head: hire(admin, "hal", "agency_head"),
+    now: Clock.now(),
   }
 }
 
 // Lays out a cove, with a creek in the west, a line at its mouth and the sound in the east.
 fn set_up_cove() -> Crew {
   crew = hire_crew()
-  expect crew.head.post("/bays", new_bay("cove", [".....", "#...#"], usual)).status() == 201
+  crew.add_bay([".....", "#...#"], usual)
+  crew.add_station("creek", 0)
+  crew.add_station("mouth", 2)
   for (kind, body) in [
-    ("stations", `{"name":"creek","at":{"x":0,"y":0}}`),
-    ("stations", `{"name":"mouth","at":{"x":2,"y":0}}`),
     ("lines", bar_line),
     ("leases", `{"name":"west","grower":"Wes","from":{"x":0,"y":0},"to":{"x":1,"y":1}}`),
     ("leases", east_lease),
@@ -100,7 +105,7 @@ test "anyone can see that a new bay is closed, and staff can see its layout" wit
 
     expect crew.lab.get("/bays/cove").json_at("lines.0")
       == `{"name":"bar","is_guarded":false,"guards":["mouth"],"cells":[{"x":2,"y":0},{"x":2,"y":1}]}`
-    expect enter("/join", "ann").get("/bays/cove").status() == 403
+    expect join("ann").get("/bays/cove").status() == 403
   })
 }
 
@@ -203,9 +208,8 @@ test "a count closes water even if the server's clock is behind the laboratory's
 fn set_up_strip(max_samples: SampleTotal = 1) -> Crew {
   crew = hire_crew()
   limits = Limits { ..usual, min_samples: 1, max_samples, max_age_days: 30 }
-  expect crew.head.post("/bays", new_bay("cove", ["..."], limits)).status() == 201
-  expect crew.field.post("/bays/cove/stations", `{"name":"creek","at":{"x":0,"y":0}}`).status()
-    == 201
+  crew.add_bay(["..."], limits)
+  crew.add_station("creek", 0)
   crew
 }
 
@@ -220,10 +224,11 @@ fn Crew.send_dated(self, counts: [(Int, Duration)]) -> Reply {
   @lab.post("/bays/cove/samples", json.encode(Readings { samples }))
 }
 
+// Gives the proposal both signatures, which has to open the whole northern row.
 fn Crew.sign_open(self) {
-  id = @proposal()
+  (id, width) = (@proposal(), shown().size)
   expect sign(@field, id).status() == 200 and sign(@head, id).status() == 200
-  expect shown() == "..."
+  expect shown() == ".".repeat(width)
 }
 
 test "a sample may be dated five minutes ahead, and no more" with scenarios {
@@ -303,7 +308,7 @@ test "a closure applies before it's reviewed, and its review can't undo it" with
     crew = open_cove()
     _ = crew.sample("creek", [900])
     expect shown() == "XXX.."
-    id = crew.head.get("/bays/cove/reviews").text_at("reviews.0.id")
+    id = crew.reviews().text_at("reviews.0.id")
     closure = crew.review(id)
     expect closure.text_at("kind") == "closure"
     expect closure.json_at("changed") == `["***--","-**--"]`
@@ -375,7 +380,7 @@ test "entering leases while a reopening waits doesn't save a map for each" with 
       expect crew.field.post("/bays/cove/leases", lease).status() == 201
     }
 
-    kept = crew.head.get("/bays/cove/reviews")
+    kept = crew.reviews()
     expect kept.int_at("reviews.size") == 2
     expect kept.text_at("reviews.0.id") == crew.proposal()
     expect crew.review(signed).text_at("stage") == "superseded"
@@ -414,7 +419,7 @@ test "a review whose signature has lapsed asks for a field officer again" with s
     expect crew.admin.delete("/staff/fay").status() == 204
     expect crew.head.get("/bays/cove/proposal").text_at("stage") == "awaiting_field"
     expect crew.head.get("/bays/cove/reviews/{id}").text_at("stage") == "awaiting_field"
-    expect crew.head.get("/bays/cove/reviews").text_at("reviews.0.stage") == "awaiting_field"
+    expect crew.reviews().text_at("reviews.0.stage") == "awaiting_field"
 
     expect appoint(crew.admin, "fay", "field_officer").status() == 200
     expect crew.review(id).text_at("stage") == "awaiting_agency"
@@ -429,18 +434,14 @@ test "tighter limits or a removed line close water at once" with scenarios {
     crew = open_cove()
     _ = crew.sample("creek", [40])
     expect shown() == "....."
-    expect crew.head.put("/bays/cove/limits", json.encode(Limits { ..usual, high: 30 })).status()
-      == 200
+    crew.set_limits(Limits { ..usual, high: 30 })
     expect shown() == "XXX.."
     expect crew.field.delete("/bays/cove/lines/bar").status() == 204
     expect shown() == "XXXXX"
   })
 }
 
-fn Crew.keep_samples_for_ten_days(self) {
-  expect @head.put("/bays/cove/limits", json.encode(Limits { ..usual, max_age_days: 10 })).status()
-    == 200
-}
+fn Crew.keep_samples_for_ten_days(self) { @set_limits(Limits { ..usual, max_age_days: 10 }) }
 
 // Closes the creek five days after the mouth's guard was last sampled.
 fn cove_with_aging_guard() -> Crew {
@@ -458,7 +459,7 @@ test "a closure spreads by itself when its guard's samples grow too old" with sc
     crew = cove_with_aging_guard()
     wait(day)
     expect shown() == "XXXXX"
-    latest = crew.head.get("/bays/cove/reviews").text_at("reviews.0.id")
+    latest = crew.reviews().text_at("reviews.0.id")
     expect crew.review(latest).json_at("affected") == `[{"grower":"Eve","lease":"east","cells":1}]`
   })
 }
@@ -466,12 +467,12 @@ test "a closure spreads by itself when its guard's samples grow too old" with sc
 test "the map shows that closure even if it can't be saved" with scenarios {
   with_server(() => {
     crew = cove_with_aging_guard()
-    saved = crew.head.get("/bays/cove/reviews").body
+    saved = crew.reviews().body
     set_disk_fault(:full)
     wait(15h)
     expect shown() == "XXXXX"
     expect anonymous().get("/bays/cove/cells/4/0").json_at("may_harvest") == "false"
-    expect crew.head.get("/bays/cove/reviews").body == saved
+    expect crew.reviews().body == saved
     set_disk_fault(:ok)
   })
 }
@@ -548,7 +549,7 @@ test "however long an outage was, the first request after it is answered" with s
         == if days < 100 { "closed_in_review" } else { "closed_unsampled" }
     }
 
-    expect enter("/login", "lab").post("/bays/sea/samples", bad).status() == 201
+    expect log_in("lab").post("/bays/sea/samples", bad).status() == 201
     expect anonymous().get("/bays/sea/cells/9/9").text_at("status") == "closed_polluted"
     set_disk_fault(:ok)
   })
@@ -662,7 +663,7 @@ test "whatever fails, a count is saved together with its closure, and only once"
 // Passes through a closure to a half-signed reopening, so that the next two tests reach every
 // route. There's one agency, whose staff share all of its bays.
 fn set_up_staff(name: Str) -> Customer {
-  admin = enter("/login", "root")
+  admin = log_in("root")
   lab = hire(admin, "{name}lab", "laboratory")
   field = hire(admin, "{name}field", "field_officer")
   head = hire(admin, "{name}head", "agency_head")
@@ -884,7 +885,7 @@ fn Twins.follow(edit self, step: Step) {
         limits.alarm = Alarm { count: 43, reach: 4, wait_hours: 0, clean_samples: 1 }
       }
 
-      expect @crew.head.put("/bays/cove/limits", json.encode(limits)).status() == 200
+      @crew.set_limits(limits)
     }
   }
 
@@ -944,10 +945,8 @@ fn Crew.closures(self) -> List<Text> {
 // Opens the cove, and then takes each step on both the server and the model.
 fn check_against_model(steps: [Step]) {
   var twins = Twins { crew: set_up_cove(), cove: Cove() }
-  expect twins.crew.head.put("/bays/cove/limits", json.encode(model_limits)).status() == 200
-  expect twins.crew.field.post("/bays/cove/stations", `{"name":"sound","at":{"x":4,"y":0}}`)
-      .status()
-    == 201
+  twins.crew.set_limits(model_limits)
+  twins.crew.add_station("sound", 4)
   for post in Post.all { twins.follow(:clean_up(post)) }
   twins.follow(:sign_in_field)
   twins.follow(:sign_at_agency)
@@ -1103,7 +1102,7 @@ test "the public learns nothing of counts, growers, reviews or emergencies beyon
     crew.sample_well()
     terms = Terms { ..spill(Clock.now()), reach: 0 }
     declared = declare(crew.field, terms).text_at("id")
-    (id, outsiders) = (crew.proposal(), [enter("/join", "ann"), anonymous()])
+    (id, outsiders) = (crew.proposal(), [join("ann"), anonymous()])
     harmless = batch("creek", [7])
     lease = `{"name":"new","grower":"Ned","from":{"x":3,"y":0},"to":{"x":3,"y":0}}`
     _ = worlds.secretly(owner: crew.head, outsiders: outsiders, () => {
@@ -1124,48 +1123,46 @@ test "the public learns nothing of counts, growers, reviews or emergencies beyon
 
 const channel_limits = Limits { ..usual, min_samples: 15 }
 
-// A cove of seven cells in a row, for emergencies. Its times count back from `now`.
-data Channel { crew: Crew, now: Moment }
-
-// It has the stations a and b at its ends, and g guards a line in the middle.
-fn new_channel() -> Channel {
+// A row of seven cells, with the stations a and b at its ends. g guards a line in the middle.
+fn set_up_channel() -> Crew {
   crew = hire_crew()
-  channel = Channel { crew, now: Clock.now() }
-  expect crew.head.post("/bays", new_bay("cove", ["......."], channel_limits)).status() == 201
+  crew.add_bay(["......."], channel_limits)
   for (name, x) in [("a", 0), ("g", 3), ("b", 6)] {
-    channel.add_station(name, x)
-    _ = channel.enter(name, List.filled_by(29, at => (2, day * (40 + at))))
+    crew.add_station(name, x)
+    _ = crew.enter(name, List.filled_by(29, at => (2, day * (40 + at))))
   }
 
   line = `{"name":"bar","points":[{"x":3,"y":0},{"x":3,"y":0}]}`
   expect crew.field.post("/bays/cove/lines", line).status() == 201
   expect shown() == "RRRRRRR"
-  channel
+  crew
 }
 
-fn open_channel() -> Channel {
-  channel = new_channel()
+fn open_channel() -> Crew {
+  crew = set_up_channel()
   lease = `{"name":"west","grower":"Wes","from":{"x":1,"y":0},"to":{"x":2,"y":0}}`
-  expect channel.crew.field.post("/bays/cove/leases", lease).status() == 201
-  channel.sign_open()
-  channel
+  expect crew.field.post("/bays/cove/leases", lease).status() == 201
+  crew.sign_open()
+  crew
 }
 
-fn Channel.add_station(self, name: Str, x: Int) {
-  station = json.object().put("name", name).put("at", Point { x, y: 0 }).finish()
-  expect @crew.field.post("/bays/cove/stations", station).status() == 201
+fn Crew.add_bay(self, rows: List<Text>, limits: Limits) {
+  expect @head.post("/bays", new_bay("cove", rows, limits)).status() == 201
 }
 
-fn Channel.sign_open(self) {
-  id = @crew.proposal()
-  expect sign(@crew.field, id).status() == 200 and sign(@crew.head, id).status() == 200
-  expect shown() == "......."
+fn Crew.set_limits(self, limits: Limits) {
+  expect @head.put("/bays/cove/limits", json.encode(limits)).status() == 200
+}
+
+fn Crew.add_station(self, name: Str, x: Int, y: Int = 0) {
+  station = json.object().put("name", name).put("at", Point { x, y }).finish()
+  expect @field.post("/bays/cove/stations", station).status() == 201
 }
 
 // Enters a batch of counts, each with how long ago it was taken. Returns their ids.
-fn Channel.enter(self, station: Str, counts: [(Int, Duration)]) -> List<Text> {
+fn Crew.enter(self, station: Str, counts: [(Int, Duration)]) -> List<Text> {
   samples = counts.map(((count, ago)) => Reading { station, taken_at: @now - ago, count })
-  reply = @crew.lab.post("/bays/cove/samples", json.encode(Readings { samples }))
+  reply = @lab.post("/bays/cove/samples", json.encode(Readings { samples }))
   List.filled_by(counts.size, at => reply.text_at("samples.{at}.id"))
 }
 
@@ -1184,82 +1181,82 @@ fn declare(officer: TestClient, terms: Terms) -> Reply {
   officer.post("/bays/cove/emergencies", json.encode(terms))
 }
 
-fn Channel.declare_spill(self) -> Text { declare(@crew.field, spill(@now)).text_at("id") }
-fn Channel.emergency(self, id: Str) -> Reply { @crew.lab.get("/bays/cove/emergencies/{id}") }
-fn Channel.reviews(self) -> Reply { @crew.head.get("/bays/cove/reviews") }
+fn Crew.declare_spill(self) -> Text { declare(@field, spill(@now)).text_at("id") }
+fn Crew.emergency(self, id: Str) -> Reply { @lab.get("/bays/cove/emergencies/{id}") }
+fn Crew.reviews(self) -> Reply { @head.get("/bays/cove/reviews") }
 
 fn ending(time: Moment) -> Text { json.object().put("ended_at", time).finish() }
 
-fn Channel.end(self, id: Str, ago: Duration) -> Reply {
-  @crew.head.post("/bays/cove/emergencies/{id}/end", ending(@now - ago))
+fn Crew.end(self, id: Str, ago: Duration) -> Reply {
+  @head.post("/bays/cove/emergencies/{id}/end", ending(@now - ago))
 }
 
-fn Channel.expect_cleared_on(self, id: Str, samples: [Text]) {
+fn Crew.expect_cleared_on(self, id: Str, samples: [Text]) {
   @expect_stage(id, "cleared", [])
   expect json.decode<List<Text>>(@emergency(id).json_at("cleared_on")).sorted() == samples.sorted()
 }
 
-fn Channel.expect_stage(self, id: Str, stage: Str, waiting_for: List<Text>) {
+fn Crew.expect_stage(self, id: Str, stage: Str, waiting_for: List<Text>) {
   found = @emergency(id)
   expect found.text_at("stage") == stage
     and found.json_at("waiting_for") == json.encode(waiting_for)
   expect found.contains("cleared_on") == (stage == "cleared")
 }
 
-fn Channel.expect_closure_by_spill(self) {
+fn Crew.expect_closure_by_spill(self) {
   expect shown() == "!!!!!.."
-  newest = @crew.review(@reviews().text_at("reviews.0.id"))
+  newest = @review(@reviews().text_at("reviews.0.id"))
   expect newest.text_at("kind") == "closure" and newest.int_at("cells") == 5
   expect newest.json_at("affected") == `[{"grower":"Wes","lease":"west","cells":2}]`
 }
 
 test "an emergency closes its water at once, whatever the counts are" with scenarios {
   with_server(() => {
-    channel = open_channel()
-    expect declare(channel.crew.lab, spill(channel.now)).status() == 403
-    declared = declare(channel.crew.field, spill(channel.now))
+    crew = open_channel()
+    expect declare(crew.lab, spill(crew.now)).status() == 403
+    declared = declare(crew.field, spill(crew.now))
     expect declared.status() == 201 and declared.text_at("stage") == "active"
-    expect json.decode<Terms>(declared.body) == spill(channel.now)
+    expect json.decode<Terms>(declared.body) == spill(crew.now)
     expect declared.text_at("declared.name") == "fay"
-    channel.expect_closure_by_spill()
+    crew.expect_closure_by_spill()
 
     id = declared.text_at("id")
-    for station in ["a", "g"] { _ = channel.enter(station, [(2, day * 2), (2, day)]) }
+    for station in ["a", "g"] { _ = crew.enter(station, [(2, day * 2), (2, day)]) }
     if each(false, true) {
       kill()
       start([])
     }
 
-    channel.expect_closure_by_spill()
+    crew.expect_closure_by_spill()
     expect anonymous().get("/bays/cove/cells/4/0").body
       == `{"status":"closed_emergency","may_harvest":false}`
-    channel.expect_stage(id, "active", ["a", "g"])
-    refusal = channel.crew.field.delete("/bays/cove/stations/g")
+    crew.expect_stage(id, "active", ["a", "g"])
+    refusal = crew.field.delete("/bays/cove/stations/g")
     expect refusal.status() == 409 and refusal.text_at("error") == "station_needed"
 
-    ended = channel.end(id, day * 9)
+    ended = crew.end(id, day * 9)
     expect ended.status() == 200 and ended.text_at("stage") == "cleared"
     expect ended.text_at("ended.name") == "hal"
-    expect ended.json_at("ended_at") == json.encode(channel.now - day * 9)
+    expect ended.json_at("ended_at") == json.encode(crew.now - day * 9)
     expect shown() == "RRRRR.."
   })
 }
 
 test "an emergency needs only the stations in its water" with scenarios {
   with_server(() => {
-    channel = open_channel()
-    _ = channel.declare_spill()
-    _ = channel.enter("a", List.filled_by(4, at => (900, day * at)))
+    crew = open_channel()
+    _ = crew.declare_spill()
+    _ = crew.enter("a", List.filled_by(4, at => (900, day * at)))
     expect shown() == "XXXX!.."
-    expect channel.crew.field.delete("/bays/cove/stations/a").text_at("error") == "station_failing"
-    expect channel.crew.field.delete("/bays/cove/stations/g").text_at("error") == "station_needed"
-    expect channel.crew.field.delete("/bays/cove/stations/b").status() == 204
+    expect crew.field.delete("/bays/cove/stations/a").text_at("error") == "station_failing"
+    expect crew.field.delete("/bays/cove/stations/g").text_at("error") == "station_needed"
+    expect crew.field.delete("/bays/cove/stations/b").status() == 204
   })
 }
 
 test "an emergency's terms have limits" with scenarios {
   with_server(() => {
-    head = open_channel().crew.head
+    head = open_channel().head
     terms = spill(Clock.now())
     expect declare(head, Terms { ..terms, at: Point { x: 7, y: 0 } }).text_at("error")
       == "not_in_water"
@@ -1292,14 +1289,14 @@ test "an emergency's terms have limits" with scenarios {
 
 test "emergencies are listed newest first, in pages" with scenarios {
   with_server(() => {
-    channel = open_channel()
-    (lab, ids) = (channel.crew.lab, List.filled_by(3, _ => channel.declare_spill()))
+    crew = open_channel()
+    (lab, ids) = (crew.lab, List.filled_by(3, _ => crew.declare_spill()))
     first = lab.get("/bays/cove/emergencies?limit=2")
-    expect first.json_at("emergencies.0") == channel.emergency(ids[2]).body
+    expect first.json_at("emergencies.0") == crew.emergency(ids[2]).body
     second = lab.get("/bays/cove/emergencies?from={first.text_at("next")}")
     expect second.int_at("emergencies.size") == 1 and second.text_at("emergencies.0.id") == ids[0]
     expect lab.get("/bays/sea/emergencies").status() == 404
-    expect channel.emergency("other").status() == 404
+    expect crew.emergency("other").status() == 404
   })
 }
 
@@ -1307,27 +1304,25 @@ test "an emergency goes around land, ends once, and isn't cleared without a stat
     with scenarios {
   with_server(() => {
     crew = hire_crew()
-    channel = Channel { crew, now: Clock.now() }
-    expect crew.head.post("/bays", new_bay("cove", [".#.", ".#.", "..."], channel_limits)).status()
-      == 201
-    ashore = declare(crew.field, spill(channel.now))
+    crew.add_bay([".#.", ".#.", "..."], channel_limits)
+    ashore = declare(crew.field, spill(crew.now))
     expect ashore.status() == 400 and ashore.text_at("error") == "not_in_water"
-    id = declare(crew.field, Terms { ..spill(channel.now), at: Point { x: 0, y: 0 } }).text_at("id")
+    id = declare(crew.field, Terms { ..spill(crew.now), at: Point { x: 0, y: 0 } }).text_at("id")
     closed = `{"rows":["!#?","!#?","!!?"]}`
     expect anonymous().get("/bays/cove/map").body == closed
-    expect channel.reviews().int_at("reviews.size") == 0
+    expect crew.reviews().int_at("reviews.size") == 0
 
     for (ago, code) in [(day * 11, "before_start"), (-1h, "in_future")] {
-      refusal = channel.end(id, ago)
+      refusal = crew.end(id, ago)
       expect refusal.status() == 400 and refusal.text_at("error") == code
     }
 
-    expect channel.end("other", day).status() == 404
-    expect channel.end(id, each(day * 9, day * 10, -5m)).status() == 200
-    again = channel.end(id, day * 9)
+    expect crew.end("other", day).status() == 404
+    expect crew.end(id, each(day * 9, day * 10, -5m)).status() == 200
+    again = crew.end(id, day * 9)
     expect again.status() == 409 and again.text_at("error") == "already_ended"
     wait(day * 3)
-    channel.expect_stage(id, "waiting", [])
+    crew.expect_stage(id, "waiting", [])
     expect anonymous().get("/bays/cove/map").body == closed
   })
 }
@@ -1336,7 +1331,7 @@ test "an emergency goes around land, ends once, and isn't cleared without a stat
 data Cleared { id: Text, a: List<Text>, g: List<Text> }
 
 // Ends the spill, and clears it after some samples that aren't good enough.
-fn Channel.clear(self, id: Str) -> Cleared {
+fn Crew.clear(self, id: Str) -> Cleared {
   expect @end(id, day * 9).text_at("stage") == "waiting"
   a = @enter("a", [(2, day * 7), (43, day * 6)])
   var g = @enter("g", [(2, day * 7 + 1s), (2, day * 6)])
@@ -1352,74 +1347,70 @@ fn Channel.clear(self, id: Str) -> Cleared {
 test "fresh, clean samples at each station clear an emergency, and two signatures open its water"
     with scenarios {
   with_server(() => {
-    channel = open_channel()
-    _ = channel.clear(channel.declare_spill())
+    crew = open_channel()
+    _ = crew.clear(crew.declare_spill())
     expect shown() == "RRRRR.."
-    channel.sign_open()
-    expect channel.crew.field.delete("/bays/cove/stations/g").status() == 204
+    crew.sign_open()
+    expect crew.field.delete("/bays/cove/stations/g").status() == 204
   })
 }
 
 test "where emergencies overlap, each has to clear" with scenarios {
   with_server(() => {
-    channel = open_channel()
-    (field, terms, first) = (channel.crew.field, spill(channel.now), channel.declare_spill())
+    crew = open_channel()
+    (field, terms, first) = (crew.field, spill(crew.now), crew.declare_spill())
     expect declare(field, Terms { ..terms, at: Point { x: 5, y: 0 }, reach: 1 }).status() == 201
     expect shown() == "!!!!!!!"
-    _ = channel.clear(first)
+    _ = crew.clear(first)
     expect shown() == "RRRR!!!"
 
-    reopening = channel.crew.proposal()
+    reopening = crew.proposal()
     expect sign(field, reopening).status() == 200
     expect declare(field, Terms { ..terms, at: Point { x: 0, y: 0 }, reach: 0 }).status() == 201
-    expect channel.crew.review(reopening).text_at("stage") == "superseded"
+    expect crew.review(reopening).text_at("stage") == "superseded"
     expect shown() == "!RRR!!!"
-    _ = channel.enter("b", List.filled_by(4, at => (900, day * at)))
+    _ = crew.enter("b", List.filled_by(4, at => (900, day * at)))
     expect shown() == "!RRXXXX"
   })
-}
-
-fn Channel.set_limits(self, limits: Limits) {
-  expect @crew.head.put("/bays/cove/limits", json.encode(limits)).status() == 200
 }
 
 test "an emergency is judged on the present stations and limits, until it's cleared"
     with scenarios {
   with_server(() => {
-    channel = open_channel()
-    id = channel.declare_spill()
-    expect channel.end(id, day * 9).status() == 200
-    channel.add_station("c", 4)
-    channel.expect_stage(id, "waiting", ["a", "c", "g"])
+    crew = open_channel()
+    id = crew.declare_spill()
+    expect crew.end(id, day * 9).status() == 200
+    crew.add_station("c", 4)
+    crew.expect_stage(id, "waiting", ["a", "c", "g"])
 
     // Each station passes on its latest count alone, but the emergency asks for two.
     latest_only = Limits { ..usual, min_samples: 1, max_samples: 1 }
-    channel.set_limits(latest_only)
+    crew.set_limits(latest_only)
     samples = [("a", 2), ("g", 2), ("c", 50)].flat_map(((station, count)) => {
-      channel.enter(station, [(count, day * 2), (2, day)])
+      crew.enter(station, [(count, day * 2), (2, day)])
     })
 
-    channel.expect_stage(id, "waiting", ["c"])
-    expect channel.crew.field.delete("/bays/cove/stations/c").text_at("error") == "station_needed"
-    channel.set_limits(Limits { ..latest_only, high: 50 })
-    channel.expect_cleared_on(id, samples)
+    crew.expect_stage(id, "waiting", ["c"])
+    expect crew.field.delete("/bays/cove/stations/c").text_at("error") == "station_needed"
+    crew.set_limits(Limits { ..latest_only, high: 50 })
+    crew.expect_cleared_on(id, samples)
 
-    channel.set_limits(latest_only)
-    channel.add_station("d", 2)
-    channel.expect_cleared_on(id, samples)
+    crew.set_limits(latest_only)
+    crew.add_station("d", 2)
+    crew.expect_cleared_on(id, samples)
     expect shown() == "????R.."
   })
 }
 
 test "voiding a sample that an emergency was cleared on closes its water again" with scenarios {
   with_server(() => {
-    channel = open_channel()
-    Cleared { id, a, g } = channel.clear(channel.declare_spill())
-    channel.sign_open()
-    expect channel.crew.void(g[2]).status() == 200
-    high = channel.enter("a", [(100, day)])
-    expect channel.crew.void(g[0]).status() == 200
-    channel.expect_cleared_on(id, a + g[3..])
+    crew = open_channel()
+    Cleared { id, a, g } = crew.clear(crew.declare_spill())
+    crew.sign_open()
+    expect crew.void(g[2]).status() == 200
+    high = crew.enter("a", [(100, day)])
+    expect crew.void(g[0]).status() == 200
+    crew.expect_cleared_on(id, a + g[3..])
     expect shown() == "......."
 
     if each(false, true) {
@@ -1427,82 +1418,82 @@ test "voiding a sample that an emergency was cleared on closes its water again" 
       start([])
     }
 
-    expect channel.crew.void(g[4]).status() == 200
-    channel.expect_stage(id, "waiting", ["a"])
-    channel.expect_closure_by_spill()
+    expect crew.void(g[4]).status() == 200
+    crew.expect_stage(id, "waiting", ["a"])
+    crew.expect_closure_by_spill()
 
-    expect channel.crew.void(high[0]).status() == 200
+    expect crew.void(high[0]).status() == 200
     expect shown() == "RRRRR.."
   })
 }
 
 test "its water stays open if the emergency clears on the samples that are left" with scenarios {
   with_server(() => {
-    channel = open_channel()
-    Cleared { id, a, g } = channel.clear(channel.declare_spill())
-    channel.sign_open()
-    reviews = channel.reviews().body
-    for sample in [g[2], g[4]] { expect channel.crew.void(sample).status() == 200 }
-    channel.expect_cleared_on(id, a + [g[1], g[3]])
-    expect shown() == "......." and channel.reviews().body == reviews
+    crew = open_channel()
+    Cleared { id, a, g } = crew.clear(crew.declare_spill())
+    crew.sign_open()
+    reviews = crew.reviews().body
+    for sample in [g[2], g[4]] { expect crew.void(sample).status() == 200 }
+    crew.expect_cleared_on(id, a + [g[1], g[3]])
+    expect shown() == "......." and crew.reviews().body == reviews
   })
 }
 
 test "a removed station's sample can undo a clearing, which a new station then holds up"
     with scenarios {
   with_server(() => {
-    channel = open_channel()
-    Cleared { id, a, .. } = channel.clear(channel.declare_spill())
-    expect channel.crew.field.delete("/bays/cove/stations/a").status() == 204
-    channel.add_station("c", 2)
-    expect channel.crew.void(a[0]).status() == 200
-    channel.expect_stage(id, "waiting", ["c"])
+    crew = open_channel()
+    Cleared { id, a, .. } = crew.clear(crew.declare_spill())
+    expect crew.field.delete("/bays/cove/stations/a").status() == 204
+    crew.add_station("c", 2)
+    expect crew.void(a[0]).status() == 200
+    crew.expect_stage(id, "waiting", ["c"])
   })
 }
 
 const usual_alarm = Alarm { count: 1_000, reach: 1, wait_hours: 24, clean_samples: 1 }
 
-fn Channel.set_alarm(self, alarm: Alarm = usual_alarm) {
+fn Crew.set_alarm(self, alarm: Alarm = usual_alarm) {
   @set_limits(Limits { ..channel_limits, alarm })
 }
 
 // The ids of the cove's emergencies, newest first.
-fn Channel.emergencies(self) -> List<Text> {
-  listed = @crew.lab.get("/bays/cove/emergencies?limit=200")
+fn Crew.emergencies(self) -> List<Text> {
+  listed = @lab.get("/bays/cove/emergencies?limit=200")
   List.filled_by(listed.int_at("emergencies.size"), at => listed.text_at("emergencies.{at}.id"))
 }
 
-fn Channel.expect_times(self, id: Str, began: Duration, ended: Duration) {
+fn Crew.expect_times(self, id: Str, began: Duration, ended: Duration) {
   expect @emergency(id).json_at("began_at") == json.encode(@now - began)
   expect @emergency(id).json_at("ended_at") == json.encode(@now - ended)
 }
 
 test "a count over the alarm declares an emergency, and later ones move its end" with scenarios {
   with_server(() => {
-    channel = open_channel()
-    channel.set_alarm()
-    _ = channel.enter("b", [(1_000, day * 6)])
-    expect channel.emergencies().is_empty() and shown() == "......."
-    _ = channel.enter("b", [(1_600_000, day * 5)])
+    crew = open_channel()
+    crew.set_alarm()
+    _ = crew.enter("b", [(1_000, day * 6)])
+    expect crew.emergencies().is_empty() and shown() == "......."
+    _ = crew.enter("b", [(1_600_000, day * 5)])
     expect shown() == ".....!!"
-    expect channel.crew.lab.get("/bays/cove").text_at("stations.2.finding.verdict") == "passing"
+    expect crew.lab.get("/bays/cove").text_at("stations.2.finding.verdict") == "passing"
 
-    id = channel.emergencies()[0]
-    raised = channel.emergency(id)
+    id = crew.emergencies()[0]
+    raised = crew.emergency(id)
     expect raised.text_at("reason") == "alarm"
     expect raised.text_at("declared.name") == "lab" and raised.text_at("ended.name") == "lab"
-    expect channel.end(id, day).text_at("error") == "already_ended"
+    expect crew.end(id, day).text_at("error") == "already_ended"
     for ago in [day * 3, day * 4] {
-      later = channel.enter("b", [(2_000, ago)])
-      channel.expect_times(id, day * 5, day * 3)
-      expect channel.crew.void(later[0]).status() == 200
-      channel.expect_times(id, day * 5, day * 3)
-      expect channel.emergencies() == [id]
+      later = crew.enter("b", [(2_000, ago)])
+      crew.expect_times(id, day * 5, day * 3)
+      expect crew.void(later[0]).status() == 200
+      crew.expect_times(id, day * 5, day * 3)
+      expect crew.emergencies() == [id]
     }
 
-    _ = channel.enter("b", [(2, 60h)])
-    channel.expect_stage(id, "waiting", ["b"])
-    _ = channel.enter("b", [(2, 48h)])
+    _ = crew.enter("b", [(2, 60h)])
+    crew.expect_stage(id, "waiting", ["b"])
+    _ = crew.enter("b", [(2, 48h)])
     expect shown() == ".....RR"
   })
 }
@@ -1510,75 +1501,75 @@ test "a count over the alarm declares an emergency, and later ones move its end"
 test "an alarm ignores earlier and old counts, and closes nothing if its batch clears it"
     with scenarios {
   with_server(() => {
-    channel = open_channel()
-    reviews = channel.reviews().body
-    _ = channel.enter("a", [(1_600_000, day)])
-    channel.set_alarm()
-    _ = channel.enter("b", [(5_000, day * 400)])
-    expect channel.emergencies().is_empty()
+    crew = open_channel()
+    reviews = crew.reviews().body
+    _ = crew.enter("a", [(1_600_000, day)])
+    crew.set_alarm()
+    _ = crew.enter("b", [(5_000, day * 400)])
+    expect crew.emergencies().is_empty()
 
-    samples = channel.enter("b", [(2, day * 10), (5_000, day * 20)])
-    expect channel.emergencies().size == 1
-    channel.expect_cleared_on(channel.emergencies()[0], samples[..1])
-    expect shown() == "......." and channel.reviews().body == reviews
+    samples = crew.enter("b", [(2, day * 10), (5_000, day * 20)])
+    expect crew.emergencies().size == 1
+    crew.expect_cleared_on(crew.emergencies()[0], samples[..1])
+    expect shown() == "......." and crew.reviews().body == reviews
   })
 }
 
 test "alarms are raised oldest first, and only a station's newest is moved" with scenarios {
   with_server(() => {
-    channel = open_channel()
-    channel.set_alarm()
-    clean = channel.enter("b", [(2, day * 7), (5_000, day * 8), (5_000, day * 9)])[0]
-    _ = channel.enter("b", [(5_000, day * 6)])
-    expect channel.crew.void(clean).status() == 200
+    crew = open_channel()
+    crew.set_alarm()
+    clean = crew.enter("b", [(2, day * 7), (5_000, day * 8), (5_000, day * 9)])[0]
+    _ = crew.enter("b", [(5_000, day * 6)])
+    expect crew.void(clean).status() == 200
 
-    channel.set_alarm(Alarm { ..usual_alarm, reach: 9 })
-    _ = channel.enter("b", [(5_000, day * 5)])
-    [second, first] = channel.emergencies() else panic("there should be two")
-    channel.expect_stage(first, "waiting", ["b"])
-    channel.expect_times(first, day * 9, day * 8)
-    channel.expect_times(second, day * 6, day * 5)
-    expect channel.emergency(second).int_at("reach") == 1
+    crew.set_alarm(Alarm { ..usual_alarm, reach: 9 })
+    _ = crew.enter("b", [(5_000, day * 5)])
+    [second, first] = crew.emergencies() else panic("there should be two")
+    crew.expect_stage(first, "waiting", ["b"])
+    crew.expect_times(first, day * 9, day * 8)
+    crew.expect_times(second, day * 6, day * 5)
+    expect crew.emergency(second).int_at("reach") == 1
   })
 }
 
 test "an alarm's count is at least the high limit" with scenarios {
   with_server(() => {
-    channel = open_channel()
+    crew = open_channel()
     limits = Limits { ..channel_limits, alarm: Alarm { ..usual_alarm, count: 43 } }
-    channel.set_limits(limits)
+    crew.set_limits(limits)
     lower = json.encode(limits).replace(`"count":43.0`, `"count":42.9`)
-    expect channel.crew.head.put("/bays/cove/limits", lower).status() == 400
-    expect channel.crew.lab.get("/bays/cove").json_at("limits") == json.encode(limits)
+    expect crew.head.put("/bays/cove/limits", lower).status() == 400
+    expect crew.lab.get("/bays/cove").json_at("limits") == json.encode(limits)
   })
 }
 
 test "a bay's limit on emergencies leaves out alarms and those that are cleared" with scenarios {
   with_server(() => {
-    channel = open_channel()
-    channel.set_alarm()
-    cleared = channel.clear(channel.declare_spill())
-    _ = channel.enter("b", [(5_000, day)])
-    for _ in 0..100 { _ = channel.declare_spill() }
-    refusal = declare(channel.crew.field, Terms { ..spill(channel.now), reason: "alarm" })
+    crew = open_channel()
+    crew.set_alarm()
+    cleared = crew.clear(crew.declare_spill())
+    _ = crew.enter("b", [(5_000, day)])
+    for _ in 0..100 { _ = crew.declare_spill() }
+    refusal = declare(crew.field, Terms { ..spill(crew.now), reason: "alarm" })
     expect refusal.status() == 409 and refusal.text_at("error") == "bay_full"
 
-    _ = channel.enter("a", [(5_000, day)])
-    expect channel.crew.void(cleared.a[0]).status() == 200
-    channel.expect_stage(cleared.id, "waiting", ["a"])
-    expect declare(channel.crew.field, spill(channel.now)).text_at("error") == "bay_full"
-    expect channel.emergencies().size == 103
+    _ = crew.enter("a", [(5_000, day)])
+    expect crew.void(cleared.a[0]).status() == 200
+    crew.expect_stage(cleared.id, "waiting", ["a"])
+    expect declare(crew.field, spill(crew.now)).text_at("error") == "bay_full"
+    expect crew.emergencies().size == 103
   })
 }
 
 test "a voiding and a new emergency that race the last signature leave their water closed"
     with scenarios {
   with_server(() => {
-    channel = open_channel()
-    (crew, cleared) = (channel.crew, channel.clear(channel.declare_spill()))
+    crew = open_channel()
+    cleared = crew.clear(crew.declare_spill())
     id = crew.proposal()
     expect sign(crew.field, id).status() == 200
-    east = Terms { ..spill(channel.now), at: Point { x: 6, y: 0 }, reach: 0 }
+    east = Terms { ..spill(crew.now), at: Point { x: 6, y: 0 }, reach: 0 }
     statuses = simulate(only: [], () => tasks.map_index(3, turn => match turn {
       0 => crew.void(cleared.a[0]).status()
       1 => declare(crew.field, east).status()
@@ -1594,16 +1585,16 @@ test "a voiding and a new emergency that race the last signature leave their wat
 
 test "whatever fails, a count is saved together with its alarm, and only once" with scenarios {
   with_server(() => {
-    channel = open_channel()
-    channel.set_alarm()
-    (lab, bad) = (channel.crew.lab.with_header("idempotency-key", "k"), batch("b", [5_000]))
+    crew = open_channel()
+    crew.set_alarm()
+    (lab, bad) = (crew.lab.with_header("idempotency-key", "k"), batch("b", [5_000]))
     reply = simulate(() => lab.post("/bays/cove/samples", bad))
-    is_saved = channel.crew.lab.get("/bays/cove/stations/b/samples").int_at("samples.size") == 30
+    is_saved = crew.lab.get("/bays/cove/stations/b/samples").int_at("samples.size") == 30
     expect is_saved or reply.end is not :status(201)
     expect shown() == if is_saved { ".....!!" } else { "......." }
 
     expect lab.post("/bays/cove/samples", bad).status() == 201
-    expect shown() == ".....!!" and channel.emergencies().size == 1
+    expect shown() == ".....!!" and crew.emergencies().size == 1
   })
 }
 
@@ -1611,8 +1602,8 @@ fn withdraw(officer: TestClient, id: Str, reason: Str = "wrong creek") -> Reply 
   officer.post("/bays/cove/emergencies/{id}/withdraw", json.object().put("reason", reason).finish())
 }
 
-fn Channel.withdraw(self, id: Str) {
-  expect withdraw(@crew.head, id).status() == 200
+fn Crew.withdraw(self, id: Str) {
+  expect withdraw(@head, id).status() == 200
   @expect_stage(id, "withdrawn", [])
 }
 
@@ -1622,15 +1613,15 @@ fn expect_conflict(reply: Reply, code: Str) {
 
 test "the agency head withdraws an emergency, for good and on the record" with scenarios {
   with_server(() => {
-    channel = new_channel()
-    (crew, id) = (channel.crew, channel.declare_spill())
+    crew = set_up_channel()
+    id = crew.declare_spill()
     for other in [crew.lab, crew.field, crew.admin] { expect withdraw(other, id).status() == 403 }
     for reason in ["", " ", "x".repeat(201)] {
       expect withdraw(crew.head, id, reason).status() == 400
     }
 
     expect withdraw(crew.head, "other").status() == 404
-    expect shown() == "!!!!!RR" and not channel.emergency(id).contains("withdrawn")
+    expect shown() == "!!!!!RR" and not crew.emergency(id).contains("withdrawn")
 
     wait(1h)
     asked_at = Clock.now().round_down(1ms)
@@ -1638,27 +1629,27 @@ test "the agency head withdraws an emergency, for good and on the record" with s
     expect reply.status() == 200 and reply.text_at("withdrawn.name") == "hal"
     expect asked_at <= json.decode<Moment>(reply.json_at("withdrawn.at")) <= Clock.now()
     expect reply.text_at("withdrawn_reason") == "wrong creek"
-    expect json.decode<Terms>(reply.body) == spill(channel.now) and not reply.contains("ended")
+    expect json.decode<Terms>(reply.body) == spill(crew.now) and not reply.contains("ended")
     if each(false, true) {
       kill()
       start([])
     }
 
     expect_conflict(withdraw(crew.head, id, "another reason"), "already_withdrawn")
-    expect_conflict(channel.end(id, day * 9), "already_withdrawn")
-    channel.expect_stage(id, "withdrawn", [])
-    expect channel.emergency(id).body == reply.body
+    expect_conflict(crew.end(id, day * 9), "already_withdrawn")
+    crew.expect_stage(id, "withdrawn", [])
+    expect crew.emergency(id).body == reply.body
     expect shown() == "RRRRRRR" and crew.review(crew.proposal()).int_at("cells") == 7
   })
 }
 
 test "after a withdrawal, only the other emergencies hold water and stations" with scenarios {
   with_server(() => {
-    channel = new_channel()
-    (field, first) = (channel.crew.field, channel.declare_spill())
-    east = Terms { ..spill(channel.now), at: Point { x: 5, y: 0 }, reach: 1 }
+    crew = set_up_channel()
+    (field, first) = (crew.field, crew.declare_spill())
+    east = Terms { ..spill(crew.now), at: Point { x: 5, y: 0 }, reach: 1 }
     expect declare(field, east).status() == 201 and shown() == "!!!!!!!"
-    channel.withdraw(first)
+    crew.withdraw(first)
     expect shown() == "RRRR!!!"
     expect_conflict(field.delete("/bays/cove/stations/b"), "station_needed")
     expect field.delete("/bays/cove/stations/a").status() == 204
@@ -1667,124 +1658,124 @@ test "after a withdrawal, only the other emergencies hold water and stations" wi
 
 test "after a withdrawal, a failing station still closes its water" with scenarios {
   with_server(() => {
-    channel = new_channel()
-    id = channel.declare_spill()
-    _ = channel.enter("a", List.filled_by(4, at => (900, day * at)))
+    crew = set_up_channel()
+    id = crew.declare_spill()
+    _ = crew.enter("a", List.filled_by(4, at => (900, day * at)))
     expect shown() == "XXXX!RR"
-    channel.withdraw(id)
+    crew.withdraw(id)
     expect shown() == "XXXXRRR"
   })
 }
 
 test "after a withdrawal, water that was open still needs two signatures" with scenarios {
   with_server(() => {
-    channel = open_channel()
-    channel.withdraw(channel.declare_spill())
-    expect shown() == "RRRRR.." and channel.crew.closures() == ["*****--"]
-    expect_conflict(sign(channel.crew.head, channel.crew.proposal()), "field_first")
-    channel.sign_open()
+    crew = open_channel()
+    crew.withdraw(crew.declare_spill())
+    expect shown() == "RRRRR.." and crew.closures() == ["*****--"]
+    expect_conflict(sign(crew.head, crew.proposal()), "field_first")
+    crew.sign_open()
   })
 }
 
 test "after a withdrawal, water that was open still needs enough samples" with scenarios {
   with_server(() => {
-    channel = open_channel()
-    channel.add_station("c", 1)
+    crew = open_channel()
+    crew.add_station("c", 1)
     expect shown() == "......."
-    channel.withdraw(channel.declare_spill())
+    crew.withdraw(crew.declare_spill())
     expect shown() == "????R.."
   })
 }
 
 test "a withdrawn alarm never clears or moves, and the next count raises a new one" with scenarios {
   with_server(() => {
-    channel = new_channel()
-    channel.set_alarm()
-    _ = channel.enter("b", [(4_500, day * 5)])
+    crew = set_up_channel()
+    crew.set_alarm()
+    _ = crew.enter("b", [(4_500, day * 5)])
     expect shown() == "RRRRR!!"
-    first = channel.emergencies()[0]
-    channel.withdraw(first)
+    first = crew.emergencies()[0]
+    crew.withdraw(first)
     expect shown() == "RRRRRRR"
-    counts = channel.crew.lab.get("/bays/cove/stations/b/samples")
+    counts = crew.lab.get("/bays/cove/stations/b/samples")
     expect counts.json_at("samples.0.count") == "4500.0" and not counts.contains("voided")
 
-    _ = channel.enter("b", [(2, day * 3)])
-    channel.expect_stage(first, "withdrawn", [])
-    _ = channel.enter("b", [(2_000, day * 2)])
-    expect shown() == "RRRRR!!" and channel.emergencies().size == 2
-    channel.expect_stage(channel.emergencies()[0], "waiting", ["b"])
-    channel.expect_times(first, day * 5, day * 5)
-    expect_conflict(channel.end(first, day), "already_withdrawn")
+    _ = crew.enter("b", [(2, day * 3)])
+    crew.expect_stage(first, "withdrawn", [])
+    _ = crew.enter("b", [(2_000, day * 2)])
+    expect shown() == "RRRRR!!" and crew.emergencies().size == 2
+    crew.expect_stage(crew.emergencies()[0], "waiting", ["b"])
+    crew.expect_times(first, day * 5, day * 5)
+    expect_conflict(crew.end(first, day), "already_withdrawn")
   })
 }
 
 test "once the newest alarm is withdrawn, a count doesn't move an older one" with scenarios {
   with_server(() => {
-    channel = new_channel()
-    channel.set_alarm()
-    clean = channel.enter("b", [(2, day * 7), (5_000, day * 9)])[0]
-    _ = channel.enter("b", [(5_000, day * 5)])
-    expect channel.crew.void(clean).status() == 200
-    channel.withdraw(channel.emergencies()[0])
+    crew = set_up_channel()
+    crew.set_alarm()
+    clean = crew.enter("b", [(2, day * 7), (5_000, day * 9)])[0]
+    _ = crew.enter("b", [(5_000, day * 5)])
+    expect crew.void(clean).status() == 200
+    crew.withdraw(crew.emergencies()[0])
     expect shown() == "RRRRR!!"
 
-    _ = channel.enter("b", [(5_000, day * 6)])
-    [third, _, first] = channel.emergencies() else panic("there should be three")
-    channel.expect_times(first, day * 9, day * 9)
-    channel.expect_times(third, day * 6, day * 6)
+    _ = crew.enter("b", [(5_000, day * 6)])
+    [third, _, first] = crew.emergencies() else panic("there should be three")
+    crew.expect_times(first, day * 9, day * 9)
+    crew.expect_times(third, day * 6, day * 6)
   })
 }
 
 test "a cleared emergency can't be withdrawn, unless a voiding brings it back" with scenarios {
   with_server(() => {
-    channel = new_channel()
-    (crew, id) = (channel.crew, channel.declare_spill())
-    expect channel.end(id, day * 9).status() == 200
-    a = channel.enter("a", [(2, day * 2), (2, day)])
-    g = channel.enter("g", [(2, day * 2), (2, day)])
+    crew = set_up_channel()
+    id = crew.declare_spill()
+    expect crew.end(id, day * 9).status() == 200
+    a = crew.enter("a", [(2, day * 2), (2, day)])
+    g = crew.enter("g", [(2, day * 2), (2, day)])
     expect_conflict(withdraw(crew.head, id), "already_cleared")
-    channel.expect_cleared_on(id, a + g)
+    crew.expect_cleared_on(id, a + g)
 
     expect crew.void(g[1]).status() == 200 and shown() == "!!!!!RR"
-    channel.expect_stage(id, "waiting", ["g"])
-    channel.withdraw(id)
+    crew.expect_stage(id, "waiting", ["g"])
+    crew.withdraw(id)
     expect shown() == "RRRRRRR"
-    withdrawn = channel.emergency(id).body
+    withdrawn = crew.emergency(id).body
     expect crew.void(a[1]).status() == 200
-    expect shown() == "RRRRRRR" and channel.emergency(id).body == withdrawn
+    expect shown() == "RRRRRRR" and crew.emergency(id).body == withdrawn
   })
 }
 
 test "a withdrawn emergency stays listed, and leaves room for another" with scenarios {
   with_server(() => {
-    channel = Channel { crew: hire_crew(), now: Clock.now() }
-    expect channel.crew.head.post("/bays", new_bay("cove", ["..."], channel_limits)).status() == 201
-    ids = List.filled_by(100, _ => channel.declare_spill())
-    expect_conflict(declare(channel.crew.field, spill(channel.now)), "bay_full")
-    channel.withdraw(ids[0])
+    crew = hire_crew()
+    crew.add_bay(["..."], channel_limits)
+    ids = List.filled_by(100, _ => crew.declare_spill())
+    expect_conflict(declare(crew.field, spill(crew.now)), "bay_full")
+    crew.withdraw(ids[0])
     expect shown() == "!!!"
 
-    another = declare(channel.crew.field, spill(channel.now))
-    expect another.status() == 201 and channel.emergencies().size == 101
-    for id in ids[1..] { channel.withdraw(id) }
-    channel.withdraw(another.text_at("id"))
+    another = declare(crew.field, spill(crew.now))
+    expect another.status() == 201 and crew.emergencies().size == 101
+    for id in ids[1..] { crew.withdraw(id) }
+    crew.withdraw(another.text_at("id"))
     expect shown() == "???"
   })
 }
 
 test "of two withdrawals and a clearing that race, just one wins" with scenarios {
   with_server(() => {
-    channel = open_channel()
-    (crew, id) = (channel.crew, channel.declare_spill())
+    crew = open_channel()
+    id = crew.declare_spill()
     deputy = hire(crew.admin, "dee", "agency_head")
-    for station in ["a", "g"] { _ = channel.enter(station, [(2, day * 2), (2, day)]) }
+    for station in ["a", "g"] { _ = crew.enter(station, [(2, day * 2), (2, day)]) }
     replies = simulate(only: [], () => tasks.map_index(3, turn => match turn {
       0 => withdraw(crew.head, id)
       1 => withdraw(deputy, id, "a drill")
-      else => channel.end(id, day * 9)
+      else => crew.end(id, day * 9)
     }))
 
-    saved = channel.emergency(id)
+    saved = crew.emergency(id)
     expect replies.count(reply => reply.status() == 200) == 1
     for reply in replies {
       if reply.status() == 200 {
@@ -1800,10 +1791,10 @@ test "of two withdrawals and a clearing that race, just one wins" with scenarios
 
 test "whatever fails, a withdrawal is saved together with its map" with scenarios {
   with_server(() => {
-    channel = open_channel()
-    (head, id) = (channel.crew.head.with_header("idempotency-key", "k"), channel.declare_spill())
+    crew = open_channel()
+    (head, id) = (crew.head.with_header("idempotency-key", "k"), crew.declare_spill())
     reply = simulate(() => withdraw(head, id))
-    is_saved = channel.emergency(id).text_at("stage") == "withdrawn"
+    is_saved = crew.emergency(id).text_at("stage") == "withdrawn"
     expect is_saved or reply.end is not :status(200)
     expect shown() == if is_saved { "RRRRR.." } else { "!!!!!.." }
 
@@ -1811,15 +1802,15 @@ test "whatever fails, a withdrawal is saved together with its map" with scenario
   })
 }
 
-fn Channel.enter_one(self, station: Str, count: Count, ago: Duration) -> Text {
+fn Crew.enter_one(self, station: Str, count: Count, ago: Duration) -> Text {
   sample = json.object().put("station", station).put("taken_at", @now - ago).put("count", count)
-  @crew.lab.post("/bays/cove/samples", "\{\"samples\":[{sample.finish()}]}").text_at("samples.0.id")
+  @lab.post("/bays/cove/samples", "\{\"samples\":[{sample.finish()}]}").text_at("samples.0.id")
 }
 
 // Withdraws the newest emergency, and returns the alarm that takes its place.
-fn Channel.replace_newest(self) -> Text {
+fn Crew.replace_newest(self) -> Text {
   earlier = @emergencies()
-  reply = withdraw(@crew.head, earlier[0])
+  reply = withdraw(@head, earlier[0])
   expect reply.status() == 200 and reply.body == @emergency(earlier[0]).body
   expect reply.text_at("stage") == "withdrawn"
 
@@ -1832,70 +1823,70 @@ fn Channel.replace_newest(self) -> Text {
 test "a true count keeps its closure when the mistaken alarm that it joined is withdrawn"
     with scenarios {
   with_server(() => {
-    channel = open_channel()
-    channel.set_alarm()
-    expect channel.crew.void(channel.enter_one("b", 4_500, day * 5)).status() == 200
-    _ = channel.enter_one("b", 4.5, day * 5)
-    _ = channel.enter_one("b", 1_600_000, 2h)
-    expect channel.emergencies().size == 1
-    reviews = channel.reviews().body
+    crew = open_channel()
+    crew.set_alarm()
+    expect crew.void(crew.enter_one("b", 4_500, day * 5)).status() == 200
+    _ = crew.enter_one("b", 4.5, day * 5)
+    _ = crew.enter_one("b", 1_600_000, 2h)
+    expect crew.emergencies().size == 1
+    reviews = crew.reviews().body
     kill()
     start([])
 
-    second = channel.replace_newest()
-    expect shown() == ".....!!" and channel.reviews().body == reviews
-    expect channel.crew.field.get("/bays/cove/proposal").status() == 404
-    channel.expect_stage(second, "waiting", ["b"])
-    channel.expect_times(second, 2h, 2h)
+    second = crew.replace_newest()
+    expect shown() == ".....!!" and crew.reviews().body == reviews
+    expect crew.field.get("/bays/cove/proposal").status() == 404
+    crew.expect_stage(second, "waiting", ["b"])
+    crew.expect_times(second, 2h, 2h)
 
-    channel.withdraw(second)
-    expect shown() == ".....RR" and channel.emergencies().size == 2
+    crew.withdraw(second)
+    expect shown() == ".....RR" and crew.emergencies().size == 2
   })
 }
 
 test "with no void count, each withdrawal takes back just the one that declared the alarm"
     with scenarios {
   with_server(() => {
-    channel = open_channel()
-    channel.set_alarm()
+    crew = open_channel()
+    crew.set_alarm()
     for count in [(2_000, day * 5), (3_000, day * 8), (4_000, day * 6)] {
-      _ = channel.enter("b", [count])
+      _ = crew.enter("b", [count])
     }
 
     other = Alarm { count: 9_000, reach: 5, wait_hours: 1, clean_samples: 3 }
-    channel.set_limits(Limits { ..channel_limits, alarm: each(none, some(other)) })
+    crew.set_limits(Limits { ..channel_limits, alarm: each(none, some(other)) })
     for began in [day * 8, day * 6] {
       expect shown() == ".....!!"
-      id = channel.replace_newest()
-      expect json.decode<Terms>(channel.emergency(id).body) == Terms {
+      id = crew.replace_newest()
+      expect json.decode<Terms>(crew.emergency(id).body) == Terms {
         reason: "alarm",
         at: Point { x: 6, y: 0 },
         reach: 1,
-        began_at: channel.now - began,
+        began_at: crew.now - began,
         wait_hours: 24,
         clean_samples: 1,
       }
 
-      channel.expect_times(id, began, day * 6)
-      expect channel.emergency(id).text_at("declared.name") == "lab"
+      crew.expect_times(id, began, day * 6)
+      expect crew.emergency(id).text_at("declared.name") == "lab"
     }
 
-    expect shown() == ".....!!" and channel.emergencies().size == 3
+    expect shown() == ".....!!" and crew.emergencies().size == 3
   })
 }
 
 test "the alarm that takes a withdrawn one's place is judged at once" with scenarios {
   with_server(() => {
-    channel = open_channel()
-    channel.set_alarm()
-    _ = channel.enter_one("b", 4_500, day * 9)
-    expect channel.crew.void(channel.enter_one("b", 4_500, 1h)).status() == 200
-    clean = channel.enter("b", [(2, day * 3)])
-    channel.expect_stage(channel.emergencies()[0], "waiting", ["b"])
+    crew = open_channel()
+    crew.set_alarm()
+    _ = crew.enter_one("b", 4_500, day * 9)
+    expect crew.void(crew.enter_one("b", 4_500, 1h)).status() == 200
+    clean = crew.enter("b", [(2, day * 3)])
+    crew.expect_stage(crew.emergencies()[0], "waiting", ["b"])
 
-    second = channel.replace_newest()
-    channel.expect_times(second, day * 9, day * 9)
-    channel.expect_cleared_on(second, clean)
+    second = crew.replace_newest()
+    crew.expect_times(second, day * 9, day * 9)
+    crew.expect_cleared_on(second, clean)
     expect shown() == ".....RR"
   })
 }
@@ -1912,28 +1903,28 @@ test "no count over the alarm loses its closure because another is taken back" (
     with scenarios {
   set_time_limit(5m)
   with_server(() => {
-    channel = open_channel()
-    channel.set_alarm()
+    crew = open_channel()
+    crew.set_alarm()
     var standing = List<(Text, Moment)>()
     for at, mishap in [Mishap.count(1)] + mishaps + [Mishap.withdraw(0)] {
       match mishap {
         :count(days_ago) => {
           ago = day * days_ago + 1s * at
-          standing.push((channel.enter_one("b", 1_001, ago), channel.now - ago))
+          standing.push((crew.enter_one("b", 1_001, ago), crew.now - ago))
         }
         :void(back) => if not standing.is_empty() {
-          expect channel.crew.void(standing.remove(back % standing.size).0).status() == 200
+          expect crew.void(standing.remove(back % standing.size).0).status() == 200
         }
         :withdraw(back) => {
-          ids = channel.emergencies()
-          reply = withdraw(channel.crew.head, ids[back % ids.size])
+          ids = crew.emergencies()
+          reply = withdraw(crew.head, ids[back % ids.size])
           if reply.status() == 200 {
             standing.retain(((_, taken_at)) => taken_at != json.decode<Terms>(reply.body).began_at)
           }
         }
       }
 
-      alarms = json.decode<Listing>(channel.crew.lab.get("/bays/cove/emergencies").body).emergencies
+      alarms = json.decode<Listing>(crew.lab.get("/bays/cove/emergencies").body).emergencies
       for (_, taken_at) in standing {
         expect alarms.any(alarm => alarm.stage == "waiting" and alarm.ended_at >= taken_at)
         expect shown().ends_with("!!") or shown().ends_with("XX")
@@ -1945,35 +1936,35 @@ test "no count over the alarm loses its closure because another is taken back" (
 test "an older alarm's counts get the newest one, even once their station is removed"
     with scenarios {
   with_server(() => {
-    channel = open_channel()
-    channel.set_alarm()
-    _ = channel.enter("b", [(5_000, day * 8), (5_000, day * 9)])
-    (first, clean) = (channel.emergencies()[0], channel.enter_one("b", 2, day * 6))
-    _ = channel.enter_one("b", 5_000, day * 20)
-    expect channel.crew.field.delete("/bays/cove/stations/b").status() == 204
-    expect channel.crew.void(clean).status() == 200
+    crew = open_channel()
+    crew.set_alarm()
+    _ = crew.enter("b", [(5_000, day * 8), (5_000, day * 9)])
+    (first, clean) = (crew.emergencies()[0], crew.enter_one("b", 2, day * 6))
+    _ = crew.enter_one("b", 5_000, day * 20)
+    expect crew.field.delete("/bays/cove/stations/b").status() == 204
+    expect crew.void(clean).status() == 200
 
-    channel.withdraw(first)
-    [third, second, _] = channel.emergencies() else panic("there should be three")
-    channel.expect_times(third, day * 8, day * 8)
-    channel.withdraw(second)
+    crew.withdraw(first)
+    [third, second, _] = crew.emergencies() else panic("there should be three")
+    crew.expect_times(third, day * 8, day * 8)
+    crew.withdraw(second)
     expect shown() == ".....!!"
   })
 }
 
 test "a true count that races a withdrawal keeps its water closed" with scenarios {
   with_server(() => {
-    channel = open_channel()
-    channel.set_alarm()
-    expect channel.crew.void(channel.enter_one("b", 4_500, day * 5)).status() == 200
-    id = channel.emergencies()[0]
+    crew = open_channel()
+    crew.set_alarm()
+    expect crew.void(crew.enter_one("b", 4_500, day * 5)).status() == 200
+    id = crew.emergencies()[0]
     _ = simulate(only: [], () => tasks.map_index(3, turn => {
-      if turn == 0 { channel.withdraw(id) } else { _ = channel.enter_one("b", 9_000, 1h * turn) }
+      if turn == 0 { crew.withdraw(id) } else { _ = crew.enter_one("b", 9_000, 1h * turn) }
     }))
 
-    [second, _] = channel.emergencies() else panic("there should be two")
-    expect channel.emergency(second).json_at("ended_at") == json.encode(channel.now - 1h)
-    _ = channel.replace_newest()
+    [second, _] = crew.emergencies() else panic("there should be two")
+    expect crew.emergency(second).json_at("ended_at") == json.encode(crew.now - 1h)
+    _ = crew.replace_newest()
     expect shown() == ".....!!"
   })
 }
@@ -1981,19 +1972,19 @@ test "a true count that races a withdrawal keeps its water closed" with scenario
 test "whatever fails, a withdrawal is saved together with its new alarm, and only once"
     with scenarios {
   with_server(() => {
-    channel = open_channel()
-    channel.set_alarm()
-    _ = channel.enter("b", [(4_500, day * 5), (9_000, 2h)])
-    (head, id) = (channel.crew.head.with_header("idempotency-key", "k"), channel.emergencies()[0])
+    crew = open_channel()
+    crew.set_alarm()
+    _ = crew.enter("b", [(4_500, day * 5), (9_000, 2h)])
+    (head, id) = (crew.head.with_header("idempotency-key", "k"), crew.emergencies()[0])
     _ = simulate(() => withdraw(head, id))
     expect shown() == ".....!!"
     expect withdraw(head, id).status() == 200
-    expect shown() == ".....!!" and channel.emergencies().size == 2
+    expect shown() == ".....!!" and crew.emergencies().size == 2
   })
 }
 
 // Declares the spill, clears it on counts of 2 from these days ago, and signs its water open.
-fn Channel.reopen_spill(self, days_at_a: [Int], days_at_g: [Int]) -> Cleared {
+fn Crew.reopen_spill(self, days_at_a: [Int], days_at_g: [Int]) -> Cleared {
   id = @declare_spill()
   expect @end(id, day * 9).status() == 200
   a = @enter("a", days_at_a.map(days => (2, day * days)))
@@ -2005,23 +1996,23 @@ fn Channel.reopen_spill(self, days_at_a: [Int], days_at_g: [Int]) -> Cleared {
 
 test "a high count that's entered late undoes the clearing that it was taken among" with scenarios {
   with_server(() => {
-    channel = open_channel()
-    Cleared { id, a, g } = channel.reopen_spill([3, 1], [3, 1])
-    _ = channel.enter("a", [(900, day * 2)])
-    channel.expect_stage(id, "waiting", ["a"])
-    channel.expect_closure_by_spill()
-    expect channel.crew.closures() == ["*****--", "*****--"]
+    crew = open_channel()
+    Cleared { id, a, g } = crew.reopen_spill([3, 1], [3, 1])
+    _ = crew.enter("a", [(900, day * 2)])
+    crew.expect_stage(id, "waiting", ["a"])
+    crew.expect_closure_by_spill()
+    expect crew.closures() == ["*****--", "*****--"]
 
-    fresh = channel.enter("a", [(2, 1h)])
-    channel.expect_cleared_on(id, a[1..] + fresh + g)
+    fresh = crew.enter("a", [(2, 1h)])
+    crew.expect_cleared_on(id, a[1..] + fresh + g)
     expect shown() == "RRRRR.."
   })
 }
 
 test "other counts undo no clearing" with scenarios {
   with_server(() => {
-    channel = open_channel()
-    Cleared { id, a, g } = channel.reopen_spill([5, 4], [3, 1])
+    crew = open_channel()
+    Cleared { id, a, g } = crew.reopen_spill([5, 4], [3, 1])
     for (station, count, ago) in [
       ("a", 900, day * 6),
       ("g", 900, day * 4),
@@ -2029,52 +2020,52 @@ test "other counts undo no clearing" with scenarios {
       ("b", 900, day * 2),
       ("g", 900, 1h),
     ] {
-      _ = channel.enter(station, [(count, ago)])
-      channel.expect_cleared_on(id, a + g)
+      _ = crew.enter(station, [(count, ago)])
+      crew.expect_cleared_on(id, a + g)
       expect shown() == "......."
     }
 
     // The latest sample of any station ends the span, and is within it.
-    _ = channel.enter("a", [(44, each(day * 2, day))])
-    channel.expect_stage(id, "waiting", ["a", "g"])
+    _ = crew.enter("a", [(44, each(day * 2, day))])
+    crew.expect_stage(id, "waiting", ["a", "g"])
     expect shown() == "!!!!!.."
   })
 }
 
 test "a late count is measured against the present high limit, however old it is" with scenarios {
   with_server(() => {
-    channel = open_channel()
-    id = channel.reopen_spill([3, 1], [3, 1]).id
+    crew = open_channel()
+    id = crew.reopen_spill([3, 1], [3, 1]).id
     high = each(Int(39), 40)
-    channel.set_limits(Limits { ..usual, high: CountLimit(high), min_samples: 1, max_age_days: 1 })
-    _ = channel.enter("a", [(40, day * 2)])
+    crew.set_limits(Limits { ..usual, high: CountLimit(high), min_samples: 1, max_age_days: 1 })
+    _ = crew.enter("a", [(40, day * 2)])
     expect shown() == if high < 40 { "!!!!!.." } else { "......." }
-    expect channel.emergency(id).text_at("stage") == if high < 40 { "waiting" } else { "cleared" }
+    expect crew.emergency(id).text_at("stage") == if high < 40 { "waiting" } else { "cleared" }
   })
 }
 
 test "its water stays open if a late count's batch clears the emergency again" with scenarios {
   with_server(() => {
-    channel = open_channel()
-    Cleared { id, a, g } = channel.reopen_spill([3, 1], [3, 1])
-    reviews = channel.reviews().body
-    entered = channel.enter("a", [(900, day * 2), (2, 1h)])
-    channel.expect_cleared_on(id, a[1..] + entered[1..] + g)
-    expect shown() == "......." and channel.reviews().body == reviews
+    crew = open_channel()
+    Cleared { id, a, g } = crew.reopen_spill([3, 1], [3, 1])
+    reviews = crew.reviews().body
+    entered = crew.enter("a", [(900, day * 2), (2, 1h)])
+    crew.expect_cleared_on(id, a[1..] + entered[1..] + g)
+    expect shown() == "......." and crew.reviews().body == reviews
   })
 }
 
 test "a late count over the alarm declares its own, beside the one whose clearing it undoes"
     with scenarios {
   with_server(() => {
-    channel = open_channel()
-    channel.set_alarm(Alarm { ..usual_alarm, clean_samples: 2 })
-    _ = channel.enter("b", [(5_000, day * 9), (2, day * 3), (2, day)])
-    _ = channel.enter("b", [(5_000, day * 2)])
-    [second, first] = channel.emergencies() else panic("there should be two")
-    for id in [first, second] { channel.expect_stage(id, "waiting", ["b"]) }
-    channel.expect_times(first, day * 9, day * 9)
-    channel.expect_times(second, day * 2, day * 2)
+    crew = open_channel()
+    crew.set_alarm(Alarm { ..usual_alarm, clean_samples: 2 })
+    _ = crew.enter("b", [(5_000, day * 9), (2, day * 3), (2, day)])
+    _ = crew.enter("b", [(5_000, day * 2)])
+    [second, first] = crew.emergencies() else panic("there should be two")
+    for id in [first, second] { crew.expect_stage(id, "waiting", ["b"]) }
+    crew.expect_times(first, day * 9, day * 9)
+    crew.expect_times(second, day * 2, day * 2)
   })
 }
 
@@ -2082,22 +2073,17 @@ test "both pictures of the largest bay show a small closure at a passing station
   set_time_limit(2m)
   with_server(() => {
     (crew, reach) = (hire_crew(), each(Reach(1), 0))
-    channel = Channel { crew, now: Clock.now() }
     limits = Limits { ..channel_limits, alarm: Alarm { ..usual_alarm, reach } }
-    expect crew.head.post("/bays", new_bay("cove", List.filled(256, ".".repeat(256)), limits))
-        .status()
-      == 201
-    expect crew.field.post("/bays/cove/stations", `{"name":"b","at":{"x":50,"y":50}}`).status()
-      == 201
-    _ = channel.enter("b", List.filled_by(29, at => (2, day * (40 + at))))
-    id = crew.proposal()
-    expect sign(crew.field, id).status() == 200 and sign(crew.head, id).status() == 200
+    crew.add_bay(List.filled(256, ".".repeat(256)), limits)
+    crew.add_station("b", 50, 50)
+    _ = crew.enter("b", List.filled_by(29, at => (2, day * (40 + at))))
+    crew.sign_open()
 
-    _ = channel.enter("b", [(1_600_000, 1h)])
+    _ = crew.enter("b", [(1_600_000, 1h)])
     closed = [(50, 50), (49, 50), (51, 50), (50, 49), (50, 51)].first_items(1 + 4 * reach)
     expect anonymous().get("/bays/cove/map").body.count("!") == closed.size
     public = Canvas(anonymous().get("/bays/cove/map.svg").body)
-    closure = channel.reviews().text_at("reviews.0.id")
+    closure = crew.reviews().text_at("reviews.0.id")
     reviewed = Canvas(crew.head.get("/bays/cove/reviews/{closure}/map.svg").body)
     for (x, y) in closed {
       expect public.share("#b07fd6", canvas.cell(x, y, 3)) == 1.0
@@ -2128,7 +2114,7 @@ test "starting with a new name replaces the administrator, for good" with scenar
     expect appoint(crew.admin, "root", "laboratory").status() == 200
     (id, staff) = (crew.half_sign(), crew.admin.get("/staff").body)
     start_with_admin("root2")
-    successor = enter("/login", "root2")
+    successor = log_in("root2")
     expect successor.get("/staff").body == staff
     expect sign(crew.head, id).text_at("stage") == "approved"
     expect crew.admin.get("/bays/cove").status() == 200
@@ -2136,7 +2122,7 @@ test "starting with a new name replaces the administrator, for good" with scenar
     for name in ["root2", "root", "fay", ""] {
       start_with_admin(name)
       expect try_staffing(successor) == [200, 200, 204]
-      for other in [crew.admin, enter("/login", "root"), crew.field] {
+      for other in [crew.admin, log_in("root"), crew.field] {
         expect try_staffing(other) == [403, 403, 403]
       }
     }
@@ -2151,22 +2137,20 @@ test "only the last new name that the server started with has any power" (turns:
     with scenarios {
   set_time_limit(5m)
   with_server(() => {
-    _ = enter("/join", "lab")
-    var accounts = Map.of_pairs([(Person.root, enter("/login", "root"))]), admin = Person.root
+    _ = join("lab")
+    var accounts = Map.of_pairs([(Person.root, log_in("root"))]), admin = Person.root
     for turn in turns {
       match turn {
         :start_as(person) => {
           start_with_admin(person.name)
           if not accounts.has(person) {
-            accounts[person] = enter("/login", person.name)
+            accounts[person] = log_in(person.name)
             admin = person
           }
         }
         :start_without_password(person) => start(["ADMIN_NAME={person.name}", "ADMIN_PASSWORD="])
         :start_without_name => start_with_admin("")
-        :join(person) => if not accounts.has(person) {
-          accounts[person] = enter("/join", person.name)
-        }
+        :join(person) => if not accounts.has(person) { accounts[person] = join(person.name) }
       }
 
       for person, member in accounts {
@@ -2179,7 +2163,7 @@ test "only the last new name that the server started with has any power" (turns:
 
 test "whatever fails, there's just one administrator" with scenarios {
   with_server(() => {
-    (first, _) = (enter("/login", "root"), enter("/join", "lab"))
+    (first, _) = (log_in("root"), join("lab"))
     simulate(() => start_with_admin("root2"))
     start_with_admin("")
     is_replaced =
@@ -2188,7 +2172,7 @@ test "whatever fails, there's just one administrator" with scenarios {
 
     start_with_admin("root2")
     expect try_staffing(first) == [403, 403, 403]
-    expect try_staffing(enter("/login", "root2")) == [200, 200, 204]
+    expect try_staffing(log_in("root2")) == [200, 200, 204]
   })
 }
 
@@ -2222,7 +2206,7 @@ fn expect_appointable(admin: TestClient, name: Str) {
 
 test "a name may have spaces, dots and accents" with scenarios {
   with_server(() => {
-    admin = enter("/login", "root")
+    admin = log_in("root")
     for name in ["Fay Smith", "fay.smith", "zoë"] {
       expect send_login("/join", name).status() == 200
       expect_appointable(admin, name)
@@ -2236,7 +2220,7 @@ type Pieces = List<Piece> where it.size <= 4
 test "whoever can join can be appointed and dismissed" (names: [Pieces; 6]) with scenarios {
   set_time_limit(5m)
   with_server(() => {
-    admin = enter("/login", "root")
+    admin = log_in("root")
     for name in names.map(pieces => pieces.join("")) {
       if send_login("/join", name).status() == 200 { expect_appointable(admin, name) }
     }
