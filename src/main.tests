@@ -12,7 +12,7 @@ import ./emergency { Terms }
 import ./fixtures { usual }
 import ./grid { Point }
 import ./model { Cove, Level, Patch, Post }
-import ./quality { Alarm, Count, CountLimit, Limits, SampleTotal }
+import ./quality { Alarm, CountLimit, Limits, SampleTotal, Tenths }
 import ./reach { Reach }
 
 fn with_server(scene: fn()) {
@@ -25,6 +25,12 @@ fn signed_in(path: Str, name: Str) -> TestClient {
 
 fn join(name: Str) -> TestClient { signed_in("/join", name) }
 fn log_in(name: Str) -> TestClient { signed_in("/login", name) }
+
+fn expect_refusal(reply: Reply, status: Int, code: Str) {
+  expect reply.status() == status and reply.text_at("error") == code
+}
+
+fn expect_conflict(reply: Reply, code: Str) { expect_refusal(reply, 409, code) }
 
 fn appoint(admin: TestClient, name: Str, role: Str) -> Reply {
   admin.put("/staff/{name}", json.object().put("role", role).finish())
@@ -112,7 +118,7 @@ test "anyone can see that a new bay is closed, and staff can see its layout" wit
 test "a bay needs a name of its own, a rectangle and limits that can be met" with scenarios {
   with_server(() => {
     crew = set_up_cove()
-    expect crew.head.post("/bays", new_bay("cove", ["."], usual)).status() == 409
+    expect_conflict(crew.head.post("/bays", new_bay("cove", ["."], usual)), "name_taken")
     expect crew.head.post("/bays", new_bay("a/b", ["."], usual)).status() == 400
     expect crew.head.post("/bays", new_bay("sea", [".", ".."], usual)).status() == 400
     for least in [0, 31] {
@@ -134,26 +140,45 @@ test "a field officer removes stations, lines and leases" with scenarios {
   })
 }
 
-data Reading { station: Text, taken_at: Moment, count: Int }
-data Readings is json.Json { samples: List<Reading> }
+data Reading is json.Json { station: Text, taken_at: Moment, count: Tenths }
 
-// A batch of counts from one station, which have just been taken a second apart.
-fn batch(station: Str, counts: [Int]) -> Text {
+fn batch(readings: List<Reading>) -> Text { json.object().put("samples", readings).finish() }
+
+fn send_batch(lab: TestClient, readings: List<Reading>, bay: Str = "cove") -> Reply {
+  lab.post("/bays/{bay}/samples", batch(readings))
+}
+
+// A count that was taken `ago`, by the clock as it reads now.
+fn reading(station: Str, count: Tenths, ago: Duration) -> Reading {
+  Reading { station, taken_at: Clock.now() - ago, count }
+}
+
+// Waits while the counts are taken, a second apart. The first is the latest.
+fn just_taken(station: Str, counts: [Tenths]) -> List<Reading> {
   wait(1s * counts.size)
-  samples = List.filled_by(counts.size, at => {
-    Reading { station, taken_at: Clock.now() - 1s * at, count: counts[at] }
-  })
-
-  json.encode(Readings { samples })
+  List.filled_by(counts.size, at => reading(station, counts[at], 1s * at))
 }
 
-// Enters counts, and returns the id of the first.
-fn Crew.sample(self, station: Str, counts: [Int]) -> Text {
-  @lab.post("/bays/cove/samples", batch(station, counts)).text_at("samples.0.id")
+// Sends a batch that has to be accepted, and returns the samples' ids.
+fn Crew.enter_batch(self, readings: List<Reading>) -> List<Text> {
+  reply = send_batch(@lab, readings)
+  expect reply.status() == 201
+  List.filled_by(readings.size, at => reply.text_at("samples.{at}.id"))
 }
+
+// Each count comes with how long before `now` it was taken.
+fn Crew.enter(self, station: Str, counts: [(Tenths, Duration)]) -> List<Text> {
+  @enter_batch(counts.map(((count, ago)) => Reading { station, taken_at: @now - ago, count }))
+}
+
+fn Crew.enter_fresh(self, station: Str, counts: [Tenths]) -> List<Text> {
+  @enter_batch(just_taken(station, counts))
+}
+
+fn Crew.samples(self, station: Str) -> Reply { @lab.get("/bays/cove/stations/{station}/samples") }
 
 fn Crew.sample_well(self) {
-  for station in ["creek", "mouth"] { _ = @sample(station, [2, 2, 2]) }
+  for station in ["creek", "mouth"] { _ = @enter_fresh(station, [2, 2, 2]) }
 }
 
 fn Crew.void(self, id: Str) -> Reply {
@@ -163,13 +188,13 @@ fn Crew.void(self, id: Str) -> Reply {
 test "counts and voidings redraw the map as they're entered" with scenarios {
   with_server(() => {
     crew = set_up_cove()
-    bad = crew.sample("creek", [900, 2, 2, 2])
+    bad = crew.enter_fresh("creek", [900, 2, 2, 2])[0]
     expect shown() == "XXXXX"
-    needed = crew.sample("mouth", [2, 2, 2])
+    needed = crew.enter_fresh("mouth", [2, 2, 2])[0]
     expect shown() == "XXXRR"
     expect crew.void(needed).text_at("voided.by.name") == "lab"
     expect shown() == "XXXXX"
-    expect crew.void(needed).text_at("error") == "already_void"
+    expect_conflict(crew.void(needed), "already_void")
     expect crew.void(bad).status() == 200
     expect shown() == "?????"
   })
@@ -178,28 +203,24 @@ test "counts and voidings redraw the map as they're entered" with scenarios {
 test "a batch that has one bad sample saves none" with scenarios {
   with_server(() => {
     crew = set_up_cove()
-    good = Reading { station: "creek", taken_at: Clock.now() - 1h, count: 2 }
+    good = reading("creek", 2, 1h)
     for (bad, status) in [
       (good, 409),
       (Reading { ..good, station: "reef" }, 400),
       (Reading { ..good, taken_at: Clock.now() + 5m + 1s }, 400),
       (Reading { ..good, station: "mouth", count: -1 }, 400),
     ] {
-      expect crew.lab.post("/bays/cove/samples", json.encode(Readings { samples: [good, bad] }))
-          .status()
-        == status
+      expect send_batch(crew.lab, [good, bad]).status() == status
     }
 
-    expect crew.lab.get("/bays/cove/stations/creek/samples").int_at("samples.size") == 0
+    expect crew.samples("creek").int_at("samples.size") == 0
   })
 }
 
 test "a count closes water even if the server's clock is behind the laboratory's" with scenarios {
   with_server(() => {
     crew = open_cove()
-    ahead = Reading { station: "creek", taken_at: Clock.now() + 5m, count: 900 }
-    expect crew.lab.post("/bays/cove/samples", json.encode(Readings { samples: [ahead] })).status()
-      == 201
+    _ = crew.enter_batch([reading("creek", 900, -5m)])
     expect shown() == "XXX.."
   })
 }
@@ -213,17 +234,6 @@ fn set_up_strip(max_samples: SampleTotal = 1) -> Crew {
   crew
 }
 
-// Sends a batch of the creek's counts, each with how far it's dated ahead of the clock.
-fn Crew.send_dated(self, counts: [(Int, Duration)]) -> Reply {
-  samples = counts.map(((count, ahead)) => Reading {
-    station: "creek",
-    taken_at: Clock.now() + ahead,
-    count,
-  })
-
-  @lab.post("/bays/cove/samples", json.encode(Readings { samples }))
-}
-
 // Gives the proposal both signatures, which has to open the whole northern row.
 fn Crew.sign_open(self) {
   (id, width) = (@proposal(), shown().size)
@@ -235,12 +245,11 @@ test "a sample may be dated five minutes ahead, and no more" with scenarios {
   with_server(() => {
     crew = set_up_strip()
     for ahead in [23h, 5m + 1s] {
-      refusal = crew.send_dated([(2, ahead)])
-      expect refusal.status() == 400 and refusal.text_at("error") == "in_future"
+      expect_refusal(send_batch(crew.lab, [reading("creek", 2, -ahead)]), 400, "in_future")
       expect shown() == "???"
     }
 
-    expect crew.send_dated([(2, 5m)]).status() == 201
+    _ = crew.enter_batch([reading("creek", 2, -5m)])
     expect shown() == "RRR"
   })
 }
@@ -248,12 +257,15 @@ test "a sample may be dated five minutes ahead, and no more" with scenarios {
 test "a misdated count can't hide a bad one, and none of its batch is saved" with scenarios {
   with_server(() => {
     crew = set_up_strip()
-    expect crew.send_dated([(2, -24h)]).status() == 201
+    _ = crew.enter("creek", [(2, day)])
     crew.sign_open()
-    refusal = crew.send_dated([(9_000, 0s), (2, 1h)])
-    expect refusal.status() == 400 and refusal.text_at("error") == "in_future"
-    expect crew.lab.get("/bays/cove/stations/creek/samples").int_at("samples.size") == 1
-    expect crew.send_dated([(9_000, 0s)]).status() == 201
+    expect_refusal(
+      send_batch(crew.lab, [reading("creek", 9_000, 0s), reading("creek", 2, -1h)]),
+      400,
+      "in_future",
+    )
+    expect crew.samples("creek").int_at("samples.size") == 1
+    _ = crew.enter_fresh("creek", [9_000])
     expect shown() == "XXX"
   })
 }
@@ -261,7 +273,7 @@ test "a misdated count can't hide a bad one, and none of its batch is saved" wit
 test "a station's samples are listed newest first, in pages" with scenarios {
   with_server(() => {
     crew = set_up_cove()
-    _ = crew.sample("creek", [3, 2, 1])
+    _ = crew.enter_fresh("creek", [3, 2, 1])
     first = crew.field.get("/bays/cove/stations/creek/samples?limit=2")
     expect first.json_at("samples.0.count") == "3.0"
     second = crew.field.get("/bays/cove/stations/creek/samples?from={first.text_at("next")}")
@@ -274,12 +286,14 @@ test "a failing station can't be removed, and a history can't be moved" with sce
   with_server(() => {
     crew = set_up_cove()
     crew.sample_well()
-    _ = crew.sample("creek", [900])
-    expect crew.field.delete("/bays/cove/stations/creek").text_at("error") == "station_failing"
+    _ = crew.enter_fresh("creek", [900])
+    expect_conflict(crew.field.delete("/bays/cove/stations/creek"), "station_failing")
     expect crew.field.delete("/bays/cove/stations/mouth").status() == 204
     expect shown() == "XXXXX"
-    expect crew.field.post("/bays/cove/stations", `{"name":"mouth","at":{"x":1,"y":0}}`).status()
-      == 409
+    expect_conflict(
+      crew.field.post("/bays/cove/stations", `{"name":"mouth","at":{"x":1,"y":0}}`),
+      "name_taken",
+    )
   })
 }
 
@@ -306,17 +320,20 @@ fn open_cove() -> Crew {
 test "a closure applies before it's reviewed, and its review can't undo it" with scenarios {
   with_server(() => {
     crew = open_cove()
-    _ = crew.sample("creek", [900])
+    _ = crew.enter_fresh("creek", [900])
     expect shown() == "XXX.."
     id = crew.reviews().text_at("reviews.0.id")
     closure = crew.review(id)
     expect closure.text_at("kind") == "closure"
     expect closure.json_at("changed") == `["***--","-**--"]`
     expect closure.json_at("affected") == `[{"grower":"Wes","lease":"west","cells":3}]`
-    expect crew.head.post("/bays/cove/reviews/{id}/send-back", `{"reason":"no"}`).status() == 409
+    expect_conflict(
+      crew.head.post("/bays/cove/reviews/{id}/send-back", `{"reason":"no"}`),
+      "not_a_reopening",
+    )
 
     // Even once the water is clean again, signing the closure doesn't reopen it.
-    _ = crew.sample("creek", List.filled(6, 2))
+    _ = crew.enter_fresh("creek", List.filled(6, 2))
     expect sign(crew.field, id).status() == 200 and sign(crew.head, id).status() == 200
     expect shown() == "RRR.."
   })
@@ -329,7 +346,7 @@ test "clean water reopens on the second signature" with scenarios {
     crew.sample_well()
     id = crew.proposal()
     expect crew.review(id).json_at("rows") == `[".....","#...#"]`
-    expect sign(crew.head, id).text_at("error") == "field_first"
+    expect_conflict(sign(crew.head, id), "field_first")
     expect sign(crew.field, id).status() == 200
     crew.sample_well()  // More good samples don't restart the review.
     expect shown() == "RRRRR"
@@ -344,7 +361,7 @@ test "a signature doesn't carry over to a different decision" with scenarios {
     id = crew.half_sign()
     lease = `{"name":"new","grower":"Ned","from":{"x":3,"y":0},"to":{"x":3,"y":0}}`
     upset = match each(0..5) {
-      0 => crew.void(crew.sample("creek", [900]))
+      0 => crew.void(crew.enter_fresh("creek", [900])[0])
       1 => crew.field.post("/bays/cove/leases", lease)
       2 => crew.head.put("/bays/cove/limits", json.encode(Limits { ..usual, high: 99 }))
       3 => crew.field.delete("/bays/cove/lines/bar")
@@ -352,8 +369,8 @@ test "a signature doesn't carry over to a different decision" with scenarios {
     }
 
     expect upset.status() < 300
-    expect sign(crew.head, id).text_at("error") == "not_pending"
-    expect sign(crew.head, crew.proposal()).text_at("error") == "field_first"
+    expect_conflict(sign(crew.head, id), "not_pending")
+    expect_conflict(sign(crew.head, crew.proposal()), "field_first")
     expect shown() == "RRRRR"
   })
 }
@@ -363,7 +380,7 @@ test "the agency head can't sign on the word of a station that has been removed"
     crew = set_up_cove()
     id = crew.half_sign()
     expect crew.field.delete("/bays/cove/stations/creek").status() == 204
-    expect sign(crew.head, id).status() == 409
+    expect_conflict(sign(crew.head, id), "not_pending")
     expect crew.review(crew.proposal()).int_at("stations.size") == 1
     expect shown() == "RRRRR"
   })
@@ -391,7 +408,7 @@ test "entering leases while a reopening waits doesn't save a map for each" with 
 test "a draft that's replaced takes its id with it" with scenarios {
   with_server(() => {
     crew = set_up_strip()
-    expect crew.send_dated([(2, 0s)]).status() == 201
+    _ = crew.enter_fresh("creek", [2])
     draft = crew.proposal()
     lease = `{"name":"new","grower":"Ned","from":{"x":1,"y":0},"to":{"x":1,"y":0}}`
     expect crew.field.post("/bays/cove/leases", lease).status() == 201
@@ -406,7 +423,7 @@ test "a field officer who is promoted can't give both signatures" with scenarios
     crew = set_up_cove()
     id = crew.half_sign()
     expect appoint(crew.admin, "fay", "agency_head").status() == 200
-    expect sign(crew.field, id).status() == 409 and sign(crew.head, id).status() == 409
+    for signer in [crew.field, crew.head] { expect_conflict(sign(signer, id), "field_first") }
     expect sign(hire(crew.admin, "flo", "field_officer"), id).status() == 200
     expect sign(crew.head, id).text_at("field.name") == "flo"
   })
@@ -432,7 +449,7 @@ test "a review whose signature has lapsed asks for a field officer again" with s
 test "tighter limits or a removed line close water at once" with scenarios {
   with_server(() => {
     crew = open_cove()
-    _ = crew.sample("creek", [40])
+    _ = crew.enter_fresh("creek", [40])
     expect shown() == "....."
     crew.set_limits(Limits { ..usual, high: 30 })
     expect shown() == "XXX.."
@@ -448,7 +465,7 @@ fn cove_with_aging_guard() -> Crew {
   crew = open_cove()
   crew.keep_samples_for_ten_days()
   wait(day * 5)
-  _ = crew.sample("creek", [900])
+  _ = crew.enter_fresh("creek", [900])
   wait(day * 5)
   expect shown() == "XXX.."
   crew
@@ -495,7 +512,7 @@ test "a reopening can't be signed once its samples are too old" with scenarios {
     crew.keep_samples_for_ten_days()
     id = crew.half_sign()
     wait(day * 11)
-    expect sign(crew.head, id).text_at("error") == "not_pending"
+    expect_conflict(sign(crew.head, id), "not_pending")
     expect shown() == "?????"
   })
 }
@@ -505,9 +522,9 @@ test "a failure that came and went while the server was down still needs signatu
   with_server(() => {
     crew = open_cove()
     crew.keep_samples_for_ten_days()
-    _ = crew.sample("creek", List.filled(10, 2))
+    _ = crew.enter_fresh("creek", List.filled(10, 2))
     wait(day)
-    _ = crew.sample("creek", [50])  // It's outweighed until the earlier ones grow old.
+    _ = crew.enter_fresh("creek", [50])  // It's outweighed until the earlier ones grow old.
     wait(day)
     crew.sample_well()
     expect shown() == "....."
@@ -528,20 +545,14 @@ test "however long an outage was, the first request after it is answered" with s
       == 201
     expect crew.field.post("/bays/sea/stations", `{"name":"buoy","at":{"x":0,"y":0}}`).status()
       == 201
-    daily = List.filled_by(100, at => Reading {
-      station: "buoy",
-      taken_at: Clock.now() - day * at,
-      count: 2,
-    })
-
-    expect crew.lab.post("/bays/sea/samples", json.encode(Readings { samples: daily })).status()
-      == 201
+    daily = List.filled_by(100, at => reading("buoy", 2, day * at))
+    expect send_batch(crew.lab, daily, "sea").status() == 201
 
     // A sample grows too old on each day, and each calls for a redraw.
     days = each(1, 90, 400)
     kill()
     wait(day * days)
-    bad = batch("buoy", [900])
+    bad = just_taken("buoy", [900])
     set_disk_fault(:slow(100ms))  // so that the job is still at work as the requests arrive
     start([])
     if each(true, false) {
@@ -549,7 +560,7 @@ test "however long an outage was, the first request after it is answered" with s
         == if days < 100 { "closed_in_review" } else { "closed_unsampled" }
     }
 
-    expect log_in("lab").post("/bays/sea/samples", bad).status() == 201
+    expect send_batch(log_in("lab"), bad, "sea").status() == 201
     expect anonymous().get("/bays/sea/cells/9/9").text_at("status") == "closed_polluted"
     set_disk_fault(:ok)
   })
@@ -558,7 +569,7 @@ test "however long an outage was, the first request after it is answered" with s
 // Jumps the clock ten days ahead, where a bad count is too old, and signs the water open.
 fn open_on_fast_clock() -> Crew {
   crew = set_up_strip(max_samples: 30)
-  expect crew.send_dated([(900, day * -25), (2, -day)]).status() == 201
+  _ = crew.enter("creek", [(900, day * 25), (2, day)])
   expect shown() == "XXX"
   move_clock(day * 10)
   expect shown() == "RRR"
@@ -615,7 +626,7 @@ test "water that was shown closed on a fast clock needs signatures once the cloc
     with scenarios {
   with_server(() => {
     crew = set_up_strip()
-    expect crew.send_dated([(2, -day)]).status() == 201
+    _ = crew.enter("creek", [(2, day)])
     crew.sign_open()
     move_clock(day * 40)
     expect shown() == "???"
@@ -631,13 +642,9 @@ test "water that was shown closed on a fast clock needs signatures once the cloc
 test "a bad count that races the last signature leaves its water closed" with scenarios {
   with_server(() => {
     crew = set_up_cove()
-    (id, bad) = (crew.half_sign(), batch("creek", [900]))
+    (id, bad) = (crew.half_sign(), just_taken("creek", [900]))
     statuses = simulate(only: [], () => tasks.map_index(3, turn => {
-      if turn == 0 {
-        crew.lab.post("/bays/cove/samples", bad).status()
-      } else {
-        sign(crew.head, id).status()
-      }
+      if turn == 0 { send_batch(crew.lab, bad).status() } else { sign(crew.head, id).status() }
     }))
 
     outcome = (statuses.sorted(), shown())
@@ -648,15 +655,15 @@ test "a bad count that races the last signature leaves its water closed" with sc
 test "whatever fails, a count is saved together with its closure, and only once" with scenarios {
   with_server(() => {
     crew = open_cove()
-    (lab, bad) = (crew.lab.with_header("idempotency-key", "k"), batch("creek", [900]))
-    reply = simulate(() => lab.post("/bays/cove/samples", bad))
-    is_saved = crew.lab.get("/bays/cove/stations/creek/samples").int_at("samples.size") == 4
+    (lab, bad) = (crew.lab.with_header("idempotency-key", "k"), just_taken("creek", [900]))
+    reply = simulate(() => send_batch(lab, bad))
+    is_saved = crew.samples("creek").int_at("samples.size") == 4
     expect is_saved or reply.end is not :status(201)
     expect shown() == if is_saved { "XXX.." } else { "....." }
 
-    expect lab.post("/bays/cove/samples", bad).status() == 201
+    expect send_batch(lab, bad).status() == 201
     expect shown() == "XXX.."
-    expect crew.lab.get("/bays/cove/stations/creek/samples").int_at("samples.size") == 4
+    expect crew.samples("creek").int_at("samples.size") == 4
   })
 }
 
@@ -682,13 +689,14 @@ fn set_up_staff(name: Str) -> Customer {
     expect field.post("{bay}/{kind}", body).status() == 201
   }
 
+  expect field.post("{bay}/leases", east_lease.replace("4", "2")).status() == 201
+  expect field.delete("{bay}/leases/east").status() == 204
+
   corner = Terms { ..spill(Clock.now()), at: Point { x: 2, y: 1 }, reach: 0 }
   expect field.post("{bay}/emergencies", json.encode(corner)).status() == 201
-  bad = lab.post("{bay}/samples", batch("creek", [900, 2, 2, 2])).text_at("samples.0.id")
+  bad = send_batch(lab, just_taken("creek", [900, 2, 2, 2]), name).text_at("samples.0.id")
   expect lab.post("{bay}/samples/{bad}/void", `{"reason":"warm"}`).status() == 200
-  alarming = Reading { station: "creek", taken_at: Clock.now() - day * 2, count: 1_001 }
-  raised =
-    lab.post("{bay}/samples", json.encode(Readings { samples: [alarming] })).text_at("samples.0.id")
+  raised = send_batch(lab, [reading("creek", 1_001, day * 2)], name).text_at("samples.0.id")
   expect lab.post("{bay}/samples/{raised}/void", `{"reason":"warm"}`).status() == 200
   cleared = head.post("{bay}/emergencies", json.encode(spill(Clock.now()))).text_at("id")
   expect field.post("{bay}/emergencies/{cleared}/end", ending(Clock.now() - day * 9))
@@ -781,14 +789,7 @@ type Twins { crew: Crew, cove: Cove, officer: Text = "fay", sample_ids: List<Tex
 
 fn Twins.enter(edit self, post: Post, level: Level, days_ago: Int) {
   wait(1s)
-  reading = Reading {
-    station: post.name,
-    taken_at: Clock.now() - day * days_ago,
-    count: level.count,
-  }
-
-  reply = @crew.lab.post("/bays/cove/samples", json.encode(Readings { samples: [reading] }))
-  @sample_ids.push(reply.text_at("samples.0.id"))
+  @sample_ids += @crew.enter_batch([reading(post.name, Tenths(level.count), day * days_ago)])
   @cove.enter(post, level, days_ago)
   @cove.settle()
 }
@@ -1103,7 +1104,7 @@ test "the public learns nothing of counts, growers, reviews or emergencies beyon
     terms = Terms { ..spill(Clock.now()), reach: 0 }
     declared = declare(crew.field, terms).text_at("id")
     (id, outsiders) = (crew.proposal(), [join("ann"), anonymous()])
-    harmless = batch("creek", [7])
+    harmless = just_taken("creek", [7])
     lease = `{"name":"new","grower":"Ned","from":{"x":3,"y":0},"to":{"x":3,"y":0}}`
     _ = worlds.secretly(owner: crew.head, outsiders: outsiders, () => {
       expect crew.field.post("/bays/cove/leases", lease).status() == 201
@@ -1113,7 +1114,7 @@ test "the public learns nothing of counts, growers, reviews or emergencies beyon
           .status()
         == 200
       expect withdraw(crew.head, declare(crew.head, terms).text_at("id")).status() == 200
-      crew.lab.post("/bays/cove/samples", harmless)
+      send_batch(crew.lab, harmless)
     })
 
     for outsider in outsiders { _ = sign(outsider, id) }  // The lease has superseded it.
@@ -1157,13 +1158,6 @@ fn Crew.set_limits(self, limits: Limits) {
 fn Crew.add_station(self, name: Str, x: Int, y: Int = 0) {
   station = json.object().put("name", name).put("at", Point { x, y }).finish()
   expect @field.post("/bays/cove/stations", station).status() == 201
-}
-
-// Enters a batch of counts, each with how long ago it was taken. Returns their ids.
-fn Crew.enter(self, station: Str, counts: [(Int, Duration)]) -> List<Text> {
-  samples = counts.map(((count, ago)) => Reading { station, taken_at: @now - ago, count })
-  reply = @lab.post("/bays/cove/samples", json.encode(Readings { samples }))
-  List.filled_by(counts.size, at => reply.text_at("samples.{at}.id"))
 }
 
 fn spill(now: Moment) -> Terms {
@@ -1231,8 +1225,7 @@ test "an emergency closes its water at once, whatever the counts are" with scena
     expect anonymous().get("/bays/cove/cells/4/0").body
       == `{"status":"closed_emergency","may_harvest":false}`
     crew.expect_stage(id, "active", ["a", "g"])
-    refusal = crew.field.delete("/bays/cove/stations/g")
-    expect refusal.status() == 409 and refusal.text_at("error") == "station_needed"
+    expect_conflict(crew.field.delete("/bays/cove/stations/g"), "station_needed")
 
     ended = crew.end(id, day * 9)
     expect ended.status() == 200 and ended.text_at("stage") == "cleared"
@@ -1248,8 +1241,8 @@ test "an emergency needs only the stations in its water" with scenarios {
     _ = crew.declare_spill()
     _ = crew.enter("a", List.filled_by(4, at => (900, day * at)))
     expect shown() == "XXXX!.."
-    expect crew.field.delete("/bays/cove/stations/a").text_at("error") == "station_failing"
-    expect crew.field.delete("/bays/cove/stations/g").text_at("error") == "station_needed"
+    expect_conflict(crew.field.delete("/bays/cove/stations/a"), "station_failing")
+    expect_conflict(crew.field.delete("/bays/cove/stations/g"), "station_needed")
     expect crew.field.delete("/bays/cove/stations/b").status() == 204
   })
 }
@@ -1258,10 +1251,12 @@ test "an emergency's terms have limits" with scenarios {
   with_server(() => {
     head = open_channel().head
     terms = spill(Clock.now())
-    expect declare(head, Terms { ..terms, at: Point { x: 7, y: 0 } }).text_at("error")
-      == "not_in_water"
-    expect declare(head, Terms { ..terms, began_at: Clock.now() + 5m + 1s }).text_at("error")
-      == "in_future"
+    expect_refusal(declare(head, Terms { ..terms, at: Point { x: 7, y: 0 } }), 400, "not_in_water")
+    expect_refusal(
+      declare(head, Terms { ..terms, began_at: Clock.now() + 5m + 1s }),
+      400,
+      "in_future",
+    )
     for (good, bad) in [
       (`"reach":3`, `"reach":-1`),
       (`"reach":3`, `"reach":65536`),
@@ -1305,22 +1300,19 @@ test "an emergency goes around land, ends once, and isn't cleared without a stat
   with_server(() => {
     crew = hire_crew()
     crew.add_bay([".#.", ".#.", "..."], channel_limits)
-    ashore = declare(crew.field, spill(crew.now))
-    expect ashore.status() == 400 and ashore.text_at("error") == "not_in_water"
+    expect_refusal(declare(crew.field, spill(crew.now)), 400, "not_in_water")
     id = declare(crew.field, Terms { ..spill(crew.now), at: Point { x: 0, y: 0 } }).text_at("id")
     closed = `{"rows":["!#?","!#?","!!?"]}`
     expect anonymous().get("/bays/cove/map").body == closed
     expect crew.reviews().int_at("reviews.size") == 0
 
     for (ago, code) in [(day * 11, "before_start"), (-1h, "in_future")] {
-      refusal = crew.end(id, ago)
-      expect refusal.status() == 400 and refusal.text_at("error") == code
+      expect_refusal(crew.end(id, ago), 400, code)
     }
 
     expect crew.end("other", day).status() == 404
     expect crew.end(id, each(day * 9, day * 10, -5m)).status() == 200
-    again = crew.end(id, day * 9)
-    expect again.status() == 409 and again.text_at("error") == "already_ended"
+    expect_conflict(crew.end(id, day * 9), "already_ended")
     wait(day * 3)
     crew.expect_stage(id, "waiting", [])
     expect anonymous().get("/bays/cove/map").body == closed
@@ -1335,9 +1327,9 @@ fn Crew.clear(self, id: Str) -> Cleared {
   expect @end(id, day * 9).text_at("stage") == "waiting"
   a = @enter("a", [(2, day * 7), (43, day * 6)])
   var g = @enter("g", [(2, day * 7 + 1s), (2, day * 6)])
-  for next in [(44, day * 5), (2, day * 4), (2, day * 3)] {
+  for (count, ago) in [(44, day * 5), (2, day * 4), (2, day * 3)] {
     @expect_stage(id, "waiting", ["g"])
-    g += @enter("g", [next])
+    g += @enter("g", [(Tenths(count), ago)])
   }
 
   @expect_cleared_on(id, a + g[3..])
@@ -1387,11 +1379,11 @@ test "an emergency is judged on the present stations and limits, until it's clea
     latest_only = Limits { ..usual, min_samples: 1, max_samples: 1 }
     crew.set_limits(latest_only)
     samples = [("a", 2), ("g", 2), ("c", 50)].flat_map(((station, count)) => {
-      crew.enter(station, [(count, day * 2), (2, day)])
+      crew.enter(station, [(Tenths(count), day * 2), (2, day)])
     })
 
     crew.expect_stage(id, "waiting", ["c"])
-    expect crew.field.delete("/bays/cove/stations/c").text_at("error") == "station_needed"
+    expect_conflict(crew.field.delete("/bays/cove/stations/c"), "station_needed")
     crew.set_limits(Limits { ..latest_only, high: 50 })
     crew.expect_cleared_on(id, samples)
 
@@ -1482,7 +1474,7 @@ test "a count over the alarm declares an emergency, and later ones move its end"
     raised = crew.emergency(id)
     expect raised.text_at("reason") == "alarm"
     expect raised.text_at("declared.name") == "lab" and raised.text_at("ended.name") == "lab"
-    expect crew.end(id, day).text_at("error") == "already_ended"
+    expect_conflict(crew.end(id, day), "already_ended")
     for ago in [day * 3, day * 4] {
       later = crew.enter("b", [(2_000, ago)])
       crew.expect_times(id, day * 5, day * 3)
@@ -1551,13 +1543,12 @@ test "a bay's limit on emergencies leaves out alarms and those that are cleared"
     cleared = crew.clear(crew.declare_spill())
     _ = crew.enter("b", [(5_000, day)])
     for _ in 0..100 { _ = crew.declare_spill() }
-    refusal = declare(crew.field, Terms { ..spill(crew.now), reason: "alarm" })
-    expect refusal.status() == 409 and refusal.text_at("error") == "bay_full"
+    expect_conflict(declare(crew.field, Terms { ..spill(crew.now), reason: "alarm" }), "bay_full")
 
     _ = crew.enter("a", [(5_000, day)])
     expect crew.void(cleared.a[0]).status() == 200
     crew.expect_stage(cleared.id, "waiting", ["a"])
-    expect declare(crew.field, spill(crew.now)).text_at("error") == "bay_full"
+    expect_conflict(declare(crew.field, spill(crew.now)), "bay_full")
     expect crew.emergencies().size == 103
   })
 }
@@ -1587,13 +1578,13 @@ test "whatever fails, a count is saved together with its alarm, and only once" w
   with_server(() => {
     crew = open_channel()
     crew.set_alarm()
-    (lab, bad) = (crew.lab.with_header("idempotency-key", "k"), batch("b", [5_000]))
-    reply = simulate(() => lab.post("/bays/cove/samples", bad))
-    is_saved = crew.lab.get("/bays/cove/stations/b/samples").int_at("samples.size") == 30
+    (lab, bad) = (crew.lab.with_header("idempotency-key", "k"), just_taken("b", [5_000]))
+    reply = simulate(() => send_batch(lab, bad))
+    is_saved = crew.samples("b").int_at("samples.size") == 30
     expect is_saved or reply.end is not :status(201)
     expect shown() == if is_saved { ".....!!" } else { "......." }
 
-    expect lab.post("/bays/cove/samples", bad).status() == 201
+    expect send_batch(lab, bad).status() == 201
     expect shown() == ".....!!" and crew.emergencies().size == 1
   })
 }
@@ -1605,10 +1596,6 @@ fn withdraw(officer: TestClient, id: Str, reason: Str = "wrong creek") -> Reply 
 fn Crew.withdraw(self, id: Str) {
   expect withdraw(@head, id).status() == 200
   @expect_stage(id, "withdrawn", [])
-}
-
-fn expect_conflict(reply: Reply, code: Str) {
-  expect reply.status() == 409 and reply.text_at("error") == code
 }
 
 test "the agency head withdraws an emergency, for good and on the record" with scenarios {
@@ -1696,7 +1683,7 @@ test "a withdrawn alarm never clears or moves, and the next count raises a new o
     first = crew.emergencies()[0]
     crew.withdraw(first)
     expect shown() == "RRRRRRR"
-    counts = crew.lab.get("/bays/cove/stations/b/samples")
+    counts = crew.samples("b")
     expect counts.json_at("samples.0.count") == "4500.0" and not counts.contains("voided")
 
     _ = crew.enter("b", [(2, day * 3)])
@@ -1802,11 +1789,6 @@ test "whatever fails, a withdrawal is saved together with its map" with scenario
   })
 }
 
-fn Crew.enter_one(self, station: Str, count: Count, ago: Duration) -> Text {
-  sample = json.object().put("station", station).put("taken_at", @now - ago).put("count", count)
-  @lab.post("/bays/cove/samples", "\{\"samples\":[{sample.finish()}]}").text_at("samples.0.id")
-}
-
 // Withdraws the newest emergency, and returns the alarm that takes its place.
 fn Crew.replace_newest(self) -> Text {
   earlier = @emergencies()
@@ -1825,9 +1807,9 @@ test "a true count keeps its closure when the mistaken alarm that it joined is w
   with_server(() => {
     crew = open_channel()
     crew.set_alarm()
-    expect crew.void(crew.enter_one("b", 4_500, day * 5)).status() == 200
-    _ = crew.enter_one("b", 4.5, day * 5)
-    _ = crew.enter_one("b", 1_600_000, 2h)
+    expect crew.void(crew.enter("b", [(4_500, day * 5)])[0]).status() == 200
+    _ = crew.enter("b", [(4.5, day * 5)])
+    _ = crew.enter("b", [(1_600_000, 2h)])
     expect crew.emergencies().size == 1
     reviews = crew.reviews().body
     kill()
@@ -1849,8 +1831,8 @@ test "with no void count, each withdrawal takes back just the one that declared 
   with_server(() => {
     crew = open_channel()
     crew.set_alarm()
-    for count in [(2_000, day * 5), (3_000, day * 8), (4_000, day * 6)] {
-      _ = crew.enter("b", [count])
+    for (count, ago) in [(2_000, day * 5), (3_000, day * 8), (4_000, day * 6)] {
+      _ = crew.enter("b", [(Tenths(count), ago)])
     }
 
     other = Alarm { count: 9_000, reach: 5, wait_hours: 1, clean_samples: 3 }
@@ -1879,8 +1861,8 @@ test "the alarm that takes a withdrawn one's place is judged at once" with scena
   with_server(() => {
     crew = open_channel()
     crew.set_alarm()
-    _ = crew.enter_one("b", 4_500, day * 9)
-    expect crew.void(crew.enter_one("b", 4_500, 1h)).status() == 200
+    _ = crew.enter("b", [(4_500, day * 9)])
+    expect crew.void(crew.enter("b", [(4_500, 1h)])[0]).status() == 200
     clean = crew.enter("b", [(2, day * 3)])
     crew.expect_stage(crew.emergencies()[0], "waiting", ["b"])
 
@@ -1910,7 +1892,7 @@ test "no count over the alarm loses its closure because another is taken back" (
       match mishap {
         :count(days_ago) => {
           ago = day * days_ago + 1s * at
-          standing.push((crew.enter_one("b", 1_001, ago), crew.now - ago))
+          standing.push((crew.enter("b", [(1_001, ago)])[0], crew.now - ago))
         }
         :void(back) => if not standing.is_empty() {
           expect crew.void(standing.remove(back % standing.size).0).status() == 200
@@ -1939,8 +1921,8 @@ test "an older alarm's counts get the newest one, even once their station is rem
     crew = open_channel()
     crew.set_alarm()
     _ = crew.enter("b", [(5_000, day * 8), (5_000, day * 9)])
-    (first, clean) = (crew.emergencies()[0], crew.enter_one("b", 2, day * 6))
-    _ = crew.enter_one("b", 5_000, day * 20)
+    (first, clean) = (crew.emergencies()[0], crew.enter("b", [(2, day * 6)])[0])
+    _ = crew.enter("b", [(5_000, day * 20)])
     expect crew.field.delete("/bays/cove/stations/b").status() == 204
     expect crew.void(clean).status() == 200
 
@@ -1956,10 +1938,10 @@ test "a true count that races a withdrawal keeps its water closed" with scenario
   with_server(() => {
     crew = open_channel()
     crew.set_alarm()
-    expect crew.void(crew.enter_one("b", 4_500, day * 5)).status() == 200
+    expect crew.void(crew.enter("b", [(4_500, day * 5)])[0]).status() == 200
     id = crew.emergencies()[0]
     _ = simulate(only: [], () => tasks.map_index(3, turn => {
-      if turn == 0 { crew.withdraw(id) } else { _ = crew.enter_one("b", 9_000, 1h * turn) }
+      if turn == 0 { crew.withdraw(id) } else { _ = crew.enter("b", [(9_000, 1h * turn)]) }
     }))
 
     [second, _] = crew.emergencies() else panic("there should be two")
@@ -2020,7 +2002,7 @@ test "other counts undo no clearing" with scenarios {
       ("b", 900, day * 2),
       ("g", 900, 1h),
     ] {
-      _ = crew.enter(station, [(count, ago)])
+      _ = crew.enter(station, [(Tenths(count), ago)])
       crew.expect_cleared_on(id, a + g)
       expect shown() == "......."
     }
@@ -2188,7 +2170,7 @@ test "nobody can join with an email address" with scenarios {
         send_login("/join", name),
         anonymous().post("/join", "name={name.percent_encode()}&password=a+long+password", :form),
       ] {
-        expect refusal.status() == 400 and refusal.text_at("error") == "bad_name"
+        expect_refusal(refusal, 400, "bad_name")
         expect refusal.contains("email address")
       }
 
