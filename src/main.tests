@@ -4,7 +4,7 @@ import tasks
 import server/access_test { Customer }
 import server/request_search
 import server/scenarios {
-  Reply, TestClient, anonymous, as_user, day, kill, move_clock, set_disk_fault, start, wait,
+  Reply, TestClient, anonymous, day, kill, move_clock, set_disk_fault, start, wait,
 }
 import server/two_worlds
 import ./canvas { Canvas }
@@ -12,28 +12,13 @@ import ./emergency { Terms }
 import ./fixtures { usual }
 import ./grid { Point }
 import ./model { Cove, Level, Patch, Post }
-import ./quality { Alarm, CountLimit, Limits, SampleTotal, Tenths }
+import ./quality { Alarm, CountLimit, Limits, Tenths }
 import ./reach { Reach }
-
-fn with_server(scene: fn()) {
-  scenarios.run(main, settings: ["ADMIN_NAME=root", "ADMIN_PASSWORD=root of the bay"], scene)
-}
-
-fn signed_in(path: Str, name: Str) -> TestClient {
-  as_user(name).with_login(anonymous().post(path, "name={name}&password={name}+of+the+bay", :form))
-}
-
-fn join(name: Str) -> TestClient { signed_in("/join", name) }
-fn log_in(name: Str) -> TestClient { signed_in("/login", name) }
-
-fn expect_refusal(reply: Reply, status: Int, code: Str) {
-  expect reply.status() == status and reply.text_at("error") == code
-}
-
-fn expect_conflict(reply: Reply, code: Str) { expect_refusal(reply, 409, code) }
-
-fn appoint(admin: TestClient, name: Str, role: Str) -> Reply {
-  admin.put("/staff/{name}", json.object().put("role", role).finish())
+import ./scenes/helpers {
+  Back, Cleared, Crew, DaysAgo, Reading, appoint, bar_line, channel_limits, declare, east_lease,
+  ending, expect_conflict, expect_refusal, hire, hire_crew, join, just_taken, log_in, new_bay,
+  open_channel, open_cove, reading, send_batch, set_up_channel, set_up_cove, set_up_strip, shown,
+  sign, spill, usual_alarm, with_server, withdraw,
 }
 
 test "only the administrator appoints and dismisses staff" with scenarios {
@@ -49,53 +34,6 @@ test "only the administrator appoints and dismisses staff" with scenarios {
     expect admin.get("/staff").int_at("staff.size") == 0
   })
 }
-
-// The staff of a scene. `now` is when they were hired, and the scene's times count back from it.
-data Crew { admin: TestClient, lab: TestClient, field: TestClient, head: TestClient, now: Moment }
-
-fn hire(admin: TestClient, name: Str, role: Str) -> TestClient {
-  member = join(name)
-  expect appoint(admin, name, role).status() == 200
-  member
-}
-
-fn new_bay(name: Str, rows: List<Text>, limits: Limits) -> Text {
-  json.object().put("name", name).put("rows", rows).put("limits", limits).finish()
-}
-
-const bar_line = `{"name":"bar","points":[{"x":2,"y":0},{"x":2,"y":1}]}`
-const east_lease = `{"name":"east","grower":"Eve","from":{"x":4,"y":0},"to":{"x":4,"y":0}}`
-
-fn hire_crew() -> Crew {
-  admin = log_in("root")
-  Crew {
-    admin,
-    lab: hire(admin, "lab", "laboratory"),
-    field: hire(admin, "fay", "field_officer"),
-    head: hire(admin, "hal", "agency_head"),
-    now: Clock.now(),
-  }
-}
-
-// Lays out a cove, with a creek in the west, a line at its mouth and the sound in the east.
-fn set_up_cove() -> Crew {
-  crew = hire_crew()
-  crew.add_bay([".....", "#...#"], usual)
-  crew.add_station("creek", 0)
-  crew.add_station("mouth", 2)
-  for (kind, body) in [
-    ("lines", bar_line),
-    ("leases", `{"name":"west","grower":"Wes","from":{"x":0,"y":0},"to":{"x":1,"y":1}}`),
-    ("leases", east_lease),
-  ] {
-    expect crew.field.post("/bays/cove/{kind}", body).status() == 201
-  }
-
-  crew
-}
-
-// The northern row of the public map.
-fn shown() -> Text { anonymous().get("/bays/cove/map").text_at("rows.0") }
 
 test "anyone can see that a new bay is closed, and staff can see its layout" with scenarios {
   with_server(() => {
@@ -140,51 +78,6 @@ test "a field officer removes stations, lines and leases" with scenarios {
   })
 }
 
-data Reading is json.Json { station: Text, taken_at: Moment, count: Tenths }
-
-fn batch(readings: List<Reading>) -> Text { json.object().put("samples", readings).finish() }
-
-fn send_batch(lab: TestClient, readings: List<Reading>, bay: Str = "cove") -> Reply {
-  lab.post("/bays/{bay}/samples", batch(readings))
-}
-
-// A count that was taken `ago`, by the clock as it reads now.
-fn reading(station: Str, count: Tenths, ago: Duration) -> Reading {
-  Reading { station, taken_at: Clock.now() - ago, count }
-}
-
-// Waits while the counts are taken, a second apart. The first is the latest.
-fn just_taken(station: Str, counts: [Tenths]) -> List<Reading> {
-  wait(1s * counts.size)
-  List.filled_by(counts.size, at => reading(station, counts[at], 1s * at))
-}
-
-// Sends a batch that has to be accepted, and returns the samples' ids.
-fn Crew.enter_batch(self, readings: List<Reading>) -> List<Text> {
-  reply = send_batch(@lab, readings)
-  expect reply.status() == 201
-  List.filled_by(readings.size, at => reply.text_at("samples.{at}.id"))
-}
-
-// Each count comes with how long before `now` it was taken.
-fn Crew.enter(self, station: Str, counts: [(Tenths, Duration)]) -> List<Text> {
-  @enter_batch(counts.map(((count, ago)) => Reading { station, taken_at: @now - ago, count }))
-}
-
-fn Crew.enter_fresh(self, station: Str, counts: [Tenths]) -> List<Text> {
-  @enter_batch(just_taken(station, counts))
-}
-
-fn Crew.samples(self, station: Str) -> Reply { @lab.get("/bays/cove/stations/{station}/samples") }
-
-fn Crew.sample_well(self) {
-  for station in ["creek", "mouth"] { _ = @enter_fresh(station, [2, 2, 2]) }
-}
-
-fn Crew.void(self, id: Str) -> Reply {
-  @lab.post("/bays/cove/samples/{id}/void", `{"reason":"it arrived warm"}`)
-}
-
 test "counts and voidings redraw the map as they're entered" with scenarios {
   with_server(() => {
     crew = set_up_cove()
@@ -223,22 +116,6 @@ test "a count closes water even if the server's clock is behind the laboratory's
     _ = crew.enter_batch([reading("creek", 900, -5m)])
     expect shown() == "XXX.."
   })
-}
-
-// A cove of three cells, whose one station passes on a single count.
-fn set_up_strip(max_samples: SampleTotal = 1) -> Crew {
-  crew = hire_crew()
-  limits = Limits { ..usual, min_samples: 1, max_samples, max_age_days: 30 }
-  crew.add_bay(["..."], limits)
-  crew.add_station("creek", 0)
-  crew
-}
-
-// Gives the proposal both signatures, which has to open the whole northern row.
-fn Crew.sign_open(self) {
-  (id, width) = (@proposal(), shown().size)
-  expect sign(@field, id).status() == 200 and sign(@head, id).status() == 200
-  expect shown() == ".".repeat(width)
 }
 
 test "a sample may be dated five minutes ahead, and no more" with scenarios {
@@ -295,26 +172,6 @@ test "a failing station can't be removed, and a history can't be moved" with sce
       "name_taken",
     )
   })
-}
-
-fn Crew.proposal(self) -> Text { @field.get("/bays/cove/proposal").text_at("id") }
-fn Crew.review(self, id: Str) -> Reply { @field.get("/bays/cove/reviews/{id}") }
-
-fn sign(signer: TestClient, id: Str) -> Reply { signer.post("/bays/cove/reviews/{id}/sign", "") }
-
-// Samples the cove, and returns its reopening once the field officer has signed.
-fn Crew.half_sign(self) -> Text {
-  @sample_well()
-  id = @proposal()
-  expect sign(@field, id).text_at("stage") == "awaiting_agency"
-  id
-}
-
-fn open_cove() -> Crew {
-  crew = set_up_cove()
-  expect sign(crew.head, crew.half_sign()).text_at("stage") == "approved"
-  expect shown() == "....."
-  crew
 }
 
 test "a closure applies before it's reviewed, and its review can't undo it" with scenarios {
@@ -753,8 +610,6 @@ test "the map and each review have a picture, and no map is cached" with scenari
   })
 }
 
-type DaysAgo = Int where 0 <= it <= 3
-
 type Step =
   | count(Post, Level, DaysAgo)
   | clean_up(Post)
@@ -930,19 +785,6 @@ fn Twins.compare(self) {
   }
 }
 
-// The northern row of each closure's cells, oldest first.
-fn Crew.closures(self) -> List<Text> {
-  listed = @head.get("/bays/cove/reviews?limit=200")
-  var closures = List<Text>()
-  for at in reverse 0..listed.int_at("reviews.size") {
-    if listed.text_at("reviews.{at}.kind") == "closure" {
-      closures.push(@review(listed.text_at("reviews.{at}.id")).text_at("changed.0"))
-    }
-  }
-
-  closures
-}
-
 // Opens the cove, and then takes each step on both the server and the model.
 fn check_against_model(steps: [Step]) {
   var twins = Twins { crew: set_up_cove(), cove: Cove() }
@@ -966,7 +808,6 @@ test "the server agrees with a plain model" (steps: Steps) with scenarios {
   with_server(() => check_against_model(steps))
 }
 
-type Back = u8 where it <= 3
 type AlarmStep = count(DaysAgo) | clean(DaysAgo) | void(Back) | withdraw(Back)
 type AlarmSteps = List<AlarmStep> where it.size <= 12
 
@@ -1122,88 +963,6 @@ test "the public learns nothing of counts, growers, reviews or emergencies beyon
   })
 }
 
-const channel_limits = Limits { ..usual, min_samples: 15 }
-
-// A row of seven cells, with the stations a and b at its ends. g guards a line in the middle.
-fn set_up_channel() -> Crew {
-  crew = hire_crew()
-  crew.add_bay(["......."], channel_limits)
-  for (name, x) in [("a", 0), ("g", 3), ("b", 6)] {
-    crew.add_station(name, x)
-    _ = crew.enter(name, List.filled_by(29, at => (2, day * (40 + at))))
-  }
-
-  line = `{"name":"bar","points":[{"x":3,"y":0},{"x":3,"y":0}]}`
-  expect crew.field.post("/bays/cove/lines", line).status() == 201
-  expect shown() == "RRRRRRR"
-  crew
-}
-
-fn open_channel() -> Crew {
-  crew = set_up_channel()
-  lease = `{"name":"west","grower":"Wes","from":{"x":1,"y":0},"to":{"x":2,"y":0}}`
-  expect crew.field.post("/bays/cove/leases", lease).status() == 201
-  crew.sign_open()
-  crew
-}
-
-fn Crew.add_bay(self, rows: List<Text>, limits: Limits) {
-  expect @head.post("/bays", new_bay("cove", rows, limits)).status() == 201
-}
-
-fn Crew.set_limits(self, limits: Limits) {
-  expect @head.put("/bays/cove/limits", json.encode(limits)).status() == 200
-}
-
-fn Crew.add_station(self, name: Str, x: Int, y: Int = 0) {
-  station = json.object().put("name", name).put("at", Point { x, y }).finish()
-  expect @field.post("/bays/cove/stations", station).status() == 201
-}
-
-fn spill(now: Moment) -> Terms {
-  Terms {
-    reason: "a sewer broke",
-    at: Point { x: 1, y: 0 },
-    reach: 3,
-    began_at: now - day * 10,
-    wait_hours: 48,
-    clean_samples: 2,
-  }
-}
-
-fn declare(officer: TestClient, terms: Terms) -> Reply {
-  officer.post("/bays/cove/emergencies", json.encode(terms))
-}
-
-fn Crew.declare_spill(self) -> Text { declare(@field, spill(@now)).text_at("id") }
-fn Crew.emergency(self, id: Str) -> Reply { @lab.get("/bays/cove/emergencies/{id}") }
-fn Crew.reviews(self) -> Reply { @head.get("/bays/cove/reviews") }
-
-fn ending(time: Moment) -> Text { json.object().put("ended_at", time).finish() }
-
-fn Crew.end(self, id: Str, ago: Duration) -> Reply {
-  @head.post("/bays/cove/emergencies/{id}/end", ending(@now - ago))
-}
-
-fn Crew.expect_cleared_on(self, id: Str, samples: [Text]) {
-  @expect_stage(id, "cleared", [])
-  expect json.decode<List<Text>>(@emergency(id).json_at("cleared_on")).sorted() == samples.sorted()
-}
-
-fn Crew.expect_stage(self, id: Str, stage: Str, waiting_for: List<Text>) {
-  found = @emergency(id)
-  expect found.text_at("stage") == stage
-    and found.json_at("waiting_for") == json.encode(waiting_for)
-  expect found.contains("cleared_on") == (stage == "cleared")
-}
-
-fn Crew.expect_closure_by_spill(self) {
-  expect shown() == "!!!!!.."
-  newest = @review(@reviews().text_at("reviews.0.id"))
-  expect newest.text_at("kind") == "closure" and newest.int_at("cells") == 5
-  expect newest.json_at("affected") == `[{"grower":"Wes","lease":"west","cells":2}]`
-}
-
 test "an emergency closes its water at once, whatever the counts are" with scenarios {
   with_server(() => {
     crew = open_channel()
@@ -1319,23 +1078,6 @@ test "an emergency goes around land, ends once, and isn't cleared without a stat
   })
 }
 
-// The ids of an emergency, and of its stations' samples, oldest first.
-data Cleared { id: Text, a: List<Text>, g: List<Text> }
-
-// Ends the spill, and clears it after some samples that aren't good enough.
-fn Crew.clear(self, id: Str) -> Cleared {
-  expect @end(id, day * 9).text_at("stage") == "waiting"
-  a = @enter("a", [(2, day * 7), (43, day * 6)])
-  var g = @enter("g", [(2, day * 7 + 1s), (2, day * 6)])
-  for (count, ago) in [(44, day * 5), (2, day * 4), (2, day * 3)] {
-    @expect_stage(id, "waiting", ["g"])
-    g += @enter("g", [(Tenths(count), ago)])
-  }
-
-  @expect_cleared_on(id, a + g[3..])
-  Cleared { id, a, g }
-}
-
 test "fresh, clean samples at each station clear an emergency, and two signatures open its water"
     with scenarios {
   with_server(() => {
@@ -1441,23 +1183,6 @@ test "a removed station's sample can undo a clearing, which a new station then h
     expect crew.void(a[0]).status() == 200
     crew.expect_stage(id, "waiting", ["c"])
   })
-}
-
-const usual_alarm = Alarm { count: 1_000, reach: 1, wait_hours: 24, clean_samples: 1 }
-
-fn Crew.set_alarm(self, alarm: Alarm = usual_alarm) {
-  @set_limits(Limits { ..channel_limits, alarm })
-}
-
-// The ids of the cove's emergencies, newest first.
-fn Crew.emergencies(self) -> List<Text> {
-  listed = @lab.get("/bays/cove/emergencies?limit=200")
-  List.filled_by(listed.int_at("emergencies.size"), at => listed.text_at("emergencies.{at}.id"))
-}
-
-fn Crew.expect_times(self, id: Str, began: Duration, ended: Duration) {
-  expect @emergency(id).json_at("began_at") == json.encode(@now - began)
-  expect @emergency(id).json_at("ended_at") == json.encode(@now - ended)
 }
 
 test "a count over the alarm declares an emergency, and later ones move its end" with scenarios {
@@ -1587,15 +1312,6 @@ test "whatever fails, a count is saved together with its alarm, and only once" w
     expect send_batch(lab, bad).status() == 201
     expect shown() == ".....!!" and crew.emergencies().size == 1
   })
-}
-
-fn withdraw(officer: TestClient, id: Str, reason: Str = "wrong creek") -> Reply {
-  officer.post("/bays/cove/emergencies/{id}/withdraw", json.object().put("reason", reason).finish())
-}
-
-fn Crew.withdraw(self, id: Str) {
-  expect withdraw(@head, id).status() == 200
-  @expect_stage(id, "withdrawn", [])
 }
 
 test "the agency head withdraws an emergency, for good and on the record" with scenarios {
