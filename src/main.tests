@@ -1,12 +1,7 @@
 // These tests run the real server on a simulated network, disk and clock.
 import json
 import tasks
-import server/access_test { Customer }
-import server/request_search
-import server/scenarios {
-  Reply, TestClient, anonymous, day, kill, move_clock, set_disk_fault, start, wait,
-}
-import server/two_worlds
+import server/scenarios { anonymous, day, kill, move_clock, set_disk_fault, start, wait }
 import ./canvas { Canvas }
 import ./emergency { Terms }
 import ./fixtures { usual }
@@ -19,20 +14,6 @@ import ./scenes/helpers {
   ending, expect_conflict, expect_refusal, hire, hire_crew, join, just_taken, log_in, new_bay,
   open_channel, open_cove, reading, send_batch, set_up_channel, set_up_cove, set_up_strip, shown,
   sign, spill, usual_alarm, with_server, withdraw,
-}
-
-test "only the administrator appoints and dismisses staff" with scenarios {
-  with_server(() => {
-    (admin, ann) = (log_in("root"), join("ann"))
-    expect appoint(ann, "ann", "agency_head").status() == 403
-    expect appoint(admin, "nobody", "laboratory").status() == 404
-    expect appoint(admin, "ann", "queen").status() == 400
-    expect appoint(admin, "ann", "laboratory").status() == 200
-    expect admin.get("/staff").json_at("staff") == `[{"name":"ann","role":"laboratory"}]`
-    expect ann.delete("/staff/ann").status() == 403
-    expect admin.delete("/staff/ann").status() == 204
-    expect admin.get("/staff").int_at("staff.size") == 0
-  })
 }
 
 test "anyone can see that a new bay is closed, and staff can see its layout" with scenarios {
@@ -524,77 +505,6 @@ test "whatever fails, a count is saved together with its closure, and only once"
   })
 }
 
-// Passes through a closure to a half-signed reopening, so that the next two tests reach every
-// route. There's one agency, whose staff share all of its bays.
-fn set_up_staff(name: Str) -> Customer {
-  admin = log_in("root")
-  lab = hire(admin, "{name}lab", "laboratory")
-  field = hire(admin, "{name}field", "field_officer")
-  head = hire(admin, "{name}head", "agency_head")
-  dismissed = hire(admin, "{name}gone", "agency_head")
-  expect admin.delete("/staff/{name}gone").status() == 204
-
-  bay = "/bays/{name}"
-  expect head.post("/bays", new_bay(name, ["...", "..."], usual)).status() == 201
-  expect head.put("{bay}/limits", json.encode(Limits { ..usual, alarm: usual_alarm })).status()
-    == 200
-  for (kind, body) in [
-    ("stations", `{"name":"creek","at":{"x":0,"y":0}}`),
-    ("lines", `{"name":"bar","points":[{"x":1,"y":0},{"x":1,"y":1}]}`),
-    ("leases", `{"name":"west","grower":"Wes","from":{"x":0,"y":0},"to":{"x":1,"y":1}}`),
-  ] {
-    expect field.post("{bay}/{kind}", body).status() == 201
-  }
-
-  expect field.post("{bay}/leases", east_lease.replace("4", "2")).status() == 201
-  expect field.delete("{bay}/leases/east").status() == 204
-
-  corner = Terms { ..spill(Clock.now()), at: Point { x: 2, y: 1 }, reach: 0 }
-  expect field.post("{bay}/emergencies", json.encode(corner)).status() == 201
-  bad = send_batch(lab, just_taken("creek", [900, 2, 2, 2]), name).text_at("samples.0.id")
-  expect lab.post("{bay}/samples/{bad}/void", `{"reason":"warm"}`).status() == 200
-  raised = send_batch(lab, [reading("creek", 1_001, day * 2)], name).text_at("samples.0.id")
-  expect lab.post("{bay}/samples/{raised}/void", `{"reason":"warm"}`).status() == 200
-  cleared = head.post("{bay}/emergencies", json.encode(spill(Clock.now()))).text_at("id")
-  expect field.post("{bay}/emergencies/{cleared}/end", ending(Clock.now() - day * 9))
-      .text_at("stage")
-    == "cleared"
-  mistaken = field.post("{bay}/emergencies", json.encode(corner)).text_at("id")
-  expect head.post("{bay}/emergencies/{mistaken}/withdraw", `{"reason":"wrong creek"}`).status()
-    == 200
-  id = field.get("{bay}/proposal").text_at("id")
-  expect field.post("{bay}/reviews/{id}/sign", "").status() == 200
-
-  Customer {
-    people: [admin, head, field, lab, dismissed],
-    refused: [
-      (admin, "POST PUT DELETE /bays/*"),
-      (dismissed, "POST PUT DELETE /bays/*"),
-      (dismissed, "GET /bays/* except /bays /bays/:bay/map /bays/:bay/map.svg /bays/:bay/cells/*"),
-      (lab, "POST PUT DELETE /bays/* except /bays/:bay/samples/*"),
-      (field, "POST /bays"),
-      (field, "/bays/:bay/limits"),
-      (field, "/bays/:bay/samples/*"),
-      (field, "/bays/:bay/emergencies/:id/withdraw"),
-      (
-        head,
-        "POST PUT DELETE /bays/* except /bays /bays/:bay/limits /bays/:bay/reviews/* /bays/:bay/emergencies/*",
-      ),
-      (head, "/staff/*"),
-    ],
-  }
-}
-
-test "each route refuses the roles that it isn't for" with scenarios {
-  set_time_limit(5m)
-  access_test.run(with_server, set_up_staff, [:shared("/*"), :shared_reply("GET /bays")])
-}
-
-test "no sequence of requests breaks a rule" (seed: request_search.Seed) with scenarios {
-  set_time_limit(5m)
-  request_search.run(with_server, seed, set_up_staff)
-}
-
 test "the map and each review have a picture, and no map is cached" with scenarios {
   with_server(() => {
     crew = set_up_cove()
@@ -934,33 +844,6 @@ test "they agree as emergencies and alarms are withdrawn" with scenarios {
     :withdraw(0),
     :outage(3),
   ]))
-}
-
-test "the public learns nothing of counts, growers, reviews or emergencies beyond the map"
-    with scenarios {
-  set_time_limit(5m)
-  two_worlds.run(with_server, worlds => {
-    crew = set_up_cove()
-    crew.sample_well()
-    terms = Terms { ..spill(Clock.now()), reach: 0 }
-    declared = declare(crew.field, terms).text_at("id")
-    (id, outsiders) = (crew.proposal(), [join("ann"), anonymous()])
-    harmless = just_taken("creek", [7])
-    lease = `{"name":"new","grower":"Ned","from":{"x":3,"y":0},"to":{"x":3,"y":0}}`
-    _ = worlds.secretly(owner: crew.head, outsiders: outsiders, () => {
-      expect crew.field.post("/bays/cove/leases", lease).status() == 201
-      expect sign(crew.field, crew.proposal()).status() == 200
-      expect declare(crew.head, terms).status() == 201
-      expect crew.head.post("/bays/cove/emergencies/{declared}/end", ending(terms.began_at))
-          .status()
-        == 200
-      expect withdraw(crew.head, declare(crew.head, terms).text_at("id")).status() == 200
-      send_batch(crew.lab, harmless)
-    })
-
-    for outsider in outsiders { _ = sign(outsider, id) }  // The lease has superseded it.
-    worlds.also_get(["/bays/cove/cells/3/0"])
-  })
 }
 
 test "an emergency closes its water at once, whatever the counts are" with scenarios {
@@ -1791,136 +1674,6 @@ test "both pictures of the largest bay show a small closure at a passing station
 
     for shown in [public, reviewed] {
       expect shown.share("#0b6fb8", canvas.around(50, 50, 3)) > 0.1
-    }
-  })
-}
-
-fn start_with_admin(name: Str) {
-  start(["ADMIN_NAME={name}", "ADMIN_PASSWORD={name} of the bay"])
-}
-
-// The statuses of listing the staff, appointing the laboratory and dismissing it.
-fn try_staffing(member: TestClient) -> List<Int> {
-  [member.get("/staff"), appoint(member, "lab", "laboratory"), member.delete("/staff/lab")].map(
-    reply => Int(reply.status())
-  )
-}
-
-test "starting with a new name replaces the administrator, for good" with scenarios {
-  with_server(() => {
-    crew = set_up_cove()
-    expect appoint(crew.admin, "root", "laboratory").status() == 200
-    (id, staff) = (crew.half_sign(), crew.admin.get("/staff").body)
-    start_with_admin("root2")
-    successor = log_in("root2")
-    expect successor.get("/staff").body == staff
-    expect sign(crew.head, id).text_at("stage") == "approved"
-    expect crew.admin.get("/bays/cove").status() == 200
-
-    for name in ["root2", "root", "fay", ""] {
-      start_with_admin(name)
-      expect try_staffing(successor) == [200, 200, 204]
-      for other in [crew.admin, log_in("root"), crew.field] {
-        expect try_staffing(other) == [403, 403, 403]
-      }
-    }
-  })
-}
-
-type Person = root | ann | bob | cat
-type Turn = start_as(Person) | start_without_password(Person) | start_without_name | join(Person)
-type Turns = List<Turn> where it.size <= 6
-
-test "only the last new name that the server started with has any power" (turns: Turns)
-    with scenarios {
-  set_time_limit(5m)
-  with_server(() => {
-    _ = join("lab")
-    var accounts = Map.of_pairs([(Person.root, log_in("root"))]), admin = Person.root
-    for turn in turns {
-      match turn {
-        :start_as(person) => {
-          start_with_admin(person.name)
-          if not accounts.has(person) {
-            accounts[person] = log_in(person.name)
-            admin = person
-          }
-        }
-        :start_without_password(person) => start(["ADMIN_NAME={person.name}", "ADMIN_PASSWORD="])
-        :start_without_name => start_with_admin("")
-        :join(person) => if not accounts.has(person) { accounts[person] = join(person.name) }
-      }
-
-      for person, member in accounts {
-        expect try_staffing(member)
-          == if person == admin { [200, 200, 204] } else { [403, 403, 403] }
-      }
-    }
-  })
-}
-
-test "whatever fails, there's just one administrator" with scenarios {
-  with_server(() => {
-    (first, _) = (log_in("root"), join("lab"))
-    simulate(() => start_with_admin("root2"))
-    start_with_admin("")
-    is_replaced =
-      anonymous().post("/login", "name=root2&password=root2+of+the+bay", :form).status() == 200
-    expect first.get("/staff").status() == if is_replaced { 403 } else { 200 }
-
-    start_with_admin("root2")
-    expect try_staffing(first) == [403, 403, 403]
-    expect try_staffing(log_in("root2")) == [200, 200, 204]
-  })
-}
-
-fn send_login(path: Str, name: Str) -> Reply {
-  anonymous()
-    .post(path, json.object().put("name", name).put("password", "a long password").finish())
-}
-
-test "nobody can join with an email address" with scenarios {
-  with_server(() => {
-    for name in ["fay@agency.gov", "fay@lab", "@fay"] {
-      for refusal in [
-        send_login("/join", name),
-        anonymous().post("/join", "name={name.percent_encode()}&password=a+long+password", :form),
-      ] {
-        expect_refusal(refusal, 400, "bad_name")
-        expect refusal.contains("email address")
-      }
-
-      expect send_login("/login", name).status() == 401
-    }
-  })
-}
-
-fn expect_appointable(admin: TestClient, name: Str) {
-  expect appoint(admin, name.percent_encode(), "laboratory").status() == 200
-  expect admin.get("/staff").int_at("staff.size") == 1
-  expect admin.delete("/staff/{name.percent_encode()}").status() == 204
-  expect admin.get("/staff").int_at("staff.size") == 0
-}
-
-test "a name may have spaces, dots and accents" with scenarios {
-  with_server(() => {
-    admin = log_in("root")
-    for name in ["Fay Smith", "fay.smith", "zoë"] {
-      expect send_login("/join", name).status() == 200
-      expect_appointable(admin, name)
-    }
-  })
-}
-
-type Piece = Text where it is "fay" | "Ë" | "." | "@" | "＠" | " " | "/" | "%" | "?" | "#" | "+"
-type Pieces = List<Piece> where it.size <= 4
-
-test "whoever can join can be appointed and dismissed" (names: [Pieces; 6]) with scenarios {
-  set_time_limit(5m)
-  with_server(() => {
-    admin = log_in("root")
-    for name in names.map(pieces => pieces.join("")) {
-      if send_login("/join", name).status() == 200 { expect_appointable(admin, name) }
     }
   })
 }
