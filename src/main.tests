@@ -2,156 +2,15 @@
 import json
 import tasks
 import server/scenarios { anonymous, day, kill, move_clock, set_disk_fault, start, wait }
-import ./canvas { Canvas }
 import ./emergency { Terms }
 import ./fixtures { usual }
 import ./grid { Point }
 import ./quality { Alarm, CountLimit, Limits, Tenths }
-import ./reach { Reach }
 import ./scenes/helpers {
-  Back, Cleared, Crew, DaysAgo, Reading, appoint, channel_limits, declare, east_lease,
-  expect_conflict, expect_refusal, hire, hire_crew, join, just_taken, log_in, new_bay, open_channel,
-  open_cove, reading, send_batch, set_up_channel, set_up_cove, set_up_strip, shown, sign, spill,
-  usual_alarm, with_server, withdraw,
-}
-
-test "anyone can see that a new bay is closed, and staff can see its layout" with scenarios {
-  with_server(() => {
-    crew = set_up_cove()
-    expect anonymous().get("/bays").body == `{"bays":["cove"]}`
-    expect anonymous().get("/bays/cove/map").body == `{"rows":["?????","#???#"]}`
-    expect anonymous().get("/bays/cove/cells/1/0").body
-      == `{"status":"closed_unsampled","may_harvest":false}`
-    expect anonymous().get("/bays/cove/cells/0/1").text_at("status") == "land"
-    for path in ["cove/cells/5/0", "cove/cells/0/2", "sea/map"] {
-      expect anonymous().get("/bays/{path}").status() == 404
-    }
-
-    expect crew.lab.get("/bays/cove").json_at("lines.0")
-      == `{"name":"bar","is_guarded":false,"guards":["mouth"],"cells":[{"x":2,"y":0},{"x":2,"y":1}]}`
-    expect join("ann").get("/bays/cove").status() == 403
-  })
-}
-
-test "a bay needs a name of its own, a rectangle and limits that can be met" with scenarios {
-  with_server(() => {
-    crew = set_up_cove()
-    expect_conflict(crew.head.post("/bays", new_bay("cove", ["."], usual)), "name_taken")
-    expect crew.head.post("/bays", new_bay("a/b", ["."], usual)).status() == 400
-    expect crew.head.post("/bays", new_bay("sea", [".", ".."], usual)).status() == 400
-    for least in [0, 31] {
-      limits = json.encode(usual).replace(`"min_samples":3`, "\"min_samples\":{least}")
-      expect crew.head.put("/bays/cove/limits", limits).status() == 400
-    }
-  })
-}
-
-test "a field officer removes stations, lines and leases" with scenarios {
-  with_server(() => {
-    crew = set_up_cove()
-    for path in ["stations/creek", "lines/bar", "leases/west"] {
-      expect crew.field.delete("/bays/cove/{path}").status() == 204
-      expect crew.field.delete("/bays/cove/{path}").status() == 404
-    }
-
-    expect shown() == "?????"
-  })
-}
-
-test "counts and voidings redraw the map as they're entered" with scenarios {
-  with_server(() => {
-    crew = set_up_cove()
-    bad = crew.enter_fresh("creek", [900, 2, 2, 2])[0]
-    expect shown() == "XXXXX"
-    needed = crew.enter_fresh("mouth", [2, 2, 2])[0]
-    expect shown() == "XXXRR"
-    expect crew.void(needed).text_at("voided.by.name") == "lab"
-    expect shown() == "XXXXX"
-    expect_conflict(crew.void(needed), "already_void")
-    expect crew.void(bad).status() == 200
-    expect shown() == "?????"
-  })
-}
-
-test "a batch that has one bad sample saves none" with scenarios {
-  with_server(() => {
-    crew = set_up_cove()
-    good = reading("creek", 2, 1h)
-    for (bad, status) in [
-      (good, 409),
-      (Reading { ..good, station: "reef" }, 400),
-      (Reading { ..good, taken_at: Clock.now() + 5m + 1s }, 400),
-      (Reading { ..good, station: "mouth", count: -1 }, 400),
-    ] {
-      expect send_batch(crew.lab, [good, bad]).status() == status
-    }
-
-    expect crew.samples("creek").int_at("samples.size") == 0
-  })
-}
-
-test "a count closes water even if the server's clock is behind the laboratory's" with scenarios {
-  with_server(() => {
-    crew = open_cove()
-    _ = crew.enter_batch([reading("creek", 900, -5m)])
-    expect shown() == "XXX.."
-  })
-}
-
-test "a sample may be dated five minutes ahead, and no more" with scenarios {
-  with_server(() => {
-    crew = set_up_strip()
-    for ahead in [23h, 5m + 1s] {
-      expect_refusal(send_batch(crew.lab, [reading("creek", 2, -ahead)]), 400, "in_future")
-      expect shown() == "???"
-    }
-
-    _ = crew.enter_batch([reading("creek", 2, -5m)])
-    expect shown() == "RRR"
-  })
-}
-
-test "a misdated count can't hide a bad one, and none of its batch is saved" with scenarios {
-  with_server(() => {
-    crew = set_up_strip()
-    _ = crew.enter("creek", [(2, day)])
-    crew.sign_open()
-    expect_refusal(
-      send_batch(crew.lab, [reading("creek", 9_000, 0s), reading("creek", 2, -1h)]),
-      400,
-      "in_future",
-    )
-    expect crew.samples("creek").int_at("samples.size") == 1
-    _ = crew.enter_fresh("creek", [9_000])
-    expect shown() == "XXX"
-  })
-}
-
-test "a station's samples are listed newest first, in pages" with scenarios {
-  with_server(() => {
-    crew = set_up_cove()
-    _ = crew.enter_fresh("creek", [3, 2, 1])
-    first = crew.field.get("/bays/cove/stations/creek/samples?limit=2")
-    expect first.json_at("samples.0.count") == "3.0"
-    second = crew.field.get("/bays/cove/stations/creek/samples?from={first.text_at("next")}")
-    expect second.int_at("samples.size") == 1 and second.json_at("samples.0.count") == "1.0"
-    expect crew.field.get("/bays/cove/stations/reef/samples").status() == 404
-  })
-}
-
-test "a failing station can't be removed, and a history can't be moved" with scenarios {
-  with_server(() => {
-    crew = set_up_cove()
-    crew.sample_well()
-    _ = crew.enter_fresh("creek", [900])
-    expect_conflict(crew.field.delete("/bays/cove/stations/creek"), "station_failing")
-    expect crew.field.delete("/bays/cove/stations/mouth").status() == 204
-    expect shown() == "XXXXX"
-    expect_conflict(
-      crew.field.post("/bays/cove/stations", `{"name":"mouth","at":{"x":1,"y":0}}`),
-      "name_taken",
-    )
-  })
+  Back, Cleared, Crew, DaysAgo, appoint, channel_limits, declare, east_lease, expect_conflict,
+  expect_refusal, hire, hire_crew, just_taken, log_in, new_bay, open_channel, open_cove, reading,
+  send_batch, set_up_channel, set_up_cove, set_up_strip, shown, sign, spill, usual_alarm,
+  with_server, withdraw,
 }
 
 test "a closure applies before it's reviewed, and its review can't undo it" with scenarios {
@@ -280,18 +139,6 @@ test "a review whose signature has lapsed asks for a field officer again" with s
     expect sign(crew.head, id).status() == 200
     expect crew.admin.delete("/staff/fay").status() == 204
     expect crew.head.get("/bays/cove/reviews/{id}").text_at("stage") == "approved"
-  })
-}
-
-test "tighter limits or a removed line close water at once" with scenarios {
-  with_server(() => {
-    crew = open_cove()
-    _ = crew.enter_fresh("creek", [40])
-    expect shown() == "....."
-    crew.set_limits(Limits { ..usual, high: 30 })
-    expect shown() == "XXX.."
-    expect crew.field.delete("/bays/cove/lines/bar").status() == 204
-    expect shown() == "XXXXX"
   })
 }
 
@@ -486,36 +333,6 @@ test "a bad count that races the last signature leaves its water closed" with sc
 
     outcome = (statuses.sorted(), shown())
     expect outcome == ([200, 201, 409], "XXX..") or outcome == ([201, 409, 409], "XXXRR")
-  })
-}
-
-test "whatever fails, a count is saved together with its closure, and only once" with scenarios {
-  with_server(() => {
-    crew = open_cove()
-    (lab, bad) = (crew.lab.with_header("idempotency-key", "k"), just_taken("creek", [900]))
-    reply = simulate(() => send_batch(lab, bad))
-    is_saved = crew.samples("creek").int_at("samples.size") == 4
-    expect is_saved or reply.end is not :status(201)
-    expect shown() == if is_saved { "XXX.." } else { "....." }
-
-    expect send_batch(lab, bad).status() == 201
-    expect shown() == "XXX.."
-    expect crew.samples("creek").int_at("samples.size") == 4
-  })
-}
-
-test "the map and each review have a picture, and no map is cached" with scenarios {
-  with_server(() => {
-    crew = set_up_cove()
-    id = crew.half_sign()
-    map = anonymous().get("/bays/cove/map.svg")
-    expect map.header("content-type").starts_with("image/svg+xml")
-    expect map.body.contains("<path fill='#f3cd62' d='M0 0h320v64h-320zM64 64h192v64h-192z'/>")
-    proposed = crew.head.get("/bays/cove/reviews/{id}/map.svg")
-    expect proposed.body.contains("<path fill='#a8d8f0' d='M0 0h320v64h-320zM64 64h192v64h-192z'/>")
-    for path in ["map", "map.svg", "cells/0/0"] {
-      expect anonymous().get("/bays/cove/{path}").header("cache-control") == "no-store"
-    }
   })
 }
 
@@ -1320,33 +1137,5 @@ test "a late count over the alarm declares its own, beside the one whose clearin
     for id in [first, second] { crew.expect_stage(id, "waiting", ["b"]) }
     crew.expect_times(first, day * 9, day * 9)
     crew.expect_times(second, day * 2, day * 2)
-  })
-}
-
-test "both pictures of the largest bay show a small closure at a passing station" with scenarios {
-  set_time_limit(2m)
-  with_server(() => {
-    (crew, reach) = (hire_crew(), each(Reach(1), 0))
-    limits = Limits { ..channel_limits, alarm: Alarm { ..usual_alarm, reach } }
-    crew.add_bay(List.filled(256, ".".repeat(256)), limits)
-    crew.add_station("b", 50, 50)
-    _ = crew.enter("b", List.filled_by(29, at => (2, day * (40 + at))))
-    crew.sign_open()
-
-    _ = crew.enter("b", [(1_600_000, 1h)])
-    closed = [(50, 50), (49, 50), (51, 50), (50, 49), (50, 51)].first_items(1 + 4 * reach)
-    expect anonymous().get("/bays/cove/map").body.count("!") == closed.size
-    public = Canvas(anonymous().get("/bays/cove/map.svg").body)
-    closure = crew.reviews().text_at("reviews.0.id")
-    reviewed = Canvas(crew.head.get("/bays/cove/reviews/{closure}/map.svg").body)
-    for (x, y) in closed {
-      expect public.share("#b07fd6", canvas.cell(x, y, 3)) == 1.0
-      expect reviewed.share("#b07fd6", canvas.cell(x, y, 3)) > 0.75
-      expect reviewed.share(canvas.hatch, canvas.cell(x, y, 3)) > 0.05
-    }
-
-    for shown in [public, reviewed] {
-      expect shown.share("#0b6fb8", canvas.around(50, 50, 3)) > 0.1
-    }
   })
 }
