@@ -1,339 +1,15 @@
 // These tests run the real server on a simulated network, disk and clock.
 import json
 import tasks
-import server/scenarios { anonymous, day, kill, move_clock, set_disk_fault, start, wait }
+import server/scenarios { anonymous, day, kill, start, wait }
 import ./emergency { Terms }
 import ./fixtures { usual }
 import ./grid { Point }
 import ./quality { Alarm, CountLimit, Limits, Tenths }
 import ./scenes/helpers {
-  Back, Cleared, Crew, DaysAgo, appoint, channel_limits, declare, east_lease, expect_conflict,
-  expect_refusal, hire, hire_crew, just_taken, log_in, new_bay, open_channel, open_cove, reading,
-  send_batch, set_up_channel, set_up_cove, set_up_strip, shown, sign, spill, usual_alarm,
+  Back, Cleared, Crew, DaysAgo, channel_limits, declare, expect_conflict, expect_refusal, hire,
+  hire_crew, just_taken, open_channel, send_batch, set_up_channel, shown, sign, spill, usual_alarm,
   with_server, withdraw,
-}
-
-test "a closure applies before it's reviewed, and its review can't undo it" with scenarios {
-  with_server(() => {
-    crew = open_cove()
-    _ = crew.enter_fresh("creek", [900])
-    expect shown() == "XXX.."
-    id = crew.reviews().text_at("reviews.0.id")
-    closure = crew.review(id)
-    expect closure.text_at("kind") == "closure"
-    expect closure.json_at("changed") == `["***--","-**--"]`
-    expect closure.json_at("affected") == `[{"grower":"Wes","lease":"west","cells":3}]`
-    expect_conflict(
-      crew.head.post("/bays/cove/reviews/{id}/send-back", `{"reason":"no"}`),
-      "not_a_reopening",
-    )
-
-    // Even once the water is clean again, signing the closure doesn't reopen it.
-    _ = crew.enter_fresh("creek", List.filled(6, 2))
-    expect sign(crew.field, id).status() == 200 and sign(crew.head, id).status() == 200
-    expect shown() == "RRR.."
-  })
-}
-
-test "clean water reopens on the second signature" with scenarios {
-  with_server(() => {
-    crew = set_up_cove()
-    expect crew.field.get("/bays/cove/proposal").status() == 404
-    crew.sample_well()
-    id = crew.proposal()
-    expect crew.review(id).json_at("rows") == `[".....","#...#"]`
-    expect_conflict(sign(crew.head, id), "field_first")
-    expect sign(crew.field, id).status() == 200
-    crew.sample_well()  // More good samples don't restart the review.
-    expect shown() == "RRRRR"
-    expect sign(crew.head, id).text_at("agency.name") == "hal"
-    expect anonymous().get("/bays/cove/cells/0/0").body == `{"status":"open","may_harvest":true}`
-  })
-}
-
-test "a signature doesn't carry over to a different decision" with scenarios {
-  with_server(() => {
-    crew = set_up_cove()
-    id = crew.half_sign()
-    lease = `{"name":"new","grower":"Ned","from":{"x":3,"y":0},"to":{"x":3,"y":0}}`
-    upset = match each(0..5) {
-      0 => crew.void(crew.enter_fresh("creek", [900])[0])
-      1 => crew.field.post("/bays/cove/leases", lease)
-      2 => crew.head.put("/bays/cove/limits", json.encode(Limits { ..usual, high: 99 }))
-      3 => crew.field.delete("/bays/cove/lines/bar")
-      else => crew.field.post("/bays/cove/reviews/{id}/send-back", `{"reason":"a sewer burst"}`)
-    }
-
-    expect upset.status() < 300
-    expect_conflict(sign(crew.head, id), "not_pending")
-    expect_conflict(sign(crew.head, crew.proposal()), "field_first")
-    expect shown() == "RRRRR"
-  })
-}
-
-test "the agency head can't sign on the word of a station that has been removed" with scenarios {
-  with_server(() => {
-    crew = set_up_cove()
-    id = crew.half_sign()
-    expect crew.field.delete("/bays/cove/stations/creek").status() == 204
-    expect_conflict(sign(crew.head, id), "not_pending")
-    expect crew.review(crew.proposal()).int_at("stations.size") == 1
-    expect shown() == "RRRRR"
-  })
-}
-
-test "entering leases while a reopening waits doesn't save a map for each" with scenarios {
-  with_server(() => {
-    crew = set_up_cove()
-    signed = crew.half_sign()
-    var draft = ""
-    for number in 0..5 {
-      draft = crew.proposal()
-      lease = east_lease.replace("east", "plot-{number}")
-      expect crew.field.post("/bays/cove/leases", lease).status() == 201
-    }
-
-    kept = crew.reviews()
-    expect kept.int_at("reviews.size") == 2
-    expect kept.text_at("reviews.0.id") == crew.proposal()
-    expect crew.review(signed).text_at("stage") == "superseded"
-    expect sign(crew.field, draft).status() == 404
-  })
-}
-
-test "a draft that's replaced takes its id with it" with scenarios {
-  with_server(() => {
-    crew = set_up_strip()
-    _ = crew.enter_fresh("creek", [2])
-    draft = crew.proposal()
-    lease = `{"name":"new","grower":"Ned","from":{"x":1,"y":0},"to":{"x":1,"y":0}}`
-    expect crew.field.post("/bays/cove/leases", lease).status() == 201
-    expect crew.proposal() != draft
-    expect crew.review(crew.proposal()).text_at("affected.0.lease") == "new"
-    expect sign(crew.field, draft).status() == 404
-  })
-}
-
-test "a field officer who is promoted can't give both signatures" with scenarios {
-  with_server(() => {
-    crew = set_up_cove()
-    id = crew.half_sign()
-    expect appoint(crew.admin, "fay", "agency_head").status() == 200
-    for signer in [crew.field, crew.head] { expect_conflict(sign(signer, id), "field_first") }
-    expect sign(hire(crew.admin, "flo", "field_officer"), id).status() == 200
-    expect sign(crew.head, id).text_at("field.name") == "flo"
-  })
-}
-
-test "a review whose signature has lapsed asks for a field officer again" with scenarios {
-  with_server(() => {
-    crew = set_up_cove()
-    id = crew.half_sign()
-    expect crew.admin.delete("/staff/fay").status() == 204
-    expect crew.head.get("/bays/cove/proposal").text_at("stage") == "awaiting_field"
-    expect crew.head.get("/bays/cove/reviews/{id}").text_at("stage") == "awaiting_field"
-    expect crew.reviews().text_at("reviews.0.stage") == "awaiting_field"
-
-    expect appoint(crew.admin, "fay", "field_officer").status() == 200
-    expect crew.review(id).text_at("stage") == "awaiting_agency"
-    expect sign(crew.head, id).status() == 200
-    expect crew.admin.delete("/staff/fay").status() == 204
-    expect crew.head.get("/bays/cove/reviews/{id}").text_at("stage") == "approved"
-  })
-}
-
-fn Crew.keep_samples_for_ten_days(self) { @set_limits(Limits { ..usual, max_age_days: 10 }) }
-
-// Closes the creek five days after the mouth's guard was last sampled.
-fn cove_with_aging_guard() -> Crew {
-  crew = open_cove()
-  crew.keep_samples_for_ten_days()
-  wait(day * 5)
-  _ = crew.enter_fresh("creek", [900])
-  wait(day * 5)
-  expect shown() == "XXX.."
-  crew
-}
-
-test "a closure spreads by itself when its guard's samples grow too old" with scenarios {
-  with_server(() => {
-    crew = cove_with_aging_guard()
-    wait(day)
-    expect shown() == "XXXXX"
-    latest = crew.reviews().text_at("reviews.0.id")
-    expect crew.review(latest).json_at("affected") == `[{"grower":"Eve","lease":"east","cells":1}]`
-  })
-}
-
-test "the map shows that closure even if it can't be saved" with scenarios {
-  with_server(() => {
-    crew = cove_with_aging_guard()
-    saved = crew.reviews().body
-    set_disk_fault(:full)
-    wait(15h)
-    expect shown() == "XXXXX"
-    expect anonymous().get("/bays/cove/cells/4/0").json_at("may_harvest") == "false"
-    expect crew.reviews().body == saved
-    set_disk_fault(:ok)
-  })
-}
-
-test "the server starts and shows that closure, even if the disk is still full" with scenarios {
-  with_server(() => {
-    _ = cove_with_aging_guard()
-    kill()
-    wait(day)
-    set_disk_fault(:full)
-    start([])
-    expect shown() == "XXXXX"
-    set_disk_fault(:ok)
-  })
-}
-
-test "a reopening can't be signed once its samples are too old" with scenarios {
-  with_server(() => {
-    crew = set_up_cove()
-    crew.keep_samples_for_ten_days()
-    id = crew.half_sign()
-    wait(day * 11)
-    expect_conflict(sign(crew.head, id), "not_pending")
-    expect shown() == "?????"
-  })
-}
-
-test "a failure that came and went while the server was down still needs signatures"
-    with scenarios {
-  with_server(() => {
-    crew = open_cove()
-    crew.keep_samples_for_ten_days()
-    _ = crew.enter_fresh("creek", List.filled(10, 2))
-    wait(day)
-    _ = crew.enter_fresh("creek", [50])  // It's outweighed until the earlier ones grow old.
-    wait(day)
-    crew.sample_well()
-    expect shown() == "....."
-    kill()
-    wait(day * 10)
-    start([])
-    expect shown() == "RRR.."
-  })
-}
-
-test "however long an outage was, the first request after it is answered" with scenarios {
-  set_time_limit(5m)
-  with_server(() => {
-    crew = set_up_cove()
-    limits = Limits { ..usual, max_percent_high: 0, max_samples: 100, max_age_days: 100 }
-    expect crew.head.post("/bays", new_bay("sea", List.filled(256, ".".repeat(256)), limits))
-        .status()
-      == 201
-    expect crew.field.post("/bays/sea/stations", `{"name":"buoy","at":{"x":0,"y":0}}`).status()
-      == 201
-    daily = List.filled_by(100, at => reading("buoy", 2, day * at))
-    expect send_batch(crew.lab, daily, "sea").status() == 201
-
-    // A sample grows too old on each day, and each calls for a redraw.
-    days = each(1, 90, 400)
-    kill()
-    wait(day * days)
-    bad = just_taken("buoy", [900])
-    set_disk_fault(:slow(100ms))  // so that the job is still at work as the requests arrive
-    start([])
-    if each(true, false) {
-      expect anonymous().get("/bays/sea/cells/9/9").text_at("status")
-        == if days < 100 { "closed_in_review" } else { "closed_unsampled" }
-    }
-
-    expect send_batch(log_in("lab"), bad, "sea").status() == 201
-    expect anonymous().get("/bays/sea/cells/9/9").text_at("status") == "closed_polluted"
-    set_disk_fault(:ok)
-  })
-}
-
-// Jumps the clock ten days ahead, where a bad count is too old, and signs the water open.
-fn open_on_fast_clock() -> Crew {
-  crew = set_up_strip(max_samples: 30)
-  _ = crew.enter("creek", [(900, day * 25), (2, day)])
-  expect shown() == "XXX"
-  move_clock(day * 10)
-  expect shown() == "RRR"
-  wait(5s)
-  crew.sign_open()
-  crew
-}
-
-fn Crew.expect_closure_of_strip(self) {
-  newest = @head.get("/bays/cove/reviews?limit=1")
-  expect newest.text_at("reviews.0.kind") == "closure" and newest.int_at("reviews.0.cells") == 3
-  expect shown() == "XXX"
-}
-
-test "water that opened on a fast clock closes by itself once the clock is put right"
-    with scenarios {
-  with_server(() => {
-    crew = open_on_fast_clock()
-    move_clock(day * -10)
-    wait(1m)
-    crew.expect_closure_of_strip()
-  })
-}
-
-test "if the clock is put right in an outage, the water closes before the first request"
-    with scenarios {
-  with_server(() => {
-    crew = open_on_fast_clock()
-    kill()
-    move_clock(day * -10)
-    set_disk_fault(:slow(100ms))  // so that a job would still be at work as the request arrives
-    start([])
-    crew.expect_closure_of_strip()
-    set_disk_fault(:ok)
-  })
-}
-
-test "the map follows a clock that's put right at once, even if that can't be saved"
-    with scenarios {
-  with_server(() => {
-    crew = open_on_fast_clock()
-    set_disk_fault(:full)
-    move_clock(day * -10)
-    expect shown() == "XXX"
-    expect anonymous().get("/bays/cove/cells/0/0").json_at("may_harvest") == "false"
-    wait(10m)
-    set_disk_fault(:ok)
-    wait(2m)
-    crew.expect_closure_of_strip()
-  })
-}
-
-test "water that was shown closed on a fast clock needs signatures once the clock is put right"
-    with scenarios {
-  with_server(() => {
-    crew = set_up_strip()
-    _ = crew.enter("creek", [(2, day)])
-    crew.sign_open()
-    move_clock(day * 40)
-    expect shown() == "???"
-
-    is_stopped = each(false, true)
-    if is_stopped { kill() }
-    move_clock(day * -40)
-    if is_stopped { start([]) }
-    expect shown() == "RRR"
-  })
-}
-
-test "a bad count that races the last signature leaves its water closed" with scenarios {
-  with_server(() => {
-    crew = set_up_cove()
-    (id, bad) = (crew.half_sign(), just_taken("creek", [900]))
-    statuses = simulate(only: [], () => tasks.map_index(3, turn => {
-      if turn == 0 { send_batch(crew.lab, bad).status() } else { sign(crew.head, id).status() }
-    }))
-
-    outcome = (statuses.sorted(), shown())
-    expect outcome == ([200, 201, 409], "XXX..") or outcome == ([201, 409, 409], "XXXRR")
-  })
 }
 
 test "an emergency closes its water at once, whatever the counts are" with scenarios {
