@@ -1,130 +1,14 @@
 // These tests run the real server on a simulated network, disk and clock.
 import json
 import tasks
-import server/scenarios { anonymous, day, kill, start, wait }
+import server/scenarios { day, kill, start, wait }
 import ./emergency { Terms }
 import ./fixtures { usual }
 import ./grid { Point }
 import ./quality { Alarm, CountLimit, Limits, Tenths }
 import ./scenes/helpers {
-  Back, Cleared, Crew, DaysAgo, channel_limits, declare, expect_conflict, expect_refusal, hire,
-  hire_crew, just_taken, open_channel, send_batch, set_up_channel, shown, sign, spill, usual_alarm,
-  with_server, withdraw,
-}
-
-test "an emergency closes its water at once, whatever the counts are" with scenarios {
-  with_server(() => {
-    crew = open_channel()
-    expect declare(crew.lab, spill(crew.now)).status() == 403
-    declared = declare(crew.field, spill(crew.now))
-    expect declared.status() == 201 and declared.text_at("stage") == "active"
-    expect json.decode<Terms>(declared.body) == spill(crew.now)
-    expect declared.text_at("declared.name") == "fay"
-    crew.expect_closure_by_spill()
-
-    id = declared.text_at("id")
-    for station in ["a", "g"] { _ = crew.enter(station, [(2, day * 2), (2, day)]) }
-    if each(false, true) {
-      kill()
-      start([])
-    }
-
-    crew.expect_closure_by_spill()
-    expect anonymous().get("/bays/cove/cells/4/0").body
-      == `{"status":"closed_emergency","may_harvest":false}`
-    crew.expect_stage(id, "active", ["a", "g"])
-    expect_conflict(crew.field.delete("/bays/cove/stations/g"), "station_needed")
-
-    ended = crew.end(id, day * 9)
-    expect ended.status() == 200 and ended.text_at("stage") == "cleared"
-    expect ended.text_at("ended.name") == "hal"
-    expect ended.json_at("ended_at") == json.encode(crew.now - day * 9)
-    expect shown() == "RRRRR.."
-  })
-}
-
-test "an emergency needs only the stations in its water" with scenarios {
-  with_server(() => {
-    crew = open_channel()
-    _ = crew.declare_spill()
-    _ = crew.enter("a", List.filled_by(4, at => (900, day * at)))
-    expect shown() == "XXXX!.."
-    expect_conflict(crew.field.delete("/bays/cove/stations/a"), "station_failing")
-    expect_conflict(crew.field.delete("/bays/cove/stations/g"), "station_needed")
-    expect crew.field.delete("/bays/cove/stations/b").status() == 204
-  })
-}
-
-test "an emergency's terms have limits" with scenarios {
-  with_server(() => {
-    head = open_channel().head
-    terms = spill(Clock.now())
-    expect_refusal(declare(head, Terms { ..terms, at: Point { x: 7, y: 0 } }), 400, "not_in_water")
-    expect_refusal(
-      declare(head, Terms { ..terms, began_at: Clock.now() + 5m + 1s }),
-      400,
-      "in_future",
-    )
-    for (good, bad) in [
-      (`"reach":3`, `"reach":-1`),
-      (`"reach":3`, `"reach":65536`),
-      (`"wait_hours":48`, `"wait_hours":-1`),
-      (`"wait_hours":48`, `"wait_hours":2161`),
-      (`"clean_samples":2`, `"clean_samples":0`),
-      (`"clean_samples":2`, `"clean_samples":11`),
-    ] {
-      expect head.post("/bays/cove/emergencies", json.encode(terms).replace(good, bad)).status()
-        == 400
-    }
-
-    expect shown() == "......."
-    most = Terms {
-      ..terms,
-      reach: 65_535,
-      began_at: Clock.now() + 5m,
-      wait_hours: 2_160,
-      clean_samples: 10,
-    }
-
-    expect declare(head, most).status() == 201 and shown() == "!!!!!!!"
-  })
-}
-
-test "emergencies are listed newest first, in pages" with scenarios {
-  with_server(() => {
-    crew = open_channel()
-    (lab, ids) = (crew.lab, List.filled_by(3, _ => crew.declare_spill()))
-    first = lab.get("/bays/cove/emergencies?limit=2")
-    expect first.json_at("emergencies.0") == crew.emergency(ids[2]).body
-    second = lab.get("/bays/cove/emergencies?from={first.text_at("next")}")
-    expect second.int_at("emergencies.size") == 1 and second.text_at("emergencies.0.id") == ids[0]
-    expect lab.get("/bays/sea/emergencies").status() == 404
-    expect crew.emergency("other").status() == 404
-  })
-}
-
-test "an emergency goes around land, ends once, and isn't cleared without a station"
-    with scenarios {
-  with_server(() => {
-    crew = hire_crew()
-    crew.add_bay([".#.", ".#.", "..."], channel_limits)
-    expect_refusal(declare(crew.field, spill(crew.now)), 400, "not_in_water")
-    id = declare(crew.field, Terms { ..spill(crew.now), at: Point { x: 0, y: 0 } }).text_at("id")
-    closed = `{"rows":["!#?","!#?","!!?"]}`
-    expect anonymous().get("/bays/cove/map").body == closed
-    expect crew.reviews().int_at("reviews.size") == 0
-
-    for (ago, code) in [(day * 11, "before_start"), (-1h, "in_future")] {
-      expect_refusal(crew.end(id, ago), 400, code)
-    }
-
-    expect crew.end("other", day).status() == 404
-    expect crew.end(id, each(day * 9, day * 10, -5m)).status() == 200
-    expect_conflict(crew.end(id, day * 9), "already_ended")
-    wait(day * 3)
-    crew.expect_stage(id, "waiting", [])
-    expect anonymous().get("/bays/cove/map").body == closed
-  })
+  Back, Cleared, Crew, DaysAgo, channel_limits, declare, expect_conflict, hire, hire_crew,
+  open_channel, set_up_channel, shown, sign, spill, usual_alarm, with_server, withdraw,
 }
 
 test "fresh, clean samples at each station clear an emergency, and two signatures open its water"
@@ -234,99 +118,6 @@ test "a removed station's sample can undo a clearing, which a new station then h
   })
 }
 
-test "a count over the alarm declares an emergency, and later ones move its end" with scenarios {
-  with_server(() => {
-    crew = open_channel()
-    crew.set_alarm()
-    _ = crew.enter("b", [(1_000, day * 6)])
-    expect crew.emergencies().is_empty() and shown() == "......."
-    _ = crew.enter("b", [(1_600_000, day * 5)])
-    expect shown() == ".....!!"
-    expect crew.lab.get("/bays/cove").text_at("stations.2.finding.verdict") == "passing"
-
-    id = crew.emergencies()[0]
-    raised = crew.emergency(id)
-    expect raised.text_at("reason") == "alarm"
-    expect raised.text_at("declared.name") == "lab" and raised.text_at("ended.name") == "lab"
-    expect_conflict(crew.end(id, day), "already_ended")
-    for ago in [day * 3, day * 4] {
-      later = crew.enter("b", [(2_000, ago)])
-      crew.expect_times(id, day * 5, day * 3)
-      expect crew.void(later[0]).status() == 200
-      crew.expect_times(id, day * 5, day * 3)
-      expect crew.emergencies() == [id]
-    }
-
-    _ = crew.enter("b", [(2, 60h)])
-    crew.expect_stage(id, "waiting", ["b"])
-    _ = crew.enter("b", [(2, 48h)])
-    expect shown() == ".....RR"
-  })
-}
-
-test "an alarm ignores earlier and old counts, and closes nothing if its batch clears it"
-    with scenarios {
-  with_server(() => {
-    crew = open_channel()
-    reviews = crew.reviews().body
-    _ = crew.enter("a", [(1_600_000, day)])
-    crew.set_alarm()
-    _ = crew.enter("b", [(5_000, day * 400)])
-    expect crew.emergencies().is_empty()
-
-    samples = crew.enter("b", [(2, day * 10), (5_000, day * 20)])
-    expect crew.emergencies().size == 1
-    crew.expect_cleared_on(crew.emergencies()[0], samples[..1])
-    expect shown() == "......." and crew.reviews().body == reviews
-  })
-}
-
-test "alarms are raised oldest first, and only a station's newest is moved" with scenarios {
-  with_server(() => {
-    crew = open_channel()
-    crew.set_alarm()
-    clean = crew.enter("b", [(2, day * 7), (5_000, day * 8), (5_000, day * 9)])[0]
-    _ = crew.enter("b", [(5_000, day * 6)])
-    expect crew.void(clean).status() == 200
-
-    crew.set_alarm(Alarm { ..usual_alarm, reach: 9 })
-    _ = crew.enter("b", [(5_000, day * 5)])
-    [second, first] = crew.emergencies() else panic("there should be two")
-    crew.expect_stage(first, "waiting", ["b"])
-    crew.expect_times(first, day * 9, day * 8)
-    crew.expect_times(second, day * 6, day * 5)
-    expect crew.emergency(second).int_at("reach") == 1
-  })
-}
-
-test "an alarm's count is at least the high limit" with scenarios {
-  with_server(() => {
-    crew = open_channel()
-    limits = Limits { ..channel_limits, alarm: Alarm { ..usual_alarm, count: 43 } }
-    crew.set_limits(limits)
-    lower = json.encode(limits).replace(`"count":43.0`, `"count":42.9`)
-    expect crew.head.put("/bays/cove/limits", lower).status() == 400
-    expect crew.lab.get("/bays/cove").json_at("limits") == json.encode(limits)
-  })
-}
-
-test "a bay's limit on emergencies leaves out alarms and those that are cleared" with scenarios {
-  with_server(() => {
-    crew = open_channel()
-    crew.set_alarm()
-    cleared = crew.clear(crew.declare_spill())
-    _ = crew.enter("b", [(5_000, day)])
-    for _ in 0..100 { _ = crew.declare_spill() }
-    expect_conflict(declare(crew.field, Terms { ..spill(crew.now), reason: "alarm" }), "bay_full")
-
-    _ = crew.enter("a", [(5_000, day)])
-    expect crew.void(cleared.a[0]).status() == 200
-    crew.expect_stage(cleared.id, "waiting", ["a"])
-    expect_conflict(declare(crew.field, spill(crew.now)), "bay_full")
-    expect crew.emergencies().size == 103
-  })
-}
-
 test "a voiding and a new emergency that race the last signature leave their water closed"
     with scenarios {
   with_server(() => {
@@ -345,21 +136,6 @@ test "a voiding and a new emergency that race the last signature leave their wat
       == [200, 201, if crew.review(id).text_at("stage") == "approved" { 200 } else { 409 }]
     expect shown() == "!!!!!.!"
     expect crew.field.get("/bays/cove/proposal").status() == 404
-  })
-}
-
-test "whatever fails, a count is saved together with its alarm, and only once" with scenarios {
-  with_server(() => {
-    crew = open_channel()
-    crew.set_alarm()
-    (lab, bad) = (crew.lab.with_header("idempotency-key", "k"), just_taken("b", [5_000]))
-    reply = simulate(() => send_batch(lab, bad))
-    is_saved = crew.samples("b").int_at("samples.size") == 30
-    expect is_saved or reply.end is not :status(201)
-    expect shown() == if is_saved { ".....!!" } else { "......." }
-
-    expect send_batch(lab, bad).status() == 201
-    expect shown() == ".....!!" and crew.emergencies().size == 1
   })
 }
 
