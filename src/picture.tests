@@ -76,7 +76,7 @@ test "nothing on a map hides a closure, a change or a verdict" (
   expect_all_shown(zoom, stations, spill, has_line)
 }
 
-test "nor does a guarded line, or a station that shares a cell" {
+test "a guarded line hides nothing, and nor does a station that shares a cell" {
   stations: Stations = [(3, 3, :failing), (3, 3, :too_few_samples), (3, 3, :passing)]
   expect_all_shown(each(Zoom.all), stations.first_items(each(0, 3)), (3, 3), has_line: true)
 }

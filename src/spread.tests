@@ -14,20 +14,20 @@ fn spread_over(picture: [Text]) -> List<Text> {
   marked.chunks(grid.width).map(row => row.utf8_lossy())
 }
 
-test "it goes around land, and not across it" {
+test "a spread goes around land, and not across it" {
   expect spread_over(["S#.#.", "...#."]) == ["x#x#.", "xxx#."]
 }
 
-test "it doesn't slip between two corners of land" {
+test "a spread doesn't slip between two corners of land" {
   expect spread_over(["S#", "#."]) == ["x#", "#."]
 }
 
-test "it doesn't wrap around the grid's edge" {
+test "a spread doesn't wrap around the grid's edge" {
   expect spread_over([".#S", ".##"]) == [".#x", ".##"]
   expect spread_over(["##.", "S#."]) == ["##.", "x#."]
 }
 
-test "it stops on a barrier, unless there's a way around" {
+test "a spread stops on a barrier, unless there's a way around" {
   expect spread_over(["S|.", ".|."]) == ["xx.", "xx."]
   expect spread_over(["S|.", "..."]) == ["xxx", "xxx"]
 }

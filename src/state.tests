@@ -120,7 +120,7 @@ test "a signed review can't be swapped for another" {
   expect rule.contains("replaced")
 }
 
-test "nor can a draft, which an officer may be about to sign" {
+test "a draft can't be swapped for another, since an officer may be about to sign it" {
   var before = half_signed()
   change = before.change_of(("cove", "r"))
   before.reviews.put(("cove", "r"), Review(change, now))
