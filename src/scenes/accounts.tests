@@ -1,7 +1,10 @@
 // Joining, logging in, and who may appoint staff.
 import json
 import server/scenarios { Reply, TestClient, anonymous, start }
-import ./helpers { appoint, expect_refusal, join, log_in, set_up_cove, sign, with_server }
+import ./helpers {
+  appoint, expect_conflict, expect_refusal, join, log_in, set_up_cove, set_up_strip, sign,
+  with_server,
+}
 
 with scenarios
 
@@ -19,9 +22,26 @@ test "only the administrator appoints and dismisses staff" {
   })
 }
 
+test "logging out ends just that session" {
+  with_server(() => {
+    _ = set_up_strip()
+    (first, second) = (log_in("fay"), log_in("fay"))
+    expect first.post("/logout", "").status() == 204
+    expect first.get("/bays/cove").status() == 401
+    expect second.get("/bays/cove").status() == 200
+  })
+}
+
 fn send_login(path: Str, name: Str) -> Reply {
   anonymous()
     .post(path, json.object().put("name", name).put("password", "a long password").finish())
+}
+
+test "names that differ only in case are the same" {
+  with_server(() => {
+    _ = join("fay")
+    expect_conflict(send_login("/join", "FAY"), "taken")
+  })
 }
 
 test "nobody can join with an email address" {

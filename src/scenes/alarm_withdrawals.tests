@@ -6,8 +6,8 @@ import /src/emergency { Terms }
 import /src/grid { Point }
 import /src/quality { Alarm, Limits, Tenths }
 import ./helpers {
-  Back, Crew, DaysAgo, channel_limits, expect_conflict, open_channel, set_up_channel, shown,
-  with_server, withdraw,
+  Back, Crew, DaysAgo, channel_limits, expect_conflict, loose_limits, open_channel, set_up_channel,
+  set_up_strip, shown, with_server, withdraw,
 }
 
 with scenarios
@@ -130,6 +130,22 @@ test "the alarm that takes a withdrawn one's place is judged at once" {
     crew.expect_times(second, day * 9, day * 9)
     crew.expect_cleared_on(second, clean)
     expect shown() == ".....RR"
+  })
+}
+
+test "the counts that a withdrawal leaves get their alarm, even once they're too old" {
+  with_server(() => {
+    crew = set_up_strip(loose_limits)
+    _ = crew.enter("a", [(2_000, day * 9), (2_000, day * 8)])
+    crew.set_limits(Limits { ..loose_limits, max_age_days: 2 })
+
+    second = crew.replace_newest()
+    crew.expect_stage(second, "waiting", ["a"])
+    crew.expect_times(second, day * 8, day * 8)
+    expect shown() == "!!?"
+
+    crew.expect_cleared_on(second, crew.enter("a", [(2, day * 5)]))
+    expect shown() == "???"
   })
 }
 

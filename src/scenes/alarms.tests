@@ -1,10 +1,12 @@
 // The emergencies that a count declares. alarm_withdrawals.tests has those that are withdrawn.
 import json
 import server/scenarios { day }
+import /src/emergency { Terms }
+import /src/grid { Point }
 import /src/quality { Alarm, Limits }
 import ./helpers {
-  channel_limits, expect_conflict, just_taken, open_channel, send_batch, shown, usual_alarm,
-  with_server,
+  channel_limits, declare, expect_conflict, just_taken, loose_limits, open_channel, send_batch,
+  set_up_strip, shown, usual_alarm, with_server,
 }
 
 with scenarios
@@ -70,6 +72,30 @@ test "alarms are raised oldest first, and only a station's newest is moved" {
     crew.expect_times(first, day * 9, day * 8)
     crew.expect_times(second, day * 6, day * 5)
     expect crew.emergency(second).int_at("reach") == 1
+  })
+}
+
+test "an emergency that's declared by hand isn't an alarm, whatever its reason says" {
+  with_server(() => {
+    crew = set_up_strip(loose_limits)
+    _ = crew.enter("a", [(2, day * 20)])
+    terms = Terms {
+      reason: "alarm",
+      at: Point { x: 0, y: 0 },
+      reach: 1,
+      began_at: crew.now - day * 5,
+      wait_hours: 24,
+      clean_samples: 1,
+    }
+
+    by_hand = declare(crew.field, terms).text_at("id")
+    expect crew.end(by_hand, day * 5).status() == 200
+    _ = crew.enter("a", [(2_000, day * 3)])
+    expect crew.emergencies().size == 2
+    crew.expect_times(by_hand, day * 5, day * 5)
+
+    crew.withdraw(by_hand)
+    expect crew.emergencies().size == 2 and shown() == "!!R"
   })
 }
 

@@ -3,8 +3,8 @@ import server/scenarios { anonymous, day, kill, move_clock, set_disk_fault, star
 import /src/fixtures { usual }
 import /src/quality { Limits }
 import ./helpers {
-  Crew, expect_conflict, just_taken, log_in, new_bay, open_cove, reading, send_batch, set_up_cove,
-  set_up_strip, shown, sign, with_server,
+  Crew, expect_conflict, just_taken, latest_count_limits, log_in, new_bay, open_cove, reading,
+  send_batch, set_up_cove, set_up_strip, shown, sign, strip_limits, with_server,
 }
 
 with scenarios
@@ -118,8 +118,8 @@ test "however long an outage was, the first request after it is answered" {
 
 // Jumps the clock ten days ahead, where a bad count is too old, and signs the water open.
 fn open_on_fast_clock() -> Crew {
-  crew = set_up_strip(max_samples: 30)
-  _ = crew.enter("creek", [(900, day * 25), (2, day)])
+  crew = set_up_strip(Limits { ..strip_limits, max_age_days: 30 })
+  _ = crew.enter("a", [(900, day * 25), (2, day)])
   expect shown() == "XXX"
   move_clock(day * 10)
   expect shown() == "RRR"
@@ -171,8 +171,8 @@ test "the map follows a clock that's put right at once, even if that can't be sa
 
 test "water that was shown closed on a fast clock needs signatures once the clock is put right" {
   with_server(() => {
-    crew = set_up_strip()
-    _ = crew.enter("creek", [(2, day)])
+    crew = set_up_strip(latest_count_limits)
+    _ = crew.enter("a", [(2, day)])
     crew.sign_open()
     move_clock(day * 40)
     expect shown() == "???"

@@ -6,7 +6,7 @@ import /src/emergency { Terms }
 import /src/fixtures { usual }
 import /src/grid { Point }
 import /src/main
-import /src/quality { Alarm, Limits, SampleTotal, Tenths }
+import /src/quality { Alarm, Limits, Tenths }
 
 pub fn with_server(scene: fn()) {
   scenarios.run(main.main, settings: ["ADMIN_NAME=root", "ADMIN_PASSWORD=root of the bay"], scene)
@@ -260,12 +260,22 @@ pub fn open_cove() -> Crew {
   crew
 }
 
-// A row of three cells, whose one station passes on a single count.
-pub fn set_up_strip(max_samples: SampleTotal = 1) -> Crew {
+pub const strip_limits = Limits { ..usual, min_samples: 1 }
+pub const latest_count_limits = Limits { ..strip_limits, max_samples: 1, max_age_days: 30 }
+
+// Under these, only the alarm closes water.
+pub const loose_limits = Limits {
+  ..strip_limits,
+  typical: 100_000,
+  max_percent_high: 100,
+  alarm: usual_alarm,
+}
+
+// A row of three cells, with the station a at its western end.
+pub fn set_up_strip(limits: Limits = strip_limits) -> Crew {
   crew = hire_crew()
-  limits = Limits { ..usual, min_samples: 1, max_samples, max_age_days: 30 }
   crew.add_bay(["..."], limits)
-  crew.add_station("creek", 0)
+  crew.add_station("a", 0)
   crew
 }
 

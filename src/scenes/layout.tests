@@ -1,9 +1,13 @@
 // Setting up a bay, and laying it out.
 import json
-import server/scenarios { anonymous }
+import server/scenarios { Reply, anonymous, day }
 import /src/fixtures { usual }
+import /src/grid { Point }
 import /src/quality { Limits }
-import ./helpers { expect_conflict, join, new_bay, open_cove, set_up_cove, shown, with_server }
+import ./helpers {
+  Crew, expect_conflict, expect_refusal, hire_crew, join, new_bay, open_cove, reading, send_batch,
+  set_up_cove, set_up_strip, shown, strip_limits, with_server,
+}
 
 with scenarios
 
@@ -50,6 +54,52 @@ test "a field officer removes stations, lines and leases" {
   })
 }
 
+test "a bay takes 100 lines and 1,000 leases, and another once one is removed" {
+  set_time_limit(2m)
+  (kind, most, body) = each(
+    ("lines", 100, `{"name":"NAME","points":[{"x":1,"y":0},{"x":2,"y":0}]}`),
+    ("leases", 1_000, `{"name":"NAME","grower":"Wes","from":{"x":1,"y":0},"to":{"x":2,"y":0}}`),
+  )
+
+  with_server(() => {
+    (field, path) = (set_up_strip().field, "/bays/cove/{kind}")
+    for number in 0..most {
+      expect field.post(path, body.replace("NAME", "{number}")).status() == 201
+    }
+
+    another = body.replace("NAME", "another")
+    expect_conflict(field.post(path, another), "bay_full")
+    expect field.delete("{path}/0").status() == 204
+    expect field.post(path, another).status() == 201
+  })
+}
+
+fn Crew.send_line(self, name: Str, corners: [(Int, Int)]) -> Reply {
+  points = corners.map(((x, y)) => Point { x, y })
+  @field.post("/bays/cove/lines", json.object().put("name", name).put("points", points).finish())
+}
+
+test "a line may have 1,024 cells, and no more" {
+  with_server(() => {
+    crew = hire_crew()
+    crew.add_bay([".".repeat(256)], strip_limits)
+    laps: List<(Int, Int)> = [(0, 0), (255, 0), (0, 0), (255, 0), (0, 0)]
+    expect crew.send_line("longest", laps + [(3, 0)]).status() == 201
+    expect_refusal(crew.send_line("longer", laps + [(4, 0)]), 400, "too_long")
+  })
+}
+
+test "a diagonal line's cells depend on which end comes first" {
+  with_server(() => {
+    crew = hire_crew()
+    crew.add_bay([".#", ".."], strip_limits)
+    expect crew.send_line("down", [(0, 0), (1, 1)]).status() == 201
+    expect crew.field.get("/bays/cove").json_at("lines.0.cells")
+      == `[{"x":0,"y":0},{"x":0,"y":1},{"x":1,"y":1}]`
+    expect_refusal(crew.send_line("up", [(1, 1), (0, 0)]), 400, "not_in_water")
+  })
+}
+
 test "a failing station can't be removed, and a history can't be moved" {
   with_server(() => {
     crew = set_up_cove()
@@ -62,6 +112,27 @@ test "a failing station can't be removed, and a history can't be moved" {
       crew.field.post("/bays/cove/stations", `{"name":"mouth","at":{"x":1,"y":0}}`),
       "name_taken",
     )
+  })
+}
+
+test "a removed station keeps its samples, and keeps its name only if it has any" {
+  with_server(() => {
+    crew = set_up_strip()
+    crew.add_station("b", 2)
+    id = crew.enter("a", [(2, day * 2)])[0]
+    for name in ["a", "b"] {
+      expect crew.field.delete("/bays/cove/stations/{name}").status() == 204
+    }
+
+    kept = crew.samples("a")
+    expect kept.int_at("samples.size") == 1 and kept.text_at("samples.0.id") == id
+    expect crew.samples("b").status() == 404
+    expect_refusal(send_batch(crew.lab, [reading("a", 9_000, 0s)]), 400, "unknown_station")
+    expect_conflict(
+      crew.field.post("/bays/cove/stations", `{"name":"a","at":{"x":0,"y":0}}`),
+      "name_taken",
+    )
+    crew.add_station("b", 2)
   })
 }
 

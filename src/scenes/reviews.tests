@@ -1,12 +1,12 @@
 // Reviews of closures and reopenings, and their signatures.
 import json
 import tasks
-import server/scenarios { anonymous }
+import server/scenarios { anonymous, day }
 import /src/fixtures { usual }
 import /src/quality { Limits }
 import ./helpers {
-  appoint, east_lease, expect_conflict, hire, just_taken, open_cove, send_batch, set_up_cove,
-  set_up_strip, shown, sign, with_server,
+  appoint, east_lease, expect_conflict, hire, just_taken, latest_count_limits, open_cove,
+  send_batch, set_up_cove, set_up_strip, shown, sign, with_server,
 }
 
 with scenarios
@@ -46,6 +46,27 @@ test "clean water reopens on the second signature" {
     expect shown() == "RRRRR"
     expect sign(crew.head, id).text_at("agency.name") == "hal"
     expect anonymous().get("/bays/cove/cells/0/0").body == `{"status":"open","may_harvest":true}`
+  })
+}
+
+test "a reopening goes on showing the figures from when it was proposed" {
+  with_server(() => {
+    crew = set_up_strip()
+    _ = crew.enter("a", [(2, day * 2)])
+    expect sign(crew.field, crew.proposal()).status() == 200
+    signed = crew.head.get("/bays/cove/proposal").body
+    _ = crew.enter("a", [(8, day)])
+
+    proposal = crew.head.get("/bays/cove/proposal")
+    expect proposal.body == signed and proposal.text_at("stage") == "awaiting_agency"
+    for (reply, samples, mean) in [
+      (proposal, 1, "2.00"),
+      (crew.head.get("/bays/cove"), 2, "4.00"),
+    ] {
+      expect reply.text_at("stations.0.station.name") == "a"
+      expect reply.int_at("stations.0.finding.samples") == samples
+      expect reply.json_at("stations.0.finding.geometric_mean") == mean
+    }
   })
 }
 
@@ -101,8 +122,8 @@ test "entering leases while a reopening waits doesn't save a map for each" {
 
 test "a draft that's replaced takes its id with it" {
   with_server(() => {
-    crew = set_up_strip()
-    _ = crew.enter_fresh("creek", [2])
+    crew = set_up_strip(latest_count_limits)
+    _ = crew.enter_fresh("a", [2])
     draft = crew.proposal()
     lease = `{"name":"new","grower":"Ned","from":{"x":1,"y":0},"to":{"x":1,"y":0}}`
     expect crew.field.post("/bays/cove/leases", lease).status() == 201

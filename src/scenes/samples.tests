@@ -1,8 +1,9 @@
 // Entering, voiding and listing counts.
+import json
 import server/scenarios { day }
 import ./helpers {
-  Reading, expect_conflict, expect_refusal, just_taken, open_cove, reading, send_batch, set_up_cove,
-  set_up_strip, shown, with_server,
+  Reading, expect_conflict, expect_refusal, just_taken, latest_count_limits, open_cove, reading,
+  send_batch, set_up_cove, set_up_strip, shown, with_server,
 }
 
 with scenarios
@@ -39,6 +40,24 @@ test "a batch that has one bad sample saves none" {
   })
 }
 
+test "a batch has 1 to 1,000 counts, each in tenths and at most a billion" {
+  with_server(() => {
+    crew = set_up_strip()
+    too_many = List.filled_by(1_001, at => reading("a", 2, 1s * at))
+    too_fine = json.encode(reading("a", 4.5, day)).replace(`"count":4.5`, `"count":4.55`)
+    for refusal in [
+      send_batch(crew.lab, []),
+      send_batch(crew.lab, too_many),
+      crew.lab.post("/bays/cove/samples", "\{\"samples\":[{too_fine}]}"),
+      send_batch(crew.lab, [reading("a", 1_000_000_000.1, day)]),
+    ] {
+      expect refusal.status() == 400
+    }
+
+    expect crew.samples("a").int_at("samples.size") == 0 and shown() == "???"
+  })
+}
+
 test "a count closes water even if the server's clock is behind the laboratory's" {
   with_server(() => {
     crew = open_cove()
@@ -49,29 +68,29 @@ test "a count closes water even if the server's clock is behind the laboratory's
 
 test "a sample may be dated five minutes ahead, and no more" {
   with_server(() => {
-    crew = set_up_strip()
+    crew = set_up_strip(latest_count_limits)
     for ahead in [23h, 5m + 1s] {
-      expect_refusal(send_batch(crew.lab, [reading("creek", 2, -ahead)]), 400, "in_future")
+      expect_refusal(send_batch(crew.lab, [reading("a", 2, -ahead)]), 400, "in_future")
       expect shown() == "???"
     }
 
-    _ = crew.enter_batch([reading("creek", 2, -5m)])
+    _ = crew.enter_batch([reading("a", 2, -5m)])
     expect shown() == "RRR"
   })
 }
 
 test "a misdated count can't hide a bad one, and none of its batch is saved" {
   with_server(() => {
-    crew = set_up_strip()
-    _ = crew.enter("creek", [(2, day)])
+    crew = set_up_strip(latest_count_limits)
+    _ = crew.enter("a", [(2, day)])
     crew.sign_open()
     expect_refusal(
-      send_batch(crew.lab, [reading("creek", 9_000, 0s), reading("creek", 2, -1h)]),
+      send_batch(crew.lab, [reading("a", 9_000, 0s), reading("a", 2, -1h)]),
       400,
       "in_future",
     )
-    expect crew.samples("creek").int_at("samples.size") == 1
-    _ = crew.enter_fresh("creek", [9_000])
+    expect crew.samples("a").int_at("samples.size") == 1
+    _ = crew.enter_fresh("a", [9_000])
     expect shown() == "XXX"
   })
 }
@@ -85,6 +104,17 @@ test "a station's samples are listed newest first, in pages" {
     second = crew.field.get("/bays/cove/stations/creek/samples?from={first.text_at("next")}")
     expect second.int_at("samples.size") == 1 and second.json_at("samples.0.count") == "1.0"
     expect crew.field.get("/bays/cove/stations/reef/samples").status() == 404
+  })
+}
+
+test "a page of samples, reviews or emergencies has 1 to 200" {
+  with_server(() => {
+    lab = set_up_strip().lab
+    for list in ["stations/a/samples", "reviews", "emergencies"] {
+      for (limit, status) in [(0, 400), (1, 200), (200, 200), (201, 400)] {
+        expect lab.get("/bays/cove/{list}?limit={limit}").status() == status
+      }
+    }
   })
 }
 
