@@ -7,6 +7,14 @@ import ./quality { Verdict }
 const map_pixels = 768
 const margin = 24
 
+// The key is under the map, in two columns. Each of its rows has a square symbol and then a label.
+const row_height = 22
+const symbol_size = 16
+const label_indent = 24
+const label_baseline = 13
+const second_column = 360
+const margin_below_key = 20
+
 table fill(status: Status) -> Str {
   :land             => "#d9d2b8"
   :open             => "#a8d8f0"
@@ -16,10 +24,23 @@ table fill(status: Status) -> Str {
   :closed_emergency => "#b07fd6"
 }
 
-table marker(verdict: Verdict) -> (Str, Str) {
-  :passing         => ("#0b6fb8", "Passing station")
-  :failing         => ("#7a0c0c", "Failing station")
-  :too_few_samples => ("#333333", "Station with too few samples")
+// A polygon's corners are in pixels across and down from its middle.
+type Shape = circle(radius: Int) | polygon(corners: [(Int, Int); 4])
+
+const square = Shape.polygon([(-8, -8), (8, -8), (8, 8), (-8, 8)])
+const diamond = Shape.polygon([(0, -9), (9, 0), (0, 9), (-9, 0)])
+
+data Marker { shape: Shape, colour: Str, label: Str }
+
+// Each verdict has its own shape, so that two on one cell both show.
+table marker(verdict: Verdict) -> Marker {
+  :passing         => Marker { shape: :circle(7), colour: "#0b6fb8", label: "Passing station" }
+  :failing         => Marker { shape: square, colour: "#7a0c0c", label: "Failing station" }
+  :too_few_samples => Marker {
+    shape: diamond,
+    colour: "#333333",
+    label: "Station with too few samples",
+  }
 }
 
 // `changed` is a region to hatch, if the picture is of a review.
@@ -31,7 +52,7 @@ pub fn draw(chart: Chart, changed: [Bool] = []) -> Html {
   // Emergencies are rare, so the key only names them on a map that has one.
   statuses =
     Status.all.filter(status => status is not :closed_emergency or chart.statuses.has(status))
-  key_height = statuses.size * 22 + 20
+  key_height = row_top(statuses.size) + margin_below_key
 
   tile = min(scale, 8)  // so that the hatching crosses every cell
   var areas = List<Html>()
@@ -94,48 +115,70 @@ fn stations(chart: Chart, scale: Int) -> List<Html> {
   for report in chart.reports {
     (x, y) = (middle(report.station.at.x, scale), middle(report.station.at.y, scale))
     names.push("<text x='{x + 11}' y='{y - 6}'>{report.station.name}</text>")
-    markers.push(draw_marker(x, y, report.finding.verdict))
+    markers.push(marker(report.finding.verdict).draw(x, y))
   }
 
   names + markers
 }
 
-// A marker is an outline, which is thinner than the smallest cell. Each verdict has its own shape,
-// so that two on one cell both show.
-fn draw_marker(x: Int, y: Int, verdict: Verdict) -> Html {
-  colour = marker(verdict).0
-  corners = match verdict {
-    :passing =>
-      return "<circle cx='{x}' cy='{y}' r='7' fill='none' stroke='{colour}' stroke-width='2'/>"
-    :failing => [(-8, -8), (8, -8), (8, 8), (-8, 8)]
-    :too_few_samples => [(0, -9), (9, 0), (0, 9), (-9, 0)]
+// It's an outline, which is thinner than the smallest cell.
+fn Marker.draw(self, x: Int, y: Int) -> Html {
+  match @shape {
+    :circle(radius) =>
+      "<circle cx='{x}' cy='{y}' r='{radius}' fill='none' stroke='{@colour}' stroke-width='2'/>"
+    :polygon(corners) => {
+      points = corners.map(((across, down)) => "{x + across},{y + down}").join(" ")
+      "<polygon points='{points}' fill='none' stroke='{@colour}' stroke-width='2'/>"
+    }
   }
-
-  points = corners.map(((across, down)) => "{x + across},{y + down}").join(" ")
-  "<polygon points='{points}' fill='none' stroke='{colour}' stroke-width='2'/>"
 }
 
 // The water's colour shows through these, however many of them overlap.
 fn see_through(shapes: List<Html>) -> Html { "<g opacity='0.6'>{shapes}</g>" }
 
 fn key(statuses: [Status], has_change: Bool, scale: Int) -> List<Html> {
+  key_to_water(statuses) + key_to_marks(has_change, scale)
+}
+
+// The key's first column.
+fn key_to_water(statuses: [Status]) -> List<Html> {
   var entries = List<Html>()
   for row, status in statuses {
-    entries.push("<rect y='{row * 22}' width='16' height='16' fill='{fill(status)}'/>")
-    entries.push("<text x='24' y='{row * 22 + 13}'>{status.meaning}</text>")
-  }
-
-  for row, verdict in Verdict.all {
-    entries.push(see_through([draw_marker(368, row * 22 + 8, verdict)]))
-    entries.push("<text x='384' y='{row * 22 + 13}'>{marker(verdict).1}</text>")
-  }
-
-  entries.push(see_through([guarded_line("360,74 376,74", scale)]))
-  entries.push("<text x='384' y='79'>Guarded line</text>")
-  if has_change {
-    entries.push("<rect x='360' y='88' width='16' height='16' fill='url(#hatch)'/>")
-    entries.push("<text x='384' y='101'>Changed by this review</text>")
+    entries.push(
+      "<rect y='{row_top(row)}' width='{symbol_size}' height='{symbol_size}' fill='{fill(status)}'/>"
+    )
+    entries.push(label(0, row, status.meaning))
   }
 
   entries
+}
+
+// The key's second column, which is for whatever is drawn over the water.
+fn key_to_marks(has_change: Bool, scale: Int) -> List<Html> {
+  (left, right) = (second_column, second_column + symbol_size)
+  var entries = List<Html>()
+  for row, verdict in Verdict.all {
+    entries.push(see_through([marker(verdict).draw(left + symbol_size / 2, symbol_middle(row))]))
+    entries.push(label(left, row, marker(verdict).label))
+  }
+
+  (line_row, hatch_row) = (Verdict.all.size, Verdict.all.size + 1)
+  y = symbol_middle(line_row)
+  entries.push(see_through([guarded_line("{left},{y} {right},{y}", scale)]))
+  entries.push(label(left, line_row, "Guarded line"))
+  if has_change {
+    entries.push(
+      "<rect x='{left}' y='{row_top(hatch_row)}' width='{symbol_size}' height='{symbol_size}' fill='url(#hatch)'/>"
+    )
+    entries.push(label(left, hatch_row, "Changed by this review"))
+  }
+
+  entries
+}
+
+fn row_top(row: Size) -> Int { row * row_height }
+fn symbol_middle(row: Size) -> Int { row_top(row) + symbol_size / 2 }
+
+fn label(left: Int, row: Size, text: Str) -> Html {
+  "<text x='{left + label_indent}' y='{row_top(row) + label_baseline}'>{text}</text>"
 }

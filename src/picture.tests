@@ -61,7 +61,7 @@ fn expect_all_shown(zoom: Zoom, stations: Stations, spill: (Near, Near), has_lin
     expect shown.share(fill(chart.statuses[changed]), canvas.cell(spill.0, spill.1, zoom.scale))
       > 0.3
     for (x, y, verdict) in stations {
-      expect shown.share(marker(verdict).0, canvas.around(x, y, zoom.scale)) > 0.005
+      expect shown.share(marker(verdict).colour, canvas.around(x, y, zoom.scale)) > 0.005
     }
   }
 }
@@ -84,9 +84,9 @@ test "a guarded line hides nothing, and nor does a station that shares a cell" {
 test "the key has each verdict's marker, as it is on the map" {
   (zoom, verdict) = (each(Zoom.all), each(Verdict.all))
   shown = Canvas(draw(crowded(zoom, [(4, 4, verdict)], (0, 0), has_line: false)).text())
-  (colour, meaning) = marker(verdict)
-  label = shown.texts.get(meaning) else panic("it isn't in the key")
-  in_key = canvas.Area { left: label.x - 27.0, top: label.y - 16.0, width: 22.0, height: 22.0 }
+  Marker { colour, label, .. } = marker(verdict)
+  text = shown.texts.get(label) else panic("it isn't in the key")
+  in_key = canvas.Area { left: text.x - 27.0, top: text.y - 16.0, width: 22.0, height: 22.0 }
   expect (shown.share(colour, in_key) - shown.share(colour, canvas.around(4, 4, zoom.scale))).abs()
     < 0.001
   expect shown.share(colour, in_key) > 0.05
