@@ -3,15 +3,13 @@ import server/store
 import ./bay { Bay, Station }
 import ./emergency { Emergencies, Emergency, Ending, Terms }
 import ./quality { Alarm }
-import ./sample { Sample, Samples }
+import ./sample { Entry, Sample, Samples }
 
 pub type Part = declared | joined
 
 // The part that each count has in an alarm, by the bay, the alarm's id and the sample's. An alarm
 // may have any number, so they're on disk.
 pub type AlarmCounts = store.Table<(Text, Text, Text), Part, store.OnDisk>
-
-pub data Entry { id: Text, sample: Sample }
 
 // Whether all that has changed is that this bay has new waiting alarms, or ones that end later.
 pub spec fn only_raises(was: Emergencies, now: Emergencies, bay: Str) -> Bool {

@@ -5,12 +5,13 @@ import server/store
 import ./bay { Bay, Station }
 import ./emergency { Emergencies, Emergency, Ending, Terms }
 import ./quality { Count, Limits, max_clean_samples }
-import ./sample { Sample, Samples, is_valid_at, latest_keys }
+import ./sample { Sample, Samples, is_valid_at, latest_valid }
 
 // The ids of the samples that each cleared emergency was cleared on, by its bay and id. One may
 // have 2,000, so they're on disk, where they can't take the room that a count needs.
 pub type Clearings = store.Table<(Text, Text), List<Text>, store.OnDisk>
 
+// As much of a sample as a clearing needs. One change may copy hundreds of thousands.
 pub data Reading { id: Text, taken_at: Moment, count: Count }
 
 // A station's latest valid samples, newest first, and as many as any emergency could ask for.
@@ -25,17 +26,9 @@ pub fn records_of(samples: Samples, bay: Str, layout: Bay) -> List<Record> {
 fn record_of(samples: Samples, bay: Str, station: Station) -> Record {
   claim result.station == station and are_latest(result.latest, samples, bay, station.name)
 
-  latest = latest_keys(samples, bay, station.name, max_clean_samples).map(key => {
-    sample = samples.get(key) else panic("it was just found")
-    Reading { id: key.1, taken_at: sample.taken_at, count: sample.count }
+  latest = latest_valid(samples, bay, station.name, max_clean_samples).map(entry => {
+    Reading { id: entry.id, taken_at: entry.sample.taken_at, count: entry.sample.count }
   })
-
-  // The store keeps the index unique, but doesn't tell a proof so.
-  for at in 1..latest.size {
-    invariant are_newest_first(latest.first_items(at))
-
-    if latest[at - 1].taken_at == latest[at].taken_at { panic("a sample came twice") }
-  }
 
   Record { station, latest }
 }

@@ -16,6 +16,8 @@ pub data Sample {
   voided: Voiding? = none,
 }
 
+pub data Entry { id: Text, sample: Sample }
+
 // Each is by bay, station and time taken.
 pub data SampleIndexes {
   taken: store.Index<(Text, Text, Moment)>,
@@ -138,42 +140,47 @@ fn recent_samples(
 ) -> List<Sample> {
   claim is_evidence(result, samples, bay, station, limits, now)
 
-  latest_valid(samples, bay, station, limits).filter(sample => now < sample.too_old_at(limits))
+  latest = latest_valid(samples, bay, station, limits.max_samples).map(entry => entry.sample)
+  latest.filter(sample => now < sample.too_old_at(limits))
 }
 
-// A station's latest `max_samples` valid samples, however old they are.
-fn latest_valid(samples: Samples, bay: Str, station: Str, limits: Limits) -> List<Sample> {
-  claim result.size <= limits.max_samples and is_newest_first(result)
-  claim every sample in result { sample.is_valid_in(samples, bay, station) }
+// A station's latest valid samples, newest first, however old they are.
+pub fn latest_valid(samples: Samples, bay: Str, station: Str, most: SampleTotal) -> List<Entry> {
+  claim result.size <= most and is_newest_first(samples_of(result))
+  claim every entry in result {
+    is_valid_at(samples, (bay, entry.id), bay, station)
+      and samples.row((bay, entry.id)) == entry.sample
+  }
+
+  // One is only left out to make room for others, which are no earlier.
   claim every key: (Text, Text) {
     if is_valid_at(samples, key, bay, station) and samples.row(key) is some(sample) {
-      accounts_for(result, sample.taken_at, limits)
+      (any entry in result { entry.id == key.1 })
+        or (result.size == most
+          and every entry in result { sample.taken_at <= entry.sample.taken_at })
     }
   }
 
-  latest = latest_keys(samples, bay, station, limits.max_samples)
-    .map(key => samples.get(key) else panic("it was just found"))
+  latest = latest_keys(samples, bay, station, most)
+    .map(key => Entry { id: key.1, sample: samples.get(key) else panic("it was just found") })
 
   // The store keeps the index unique, but doesn't tell a proof so.
   for at in 1..latest.size {
-    invariant is_newest_first(latest.first_items(at))
+    invariant is_newest_first(samples_of(latest).first_items(at))
 
-    if latest[at - 1].taken_at == latest[at].taken_at { panic("a sample came twice") }
+    if latest[at - 1].sample.taken_at == latest[at].sample.taken_at { panic("a sample came twice") }
   }
 
   latest
 }
 
+spec fn samples_of(entries: [Entry]) -> [Sample] { entries.map(entry => entry.sample) }
+
 spec fn is_no_later(samples: Samples, key: (Text, Text), other: (Text, Text)) -> Bool {
   samples.row(key) is some(a) and samples.row(other) is some(b) and a.taken_at <= b.taken_at
 }
 
-pub fn latest_keys(
-  samples: Samples,
-  bay: Str,
-  station: Str,
-  most: SampleTotal,
-) -> List<(Text, Text)> {
+fn latest_keys(samples: Samples, bay: Str, station: Str, most: SampleTotal) -> List<(Text, Text)> {
   claim result.size <= most
   claim every key in result { is_valid_at(samples, key, bay, station) }
   claim every at, key in result {

@@ -3,13 +3,13 @@ import error
 import json { Json }
 import server/http { Request, Response, SignedIn }
 import server/verbs { Verbs }
-import /src/alarm { Entry, raise_alarms }
+import /src/alarm { raise_alarms }
 import /src/bay { Name, Words }
 import /src/boundaries
 import /src/clearing { undo_clearings, undo_clearings_around }
 import /src/quality { Count }
 import /src/roles { Stamp }
-import /src/sample { Sample, Samples, Voiding, was_ever_sampled }
+import /src/sample { Entry, Sample, Samples, Voiding, was_ever_sampled }
 import /src/state { State, database, stamp }
 import ./dates { is_credible }
 import ./paging { Wanted }
