@@ -117,21 +117,28 @@ fn raise(
   }
 
   Alarm { reach, wait_hours, clean_samples, .. } = alarm
-  emergencies.insert((bay, id), Emergency {
-    terms: Terms {
-      reason: "alarm",
-      at: station.at,
-      reach,
-      began_at: sample.taken_at,
-      wait_hours,
-      clean_samples,
-    },
-    declared: sample.entered,
-    alarm_station: station.name,
-    ending: Ending { at: sample.taken_at, by: sample.entered },
-  })
+  terms = Terms {
+    reason: "alarm",
+    at: station.at,
+    reach,
+    began_at: sample.taken_at,
+    wait_hours,
+    clean_samples,
+  }
 
+  emergencies.insert((bay, id), new_alarm(terms, station.name, sample, sample.taken_at))
   (id, :declared)
+}
+
+// An alarm is declared and ended by whoever entered its `first` count. It lasts from when that was
+// taken until its last one was.
+fn new_alarm(terms: Terms, station: Text?, first: Sample, last_taken_at: Moment) -> Emergency {
+  Emergency {
+    terms: Terms { ..terms, began_at: first.taken_at },
+    declared: first.entered,
+    alarm_station: station,
+    ending: Ending { at: last_taken_at, by: first.entered },
+  }
 }
 
 // The alarm `id` has just been withdrawn. If that leaves any of its counts, this declares the alarm
@@ -162,13 +169,8 @@ pub fn replace_alarm(
   left = counts_left(counts, samples, bay, id).sorted_by(entry => entry.sample.taken_at)
   if left.is_empty() { return }
   (first, last) = (left[0], left[left.size - 1])
-  emergencies.insert((bay, new_id), Emergency {
-    terms: Terms { ..withdrawn.terms, began_at: first.sample.taken_at },
-    declared: first.sample.entered,
-    alarm_station: withdrawn.alarm_station,
-    ending: Ending { at: last.sample.taken_at, by: first.sample.entered },
-  })
-
+  heir = new_alarm(withdrawn.terms, withdrawn.alarm_station, first.sample, last.sample.taken_at)
+  emergencies.insert((bay, new_id), heir)
   for entry in left {
     counts.insert((bay, new_id, entry.id), if entry.id == first.id { :declared } else { :joined })
   }
