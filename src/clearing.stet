@@ -5,7 +5,7 @@ import server/store
 import ./bay { Bay, Station }
 import ./emergency { Emergencies, Emergency, Ending, Terms }
 import ./quality { Count, Limits, max_clean_samples }
-import ./sample { Sample, Samples, is_valid_at, latest_valid }
+import ./sample { Entry, Sample, Samples, is_valid_at, latest_valid }
 
 // The ids of the samples that each cleared emergency was cleared on, by its bay and id. One may
 // have 2,000, so they're on disk, where they can't take the room that a count needs.
@@ -116,80 +116,56 @@ pub fn clear_waiting(
   }
 }
 
-// Puts each emergency that was cleared on this sample back to waiting, so that it's judged again.
-pub fn undo_clearings(
-  edit emergencies: Emergencies,
-  edit clearings: Clearings,
-  bay: Str,
-  sample_id: Str,
-  taken_at: Moment,
-) {
-  claim emergencies.has_same_origin(old emergencies) and clearings.has_same_origin(old clearings)
-  claim only_undoes(old emergencies, old clearings, emergencies, clearings, bay, sample_id)
-  claim every key: (Text, Text) {
-    if key.0 == bay
-        and emergencies.row(key) is some(found)
-        and found.cleared_through is some(newest)
-        and is_fresh(found.terms, found.ending, taken_at)
-        and taken_at <= newest
-        and clearings.row(key) is some(ids) {
-      not ids.has(sample_id)
-    }
-  }
+// What has just happened that may undo a clearing.
+pub type Doubt =
+  | voiding(Entry)             // It undoes those that rest on the sample.
+  | high_counts(List<Sample>)  // Each undoes those whose samples it was taken among.
 
-  // The sample's time rules out most of a bay's past, without a read of the disk.
-  keys = cleared_since(emergencies, bay, taken_at)
-  for at, key in keys {
-    invariant only_undoes(old emergencies, old clearings, emergencies, clearings, bay, sample_id)
-    invariant every done in 0..at {
-      if (old emergencies).row(keys[done]) is some(was)
-          and was.is_after_wait(taken_at)
-          and clearings.row(keys[done]) is some(left) {
-        not left.has(sample_id)
-      }
-    }
-
-    emergency = emergencies.get(key) else panic("it was just found")
-    if emergency.is_after_wait(taken_at)
-        and clearings.get(key) is some(ids)
-        and ids.has(sample_id) {
-      emergencies.put(key, Emergency { ..emergency, cleared_through: none })
-      clearings.remove(key)
-    }
+fn Doubt.samples(self) -> List<Sample> {
+  match self {
+    :voiding(voided) => [voided.sample]
+    :high_counts(highs) => highs
   }
 }
 
-// The counts in `highs` have just been entered, and are over the bay's `high`. This puts each
-// emergency back to waiting if one of them was taken among the samples that it was cleared on.
-pub fn undo_clearings_around(
+// Puts each emergency whose clearing is in doubt back to waiting, so that it's judged again.
+pub fn undo_clearings(
   edit emergencies: Emergencies,
   edit clearings: Clearings,
   samples: Samples,
   bay: Str,
-  highs: [Sample],
+  doubt: Doubt,
 ) {
   claim emergencies.has_same_origin(old emergencies) and clearings.has_same_origin(old clearings)
-  claim only_undoes_any(old emergencies, old clearings, emergencies, clearings, bay)
+  claim only_undoes(old emergencies, old clearings, emergencies, clearings, bay, doubt)
   claim every key: (Text, Text) {
-    if key.0 == bay { is_undisturbed(emergencies, clearings, samples, key, highs) }
+    if key.0 == bay { is_undisturbed(emergencies, clearings, samples, key, doubt) }
   }
 
-  earliest = highs.map(high => high.taken_at).min() else return
-  by_station = highs.group_by(high => high.station)
+  // The samples' times rule out most of a bay's past, without a read of the disk.
+  doubted = doubt.samples()
+  earliest = doubted.map(sample => sample.taken_at).min() else return
+  by_station = doubted.group_by(sample => sample.station)
   keys = cleared_since(emergencies, bay, earliest)
   for at, key in keys {
-    invariant only_undoes_any(old emergencies, old clearings, emergencies, clearings, bay)
+    invariant only_undoes(old emergencies, old clearings, emergencies, clearings, bay, doubt)
     invariant every done in 0..at {
-      is_undisturbed(emergencies, clearings, samples, keys[done], highs)
+      is_undisturbed(emergencies, clearings, samples, keys[done], doubt)
     }
 
     emergency = emergencies.get(key) else panic("it was just found")
     if emergency.cleared_through is some(newest)
-        and highs.any(high => emergency.is_after_wait(high.taken_at) and high.taken_at <= newest)
-        and clearings.get(key) is some(ids)
-        and ids.any(id => is_followed(samples, (bay, id), by_station, newest)) {
-      emergencies.put(key, Emergency { ..emergency, cleared_through: none })
-      clearings.remove(key)
+        and doubted.any(it => emergency.is_after_wait(it.taken_at) and it.taken_at <= newest)
+        and clearings.get(key) is some(ids) {
+      is_undone = match doubt {
+        :voiding(voided) => ids.has(voided.id)
+        :high_counts(_) => ids.any(id => is_followed(samples, (bay, id), by_station, newest))
+      }
+
+      if is_undone {
+        emergencies.put(key, Emergency { ..emergency, cleared_through: none })
+        clearings.remove(key)
+      }
     }
   }
 }

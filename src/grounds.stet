@@ -155,61 +155,51 @@ pub spec fn only_clears(
   }
 }
 
-// Whether all that has changed is that emergencies which were cleared on this sample no longer are.
+// Whether all that has changed is that some of the bay's emergencies are no longer cleared. After a
+// voiding, each of those was cleared on that sample.
 pub spec fn only_undoes(
   was: Emergencies,
   had: Clearings,
   emergencies: Emergencies,
   clearings: Clearings,
   bay: Str,
-  sample_id: Str,
-) -> Bool {
-  every key: (Text, Text) {
-    (emergencies.row(key) == was.row(key) and clearings.row(key) == had.row(key))
-      or (key.0 == bay
-        and had.row(key) is some(ids)
-        and ids.has(sample_id)
-        and was.row(key) is some(cleared)
-        and emergencies.row(key) == Emergency { ..cleared, cleared_through: none }
-        and clearings.row(key) is none)
-  }
-}
-
-// Whether all that has changed is that some of the bay's emergencies are no longer cleared.
-pub spec fn only_undoes_any(
-  was: Emergencies,
-  had: Clearings,
-  emergencies: Emergencies,
-  clearings: Clearings,
-  bay: Str,
+  doubt: Doubt,
 ) -> Bool {
   every key: (Text, Text) {
     (emergencies.row(key) == was.row(key) and clearings.row(key) == had.row(key))
       or (key.0 == bay
         and was.row(key) is some(cleared)
         and cleared.cleared_through is not none
+        and had.row(key) is some(ids)
+        and (if doubt is :voiding(voided) { ids.has(voided.id) } else { true })
         and emergencies.row(key) == Emergency { ..cleared, cleared_through: none }
         and clearings.row(key) is none)
   }
 }
 
-// Whether none of `highs` was taken between its station's samples in this clearing and the newest.
+// Whether this clearing doesn't rest on the voided sample, or none of the high counts was taken
+// between one of its station's samples in the clearing and the newest.
 spec fn is_undisturbed(
   emergencies: Emergencies,
   clearings: Clearings,
   samples: Samples,
   key: (Text, Text),
-  highs: [Sample],
+  doubt: Doubt,
 ) -> Bool {
   found = emergencies.row(key) else return true
   newest = found.cleared_through else return true
   ids = clearings.row(key) else return true
-  every id in ids {
-    every high in highs {
-      not (samples.row((key.0, id)) is some(sample)
-        and is_fresh(found.terms, found.ending, sample.taken_at)
-        and sample.station == high.station
-        and sample.taken_at < high.taken_at <= newest)
+  match doubt {
+    :voiding(voided) => not (ids.has(voided.id)
+      and is_fresh(found.terms, found.ending, voided.sample.taken_at)
+      and voided.sample.taken_at <= newest)
+    :high_counts(highs) => every id in ids {
+      every high in highs {
+        not (samples.row((key.0, id)) is some(sample)
+          and is_fresh(found.terms, found.ending, sample.taken_at)
+          and sample.station == high.station
+          and sample.taken_at < high.taken_at <= newest)
+      }
     }
   }
 }

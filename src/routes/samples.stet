@@ -6,7 +6,7 @@ import server/verbs { Verbs }
 import /src/alarm { raise_alarms }
 import /src/bay { Name, Words }
 import /src/boundaries
-import /src/clearing { undo_clearings, undo_clearings_around }
+import /src/clearing { undo_clearings }
 import /src/quality { Count }
 import /src/roles { Stamp }
 import /src/sample { Entry, Sample, Samples, Voiding, was_ever_sampled }
@@ -98,12 +98,12 @@ fn enter_batch(caller: SignedIn<Text>, request: Request, bay: Str, batch: Batch)
         }
       }
 
-      undo_clearings_around(
+      undo_clearings(
         edit current.emergencies,
         edit current.clearings,
         current.samples,
         bay,
-        highs,
+        :high_counts(highs),
       )
       views
     })
@@ -181,7 +181,13 @@ fn void(caller: SignedIn<Text>, request: Request, bay: Str, id: Str, given: Reas
 
       sample.voided = voiding
       current.samples.put((bay, id), sample)
-      undo_clearings(edit current.emergencies, edit current.clearings, bay, id, sample.taken_at)
+      undo_clearings(
+        edit current.emergencies,
+        edit current.clearings,
+        current.samples,
+        bay,
+        :voiding(Entry { id, sample }),
+      )
       http.json_of(200, view(id, sample))
     })
   })
