@@ -9,10 +9,10 @@ import /src/alarm { replace_alarm }
 import /src/bay { Words, bay_full }
 import /src/boundaries
 import /src/clearing { records_of, waiting_for }
+import /src/edits/dates { is_credible }
 import /src/emergency { Emergency, Ending, Stage, Terms, Withdrawal, max_uncleared }
 import /src/roles { Stamp }
 import /src/state { State, database, stamp }
-import ./dates { is_credible }
 import ./paging { Wanted }
 
 pub fn add_routes(edit router: http.Router<Text>) {
