@@ -3,13 +3,11 @@ import error
 import json { Json }
 import server/http { Request, Response, SignedIn }
 import server/verbs { Verbs }
-import /src/bay { Bay, Lease, Name, Station, name_taken }
+import /src/bay { Bay, Lease, Name, Station }
 import /src/boundaries
-import /src/emergency { spills }
+import /src/edits/stations as edits
 import /src/grid { Grid, Point }
 import /src/quality { Limits }
-import /src/reach { water_within }
-import /src/sample { was_ever_sampled }
 import /src/state { database }
 
 pub fn add_routes(edit router: http.Router<Text>) {
@@ -48,9 +46,7 @@ fn set_limits(caller: SignedIn<Text>, request: Request, bay: Str, limits: Limits
 fn add_station(caller: SignedIn<Text>, request: Request, bay: Str, station: Station) -> Response {
   database.write(request, caller, (state, tx) => {
     boundaries.change(edit state, edit tx, bay, :lay_out_bay, current => {
-      // A new station mustn't inherit the history of one that was removed.
-      if was_ever_sampled(current.samples, bay, station.name) { fail name_taken() }
-      current.edit_bay(bay, it => it.add_station(station))
+      edits.add_station(edit current, bay, station)
     })
 
     http.json_of(201, station)
@@ -60,19 +56,7 @@ fn add_station(caller: SignedIn<Text>, request: Request, bay: Str, station: Stat
 fn remove_station(caller: SignedIn<Text>, request: Request, bay: Str, name: Str) -> Response {
   database.write(request, caller, (state, tx) => {
     boundaries.change(edit state, edit tx, bay, :lay_out_bay, current => {
-      // Otherwise its water could reopen without ever being found clean.
-      if current.saved_chart(bay).is_failing(name) {
-        fail error.conflict("a failing station can't be removed", code: "station_failing")
-      }
-
-      layout = current.bay(bay)
-      station = error.found(layout.stations.first_where(it => it.name == name))
-      closed = water_within(layout.grid, spills(current.emergencies, bay, layout.grid))
-      if closed[layout.grid.cell_at(station.at)] {
-        fail error.conflict("an emergency needs that station's samples", code: "station_needed")
-      }
-
-      current.edit_bay(bay, it => it.remove_station(name))
+      edits.remove_station(edit current, bay, name)
     })
 
     http.empty(204)

@@ -5,15 +5,14 @@ import format
 import json { Json }
 import server/http { Request, Response, SignedIn }
 import server/verbs { Verbs }
-import /src/alarm { replace_alarm }
-import /src/bay { Words, bay_full }
+import /src/bay { Words }
 import /src/boundaries
 import /src/clearing { records_of, waiting_for }
-import /src/edits/dates { is_credible }
-import /src/emergency { Emergency, Ending, Stage, Terms, Withdrawal, max_uncleared }
+import /src/edits/emergencies as edits
+import /src/emergency { Ending, Stage, Terms, Withdrawal }
 import /src/roles { Stamp }
 import /src/state { State, database, stamp }
-import ./paging { Wanted }
+import ./inputs { Reason, Wanted }
 
 pub fn add_routes(edit router: http.Router<Text>) {
   router.write("POST /bays/:bay/emergencies", declare)
@@ -61,18 +60,9 @@ fn view(state: State, bay: Str, id: Str) -> EmergencyView { views(state, bay, [i
 fn declare(caller: SignedIn<Text>, request: Request, bay: Str, terms: Terms) -> Response {
   database.write(request, caller, (state, tx) => {
     tx.allow_when_full()  // It closes water.
-    (id, new) = (tx.new_id(), Emergency { terms, declared: stamp(tx) })
+    (id, declared) = (tx.new_id(), stamp(tx))
     boundaries.change(edit state, edit tx, bay, :handle_emergencies, current => {
-      is_in_water = current.bay(bay).grid.has_water_at(terms.at)
-      error.check(is_in_water, "an emergency has to be in water", code: "not_in_water")
-      error.check(
-        is_credible(terms.began_at, new.declared),
-        "it can't begin in the future",
-        code: "in_future",
-      )
-      if current.emergencies.count_by(it => it.limited, bay) >= max_uncleared { fail bay_full() }
-
-      current.emergencies.insert((bay, id), new)
+      edits.declare(edit current, bay, id, terms, declared)
     })
 
     http.json_of(201, view(state, bay, id))
@@ -85,30 +75,12 @@ fn end(caller: SignedIn<Text>, request: Request, bay: Str, id: Str, given: End) 
   database.write(request, caller, (state, tx) => {
     ending = Ending { at: given.ended_at, by: stamp(tx) }
     boundaries.change(edit state, edit tx, bay, :handle_emergencies, current => {
-      found = error.found(current.emergencies.get((bay, id)))
-      if found.stage() is :withdrawn { fail already_withdrawn() }
-      if found.stage() is not :active {
-        fail error.conflict("it has already ended", code: "already_ended")
-      }
-
-      error.check(
-        is_credible(ending.at, ending.by),
-        "it can't end in the future",
-        code: "in_future",
-      )
-      error.check(
-        ending.at >= found.terms.began_at,
-        "it can't end before it began",
-        code: "before_start",
-      )
-      current.emergencies.put((bay, id), Emergency { ..found, ending })
+      edits.end(edit current, bay, id, ending)
     })
 
     http.json_of(200, view(state, bay, id))
   })
 }
-
-data Reason is Json { reason: Words }
 
 fn withdraw(
   caller: SignedIn<Text>,
@@ -120,29 +92,11 @@ fn withdraw(
   database.write(request, caller, (state, tx) => {
     (withdrawal, new_id) = (Withdrawal { reason: given.reason, by: stamp(tx) }, tx.new_id())
     boundaries.change(edit state, edit tx, bay, :withdraw_emergencies, current => {
-      found = error.found(current.emergencies.get((bay, id)))
-      match found.stage() {
-        :active | :waiting => current.emergencies.put((bay, id), Emergency { ..found, withdrawal })
-        :cleared => fail error.conflict("it has already been cleared", code: "already_cleared")
-        :withdrawn => fail already_withdrawn()
-      }
-
-      replace_alarm(
-        edit current.emergencies,
-        edit current.alarm_counts,
-        current.samples,
-        bay,
-        id,
-        new_id,
-      )
+      edits.withdraw(edit current, bay, id, withdrawal, new_id)
     })
 
     http.json_of(200, view(state, bay, id))
   })
-}
-
-fn already_withdrawn() -> error.Error {
-  error.conflict("it has already been withdrawn", code: "already_withdrawn")
 }
 
 fn show(caller: SignedIn<Text>, request: Request, bay: Str, id: Str) -> EmergencyView {

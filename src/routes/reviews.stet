@@ -4,14 +4,13 @@ import format
 import json { Json }
 import server/http { Request, Response, SignedIn }
 import server/verbs { Verbs }
-import /src/bay { Words }
 import /src/boundaries
 import /src/chart { Report }
 import /src/quality { Limits }
 import /src/review { Affected, Change, Kind, Objection, Review, Stage }
 import /src/roles { Stamp }
 import /src/state { State, database }
-import ./paging { Wanted }
+import ./inputs { Reason, Wanted }
 
 pub fn add_routes(edit router: http.Router<Text>) {
   router.read("GET /bays/:bay/reviews", list)
@@ -106,8 +105,6 @@ fn sign(caller: SignedIn<Text>, request: Request, bay: Str, id: Str) -> Response
     http.json_of(200, summarize(state, id, signed))
   })
 }
-
-data Reason is Json { reason: Words }
 
 fn send_back(
   caller: SignedIn<Text>,

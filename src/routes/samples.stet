@@ -3,14 +3,13 @@ import error
 import json { Json }
 import server/http { Request, Response, SignedIn }
 import server/verbs { Verbs }
-import /src/bay { Words }
 import /src/boundaries
 import /src/edits/samples as edits { NewSample }
 import /src/quality { Count }
 import /src/roles { Stamp }
 import /src/sample { Sample, Voiding, was_ever_sampled }
 import /src/state { database, stamp }
-import ./paging { Wanted }
+import ./inputs { Reason, Wanted }
 
 pub fn add_routes(edit router: http.Router<Text>) {
   router.write("POST /bays/:bay/samples", enter_batch)
@@ -51,8 +50,6 @@ fn enter_batch(caller: SignedIn<Text>, request: Request, bay: Str, batch: Batch)
     http.json_of(201, SampleList { samples: entries.map(entry => view(entry.id, entry.sample)) })
   })
 }
-
-data Reason is Json { reason: Words }
 
 fn void(caller: SignedIn<Text>, request: Request, bay: Str, id: Str, given: Reason) -> Response {
   database.write(request, caller, (state, tx) => {

@@ -1,4 +1,9 @@
+// What several routes read from a request.
+import json { Json }
 import server/http
+import /src/bay { Words }
+
+pub data Reason is Json { reason: Words }
 
 pub type PageSize = Int where 1 <= it <= 200
 
