@@ -1,5 +1,5 @@
 // The stored data. rules.stet has what every change to it has to pass.
-part rules, terms
+part rules, proved_rules, terms
 
 import error
 import server/saved_state { Tx }

@@ -117,7 +117,7 @@ test "a signed review can't be swapped for another" {
     state.reviews.put(("cove", "r"), swapped)
   })
 
-  expect rule.contains("replaced")
+  expect rule.contains("never changes")
 }
 
 test "a draft can't be swapped for another, since an officer may be about to sign it" {
@@ -170,7 +170,7 @@ test "a review that has ended is filed, as it was, and for good" {
   expect broken("hal", state => {
     state.approve("hal")
     state.filed.put(key, other)
-  }).contains("replaced")
+  }).contains("never changes")
 
   expect broken_from(approved, "hal", state => state.filed.put(key, other)).contains("altered")
   expect broken_from(approved, "hal", state => state.filed.remove(key)).contains("removed")
