@@ -54,15 +54,18 @@ pub fn change_layout<E>(
 pub fn catch_up(edit state: State, edit tx: Tx, bay: Str) {
   claim state.is_redrawn_from(old state, bay)
   claim if succeeds {
-    identical(state, old state) or state.is_drawn_by(bay, tx.now)
+    identical(state, old state) or state.has_chart_for_today_or_earlier(bay, tx.now)
   }
 
-  claim if succeeds and (old state).is_in_step(bay) { state.is_up_to_date(bay, tx.now) }
+  claim if succeeds and (old state).has_chart_for_some_day(bay) {
+    state.has_chart_for_this_moment(bay, tx.now)
+  }
+
   claim if succeeds and (old state).proposes_rightly(bay) { state.proposes_rightly(bay) }
 
   while state.saved_chart(bay).is_stale(tx.now) {
     invariant state.is_redrawn_from(old state, bay)
-    invariant identical(state, old state) or state.is_drawn_by(bay, tx.now)
+    invariant identical(state, old state) or state.has_chart_for_today_or_earlier(bay, tx.now)
     invariant if (old state).proposes_rightly(bay) { state.proposes_rightly(bay) }
 
     age(edit state, edit tx, bay)
@@ -87,7 +90,7 @@ pub fn age(edit state: State, edit tx: Tx, bay: Str) {
 // proposal for what could reopen.
 fn publish(edit state: State, edit tx: Tx, bay: Str, time: Moment) {
   claim state.is_redrawn_from(old state, bay)
-  claim if succeeds { state.is_up_to_date(bay, time) }
+  claim if succeeds { state.has_chart_for_this_moment(bay, time) }
   claim if succeeds { state.proposes_rightly(bay) }
   claim if succeeds
       and state.charts.row(bay) is some(chart)

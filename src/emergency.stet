@@ -8,7 +8,9 @@ import ./quality { CleanSamples, WaitHours }
 import ./reach { Reach, Source, any_reaches, is_within, water_within }
 import ./roles { Stamp }
 
-pub const max_uncleared = 100
+// The most emergencies that staff may have declared in a bay, and that are still active or waiting.
+// Alarms don't count.
+pub const max_declared_at_once = 100
 
 pub data Terms is Json {
   reason: Words,
@@ -45,7 +47,7 @@ pub fn Emergency.is_after_wait(self, time: Moment) -> Bool {
 }
 
 // Each is by bay. `cleared` is then by `cleared_through`, and `alarms` by station. `limited` has
-// those that count toward `max_uncleared`.
+// those that count toward `max_declared_at_once`.
 pub data EmergencyIndexes {
   holding: store.Index<Text>,
   waiting: store.Index<Text>,

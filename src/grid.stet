@@ -23,7 +23,6 @@ pub fn Grid.parse(rows: [Text]) -> Grid? {
 }
 
 pub fn Grid.size(self) -> Size { @is_water.size }
-pub fn Grid.height(self) -> Size { @is_water.size / @width }
 
 pub fn Grid.cell_at(self, point: Point) -> Size { point.y * @width + point.x }
 

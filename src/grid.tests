@@ -1,6 +1,6 @@
 test "a grid is a rectangle of water and land" {
   grid = Grid.parse(["..#", "#.."]) else panic("it's a rectangle")
-  expect grid.width == 3 and grid.height() == 2
+  expect grid.width == 3 and grid.size() == 6
   expect grid.has_water_at(Point { x: 2, y: 1 })
   expect not grid.has_water_at(Point { x: 2, y: 0 })
   expect not grid.has(Point { x: 4, y: 0 }) and not grid.has(Point { x: 0, y: 2 })

@@ -11,9 +11,10 @@ spec fn has_same_evidence(before: State, after: State, bay: Str) -> Bool {
 // leaves it right for that moment or an earlier one, from which a reader catches up.
 spec fn follows_evidence(before: State, after: State, bay: Str, now: Moment) -> Bool {
   if has_same_evidence(before, after, bay) {
-    after.charts.row(bay) == before.charts.row(bay) or after.is_drawn_by(bay, now)
+    after.charts.row(bay) == before.charts.row(bay)
+      or after.has_chart_for_today_or_earlier(bay, now)
   } else {
-    after.is_up_to_date(bay, now)
+    after.has_chart_for_this_moment(bay, now)
   }
 }
 
@@ -22,7 +23,7 @@ spec fn opens_only_clean(before: State, after: State, bay: Str, now: Moment) -> 
   before.charts.row(bay) is some(was)
     and after.charts.row(bay) is some(chart)
     and (chart.opens_nothing_since(was) or any basis: Chart {
-      after.supports(bay, basis, now) and every cell in 0..chart.statuses.size {
+      after.is_right_at(bay, basis, now) and every cell in 0..chart.statuses.size {
         if chart.is_open(cell) {
           was.is_open(cell) or basis.statuses.get(cell) == :closed_in_review
         }
@@ -75,9 +76,9 @@ spec fn hands_on_counts(before: State, after: State, key: (Text, Text)) -> Bool 
   }
 }
 
-// A new store has no bays, so by this each bay is always in step, however the clock moves.
-pub proof fn bays_stay_in_step(before: State, after: State, bay: Str, now: Moment) {
+// A new store has no bays, so this holds of every bay, however the clock moves.
+pub proof fn every_bay_keeps_a_right_chart(before: State, after: State, bay: Str, now: Moment) {
   require follows_evidence(before, after, bay, now)
-  require before.bays.row(bay) is none or before.is_in_step(bay)
-  claim after.bays.row(bay) is none or after.is_in_step(bay)
+  require before.bays.row(bay) is none or before.has_chart_for_some_day(bay)
+  claim after.bays.row(bay) is none or after.has_chart_for_some_day(bay)
 }

@@ -114,7 +114,7 @@ spec fn has_grown(grid: Grid, sources: [Source], left: Int, unreached: [Bool]) -
   }
 }
 
-spec fn is_reached(grid: Grid, unreached: [Bool], cell: Int) -> Bool {
+spec fn is_entered(grid: Grid, unreached: [Bool], cell: Int) -> Bool {
   grid.is_water.get(cell) == true and unreached.get(cell) == false
 }
 
@@ -124,10 +124,10 @@ spec fn is_edge(grid: Grid, unreached: [Bool], edge: [Size]) -> Bool {
     and (every cell in 0..grid.size() {
       if unreached[cell] { grid.is_water[cell] }
     })
-    and (every cell in edge { is_reached(grid, unreached, cell) })
+    and (every cell in edge { is_entered(grid, unreached, cell) })
     and every near in 0..grid.size() {
       every cell in 0..grid.size() {
-        if is_reached(grid, unreached, near) and unreached[cell] and grid.are_beside(near, cell) {
+        if is_entered(grid, unreached, near) and unreached[cell] and grid.are_beside(near, cell) {
           edge.has(near)
         }
       }
@@ -138,7 +138,7 @@ spec fn is_step(grid: Grid, was: [Bool], now: [Bool]) -> Bool {
   was.size == grid.size() and now.size == grid.size() and every cell in 0..grid.size() {
     now[cell]
       == (was[cell] and not any near in 0..grid.size() {
-        grid.are_beside(near, cell) and is_reached(grid, was, near)
+        grid.are_beside(near, cell) and is_entered(grid, was, near)
       })
   }
 }

@@ -37,7 +37,7 @@ pub State is saved_state.Stored {
       // The map follows the evidence, and only clean water opens.
       proved require every bay: Text { follows_evidence(before, after, bay, tx.now) }
       proved require every bay: Text {
-        if before.is_in_step(bay) { opens_only_clean(before, after, bay, tx.now) }
+        if before.has_chart_for_some_day(bay) { opens_only_clean(before, after, bay, tx.now) }
       }
 
       // A reopening that can be signed matches the map, and drafts don't pile up.

@@ -1,5 +1,5 @@
 // The stored data. rules.stet has what every change to it has to pass.
-part rules, proved_rules, terms
+part rules, proved_rules, state_specs
 
 import error
 import server/saved_state { Tx }
@@ -87,8 +87,8 @@ pub fn State.change_of(self, key: (Text, Text)) -> Change {
 
 // The chart that follows `chart`, on the evidence as it stands at `now`.
 pub fn State.redraw(self, bay: Str, chart: Chart, now: Moment) -> Chart {
-  claim @supports(bay, result, now)
-  claim @supported(bay, result, now)
+  claim @is_right_at(bay, result, now)
+  claim @was_right_when_drawn(bay, result) and not result.is_ahead_of(now)
   claim result.is_current(now)
   claim result.opens_nothing_since(chart)
 
@@ -109,11 +109,11 @@ pub fn State.chart_at(self, bay: Str, now: Moment) -> Chart {
     @charts.row(bay) is some(saved) and result.opens_nothing_since(saved)
   }
 
-  claim if succeeds and @is_in_step(bay) { @supports(bay, result, now) }
+  claim if succeeds and @has_chart_for_some_day(bay) { @is_right_at(bay, result, now) }
 
   var chart = @saved_chart(bay)
   while chart.stale_at is some(time) and time <= now {
-    invariant if @is_in_step(bay) { @was_right(bay, chart) }
+    invariant if @has_chart_for_some_day(bay) { @was_right_when_drawn(bay, chart) }
 
     chart = @redraw(bay, chart, time)
   }

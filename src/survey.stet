@@ -59,7 +59,7 @@ fn mark(edit region: List<Bool>, cells: [Size]) {
 }
 
 // Whether the stations with this verdict reach `cell`, so that nothing encloses them without it.
-pub spec fn is_reached(
+pub spec fn verdict_reaches(
   grid: Grid,
   barriers: [Bool],
   sites: [Site],
@@ -76,12 +76,12 @@ pub spec fn true_condition(grid: Grid, lines: [Line], sites: [Site], cell: Int) 
   opaque
   guarded = guarded_region(grid, lines, sites)
   if grid.is_water.get(cell) != true { return :land }
-  if is_reached(grid, guarded, sites, :failing, cell) { return :polluted }
-  if not is_reached(grid, List.filled(grid.size(), false), sites, :passing, cell) {
+  if verdict_reaches(grid, guarded, sites, :failing, cell) { return :polluted }
+  if not verdict_reaches(grid, List.filled(grid.size(), false), sites, :passing, cell) {
     return :unwatched
   }
 
-  if is_reached(grid, guarded, sites, :too_few_samples, cell) { :doubtful } else { :clean }
+  if verdict_reaches(grid, guarded, sites, :too_few_samples, cell) { :doubtful } else { :clean }
 }
 
 pub fn survey(grid: Grid, lines: [Line], sites: [Site]) -> List<Condition> {
@@ -192,7 +192,7 @@ fn reach(grid: Grid, barriers: [Bool], sites: [Site], verdict: Verdict) -> List<
   }
 
   claim every cell in 0..result.size {
-    result[cell] == is_reached(grid, barriers, sites, verdict, cell)
+    result[cell] == verdict_reaches(grid, barriers, sites, verdict, cell)
   }
 
   spread(grid, barriers, sites.filter(site => site.verdict == verdict).map(site => site.cell))

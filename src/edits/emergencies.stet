@@ -2,7 +2,7 @@
 import error
 import /src/alarm { replace_alarm }
 import /src/bay { bay_full }
-import /src/emergency { Emergency, Ending, Terms, Withdrawal, max_uncleared }
+import /src/emergency { Emergency, Ending, Terms, Withdrawal, max_declared_at_once }
 import /src/roles { Stamp }
 import /src/state { State }
 import ./dates { is_credible }
@@ -15,7 +15,7 @@ pub fn declare(edit state: State, bay: Str, id: Str, terms: Terms, declared: Sta
     "it can't begin in the future",
     code: "in_future",
   )
-  if state.emergencies.count_by(it => it.limited, bay) >= max_uncleared { fail bay_full() }
+  if state.emergencies.count_by(it => it.limited, bay) >= max_declared_at_once { fail bay_full() }
 
   state.emergencies.insert((bay, id), Emergency { terms, declared })
 }

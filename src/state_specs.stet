@@ -1,8 +1,10 @@
-// The terms in which the claims describe a State. None of this runs.
+// How the claims describe a State. None of this runs.
 part of state
 
+// These two are about any chart, saved or not.
+
 // Whether `chart` is right at `now`, given the bay's saved samples, layout and emergencies.
-pub spec fn State.supports(self, bay: Str, chart: Chart, now: Moment) -> Bool {
+pub spec fn State.is_right_at(self, bay: Str, chart: Chart, now: Moment) -> Bool {
   @bays.row(bay) is some(layout)
     and follows(chart, @samples, bay, layout, now)
     and heeds(chart, @emergencies, bay, layout.grid)
@@ -10,25 +12,27 @@ pub spec fn State.supports(self, bay: Str, chart: Chart, now: Moment) -> Bool {
 
 // Whether `chart` has taken in all that's saved, so that only the clock can have put it out of
 // date. One that doesn't say when it was drawn is always redrawn before it's used.
-pub spec fn State.was_right(self, bay: Str, chart: Chart) -> Bool {
-  if chart.drawn_on is some(day) { @supports(bay, chart, day) } else { true }
+pub spec fn State.was_right_when_drawn(self, bay: Str, chart: Chart) -> Bool {
+  if chart.drawn_on is some(day) { @is_right_at(bay, chart, day) } else { true }
 }
 
-// Whether it was right on the day that it names, which is no later than `now`.
-pub spec fn State.supported(self, bay: Str, chart: Chart, now: Moment) -> Bool {
-  @was_right(bay, chart) and not chart.is_ahead_of(now)
+// These three are about the bay's saved chart, and each says more than the one before.
+
+// It was right on the day that it was drawn for, which a fast clock may have put in the future.
+pub spec fn State.has_chart_for_some_day(self, bay: Str) -> Bool {
+  @charts.row(bay) is some(chart) and @was_right_when_drawn(bay, chart)
 }
 
-pub spec fn State.is_in_step(self, bay: Str) -> Bool {
-  @charts.row(bay) is some(chart) and @was_right(bay, chart)
+// That day has come, so a reader only has to bring the chart forward.
+pub spec fn State.has_chart_for_today_or_earlier(self, bay: Str, now: Moment) -> Bool {
+  @has_chart_for_some_day(bay) and @charts.row(bay) is some(chart) and not chart.is_ahead_of(now)
 }
 
-pub spec fn State.is_drawn_by(self, bay: Str, now: Moment) -> Bool {
-  @charts.row(bay) is some(chart) and @supported(bay, chart, now)
-}
-
-pub spec fn State.is_up_to_date(self, bay: Str, now: Moment) -> Bool {
-  @is_drawn_by(bay, now) and @charts.row(bay) is some(chart) and @supports(bay, chart, now)
+// It's still right.
+pub spec fn State.has_chart_for_this_moment(self, bay: Str, now: Moment) -> Bool {
+  @has_chart_for_today_or_earlier(bay, now)
+    and @charts.row(bay) is some(chart)
+    and @is_right_at(bay, chart, now)
 }
 
 // The change that the review at `key` asks for, if that's a reopening and it can still be signed.
