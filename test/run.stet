@@ -1,58 +1,39 @@
 // Takes the largest bay that the limits allow through the built server: it's opened, closed by one
 // count, and read back after a kill.
-import exec
-import json
-import web
-import ./harness { Point, Sample, hire_crew, post, start, stop }
+import ./harness { Crew, Lease, Limits, Point, Sample, hire_crew, kill, square, start, stop }
 
 const side = 256
 const stations = 200
 const samples_each = 100
 
-fn lay_out(head: web.Client, field: web.Client) {
-  limits = json.object()
-    .put("typical", 999_999_999)
-    .put("high", 999_999_999)
-    .put("max_percent_high", 0)
-    .put("min_samples", samples_each)
-    .put("max_samples", samples_each)
-    .put("max_age_days", 3_660)
+fn lay_out(crew: Crew) {
+  crew.add_bay("big", square(side), Limits {
+    typical: 999_999_999,
+    high: 999_999_999,
+    max_percent_high: 0,
+    min_samples: samples_each,
+    max_samples: samples_each,
+    max_age_days: 3_660,
+  })
 
-  rows = List.filled(side, ".".repeat(side))
-  post(
-    head,
-    "/bays",
-    json.object().put("name", "big").put("rows", rows).object("limits", limits).finish(),
-  )
-  for x in 0..stations {
-    post(
-      field,
-      "/bays/big/stations",
-      json.object().put("name", "s{x}").put("at", Point { x, y: 9 }).finish(),
-    )
-  }
+  for x in 0..stations { crew.add_station("big", x, y: 9) }
 
   // Each line runs down its column and back twice, which is 1,021 cells.
   for x in 100..stations {
     points = List.filled_by(5, corner => Point { x, y: (corner % 2) * (side - 1) })
-    post(field, "/bays/big/lines", json.object().put("name", "l{x}").put("points", points).finish())
+    crew.add_line("big", "l{x}", points)
   }
 
+  (from, to) = (Point { x: 0, y: 0 }, Point { x: side - 1, y: side - 1 })
   for number in 0..1_000 {
-    lease = json.object()
-      .put("name", "g{number}")
-      .put("grower", "g".repeat(200))
-      .put("from", Point { x: 0, y: 0 })
-      .put("to", Point { x: side - 1, y: side - 1 })
-
-    post(field, "/bays/big/leases", lease.finish())
+    crew.add_lease("big", Lease { name: "g{number}", grower: "g".repeat(200), from, to })
   }
 }
 
 fn main() {
   var server = start()
   crew = hire_crew()
-  lay_out(crew.head, crew.field)
+  lay_out(crew)
 
   now = Clock.now()
   history = List.filled_by(stations * samples_each, at => {
@@ -69,7 +50,7 @@ fn main() {
   if proposal.cells != side * side { panic("the whole bay should be proposed") }
   crew.enter_counts("big", [Sample { station: "s0", taken_at: now, count: 1_000_000_000 }])
 
-  _ = exec.stop(server, :kill, 0s)
+  kill(server)
   server = start()
   if crew.rows("big") != List.filled(side, "X".repeat(101) + ".".repeat(155)) {
     panic("the closure should reach the first line, and outlast a kill")
