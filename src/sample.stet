@@ -117,8 +117,8 @@ pub fn recent_history(
 
   recent = recent_samples(samples, bay, station, limits, now)
   History {
-    counts: recent.map(sample => sample.count),
-    changes_at: recent.last().map(oldest => oldest.too_old_at(limits)),
+    counts: recent.map(entry => entry.sample.count),
+    changes_at: recent.last().map(oldest => oldest.sample.too_old_at(limits)),
   }
 }
 
@@ -137,11 +137,12 @@ fn recent_samples(
   station: Str,
   limits: Limits,
   now: Moment,
-) -> List<Sample> {
-  claim is_evidence(result, samples, bay, station, limits, now)
+) -> List<Entry> {
+  claim is_evidence(samples_of(result), samples, bay, station, limits, now)
 
-  latest = latest_valid(samples, bay, station, limits.max_samples).map(entry => entry.sample)
-  latest.filter(sample => now < sample.too_old_at(limits))
+  var recent = latest_valid(samples, bay, station, limits.max_samples)
+  recent.retain(entry => now < entry.sample.too_old_at(limits))
+  recent
 }
 
 // A station's latest valid samples, newest first, however old they are.
