@@ -70,8 +70,8 @@ None.
 ### Reviews
 - A pending reopening is superseded, and its signature lost, if its cells, its resulting map, its
   affected leases or the limits change, even just the alarm. The map includes the stations, their verdicts
-  and the guarded lines. New samples that change none of those leave it alone, and it goes on showing the
-  stations' figures from when it was proposed. If nobody had signed a superseded one, its id gets 404.
+  and the guarded lines. New samples that change none of those leave it alone. If nobody had signed a
+  superseded one, its id gets 404.
 - A field officer's signature on a pending review lapses while they don't hold that role. The review
   still names them, but its stage is `awaiting_field`, and another officer may sign in their place.
 - A reopening that's sent back is proposed again with no signatures, if its water is still clean. A

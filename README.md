@@ -1,20 +1,30 @@
 # Shellfish Bed Boundaries
 
-An HTTP service that turns water sample histories into harvest boundaries. A laboratory enters
-bacteria counts, and each station is tested against its bay's limits. A closure spreads through the
-water from each failing station, as far as the lines that passing stations guard. It applies at once.
-Water that's clean again is proposed for reopening, and opens when a field officer and then an agency
-head have signed. A new bay starts closed. An emergency, such as a broken sewer, closes water whatever
-the stations' histories are. NOTES.md has the finer rules.
+This is an HTTP service for an agency that decides where oysters may be harvested. It keeps a map of each
+bay, which anyone can read, and closes the water that isn't shown to be clean.
+
+A laboratory enters bacteria counts from sampling stations, and each station is tested against its bay's
+limits. When a station fails, a closure spreads from it through the water at once, as far as the boundary
+lines that passing stations guard. Water that's clean again is proposed for reopening, and opens when a field
+officer and then an agency head have signed. An emergency, such as a broken sewer, closes water whatever the
+counts are.
+
+Before you rely on it, read [Known limits](#known-limits) and [What's proved](#whats-proved). NOTES.md has the
+finer rules, and AGENTS.md is for whoever changes the code.
 
 ## Run it
+
+Build the server, and start it with a name and a password for its administrator:
 
     stet build
     ADMIN_NAME=root ADMIN_PASSWORD='a long password' tmp/main
 
-It listens on `HOST` and `PORT` (127.0.0.1:8080), and keeps its data in the folder `DATA` (data/).
-A full store refuses counts, so give it room with `STET_MEMORY` (see Room, below).
-This opens a small cove, and then closes its creek:
+It listens on 127.0.0.1:8080, and keeps its data in the folder data/. You can change those with `HOST`, `PORT`
+and `DATA`. A full store refuses counts, so give it enough memory with `STET_MEMORY` (see [Room](#room)).
+
+Then run this example in another terminal, on a server that has no data yet. It appoints the staff and lays
+out a small cove, which starts closed. Two clean counts and two signatures open the cove, and then a high count
+closes its creek.
 
 ```sh
 call() { curl -s -X "$2" "127.0.0.1:8080$3" -H "Authorization: Bearer $1" ${4:+--json "$4"}; echo; }
@@ -49,6 +59,8 @@ count creek 900
 curl -s 127.0.0.1:8080/bays/cove/map    # {"rows":["XXX..","#XX.#"]}
 ```
 
+## Verdicts and maps
+
 A station is judged on its latest `max_samples` valid samples of the last `max_age_days`. It fails if
 their geometric mean is over `typical`, or more than `max_percent_high` percent of them are over `high`.
 Otherwise it passes if there are at least `min_samples`. Counts are per 100 mL, to one decimal place.
@@ -57,20 +69,21 @@ On a map, x counts from the west and y from the north, starting at 0.
 
 | Symbol | Status | Meaning |
 |-|-|-|
-| `#` | `land` | |
+| `#` | `land` | There is no water |
 | `.` | `open` | Harvesting is allowed |
 | `X` | `closed_polluted` | A failing station reaches it |
 | `!` | `closed_emergency` | An emergency reaches it, and isn't cleared. Only `X` outranks this |
 | `?` | `closed_unsampled` | There are too few samples to open it |
 | `R` | `closed_in_review` | It's clean, and waiting for signatures |
 
-In the pictures, a passing station is a circle, a failing one a square, and one with too few samples a diamond.
-They're outlines, and the water's colour shows through them, their names and the guarded lines. A review's
-hatching crosses every cell that it changes.
+The server also draws each map as an SVG picture. There a passing station is a circle, a failing one is a square,
+and one with too few samples is a diamond. The water's colour shows through these outlines, their names and
+the guarded lines. A review's hatching crosses every cell that it changes.
 
 ## Routes
 
-`…` stands for `/bays/:bay`.
+In this table, `…` stands for `/bays/:bay`. A review is the record of one closure or reopening, and a bay's
+proposal is the reopening that's waiting for signatures.
 
 | Who | Route | What it does |
 |-|-|-|
@@ -87,11 +100,14 @@ hatching crosses every cell that it changes.
 | Agency head | `POST …/emergencies/:id/withdraw` | Withdraw a mistaken one, with a `reason` |
 | Any role | `GET …/emergencies`, `…/emergencies/:id` | Each emergency, and what it's waiting for |
 
-Samples, reviews and emergencies are listed newest first. Pass a page's `next` as `?from=` to go on.
+Samples, reviews and emergencies are listed newest first. Pass a page's `next` as `?from=` to go on, and set
+`limit` to have 1 to 200 on a page.
+
 A bay may have 256 by 256 cells, 200 stations, 100 lines of 100 points and 1,024 cells, and 1,000
 leases. A batch may have 1,000 samples, `max_samples` may be 100, and `max_age_days` 3,660.
-A sample may be dated up to five minutes ahead of the server's clock, to the millisecond. Any later, and
-its whole batch gets 400 `in_future`.
+
+A sample may be dated up to five minutes ahead of the server's clock, to the millisecond. If it's any later,
+its whole batch gets 400 `in_future`. A voiding is final, so to correct a count, void it and enter it again.
 
 **If the clock has been fast, the laboratory should void the samples that were dated by it,** and enter
 them again with their true times. They go on counting once the clock is put right. As a station's latest,
@@ -101,8 +117,7 @@ they can hide a bad count that's taken today, or clear an emergency.
 
 A name has 1 to 64 bytes, and names that differ only in case are the same. **It can't have an `@`,** since we
 can't confirm an email address. Nor can it have a `/` or an invisible character, begin or end with a space, or be
-`.` or `..`. Joining with such a name gets 400 `bad_name`. Someone who joined with an `@` under an earlier build
-can still log in, but has to join again under another name to be given a role.
+`.` or `..`. Joining with such a name gets 400 `bad_name`.
 
 **If the administrator's password leaks, restart with a new `ADMIN_NAME` and `ADMIN_PASSWORD`.** That replaces
 the administrator. Every earlier one loses that power for good, even with an old token. Starting with no name,
@@ -110,9 +125,12 @@ or with one that any account has, changes nothing, so a new password alone is ig
 
 Then log in as the new one and read `GET /staff`, which also shows that the name was free. Accounts, staff roles
 and signatures stay as they are, including any role that an earlier administrator held. So dismiss whoever
-shouldn't be there. An earlier build could leave several administrators, and they all stay until you do this.
+shouldn't be there.
 
 ## Emergencies
+
+A field officer or the agency head declares an emergency, and later says when it ended. This goes on from the
+example above:
 
 ```sh
 id=$(call $fay POST /bays/cove/emergencies '{"reason":"a sewer broke","at":{"x":4,"y":0},"reach":1,
@@ -124,6 +142,10 @@ call $fay POST /bays/cove/emergencies/$id/end '{"ended_at":"2027-01-05T18:00:00Z
 Its water is every cell within `reach` steps of `at`, through water cells that share a side. It passes
 guarded lines, and stays closed until the emergency is cleared or withdrawn. Until then no station there
 can be removed.
+
+`reach` may be 0 to 65,535, `wait_hours` 0 to 2,160 and `clean_samples` 1 to 10. Either time may be five
+minutes ahead. With 100 active or waiting emergencies in a bay, not counting alarms, declaring gets 409
+`bay_full`.
 
 | `stage` | Meaning |
 |-|-|
@@ -138,18 +160,15 @@ and were taken at least `wait_hours` after `ended_at`. `declared` and `ended` sa
 Two things undo a clearing. One is voiding a sample in `cleared_on`. The other is entering a count over the
 bay's present `high`, if it was taken after its own station's earliest sample in `cleared_on`, and no later
 than the latest there of any station. The emergency is then judged again, once the whole batch is in. Unless
-it clears on today's evidence, its water closes, even if it had reopened. Counts that were entered under an
-earlier build aren't looked at again.
+it clears on today's evidence, its water closes, even if it had reopened.
+
+### Alarms
 
 A bay's limits may have an alarm, as in `"alarm":{"count":1000,"reach":1,"wait_hours":24,"clean_samples":1}`,
 whose `count` is at least `high`. Entering a count over it, unless that's already too old, declares an
 emergency at its station, which began and ended when the sample was taken. If the station's newest alarm
 is still waiting, the count joins that one instead, and moves its `ended_at` if it was taken later. Voiding it
 undoes neither.
-
-`reach` may be 0 to 65,535, `wait_hours` 0 to 2,160 and `clean_samples` 1 to 10. Either time may be five
-minutes ahead. With 100 active or waiting emergencies in a bay, not counting alarms, declaring gets 409
-`bay_full`.
 
 ### Withdrawing a mistaken one
 
@@ -172,11 +191,29 @@ the same change declares one new alarm for them, with the same cell, `reach`, `w
 The earliest taken declares it, and the rest join it. It's the newest emergency, and is judged at once. The
 reply is still the withdrawn one.
 
-**Earlier builds didn't record an alarm's counts.** So withdrawing an alarm that one of them saved gives no new
-alarm to the counts that were entered then. Read its station's counts first, and if one is true, declare an
-emergency by hand. Counts that have joined it since are kept as above.
+## Known limits
+
+- **The pictures can leave things out.** A guarded line of one cell isn't drawn, a name at the east edge is cut
+  off, and two names on one cell overlap. `GET /bays/:bay` lists every station and line, and says which lines are
+  guarded.
+- **Nothing warns of a wrong year.** A count that's dated in an earlier year may be too old to close anything, so
+  void it and enter it again. An emergency that's dated so may clear on samples from before the spill. Its dates
+  can't be corrected, so declare another.
+- **A wider alarm doesn't widen one that's waiting.** New counts join the waiting alarm, which keeps its `reach`.
+  To close more water, declare an emergency by hand.
+- **A reopening shows the figures from when it was proposed.** Read today's in `GET /bays/:bay` before you sign.
+  If you send the reopening back, the next one has today's figures.
+- **A station can be removed while its sample is in the laboratory.** That count is then refused with 400
+  `unknown_station`, and so is the rest of its batch. Ask the laboratory before you remove a station. If it's too
+  late, add one with a new name on the same cell, and enter the count there.
+- **A diagonal line's cells depend on which end comes first.** So it may have other guards than its reverse, or be
+  refused where its reverse isn't. Check its `cells` and `guards` in `GET /bays/:bay`. If they're wrong, remove the
+  line, and add it in the other order or with more points.
+- **`/healthz` says `ok` even while nothing can be saved.** Watch the server's log too, and look out for writes
+  that get 503 or 507. A count that's refused has closed nothing, so the laboratory has to send it again.
 
 ## Room
+
 Each review's map, figures and growers are filed on disk, unless it's a bay's pending reopening. Its
 signatures stay in memory, and so do bays, samples and accounts. With `STET_MEMORY=512M`, we measured:
 
@@ -203,15 +240,30 @@ count that's among their samples has the same work to do.
 The ids of an alarm's counts go on disk too. Withdrawing an alarm of 100,000 counts took 0.5 s. With 300,000
 it ran out of memory, and the alarm stayed.
 
-On its first start, this build files the maps that an earlier one kept in memory, which took 19 s for a
-full 512 MB. No earlier build can read this one's data, so take a backup.
-
-The scripts in slow/ are the first two rows and the 4,000 emergencies, and take a minute or two. Run each
-in an empty folder:
+The scripts in slow/ try the first two rows and the 4,000 emergencies, and take a minute or two. Run each
+in an empty folder, with `project` set to this one:
 
     PROGRAM=$project/tmp/main PORT=8099 URL=http://127.0.0.1:8099 stet run $project/slow/plain_bay.stet
 
+## Upgrading from an earlier build
+
+This build opens data that an earlier one saved. **Take a backup first,** since an earlier build may not be able to
+read the data afterwards. The rest of this section only applies if your data has what it describes.
+
+- The first start moves to disk any reviews' maps that were kept in memory. That took 19 s for a full 512 MB.
+- If you were left with several administrators, they all stay until you restart with a new `ADMIN_NAME`.
+- Someone who joined with an `@` in their name can still log in, but has to join again under another name to be
+  given a role.
+- A sample that was accepted when it could be dated a day ahead goes on counting.
+- A late high count that was entered before such counts undid clearings isn't looked at again.
+- An alarm from before alarms recorded their counts has none of those on record, so withdrawing it gives them no new
+  alarm. Read its station's counts first, and if one is true, declare an emergency by hand. Counts that have joined
+  it since the upgrade do get their new alarm.
+
 ## What's proved
+
+`stet prove` shows that the statements in this section hold for every input. The sections after it say where
+the proofs stop, and what's only tested.
 
 A bay's map is redrawn whenever the bay changes, and whenever a sample that it rests on grows too old.
 
@@ -278,7 +330,8 @@ A bay's map is redrawn whenever the bay changes, and whenever a sample that it r
 - The function that enters a count saves it as given. It refuses one only for an unknown station, a time
   over five minutes ahead, or a second sample from the same time.
 
-**Where the proofs stop**
+## Where the proofs stop
+
 - The map is proved to follow what's saved. Apart from a count, it's only tested that what you send is
   saved, and as you sent it: a voiding, limits, the layout, or an emergency, its end or its withdrawal.
 - The proofs know people by member id. The name that's shown for who did something is only tested.
@@ -291,30 +344,38 @@ A bay's map is redrawn whenever the bay changes, and whenever a sample that it r
 - The time of a change is the store's, which stands still while the clock steps back by up to a minute.
 - The proofs don't cover turning a map or a review into JSON or a picture.
 
-**Checked at run time:** that no sample comes twice in a history, whenever one is read; and by the store,
-that a station has one valid sample for each time and a bay one pending reopening. A new review's id comes
-from the store at random, and is checked to be unused. No emergency is both cleared and withdrawn. The
-proved rules on signatures, counts, staff, grids, reviews and an emergency's terms are also checked on every
-change. So are who withdraws an emergency, that a withdrawal is final, and that no count leaves its alarm.
+Some things are checked as the server runs, instead of being proved. Whenever a station's history is read, it's
+checked that no sample comes twice. The store checks that a station has one valid sample for each time, and that
+a bay has one pending reopening. A new review's id comes from the store at random, and is checked to be unused.
+It's also checked that no emergency is both cleared and withdrawn.
 
-**Only tested,** besides what's named above
-- Stations and lines: the geometric mean that's shown, which no verdict uses; that a failing station can't be
-  removed; and which cells a line covers.
-- Reviews: that the second signature does open all of a review's cells; that routine samples don't restart
-  a review; and the stage that a review shows.
-- Emergencies: that one clears as soon as it can, and nothing but a voiding or a late high count undoes that;
-  which counts raise or join an alarm; `waiting_for`; when its stations can be removed; the limit of 100; which
-  ones can be withdrawn; and that a withdrawal does take back the counts that it should.
-- Accounts: that a replaced administrator has no power, and that whoever can join can be appointed.
-- Pictures: that nothing hides a closure, a change or a verdict. The tests work that out from the SVG's shapes.
-- Outages: that a failure which came and went while the server was down still closes its water, and that
-  the first count after a long outage is accepted.
-- The clock: that a clock which is put right gets its closure saved in time, and that a closure which was
-  shown is saved before the clock can undo it.
-- Access: the other permissions, and that the public learns nothing of counts, growers, reviews or
+Others are both proved and checked on every change. Those are the rules on signatures, counts, staff, grids,
+reviews and an emergency's terms, on who withdraws an emergency, that a withdrawal is final, and that no count
+leaves its alarm.
+
+## What's only tested
+
+Besides what's named above, these have tests but no proof.
+
+- **Stations and lines.** Tests check which cells a line covers, that a failing station can't be removed, and the
+  geometric mean that's shown, which no verdict uses.
+- **Reviews.** They check that the second signature opens all of a review's cells, that routine samples don't
+  restart a review, and the stage that a review shows.
+- **Emergencies.** They check that one clears as soon as it can, and that only a voiding or a late high count undoes
+  that. They also check `waiting_for`, when its stations can be removed, the limit of 100, and which ones can be
+  withdrawn.
+- **Alarms.** They check which counts raise or join an alarm, and that a withdrawal does take back the counts that
+  it should.
+- **Accounts.** They check that a replaced administrator has no power, and that whoever can join can be appointed.
+- **Pictures.** They work out from the SVG's shapes that nothing hides a closure, a change or a verdict.
+- **Outages.** They check that a failure which came and went while the server was down still closes its water, and
+  that the first count after a long outage is accepted.
+- **The clock.** They check that a clock which is put right gets its closure saved in time, and that a closure which
+  was shown is saved before the clock can undo it.
+- **Access.** They check the other permissions, and that the public learns nothing of counts, growers, reviews or
   emergencies beyond the map.
-- The rest: reading requests; the replies; the sizes under Room; opening an earlier build's
-  data; and surviving crashes and races.
+- **The rest.** They check how requests are read, the replies, the sizes that the scripts try, opening an earlier
+  build's data, and surviving crashes and races.
 
 The whole server is also compared with a plain model of one cove, on generated counts, voidings,
 signatures, emergencies, alarms, withdrawals, changes of officer, days, outages and clocks that go back.
