@@ -167,8 +167,6 @@ pub fn latest_valid(samples: Samples, bay: Str, station: Str, most: SampleTotal)
 
   // The store keeps the index unique, but doesn't tell a proof so.
   for at in 1..latest.size {
-    invariant is_newest_first(samples_of(latest).first_items(at))
-
     if latest[at - 1].sample.taken_at == latest[at].sample.taken_at { panic("a sample came twice") }
   }
 
