@@ -262,10 +262,11 @@ read the data afterwards. The rest of this section only applies if your data has
 
 ## What's proved
 
-`stet prove` shows that the statements in this section hold for every input. The sections after it say where
-the proofs stop, and what's only tested.
+`stet prove` proves each statement in the lists below, except where it's said to be only tested. The next two
+sections say where the proofs stop, and what else is only tested.
 
-A bay's map is redrawn whenever the bay changes, and whenever a sample that it rests on grows too old.
+A "redraw" works out a bay's map again. That happens whenever the bay changes, and whenever a sample that the
+map rests on grows too old.
 
 **Judging the water**
 - A station is judged on its latest `max_samples` valid samples that aren't too old. None of those is
