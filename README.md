@@ -240,7 +240,7 @@ count that's among their samples has the same work to do.
 The ids of an alarm's counts go on disk too. Withdrawing an alarm of 100,000 counts took 0.5 s. With 300,000
 it ran out of memory, and the alarm stayed.
 
-The scripts in slow/ try the first two rows and the 4,000 emergencies, and take a minute or two. Run each
+The scripts in slow/ try the first two rows and the 4,000 emergencies, and take a few minutes. Run each
 in an empty folder, with `project` set to this one:
 
     PROGRAM=$project/tmp/main PORT=8099 URL=http://127.0.0.1:8099 stet run $project/slow/plain_bay.stet
